@@ -1,0 +1,2 @@
+# Follow Your Young Ballplayer
+A TCP broker that turns a scorekeeper's play codes into notices for the players' families.

@@ -1,0 +1,45 @@
+// People's accounts, and the tokens that they sign in with. Only a token's hash is kept.
+import sha256
+import server/store
+import ./names { UserId }
+
+pub type TokenHash = [u8; 32]
+
+// Who a connection signed in as.
+pub type Caller = league | person(id: UserId, token_hash: TokenHash)
+
+data Account { token_hash: TokenHash }
+data AccountIndexes { token_hash: store.Index<TokenHash> }
+
+AccountIndexes is store.Indexes<UserId, Account> {
+  fn add_keys(edit self, _id: UserId, account: Account) {
+    @token_hash.add_unique(account.token_hash)
+  }
+}
+
+pub type Accounts {
+  accounts: store.Table<UserId, Account, store.InMemory, AccountIndexes> = store.Table(),
+}
+
+pub Accounts is store.Tables
+
+pub fn Accounts.new() -> Accounts { Accounts {} }
+
+// Creates the account, or replaces its token.
+pub fn Accounts.set_token(edit self, id: UserId, token: Str) {
+  @accounts.put(id, Account { token_hash: sha256.sha256(token) })
+}
+
+pub fn Accounts.sign_in(self, token: Str) -> Caller? {
+  token_hash = sha256.sha256(token)
+  (id, _) = try @accounts.find(it => it.token_hash, token_hash)
+  :person(id, token_hash)
+}
+
+// A connection outlives the token that it signed in with, so every request asks this again.
+pub fn Accounts.is_signed_in(self, caller: Caller) -> Bool {
+  match caller {
+    :league => true
+    :person(id, token_hash) => @accounts.get(id)?.token_hash == token_hash
+  }
+}

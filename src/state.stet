@@ -1,0 +1,14 @@
+// The stored data. Each part has its own module, and only that module can edit its tables.
+import server/saved_state
+import server/store
+import ./accounts { Accounts }
+
+pub type State { pub accounts: Accounts = Accounts.new() }
+
+pub State is store.Tables
+
+pub const database = saved_state.Database<State>.new()
+
+pub State is saved_state.Stored {
+  fn rules(_before: State, _after: State, edit _tx: saved_state.Tx) {}
+}

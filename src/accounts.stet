@@ -2,6 +2,7 @@
 import sha256
 import server/store
 import ./names { UserId }
+import ./rejection { Rejection }
 
 pub type TokenHash = [u8; 32]
 
@@ -28,6 +29,10 @@ pub fn Accounts.new() -> Accounts { Accounts {} }
 // Creates the account, or replaces its token.
 pub fn Accounts.set_token(edit self, id: UserId, token: Str) {
   @accounts.put(id, Account { token_hash: sha256.sha256(token) })
+}
+
+pub fn Accounts.check_exists(self, id: UserId) {
+  if not @accounts.has(id) { fail Rejection.no_account }
 }
 
 pub fn Accounts.sign_in(self, token: Str) -> Caller? {

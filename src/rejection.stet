@@ -4,3 +4,6 @@ pub type Rejection =
   | args     // It has the wrong number of arguments.
   | bad      // An argument is malformed or out of range.
   | denied   // The caller may not do that.
+  | exists   // Something already has that name.
+  | no_account
+  | no_team

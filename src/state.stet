@@ -2,8 +2,9 @@
 import server/saved_state
 import server/store
 import ./accounts { Accounts }
+import ./teams { Teams }
 
-pub type State { pub accounts: Accounts = Accounts.new() }
+pub type State { pub accounts: Accounts = Accounts.new(), pub teams: Teams = Teams.new() }
 
 pub State is store.Tables
 

@@ -10,6 +10,7 @@ import server/rules
 import ./accounts { Caller }
 import ./commands
 import ./protocol
+import ./queries
 import ./rejection { Rejection }
 import ./state { database, State }
 
@@ -79,9 +80,10 @@ fn serve(edit connection: listener.Connection, caller: Caller) {
 
 fn respond(caller: Caller, line: [u8]) -> Text {
   match protocol.parse(line) {
-    :ping => {
-      check_signed_in(database.state(), caller)
-      "OK"
+    :query(query) => {
+      state = database.state()
+      check_signed_in(state, caller)
+      queries.run(state, caller, query)
     }
     :command(command) => {
       database.change(rules.no_caller(), (state, _) => {

@@ -1,0 +1,21 @@
+// The requests that only read.
+import ./accounts { Caller }
+import ./protocol { Query }
+import ./state { State }
+
+// Returns the reply.
+pub fn run(state: State, caller: Caller, query: Query) -> Text {
+  match query {
+    :ping => "OK"
+    :roster(team) =>
+      listing(state.teams.roster(caller, team).map(((jersey, name)) => "{jersey} {name}"))
+    :members(team) =>
+      listing(state.teams.members(caller, team).map(((user, role)) => "{user} {role.name}"))
+  }
+}
+
+fn listing(lines: [Text]) -> Text {
+  var reply = "OK {lines.size}"
+  for line in lines { reply.add("\n{line}") }
+  reply
+}

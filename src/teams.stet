@@ -1,0 +1,107 @@
+// The teams, their rosters, and who is approved for each. Every method that takes a Caller checks
+// what that caller may do.
+import server/store
+import ./accounts { Caller }
+import ./membership { Membership, Role }
+import ./names { Jersey, PlayerName, TeamId, UserId }
+import ./rejection { Rejection }
+
+data Team {}
+data Player { name: PlayerName }
+data MembershipIndexes { team: store.Index<TeamId> }
+
+MembershipIndexes is store.Indexes<(UserId, TeamId), Membership> {
+  fn add_keys(edit self, id: (UserId, TeamId), _membership: Membership) { @team.add(id.1) }
+}
+
+pub type Teams {
+  teams: store.Table<TeamId, Team> = store.Table(),
+  players: store.Table<(TeamId, Jersey), Player> = store.Table(),
+  memberships: store.Table<(UserId, TeamId), Membership, store.InMemory, MembershipIndexes> =
+    store.Table(),
+}
+
+pub Teams is store.Tables
+
+pub fn Teams.new() -> Teams { Teams {} }
+
+// ## Who may do what
+
+// What a caller is to one team.
+type Rank = outsider | family | coach | league
+
+fn Teams.membership(self, user: UserId, team: TeamId) -> Membership {
+  @memberships.get((user, team)) else Membership.new()
+}
+
+fn Teams.rank(self, caller: Caller, team: TeamId) -> Rank {
+  :person(user, _) = caller else return :league
+  match @membership(user, team).role {
+    none => :outsider
+    some(:family) => :family
+    some(:coach) => :coach
+  }
+}
+
+// Whether the caller may see who plays for the team.
+pub fn Teams.may_see(self, caller: Caller, team: TeamId) -> Bool {
+  @rank(caller, team) is not :outsider
+}
+
+fn Teams.check_manages(self, caller: Caller, team: TeamId) {
+  if @rank(caller, team) is not :coach | :league { fail Rejection.denied }
+  @check_exists(team)
+}
+
+pub fn Teams.check_exists(self, team: TeamId) {
+  if not @teams.has(team) { fail Rejection.no_team }
+}
+
+// ## Teams and rosters
+
+pub fn Teams.add(edit self, caller: Caller, team: TeamId) {
+  if caller is not :league { fail Rejection.denied }
+  if @teams.has(team) { fail Rejection.exists }
+  @teams.insert(team, Team {})
+}
+
+// Adds a player, or mends the name of the one who wears that number.
+pub fn Teams.name_player(
+  edit self,
+  caller: Caller,
+  team: TeamId,
+  jersey: Jersey,
+  name: PlayerName,
+) {
+  @check_manages(caller, team)
+  @players.put((team, jersey), Player { name })
+}
+
+pub fn Teams.roster(self, caller: Caller, team: TeamId) -> List<(Jersey, PlayerName)> {
+  if not @may_see(caller, team) { fail Rejection.denied }
+  @check_exists(team)
+  @players.all().under(team).map(row => (row.key().1, row.value().name))
+}
+
+// ## Approvals
+
+// With none, this takes the person's approval away.
+pub fn Teams.set_role(edit self, caller: Caller, team: TeamId, user: UserId, role: Role?) {
+  // **Approving.** Only the league and the team's own coaches change who is approved for it.
+  claim if succeeds and caller is :person(id, _) { (old self).membership(id, team).role == :coach }
+
+  @check_manages(caller, team)
+  var membership = @membership(user, team)
+  involves_a_coach = role == :coach or membership.role == :coach
+  if involves_a_coach and caller is not :league { fail Rejection.denied }
+  membership.set_role(role)
+  @memberships.put((user, team), membership)
+}
+
+pub fn Teams.members(self, caller: Caller, team: TeamId) -> List<(UserId, Role)> {
+  @check_manages(caller, team)
+  @memberships
+    .all_with_key(it => it.team, team)
+    .to_list()
+    .filter_map(((id, membership)) => membership.role.map(role => (id.0, role)))
+}

@@ -1,0 +1,72 @@
+// One team's runners, and what has become of each batter who has finished a turn.
+import ./codes { Base, Move }
+import ./mistake { Mistake }
+import ./names { Jersey }
+import ./running { Batter, Runner, Trip }
+
+pub type Offense {
+  pub readonly turns: Int = 0,
+  pub readonly outs: Int = 0,
+  pub readonly runs: Int = 0,
+  pub readonly left_on_base: Int = 0,
+  pub readonly runners: List<Runner> = [],  // The lead runner is first.
+}
+  // **Every batter is counted.** Each finished turn is out, on base, scored or left on base.
+  claim @turns == @outs + @runners.size + @runs + @left_on_base
+  claim @outs >= 0 and @runs >= 0 and @left_on_base >= 0
+
+pub fn Offense.new() -> Offense { Offense {} }
+
+pub fn Offense.is_on_base(self, jersey: Jersey) -> Bool {
+  @runners.any(runner => runner.jersey == jersey)
+}
+
+// Plays out one code, and returns what became of everyone. `outs` is the outs in this half inning.
+pub fn Offense.advance(edit self, batter: Batter?, moves: [Move], outs: Int) -> List<Trip> {
+  claim if succeeds {
+    @turns == old @turns + if batter is none { 0 } else { 1 }
+  }
+
+  claim if succeeds { @outs == old @outs + result.count(trip => trip.to is :out) }
+  claim if succeeds { @runs == old @runs + result.count(trip => trip.to is :home) }
+  claim @left_on_base == old @left_on_base
+
+  trips = running.plan(@runners, batter, moves, outs)
+  if batter is not none { @turns += 1 }
+  @outs += trips.count(trip => trip.to is :out)
+  @runs += trips.count(trip => trip.to is :home)
+  @runners = still_on_base(trips)
+  trips
+}
+
+fn still_on_base(trips: [Trip]) -> List<Runner> {
+  claim result.size + trips.count(trip => trip.to is :out) + trips.count(trip => trip.to is :home)
+    == trips.size
+
+  var runners = List<Runner>()
+  for at, trip in trips {
+    invariant runners.size
+        + trips[..at].count(it => it.to is :out)
+        + trips[..at].count(it => it.to is :home)
+      == at
+
+    if trip.to is :base(base) { runners.push(Runner { jersey: trip.jersey, base }) }
+  }
+
+  runners
+}
+
+// The pinch runner takes over the turn, so whatever becomes of them is counted for it.
+pub fn Offense.replace_runner(edit self, base: Base, jersey: Jersey) {
+  if @is_on_base(jersey) { fail Mistake.already_on_base }
+  at = @runners.find_where(runner => runner.base == base) else fail Mistake.no_runner
+  @runners[at].jersey = jersey
+}
+
+pub fn Offense.leave_runners(edit self) {
+  claim @runners.is_empty() and @left_on_base == old @left_on_base + old @runners.size
+  claim @turns == old @turns and @outs == old @outs and @runs == old @runs
+
+  @left_on_base += @runners.size
+  @runners.clear()
+}

@@ -4,6 +4,11 @@ import ./names { Jersey }
 const max_lineup_size = 30
 
 pub type Side = away | home
+
+pub fn Side.other(self) -> Side {
+  if self is :away { :home } else { :away }
+}
+
 pub type Lineup = List<Jersey> where 2 <= it.size <= max_lineup_size
 
 pub type Base = Int where 1 <= it <= 3

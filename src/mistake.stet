@@ -7,3 +7,8 @@ pub type Mistake =
   | too_many_outs    // It makes a fourth out.
   | run_after_out    // It scores a run on a play where the batter makes the third out.
   | already_on_base  // The batter or the pinch runner is on base.
+  | not_on_roster    // Nobody on that team wears the number.
+  | not_ready        // START comes before both teams have a lineup and a pitcher.
+  | not_started
+  | already_started
+  | game_over

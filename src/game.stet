@@ -1,11 +1,13 @@
-// A game as its codes leave it: the count, the runners, the batting orders and the pitch totals.
+// A game as its codes leave it: the count, the runners, the batting orders and the pitch totals,
+// and the events that it has had so far.
 import ./batting_order { BattingOrder }
 import ./codes { Code, Move, Outcome, Pitch, Side }
 import ./mistake { Mistake }
 import ./names { Jersey }
+import ./news { Deed, News }
 import ./offense { Offense }
-import ./pitching { Staff }
-import ./running { Batter }
+import ./pitching { PitchLimit, Staff }
+import ./running { Batter, Trip }
 
 pub type Phase = pregame | playing | final
 
@@ -25,6 +27,9 @@ fn Half.next(self) -> Half {
   }
 }
 
+// News for one side. Only the final score has no half.
+pub data Event { side: Side, half: Half?, news: News }
+
 pub data Team {
   roster: Set<Jersey>,
   order: BattingOrder? = none,
@@ -41,6 +46,7 @@ fn Team.check_on_roster(self, jersey: Jersey) {
 }
 
 pub type Game {
+  pitch_limit: PitchLimit,
   pub readonly away: Team,
   pub readonly home: Team,
   pub readonly phase: Phase = :pregame,
@@ -48,10 +54,16 @@ pub type Game {
   pub readonly outs: Int = 0,
   pub readonly balls: Balls = 0,
   pub readonly strikes: Strikes = 0,
+  history: List<Event> = [],
+  confirmed: List<Event> = [],  // The heads-ups in `history` that needn't be given again yet.
 }
 
-pub fn Game.new(away_roster: Set<Jersey>, home_roster: Set<Jersey>) -> Game {
-  Game { away: Team { roster: away_roster }, home: Team { roster: home_roster } }
+pub fn Game.new(
+  pitch_limit: PitchLimit,
+  away_roster: Set<Jersey>,
+  home_roster: Set<Jersey>,
+) -> Game {
+  Game { pitch_limit, away: Team { roster: away_roster }, home: Team { roster: home_roster } }
 }
 
 pub fn Game.team(self, side: Side) -> read Team {
@@ -111,12 +123,22 @@ pub fn Game.apply(edit self, code: Code) {
       if not is_ready(@away) or not is_ready(@home) { fail Mistake.not_ready }
       @phase = :playing
     }
-    :pitch(pitch, moves) => @throw(pitch, moves)
-    :running(moves) => @run_bases(none, moves)
+    :pitch(pitch, moves) => {
+      @confirm_heads_ups()
+      @throw(pitch, moves)
+    }
+    :running(moves) => {
+      @confirm_heads_ups()
+      @run_bases(none, moves)
+    }
     :end_half => @end_half()
     :end_game => {
       @team_to_edit(@half.batting).offense.leave_runners()
       @phase = :final
+      for side in Side.all {
+        (ours, theirs) = @score_for(side)
+        @history.push(Event { side, half: none, news: :final(ours, theirs) })
+      }
     }
   }
 }
@@ -148,10 +170,17 @@ fn Game.throw(edit self, pitch: Pitch, moves: [Move]) {
   jersey = @team(side).batting_order().batter()
   if @team(side).offense.is_on_base(jersey) { fail Mistake.already_on_base }
 
-  _ = @team_to_edit(side.other()).staff.charge_pitch()
+  @charge_pitch(side.other())
   outcome = @count_pitch(pitch) else return @run_bases(none, moves)
   @end_turn()
   @run_bases(Batter { jersey, outcome }, moves)
+}
+
+fn Game.charge_pitch(edit self, side: Side) {
+  jersey = @team_to_edit(side).staff.charge_pitch()
+  thrown = @team(side).staff.thrown_by(jersey)
+  if thrown == 1 { @record(side, :player(jersey, :pitching)) }
+  if @pitch_limit.alert(thrown) is some(alert) { @record(side, :player(jersey, alert)) }
 }
 
 // Adds a pitch to the count, and returns how the turn ends, if it does.
@@ -168,14 +197,18 @@ fn Game.count_pitch(edit self, pitch: Pitch) -> Outcome? {
 
 fn Game.end_turn(edit self) {
   if edit @team_to_edit(@half.batting).order is some(order) { order.next_turn() }
+  @confirmed.retain(event => event.news is :player(_, :due_up))
   @balls = 0
   @strikes = 0
 }
 
 fn Game.run_bases(edit self, batter: Batter?, moves: [Move]) {
   outs = @outs
+  leader_before = @leader()
   trips = @team_to_edit(@half.batting).offense.advance(batter, moves, outs)
   @outs += trips.count(trip => trip.to is :out)
+  @record_trips(batter, trips)
+  if @leader() != leader_before { @record_lead() }
   if @outs == 3 { @end_half() }
 }
 
@@ -183,7 +216,76 @@ fn Game.run_bases(edit self, batter: Batter?, moves: [Move]) {
 fn Game.end_half(edit self) {
   @team_to_edit(@half.batting).offense.leave_runners()
   @half = @half.next()
+  @confirmed.clear()
   @outs = 0
   @balls = 0
   @strikes = 0
+}
+
+// ## Events
+
+// Everything that's true to say of the game so far, in order.
+pub fn Game.events(self) -> List<Event> { @history + @unconfirmed_heads_ups() }
+
+// Who is about to bat. These go out at once, but join the history only when play goes on. So if a
+// pinch hitter or the end of the game comes first, they stop being events, and are withdrawn.
+pub fn Game.heads_ups(self) -> List<Event> {
+  if @phase is not :playing { return [] }
+  (batting, fielding) = (@half.batting, @half.batting.other())
+  [
+    @event(batting, :player(@team(batting).batting_order().batter(), :at_bat)),
+    @event(batting, :player(@team(batting).batting_order().on_deck(), :on_deck)),
+    @event(fielding, :player(@team(fielding).batting_order().batter(), :due_up)),
+  ]
+}
+
+fn Game.unconfirmed_heads_ups(self) -> List<Event> {
+  @heads_ups().filter(event => not @confirmed.has(event))
+}
+
+fn Game.confirm_heads_ups(edit self) {
+  events = @unconfirmed_heads_ups()
+  @history.extend(events)
+  @confirmed.extend(events)
+}
+
+fn Game.event(self, side: Side, news: News) -> Event { Event { side, half: @half, news } }
+
+fn Game.record(edit self, side: Side, news: News) { @history.push(@event(side, news)) }
+
+fn Game.record_trips(edit self, batter: Batter?, trips: [Trip]) {
+  var happenings = List<News>()
+  for trip in trips {
+    if trip.from == 0 and batter is some(Batter { jersey, outcome }) {
+      happenings.insert(0, :player(jersey, :batted(outcome, trip.to)))
+    } else if runner_deed(trip) is some(deed) {
+      happenings.push(:player(trip.jersey, deed))
+    }
+  }
+
+  @history.append(happenings.map(news => @event(@half.batting, news)))
+}
+
+fn runner_deed(trip: Trip) -> Deed? {
+  match trip.to {
+    :out => :out_on_bases
+    :home => :scored
+    :base(_) => none
+  }
+}
+
+fn Game.record_lead(edit self) {
+  for side in Side.all {
+    (ours, theirs) = @score_for(side)
+    @record(side, :lead(ours, theirs))
+  }
+}
+
+fn Game.score_for(self, side: Side) -> (Int, Int) {
+  (@team(side).offense.runs, @team(side.other()).offense.runs)
+}
+
+fn Game.leader(self) -> Side? {
+  (away, home) = @score_for(:away)
+  if away > home { :away } else if home > away { :home } else { none }
 }

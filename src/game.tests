@@ -2,7 +2,7 @@ const opening = "AWAY=1,2,3,4,5,6 HOME=7,8,9 AP=1 HP=9 START"
 
 fn replay(words: Str) -> Game {
   roster = Set.of(List.filled_by(20, n => Jersey(n)))
-  var game = Game(roster, roster)
+  var game = Game(PitchLimit { warn_at: 4, limit: 6 }, roster, roster)
   for word in words.words() {
     game.apply(codes.parse(word) else panic("a misspelled code"))
   }
@@ -76,4 +76,94 @@ test "a code that can't have happened is refused" {
   expect after(each("AWAY=1,20", "HP=20", "1B R1=20")) fails :not_on_roster
   expect after(each("1B 1B R1=1", "1B R1=2 B", "SIDE 1B 1B 1B B")) fails :already_on_base
   expect after(each("R1=9", "B/B-1")) fails :no_runner
+}
+
+// ## Events
+
+fn Game.deeds(self, side: Side, jersey: Jersey) -> List<Deed> {
+  @events().filter_map(event => match event.news {
+    :player(who, deed) if event.side == side and who == jersey => deed
+    else => none
+  })
+}
+
+test "nothing is announced until the game starts" {
+  expect replay("AWAY=1,2 HOME=7,8 AP=1 HP=9").events().is_empty()
+}
+
+test "a player is announced once on deck and once at bat, and then what they did" {
+  expect after("B").deeds(:away, 3) == []
+  expect after("GO B S").deeds(:away, 3) == [:on_deck]
+  expect after("GO B S 1B B 1-2").deeds(:away, 3) == [:on_deck, :at_bat]
+  expect after("GO GO 3B 1B").deeds(:away, 3)
+    == [:on_deck, :at_bat, :batted(:triple, :base(3)), :scored]
+  expect after("GO GO 3B 3X").deeds(:away, 3).last() == :out_on_bases
+}
+
+test "a team's leadoff batter is announced once while it's in the field" {
+  expect after("GO 1B GO").deeds(:home, 7) == [:due_up]
+  expect after("GO 1B GO GO").deeds(:home, 7) == [:due_up, :at_bat]
+}
+
+test "a heads-up stops being an event if the turn never comes" {
+  expect after("GO {each("END", "SIDE GO GO END", "AWAY=1,12,3")}").deeds(:away, 2).has(:at_bat)
+    == false
+  expect after("GO B {each("END", "AWAY=1,12,3")}").deeds(:away, 2) == [:on_deck, :at_bat]
+  expect after("GO B AWAY=1,12,3").deeds(:away, 12) == [:at_bat]
+}
+
+test "a pitcher is warned once before the limit, and once at it" {
+  warning: Deed = :near_limit(4, 6)
+  expect after("F F F").deeds(:home, 9) == [:pitching]
+  expect after("F F F HP=8 F HP=9 F").deeds(:home, 9) == [:pitching, warning]
+  expect after("F F F F F F F F").deeds(:home, 9) == [:pitching, warning, :at_limit(6)]
+}
+
+test "the lead is news when it changes, and not at every run" {
+  game = after("HR HR SIDE HR HR SIDE SIDE 1B HR END")
+  scores = game.events().filter(event => event.side is :home and event.news is not :player(_, _))
+  expect scores.map(event => event.news) == [:lead(0, 1), :lead(2, 2), :lead(4, 2), :final(4, 2)]
+}
+
+// ## Any game
+
+const random_words: List<Text> = [
+  "B", "B", "S", "S", "F", "1B", "2B", "3B", "HR", "HBP", "E", "FC/1X", "GO", "GO/1X", "FO",
+  "FO/3-H", "S/B-1", "1B/BX", "1B/2X", "1B/2-H", "1-2", "B/2-3", "3-H", "1X", "R1=15", "SIDE",
+  "HP=8", "HP=9", "AWAY=6,5,4,3,2,1,10", "HOME=1,2,3,7,8,9",
+]
+
+type WordIndex = Int where 0 <= it < 30
+
+// The expected totals come from the events alone, which is all that a family sees.
+test "whatever is scored, the game stays a legal one, and its events add up" (
+  picks: List<WordIndex>,
+) {
+  var game = after(""), pitches = 0
+  for pick in picks + picks.reversed() + picks {
+    code = codes.parse(random_words[pick]) else panic("a misspelled code")
+    var next = copy game
+    next.apply(code) catch _ { continue }
+    game = next
+    if code is :pitch(_, _) { pitches += 1 }
+
+    expect 0 <= game.outs <= 2
+    expect game.team(game.half.batting.other()).offense.runners.is_empty()
+    runners = game.team(game.half.batting).offense.runners
+    expect every at in 1..runners.size { runners[at].base < runners[at - 1].base }
+    expect Set.of(runners.map(runner => runner.jersey)).size == runners.size
+  }
+
+  expect game.away.staff.totals.values().sum() + game.home.staff.totals.values().sum() == pitches
+  for side in Side.all {
+    deeds = List.filled_by(20, n => Jersey(n)).flat_map(jersey => game.deeds(side, jersey))
+    offense = game.team(side).offense
+    expect offense.turns == deeds.count(deed => deed is :batted(_, _))
+    expect offense.runs == deeds.count(deed => deed is :scored | :batted(_, :home))
+    expect offense.outs == deeds.count(deed => deed is :out_on_bases | :batted(_, :out))
+    for jersey, thrown in game.team(side).staff.totals {
+      expect game.deeds(side, jersey).count(deed => deed is :near_limit(_, _))
+        == if thrown >= 4 { 1 } else { 0 }
+    }
+  }
 }

@@ -1,5 +1,22 @@
 // One team's pitchers, and how many pitches each has thrown.
 import ./names { Jersey }
+import ./news { Deed }
+
+// The league's limit for one pitcher in one game, and the total at which to warn of it.
+pub data PitchLimit { warn_at: Int, limit: Int } where 1 <= warn_at < limit
+
+// A pitch past the limit isn't refused, since the broker only records what happened.
+pub fn PitchLimit.alert(self, thrown: Int) -> Deed? {
+  claim (result is some(:near_limit(_, _))) == (thrown == @warn_at)
+  claim (result is some(:at_limit(_))) == (thrown == @limit)
+
+  // A warning never comes too late to take the pitcher out.
+  claim if result is some(:near_limit(_, _)) { thrown < @limit }
+
+  if thrown == @warn_at { return :near_limit(thrown, @limit) }
+  if thrown == @limit { return :at_limit(@limit) }
+  none
+}
 
 pub type Staff {
   pub readonly pitcher: Jersey? = none,

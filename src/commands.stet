@@ -5,7 +5,8 @@ import ./protocol { Command }
 import ./rejection { Rejection }
 import ./state { State }
 
-// Returns the reply.
+// Returns the reply. Names are looked up after the caller's rights, so a stranger can't probe for
+// them.
 pub fn run(edit state: State, caller: Caller, command: Command) -> Text {
   match command {
     :issue_token(user) => {
@@ -18,7 +19,21 @@ pub fn run(edit state: State, caller: Caller, command: Command) -> Text {
     :name_player(team, jersey, name) => state.teams.name_player(caller, team, jersey, name)
     :set_role(team, user, role) => {
       state.teams.set_role(caller, team, user, role)
-      state.accounts.check_exists(user)  // This comes second, so a stranger can't probe for names.
+      state.accounts.check_exists(user)
+    }
+    :schedule(game, fixture) => {
+      state.games.schedule(caller, game, fixture)
+      state.teams.check_exists(fixture.away)
+      state.teams.check_exists(fixture.home)
+      state.accounts.check_exists(fixture.scorekeeper)
+    }
+    :hand_over(game, scorekeeper) => {
+      state.games.hand_over(caller, game, scorekeeper)
+      state.accounts.check_exists(scorekeeper)
+    }
+    :add_play(game, play) => {
+      state.games.add_play(caller, game, play)
+      _ = state.games.replay(game, state.teams)
     }
   }
 

@@ -1,8 +1,10 @@
 // A league in memory, for tests that send requests without a network or a disk.
 import ./accounts { Caller }
 import ./commands
+import ./mistake { IllegalPlay }
 import ./protocol
 import ./queries
+import ./rejection { Rejection }
 import ./state { State }
 
 pub type League { pub state: State = State {}, callers: Map<Text, Caller> = Map() }
@@ -25,6 +27,26 @@ pub fn League.new() -> League {
   league
 }
 
+pub const opening = "AWAY=1,2,3,4,5,6 HOME=4,5,6,7,8,9 AP=1 HP=9 START"
+
+// Sam keeps the score of game g, the Owls at the Foxes. A pitcher is warned at 8 pitches of 10.
+pub fn League.scheduled() -> League {
+  var league = League.new()
+  league.ok("league", "GAME g owls foxes sam 10 8")
+  league
+}
+
+pub fn League.at_first_pitch() -> League {
+  var league = League.scheduled()
+  league.play(opening)
+  league
+}
+
+// Sam sends the next play.
+pub fn League.play(edit self, codes: Str) {
+  @ok("sam", "PLAY g {@state.games.play_count("g") + 1} {codes}")
+}
+
 pub fn League.join(edit self, user: Str) {
   reply = @send("league", "ACCOUNT {user}")
   @callers[user] = @state.accounts.sign_in(reply.trim_prefix("OK ")) else panic("no account")
@@ -33,7 +55,13 @@ pub fn League.join(edit self, user: Str) {
 // Handles a request as talk.stet does. A rejected request's draft is discarded.
 pub fn League.send(edit self, user: Str, line: Str) -> Text {
   var draft = copy @state
-  reply = respond(edit draft, @callers[user], line) catch e { return "ERR {e.name}" }
+  reply = respond(edit draft, @callers[user], line) catch e {
+    return match e {
+      Rejection(reason) => "ERR {reason.name}"
+      IllegalPlay(play) => play.reply()
+    }
+  }
+
   @state = draft
   reply
 }

@@ -1,5 +1,6 @@
 // Why a code can't have happened at that point in the game.
 pub type Mistake =
+  | misspelled
   | no_runner        // It moves someone who isn't there, or a batter whose turn isn't over.
   | backward         // It moves someone back.
   | passing          // Two runners would share a base, or one would pass another.
@@ -12,3 +13,8 @@ pub type Mistake =
   | not_started
   | already_started
   | game_over
+
+// The first code in a game that can't be replayed, and the number of the play that it's in.
+pub data IllegalPlay { number: Int, word: Text, mistake: Mistake }
+
+pub fn IllegalPlay.reply(self) -> Text { "ERR illegal {@number} {@word} {@mistake.name}" }

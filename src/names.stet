@@ -2,6 +2,7 @@
 
 pub type UserId = Text where is_id(it)
 pub type TeamId = Text where is_id(it)
+pub type GameId = Text where is_id(it)
 
 // A player is known by team and jersey number.
 pub type Jersey = Int where 0 <= it <= 999

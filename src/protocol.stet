@@ -1,17 +1,27 @@
 // Parses a line into a request. README.md lists the commands.
+import ./games { Fixture, Play, PlayNumber }
 import ./membership { Role }
-import ./names { Jersey, PlayerName, TeamId, UserId }
+import ./names { GameId, Jersey, PlayerName, TeamId, UserId }
+import ./pitching { PitchLimit }
 import ./rejection { Rejection }
 
 pub type Request = query(Query) | command(Command)
 
-pub type Query = ping | roster(team: TeamId) | members(team: TeamId)
+pub type Query =
+  | ping
+  | roster(team: TeamId)
+  | members(team: TeamId)
+  | plays(game: GameId)
+  | show(game: GameId)
 
 pub type Command =
   | issue_token(user: UserId)
   | add_team(team: TeamId)
   | name_player(team: TeamId, jersey: Jersey, name: PlayerName)
   | set_role(team: TeamId, user: UserId, role: Role?)
+  | schedule(game: GameId, fixture: Fixture)
+  | hand_over(game: GameId, scorekeeper: UserId)
+  | add_play(game: GameId, play: Play)
 
 // Returns the token, if this line is a LOGIN.
 pub fn parse_login(line: [u8]) -> Text? {
@@ -26,6 +36,8 @@ pub fn parse(line: [u8]) -> Request {
     ["PING"] => :query(:ping)
     ["ROSTER", team] => :query(:roster(parse_team(team)))
     ["MEMBERS", team] => :query(:members(parse_team(team)))
+    ["PLAYS", game] => :query(:plays(parse_game(game)))
+    ["SHOW", game] => :query(:show(parse_game(game)))
     ["ACCOUNT", user] => :command(:issue_token(parse_user(user)))
     ["TEAM", team] => :command(:add_team(parse_team(team)))
     ["PLAYER", team, jersey, _, ..] =>
@@ -33,6 +45,15 @@ pub fn parse(line: [u8]) -> Request {
     ["COACH", team, user] => :command(:set_role(parse_team(team), parse_user(user), :coach))
     ["APPROVE", team, user] => :command(:set_role(parse_team(team), parse_user(user), :family))
     ["REVOKE", team, user] => :command(:set_role(parse_team(team), parse_user(user), none))
+    ["GAME", game, away, home, scorekeeper, limit, warn_at] => :command(
+      :schedule(
+        parse_game(game),
+        parse_fixture(away, home, scorekeeper, parse_pitch_limit(limit, warn_at)),
+      )
+    )
+    ["SCORER", game, user] => :command(:hand_over(parse_game(game), parse_user(user)))
+    ["PLAY", game, number, _, ..] =>
+      :command(:add_play(parse_game(game), parse_play(number, words[3..])))
     [word, ..] if is_command(word) => fail Rejection.args
     else => fail Rejection.unknown
   }
@@ -40,10 +61,35 @@ pub fn parse(line: [u8]) -> Request {
 
 fn is_command(word: Str) -> Bool {
   word is "PING" | "ROSTER" | "MEMBERS" | "ACCOUNT" | "TEAM" | "PLAYER" | "COACH" | "APPROVE"
-    | "REVOKE"
+    | "REVOKE" | "GAME" | "SCORER" | "PLAY" | "PLAYS" | "SHOW"
 }
 
 fn parse_user(word: Str) -> UserId { UserId.of(word) else fail Rejection.bad }
 fn parse_team(word: Str) -> TeamId { TeamId.of(word) else fail Rejection.bad }
+fn parse_game(word: Str) -> GameId { GameId.of(word) else fail Rejection.bad }
+fn parse_number(word: Str) -> Int { word.parse_digits(10) else fail Rejection.bad }
 fn parse_jersey(word: Str) -> Jersey { names.parse_jersey(word) else fail Rejection.bad }
 fn parse_name(words: [Str]) -> PlayerName { PlayerName.of(words.join(" ")) else fail Rejection.bad }
+
+fn parse_pitch_limit(limit_word: Str, warn_at_word: Str) -> PitchLimit {
+  (limit, warn_at) = (parse_number(limit_word), parse_number(warn_at_word))
+  if not (1 <= warn_at < limit) { fail Rejection.bad }
+  PitchLimit { warn_at, limit }
+}
+
+fn parse_fixture(away: Str, home: Str, scorekeeper: Str, pitch_limit: PitchLimit) -> Fixture {
+  if away == home { fail Rejection.bad }
+  Fixture {
+    away: parse_team(away),
+    home: parse_team(home),
+    scorekeeper: parse_user(scorekeeper),
+    pitch_limit,
+  }
+}
+
+fn parse_play(number: Str, codes: [Str]) -> Play {
+  Play {
+    number: PlayNumber.of(parse_number(number)) else fail Rejection.bad,
+    codes: codes.join(" "),
+  }
+}

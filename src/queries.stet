@@ -1,6 +1,7 @@
 // The requests that only read.
 import ./accounts { Caller }
 import ./protocol { Query }
+import ./scoreboard
 import ./state { State }
 
 // Returns the reply.
@@ -11,6 +12,9 @@ pub fn run(state: State, caller: Caller, query: Query) -> Text {
       listing(state.teams.roster(caller, team).map(((jersey, name)) => "{jersey} {name}"))
     :members(team) =>
       listing(state.teams.members(caller, team).map(((user, role)) => "{user} {role.name}"))
+    :plays(game) =>
+      listing(state.games.plays(caller, game).map(play => "{play.number} {play.codes}"))
+    :show(game) => listing(scoreboard.lines(state, caller, game))
   }
 }
 

@@ -2,9 +2,14 @@
 import server/saved_state
 import server/store
 import ./accounts { Accounts }
+import ./games { Games }
 import ./teams { Teams }
 
-pub type State { pub accounts: Accounts = Accounts.new(), pub teams: Teams = Teams.new() }
+pub type State {
+  pub accounts: Accounts = Accounts.new(),
+  pub teams: Teams = Teams.new(),
+  pub games: Games = Games.new(),
+}
 
 pub State is store.Tables
 

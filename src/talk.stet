@@ -9,6 +9,7 @@ import server/listener
 import server/rules
 import ./accounts { Caller }
 import ./commands
+import ./mistake { IllegalPlay }
 import ./protocol
 import ./queries
 import ./rejection { Rejection }
@@ -73,7 +74,14 @@ fn serve(edit connection: listener.Connection, caller: Caller) {
   loop {
     connection.mark_idle()  // A shutdown doesn't wait for a connection that is between requests.
     line = connection.read_line(max_line_size)
-    reply = respond(caller, line) catch Rejection(reason) { "ERR {reason.name}" }
+    reply = respond(caller, line) catch e {
+      match e {
+        Rejection(reason) => "ERR {reason.name}"
+        IllegalPlay(play) => play.reply()
+        else => fail e
+      }
+    }
+
     connection.send("{reply}\n")
   }
 }

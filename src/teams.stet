@@ -83,6 +83,10 @@ pub fn Teams.roster(self, caller: Caller, team: TeamId) -> List<(Jersey, PlayerN
   @players.all().under(team).map(row => (row.key().1, row.value().name))
 }
 
+pub fn Teams.jerseys(self, team: TeamId) -> Set<Jersey> {
+  Set.of(@players.all().under(team).map(row => row.key().1))
+}
+
 // ## Approvals
 
 // With none, this takes the person's approval away.

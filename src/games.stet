@@ -1,0 +1,104 @@
+// The schedule, and each game's plays as its scorekeeper wrote them. Nothing else about a game is
+// stored, since it's all worked out by replaying them.
+import server/store
+import ./accounts { Caller }
+import ./codes { Side }
+import ./game { Game }
+import ./mistake { IllegalPlay }
+import ./names { GameId, TeamId, UserId }
+import ./pitching { PitchLimit }
+import ./rejection { Rejection }
+import ./teams { Teams }
+
+// This limits a game's plays too. A real game has about 300 codes.
+pub const max_codes = 2_000
+
+pub type PlayNumber = Int where 1 <= it <= max_codes
+
+// One line of the scorebook, which holds any number of codes.
+pub data Play { number: PlayNumber, codes: Text }
+
+pub data Fixture { away: TeamId, home: TeamId, scorekeeper: UserId, pitch_limit: PitchLimit }
+  where away != home
+
+pub fn Fixture.team(self, side: Side) -> TeamId {
+  if side is :away { @away } else { @home }
+}
+
+pub fn Fixture.is_kept_by(self, caller: Caller) -> Bool {
+  caller is :person(user, _) and user == @scorekeeper
+}
+
+data Line { codes: Text }
+
+pub type Games {
+  fixtures: store.Table<GameId, Fixture> = store.Table(),
+  lines: store.Table<(GameId, PlayNumber), Line> = store.Table(),
+}
+
+pub Games is store.Tables
+
+pub fn Games.new() -> Games { Games {} }
+
+// ## The schedule
+
+pub fn Games.fixture(self, id: GameId) -> Fixture { @fixtures.get(id) else fail Rejection.no_game }
+
+pub fn Games.schedule(edit self, caller: Caller, id: GameId, fixture: Fixture) {
+  if caller is not :league { fail Rejection.denied }
+  if @fixtures.has(id) { fail Rejection.exists }
+  @fixtures.insert(id, fixture)
+}
+
+pub fn Games.hand_over(edit self, caller: Caller, id: GameId, scorekeeper: UserId) {
+  if caller is not :league { fail Rejection.denied }
+  @fixtures.put(id, Fixture { ..@fixture(id), scorekeeper })
+}
+
+// ## Plays
+
+pub fn Games.play_count(self, id: GameId) -> Int { @lines.count_under(id) }
+
+pub fn Games.plays(self, caller: Caller, id: GameId) -> List<Play> {
+  if not @fixture(id).is_kept_by(caller) and caller is not :league { fail Rejection.denied }
+  @all_plays(id)
+}
+
+fn Games.all_plays(self, id: GameId) -> List<Play> {
+  @lines.all().under(id).map(row => Play { number: row.key().1, codes: row.value().codes })
+}
+
+// The scorekeeper numbers each play, so one that's sent again after a lost reply is recognized.
+// Follow this with `replay`, which finds out whether the play was legal.
+pub fn Games.add_play(edit self, caller: Caller, id: GameId, play: Play) {
+  claim if succeeds {
+    caller is :person(user, _) and (old @fixtures).get(id)?.scorekeeper == user
+  }
+
+  claim if (old @lines).has((id, play.number)) { identical(self, old self) }
+
+  if not @fixture(id).is_kept_by(caller) { fail Rejection.denied }
+  if @lines.get((id, play.number)) is some(line) {
+    if line.codes != play.codes { fail Rejection.taken }
+    return
+  }
+
+  if play.number != @play_count(id) + 1 { fail Rejection.gap }
+  @lines.insert((id, play.number), Line { codes: play.codes })
+}
+
+pub fn Games.replay(self, id: GameId, league: Teams) -> Game {
+  fixture = @fixture(id)
+  var game = Game(fixture.pitch_limit, league.jerseys(fixture.away), league.jerseys(fixture.home))
+  var code_count = 0
+  for Play { number, codes: text } in @all_plays(id) {
+    for word in text.words() {
+      code_count += 1
+      if code_count > max_codes { fail Rejection.full }
+      code = codes.parse(word) else fail IllegalPlay { number, word, mistake: :misspelled }
+      game.apply(code) catch mistake { fail IllegalPlay { number, word, mistake } }
+    }
+  }
+
+  game
+}

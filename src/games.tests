@@ -1,0 +1,79 @@
+import ./helpers { League }
+
+test "the scoreboard shows each caller the players that they may see" {
+  var league = League.at_first_pitch()
+  league.play("HR 2B GO B B S")
+  totals = """
+    playing top 1 outs 1 count 2-1
+    plays 2
+    away owls turns 3 out 1 on_base 1 scored 1 left 0
+    home foxes turns 0 out 0 on_base 0 scored 0 left 0
+    """
+  owls = "batter owls 4\nrunner owls 2 base 2"
+  foxes = "pitcher foxes 9\npitches foxes 9 thrown 6"
+  expect league.send("gran", "SHOW g") == "OK 6\n{totals}\n{owls}"
+  expect league.send("uncle", "SHOW g") == "OK 6\n{totals}\n{foxes}"
+  expect league.send(each("sam", "league"), "SHOW g") == "OK 8\n{totals}\n{owls}\n{foxes}"
+
+  league.join("eve")
+  expect league.send("eve", "SHOW g") == "ERR denied"
+}
+
+test "a play that's sent twice counts once" {
+  var league = League.at_first_pitch()
+  for line in ["PLAY g 2 B S", "PLAY g 3 B", "PLAY g 2 B  S", "PLAY g 3 B"] {
+    league.ok("sam", line)
+  }
+
+  expect league.send("sam", "SHOW g").contains("count 2-1")
+  expect league.send("sam", "PLAYS g").ends_with("START\n2 B S\n3 B")
+}
+
+test "a play that can't have happened is refused whole" {
+  var league = League.at_first_pitch()
+  expect league.send("sam", "PLAY g 2 B 1B 2-3") == "ERR illegal 2 2-3 no_runner"
+  expect league.send("sam", "PLAY g 2 B 5B") == "ERR illegal 2 5B misspelled"
+  expect league.send("sam", "PLAY g 2 HP=10") == "ERR illegal 2 HP=10 not_on_roster"
+  expect league.send("sam", "SHOW g").contains("count 0-0\nplays 1\n")
+}
+
+test "the league can hand a game to another scorekeeper" {
+  var league = League.at_first_pitch()
+  league.ok("league", "SCORER g kim")
+  expect league.send("sam", "PLAY g 2 B") == "ERR denied"
+  league.ok("kim", "PLAY g 2 B")
+}
+
+test "a game holds 2,000 codes" {
+  var league = League.at_first_pitch()
+  league.play("F ".repeat(1_995))
+  expect league.send("sam", "PLAY g 3 F") == "ERR full"
+}
+
+test "a request about a game is told why it's rejected" {
+  var league = League.at_first_pitch()
+  for (user, line, rejection) in [
+    ("kim", "GAME h owls foxes kim 85 75", "denied"),
+    ("league", "GAME g owls foxes kim 85 75", "exists"),
+    ("league", "GAME h owls owls kim 85 75", "bad"),
+    ("league", "GAME h owls foxes kim 85 85", "bad"),
+    ("league", "GAME h owls foxes kim 85 0", "bad"),
+    ("league", "GAME h bats foxes kim 85 75", "no_team"),
+    ("league", "GAME h owls bats kim 85 75", "no_team"),
+    ("league", "GAME h owls foxes nobody 85 75", "no_account"),
+    ("kim", "SCORER g kim", "denied"),
+    ("league", "SCORER g nobody", "no_account"),
+    ("league", "SCORER h kim", "no_game"),
+    ("kim", "PLAY g 2 B", "denied"),
+    ("league", "PLAY g 2 B", "denied"),
+    ("sam", "PLAY h 1 B", "no_game"),
+    ("sam", "PLAY g 1 B", "taken"),
+    ("sam", "PLAY g 3 B", "gap"),
+    ("sam", "PLAY g 0 B", "bad"),
+    ("sam", "PLAY g 2", "args"),
+    ("gran", "PLAYS g", "denied"),
+    ("league", "PLAYS h", "no_game"),
+  ] {
+    expect league.send(user, line) == "ERR {rejection}"
+  }
+}

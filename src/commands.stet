@@ -1,13 +1,15 @@
 // The requests that write. Each edits a draft of the State, which is discarded if it's rejected.
 import codec
 import ./accounts { Caller }
+import ./names { GameId }
+import ./notices
 import ./protocol { Command }
 import ./rejection { Rejection }
 import ./state { State }
 
 // Returns the reply. Names are looked up after the caller's rights, so a stranger can't probe for
 // them.
-pub fn run(edit state: State, caller: Caller, command: Command) -> Text {
+pub fn run(edit state: State, caller: Caller, command: Command, now: Moment) -> Text {
   match command {
     :issue_token(user) => {
       if caller is not :league { fail Rejection.denied }
@@ -33,9 +35,15 @@ pub fn run(edit state: State, caller: Caller, command: Command) -> Text {
     }
     :add_play(game, play) => {
       state.games.add_play(caller, game, play)
-      _ = state.games.replay(game, state.teams)
+      publish(edit state, game, now)
     }
   }
 
   "OK"
+}
+
+// Replays a game whose plays have changed, and sends the differences.
+fn publish(edit state: State, id: GameId, now: Moment) {
+  game = state.games.replay(id, state.teams)
+  state.journal.publish(id, notices.of_game(id, state.games.fixture(id), game), now)
 }

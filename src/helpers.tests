@@ -71,6 +71,6 @@ pub fn League.ok(edit self, user: Str, line: Str) { expect @send(user, line) == 
 fn respond(edit state: State, caller: Caller, line: Str) -> Text {
   match protocol.parse(line) {
     :query(query) => queries.run(state, caller, query)
-    :command(command) => commands.run(edit state, caller, command)
+    :command(command) => commands.run(edit state, caller, command, Moment.epoch())
   }
 }

@@ -94,9 +94,9 @@ fn respond(caller: Caller, line: [u8]) -> Text {
       queries.run(state, caller, query)
     }
     :command(command) => {
-      database.change(rules.no_caller(), (state, _) => {
+      database.change(rules.no_caller(), (state, tx) => {
         if not state.accounts.is_signed_in(caller) { return none }
-        some(commands.run(edit state, caller, command))
+        some(commands.run(edit state, caller, command, tx.now))
       }) else fail SignedOut {}
     }
   }

@@ -1,0 +1,45 @@
+// A notice is one statement about a game. It's true for as long as replaying the game gives it.
+import ./game { Event, Game, Half }
+import ./games { Fixture }
+import ./names { GameId, TeamId }
+import ./news { News }
+
+// A notice doesn't say which play it came from, so it stays true when a correction only moves it
+// to another. `occurrence` counts from 1, and tells apart the same news twice in one half.
+pub data Notice { game: GameId, team: TeamId, half: Half?, news: News, occurrence: Int }
+
+pub fn of_game(id: GameId, fixture: Fixture, game: Game) -> List<Notice> {
+  var seen = Map<Event, Int>(), notices = List<Notice>()
+  for event in game.events() {
+    seen.increment(event)
+    Event { side, half, news } = event
+    notices.push(Notice { game: id, team: fixture.team(side), half, news, occurrence: seen[event] })
+  }
+
+  notices
+}
+
+// A notice that has gone out, and its number in the journal.
+pub data Posted { number: Int, notice: Notice }
+
+pub data Differences { withdrawn: List<Posted>, fresh: List<Notice> }
+
+// Compares what has been said of a game with what's true of it now.
+pub fn differences(standing: [Posted], truth: [Notice]) -> Differences {
+  // **Corrections.** Every notice that has become false is withdrawn, and no true one is.
+  claim every posted: Posted {
+    result.withdrawn.has(posted) == (standing.has(posted) and not truth.has(posted.notice))
+  }
+
+  // Everything that's true and hasn't been said is sent, and nothing else.
+  claim every notice: Notice {
+    result.fresh.has(notice)
+      == (truth.has(notice) and not standing.any(posted => posted.notice == notice))
+  }
+
+  (is_true, was_said) = (Set.of(truth), Set.of(standing.map(posted => posted.notice)))
+  Differences {
+    withdrawn: standing.filter(posted => not is_true.has(posted.notice)),
+    fresh: truth.filter(notice => not was_said.has(notice)),
+  }
+}

@@ -9,6 +9,12 @@ pub type TokenHash = [u8; 32]
 // Who a connection signed in as.
 pub type Caller = league | person(id: UserId, token_hash: TokenHash)
 
+// The league's own tokens belong to no account, so they can't follow anyone.
+pub fn Caller.user(self) -> UserId {
+  :person(id, _) = self else fail Rejection.denied
+  id
+}
+
 data Account { token_hash: TokenHash }
 data AccountIndexes { token_hash: store.Index<TokenHash> }
 

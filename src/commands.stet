@@ -20,9 +20,13 @@ pub fn run(edit state: State, caller: Caller, command: Command, now: Moment) -> 
     :add_team(team) => state.teams.add(caller, team)
     :name_player(team, jersey, name) => state.teams.name_player(caller, team, jersey, name)
     :set_role(team, user, role) => {
-      state.teams.set_role(caller, team, user, role)
+      state.teams.set_role(caller, team, user, role, state.journal.last_number())
       state.accounts.check_exists(user)
     }
+    :follow(team, topic) =>
+      state.teams.follow(caller.user(), team, topic, state.journal.last_number())
+    :unfollow(team, topic) =>
+      state.teams.unfollow(caller.user(), team, topic, state.journal.last_number())
     :schedule(game, fixture) => {
       state.games.schedule(caller, game, fixture)
       state.teams.check_exists(fixture.away)

@@ -1,10 +1,39 @@
-// One person's standing with one team.
+// One person's standing with one team: whether they're approved, and what they follow. This alone
+// decides what they're sent.
 import server/store
+import ./journal { Entry }
+import ./names { Jersey }
+import ./news { News }
+import ./rejection { Rejection }
+
+const max_follows = 1_000  // This counts those that have ended too.
 
 pub type Role = family | coach
 
+pub type Topic = player(Jersey) | lead | pitching
+
+fn Topic.includes(self, news: News) -> Bool {
+  match self {
+    :player(followed) => news is :player(jersey, _) and jersey == followed
+    :lead => news is :lead(_, _) | :final(_, _)
+    :pitching => news is :player(_, :near_limit(_, _) | :at_limit(_))
+  }
+}
+
+// The stretch of the journal in which a topic was followed. It's kept after it ends, since it says
+// who has to hear if a notice from that stretch is retracted.
+data Follow { topic: Topic, after: Int, through: Int? = none }
+
+fn Follow.is_open(self) -> Bool { @through is none }
+
+fn Follow.covers(self, number: Int, news: News) -> Bool {
+  @after < number and number <= (@through else number) and @topic.includes(news)
+}
+
 // The role is none for someone who isn't approved.
-pub type Membership { pub readonly role: Role? = none }
+pub type Membership { pub readonly role: Role? = none, follows: List<Follow> = [] }
+  // **Following.** Someone who isn't approved follows nothing.
+  claim @role is not none or @follows.all(follow => follow.through is not none)
 
 pub Membership is store.Row
 
@@ -12,4 +41,86 @@ pub fn Membership.new() -> Membership { Membership {} }
 
 pub fn Membership.is_approved(self) -> Bool { @role is not none }
 
-pub fn Membership.set_role(edit self, role: Role?) { @role = role }
+pub fn Membership.topics(self) -> List<Topic> {
+  @follows.filter(follow => follow.is_open()).map(follow => follow.topic)
+}
+
+// Whether the notice with this number was, or will be, addressed to this person.
+fn Membership.is_addressed(self, number: Int, news: News) -> Bool {
+  @follows.any(follow => follow.covers(number, news))
+}
+
+// ## Changes
+// In each of these, `now` is the number of the journal's last entry.
+
+// No change affects who the notices up to now were addressed to.
+spec fn keeps_the_past(before: Membership, after: Membership, now: Int) -> Bool {
+  every number: Int {
+    every news: News {
+      number > now or after.is_addressed(number, news) == before.is_addressed(number, news)
+    }
+  }
+}
+
+pub fn Membership.set_role(edit self, role: Role?, now: Int) {
+  claim @role == role
+  claim keeps_the_past(old self, self, now)
+
+  if role is none { @follows = @follows.map(follow => follow.ended(now)) }
+  @role = role
+}
+
+pub fn Membership.follow(edit self, topic: Topic, now: Int) {
+  claim succeeds
+    == (old @is_approved() and (old @is_following(topic) or old @follows.size < max_follows))
+  claim if succeeds { @is_following(topic) }
+  claim keeps_the_past(old self, self, now)
+
+  if not @is_approved() { fail Rejection.denied }
+  if @is_following(topic) { return }
+  if @follows.size >= max_follows { fail Rejection.full }
+  @follows.push(Follow { topic, after: now })
+}
+
+pub fn Membership.unfollow(edit self, topic: Topic, now: Int) {
+  claim not @is_following(topic)
+  claim keeps_the_past(old self, self, now)
+
+  @follows = @follows.map(follow => if follow.topic == topic { follow.ended(now) } else { follow })
+}
+
+fn Membership.is_following(self, topic: Topic) -> Bool {
+  @follows.any(follow => follow.is_open() and follow.topic == topic)
+}
+
+fn Follow.ended(self, now: Int) -> Follow { Follow { ..self, through: @through else now } }
+
+// ## Delivery
+
+pub type Delivery = nothing | number_only | in_full
+
+pub fn Membership.delivery(self, number: Int, entry: Entry) -> Delivery {
+  // **Privacy.** Only someone who is approved now is told what an entry says.
+  claim if result is not :nothing { (result is :in_full) == (@role is not none) }
+
+  addressed_at = if entry.kind is :retraction(original) { original } else { number }
+  if not @is_addressed(addressed_at, entry.notice.news) { return :nothing }
+  if @is_approved() { :in_full } else { :number_only }
+}
+
+// **Retractions.** A retraction goes to exactly the people whom its notice went to, whatever they
+// have followed or unfollowed since, and whether or not they're still approved.
+pub proof fn retraction_follows_notice(
+  then: Membership,
+  later: Membership,
+  sent: Int,
+  entry: Entry,
+  number: Int,
+  retraction: Entry,
+) {
+  require keeps_the_past(then, later, sent)
+  require entry.kind is not :retraction(_)
+  require retraction.kind == :retraction(sent) and retraction.notice == entry.notice
+
+  claim (later.delivery(number, retraction) is :nothing) == (then.delivery(sent, entry) is :nothing)
+}

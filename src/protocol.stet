@@ -1,6 +1,6 @@
 // Parses a line into a request. README.md lists the commands.
 import ./games { Fixture, Play, PlayNumber }
-import ./membership { Role }
+import ./membership { Role, Topic }
 import ./names { GameId, Jersey, PlayerName, TeamId, UserId }
 import ./pitching { PitchLimit }
 import ./rejection { Rejection }
@@ -11,6 +11,7 @@ pub type Query =
   | ping
   | roster(team: TeamId)
   | members(team: TeamId)
+  | follows
   | plays(game: GameId)
   | show(game: GameId)
 
@@ -19,6 +20,8 @@ pub type Command =
   | add_team(team: TeamId)
   | name_player(team: TeamId, jersey: Jersey, name: PlayerName)
   | set_role(team: TeamId, user: UserId, role: Role?)
+  | follow(team: TeamId, topic: Topic)
+  | unfollow(team: TeamId, topic: Topic)
   | schedule(game: GameId, fixture: Fixture)
   | hand_over(game: GameId, scorekeeper: UserId)
   | add_play(game: GameId, play: Play)
@@ -36,6 +39,7 @@ pub fn parse(line: [u8]) -> Request {
     ["PING"] => :query(:ping)
     ["ROSTER", team] => :query(:roster(parse_team(team)))
     ["MEMBERS", team] => :query(:members(parse_team(team)))
+    ["FOLLOWS"] => :query(:follows)
     ["PLAYS", game] => :query(:plays(parse_game(game)))
     ["SHOW", game] => :query(:show(parse_game(game)))
     ["ACCOUNT", user] => :command(:issue_token(parse_user(user)))
@@ -45,6 +49,8 @@ pub fn parse(line: [u8]) -> Request {
     ["COACH", team, user] => :command(:set_role(parse_team(team), parse_user(user), :coach))
     ["APPROVE", team, user] => :command(:set_role(parse_team(team), parse_user(user), :family))
     ["REVOKE", team, user] => :command(:set_role(parse_team(team), parse_user(user), none))
+    ["FOLLOW", team, topic] => :command(:follow(parse_team(team), parse_topic(topic)))
+    ["UNFOLLOW", team, topic] => :command(:unfollow(parse_team(team), parse_topic(topic)))
     ["GAME", game, away, home, scorekeeper, limit, warn_at] => :command(
       :schedule(
         parse_game(game),
@@ -61,7 +67,7 @@ pub fn parse(line: [u8]) -> Request {
 
 fn is_command(word: Str) -> Bool {
   word is "PING" | "ROSTER" | "MEMBERS" | "ACCOUNT" | "TEAM" | "PLAYER" | "COACH" | "APPROVE"
-    | "REVOKE" | "GAME" | "SCORER" | "PLAY" | "PLAYS" | "SHOW"
+    | "REVOKE" | "FOLLOW" | "UNFOLLOW" | "FOLLOWS" | "GAME" | "SCORER" | "PLAY" | "PLAYS" | "SHOW"
 }
 
 fn parse_user(word: Str) -> UserId { UserId.of(word) else fail Rejection.bad }
@@ -70,6 +76,22 @@ fn parse_game(word: Str) -> GameId { GameId.of(word) else fail Rejection.bad }
 fn parse_number(word: Str) -> Int { word.parse_digits(10) else fail Rejection.bad }
 fn parse_jersey(word: Str) -> Jersey { names.parse_jersey(word) else fail Rejection.bad }
 fn parse_name(words: [Str]) -> PlayerName { PlayerName.of(words.join(" ")) else fail Rejection.bad }
+
+fn parse_topic(word: Str) -> Topic {
+  match word {
+    "LEAD" => :lead
+    "PITCHING" => :pitching
+    else => :player(parse_jersey(word))
+  }
+}
+
+pub fn topic_word(topic: Topic) -> Text {
+  match topic {
+    :lead => "LEAD"
+    :pitching => "PITCHING"
+    :player(jersey) => "{jersey}"
+  }
+}
 
 fn parse_pitch_limit(limit_word: Str, warn_at_word: Str) -> PitchLimit {
   (limit, warn_at) = (parse_number(limit_word), parse_number(warn_at_word))

@@ -7,6 +7,7 @@ pub type Rejection =
   | exists   // Something already has that name.
   | no_account
   | no_team
+  | no_player
   | no_game
   | taken  // A different play already has that number.
   | gap    // The play before that one hasn't been sent.

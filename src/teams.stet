@@ -2,7 +2,7 @@
 // what that caller may do.
 import server/store
 import ./accounts { Caller }
-import ./membership { Membership, Role }
+import ./membership { Membership, Role, Topic }
 import ./names { Jersey, PlayerName, TeamId, UserId }
 import ./rejection { Rejection }
 
@@ -89,8 +89,16 @@ pub fn Teams.jerseys(self, team: TeamId) -> Set<Jersey> {
 
 // ## Approvals
 
-// With none, this takes the person's approval away.
-pub fn Teams.set_role(edit self, caller: Caller, team: TeamId, user: UserId, role: Role?) {
+// With none, this takes the person's approval away. `now` is the number of the journal's last
+// entry.
+pub fn Teams.set_role(
+  edit self,
+  caller: Caller,
+  team: TeamId,
+  user: UserId,
+  role: Role?,
+  now: Int,
+) {
   // **Approving.** Only the league and the team's own coaches change who is approved for it.
   claim if succeeds and caller is :person(id, _) { (old self).membership(id, team).role == :coach }
 
@@ -98,7 +106,7 @@ pub fn Teams.set_role(edit self, caller: Caller, team: TeamId, user: UserId, rol
   var membership = @membership(user, team)
   involves_a_coach = role == :coach or membership.role == :coach
   if involves_a_coach and caller is not :league { fail Rejection.denied }
-  membership.set_role(role)
+  membership.set_role(role, now)
   @memberships.put((user, team), membership)
 }
 
@@ -108,4 +116,22 @@ pub fn Teams.members(self, caller: Caller, team: TeamId) -> List<(UserId, Role)>
     .all_with_key(it => it.team, team)
     .to_list()
     .filter_map(((id, membership)) => membership.role.map(role => (id.0, role)))
+}
+
+// ## Following
+
+// This includes the teams that the person is no longer approved for.
+pub fn Teams.memberships_of(self, user: UserId) -> List<(TeamId, Membership)> {
+  @memberships.all().under(user).map(row => (row.key().1, row.value()))
+}
+
+pub fn Teams.follow(edit self, user: UserId, team: TeamId, topic: Topic, now: Int) {
+  var membership = @membership(user, team)
+  membership.follow(topic, now)
+  if topic is :player(jersey) and not @players.has((team, jersey)) { fail Rejection.no_player }
+  @memberships.put((user, team), membership)
+}
+
+pub fn Teams.unfollow(edit self, user: UserId, team: TeamId, topic: Topic, now: Int) {
+  _ = @memberships.update((user, team), membership => membership.unfollow(topic, now))
 }

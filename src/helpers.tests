@@ -1,6 +1,7 @@
 // A league in memory, for tests that send requests without a network or a disk.
 import ./accounts { Caller }
 import ./commands
+import ./feed { Page }
 import ./mistake { IllegalPlay }
 import ./protocol
 import ./queries
@@ -67,6 +68,28 @@ pub fn League.send(edit self, user: Str, line: Str) -> Text {
 }
 
 pub fn League.ok(edit self, user: Str, line: Str) { expect @send(user, line) == "OK" }
+
+// All that a listener would be sent after that entry.
+pub fn League.feed(self, user: Str, after: Int) -> Page {
+  var all = Page { text: "", through: after }
+  while feed.has_more(@state, user, all.through) {
+    next = feed.page(@state, user, all.through)
+    all = Page { text: all.text + next.text, through: next.through }
+  }
+
+  all
+}
+
+// The same, without the numbers and times.
+pub fn League.news(self, user: Str, after: Int = 0) -> Text {
+  @feed(user, after).text
+    .lines()
+    .map(line => {
+      (start, rest) = line.cut_text("Z ")
+      "{start.cut(' ').0} {rest else "(no words)"}"
+    })
+    .join("\n")
+}
 
 fn respond(edit state: State, caller: Caller, line: Str) -> Text {
   match protocol.parse(line) {

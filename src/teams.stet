@@ -83,6 +83,11 @@ pub fn Teams.roster(self, caller: Caller, team: TeamId) -> List<(Jersey, PlayerN
   @players.all().under(team).map(row => (row.key().1, row.value().name))
 }
 
+// This doesn't check who is asking, so use it only for a notice that may be delivered in full.
+pub fn Teams.player_name(self, team: TeamId, jersey: Jersey) -> PlayerName {
+  @players.get((team, jersey))?.name else panic("nobody is ever taken off a roster")
+}
+
 pub fn Teams.jerseys(self, team: TeamId) -> Set<Jersey> {
   Set.of(@players.all().under(team).map(row => row.key().1))
 }

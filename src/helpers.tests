@@ -93,6 +93,7 @@ pub fn League.news(self, user: Str, after: Int = 0) -> Text {
 
 fn respond(edit state: State, caller: Caller, line: Str) -> Text {
   match protocol.parse(line) {
+    :listen(_) => panic("only a connection can listen")
     :query(query) => queries.run(state, caller, query)
     :command(command) => commands.run(edit state, caller, command, Moment.epoch())
   }

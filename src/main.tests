@@ -1,5 +1,6 @@
 // These tests run the real main on a simulated network, disk and clock.
-import server/scenarios { checkpoint, power_loss, send_sigterm, start, write_bytes }
+import tasks
+import server/scenarios { checkpoint, close, power_loss, send_sigterm, start, wait, write_bytes }
 
 with scenarios
 
@@ -75,5 +76,118 @@ test "a shutdown doesn't wait for an idle client" {
     send_sigterm()
     expect since.exit_codes() == [0]
     expect checkpoint().at - since.at < 1000
+  })
+}
+
+// ## Listening
+
+fn ok(connection: Str, request: Str) { expect send(connection, request) == "OK" }
+
+// Leaves out each line's time.
+fn timeless(lines: Str) -> Text {
+  lines.lines()
+    .map(line => line.words().filter(word => not word.ends_with("Z")).join(" "))
+    .join("\n")
+}
+
+fn receive(connection: Str) -> Text {
+  timeless(write_bytes(connection, "", 1s).bytes().utf8_lossy())
+}
+
+data Tokens { sam: Text, gran: Text }
+
+// Sam has started a game, and Gran follows the Owls' third batter. The journal has three entries.
+fn with_game(scenario: fn(Tokens)) {
+  with_server(() => {
+    tokens = Tokens { sam: join("sam"), gran: join("gran") }
+    for team in ["owls", "foxes"] {
+      ok("league", "TEAM {team}")
+      for at, name in ["Ana", "Ben", "Mia"] { ok("league", "PLAYER {team} {at + 1} {name}") }
+    }
+
+    ok("league", "APPROVE owls gran")
+    ok("league", "GAME g owls foxes sam 85 75")
+    ok("gran", "FOLLOW owls 3")
+    ok("sam", "PLAY g 1 AWAY=1,2,3 HOME=1,2,3 AP=1 HP=1 START")
+    scenario(tokens)
+  })
+}
+
+const on_deck = "NOTICE 7 g owls on_deck (top 1) #3 Mia is on deck"
+const at_bat = "NOTICE 9 g owls at_bat (top 1) #3 Mia is up to bat"
+
+test "a listener is told at once, however long they've waited, and can still send requests" {
+  with_game(_ => {
+    expect send("gran", "LISTEN") == "OK 3"
+    ok("sam", "PLAY g 2 GO")
+    expect receive("gran") == on_deck
+
+    wait(1h, jumps: 2)
+    ok("sam", "PING")
+    wait(90m, jumps: 2)
+    ok("sam", "PLAY g 3 GO")
+    expect receive("gran") == at_bat
+    expect send("gran", "FOLLOWS") == "OK 1\nowls 3"
+  })
+}
+
+test "a listener hears about a team that they join later" {
+  with_game(_ => {
+    expect send("gran", "LISTEN") == "OK 3"
+    ok("league", "APPROVE foxes gran")
+    ok("gran", "FOLLOW foxes 1")
+    ok("sam", "PLAY g 2 B")
+    expect receive("gran") == "NOTICE 4 g foxes pitching (top 1) #1 Ana is pitching"
+  })
+}
+
+test "notices wait for someone who is offline, even through a power failure" {
+  with_game(tokens => {
+    close("gran")
+    ok("sam", "PLAY g 2 GO GO")
+    power_loss()
+    start([])
+
+    log_in("later", tokens.gran)
+    expect send("later", "LISTEN 11") == "ERR gap"
+    expect timeless(send("later", "LISTEN")) == "OK 10\n{on_deck}\n{at_bat}"
+    expect timeless(send("later", "LISTEN 7")) == "OK 10\n{at_bat}"
+  })
+}
+
+test "a listener stops hearing when their approval or their token is taken back" {
+  with_game(_ => {
+    expect send("league", "LISTEN") == "ERR denied"
+    expect send("gran", "LISTEN") == "OK 3"
+    ok("league", "REVOKE owls gran")
+    ok("sam", "PLAY g 2 GO GO")
+    expect receive("gran") == ""
+
+    _ = send("league", "ACCOUNT gran")
+    expect receive("gran") == "BYE signed_out"
+  })
+}
+
+test "when two devices send the same play number at once, it counts once" {
+  with_game(tokens => {
+    log_in("tablet", tokens.sam)
+    expect send("gran", "LISTEN") == "OK 3"
+    other = each("GO", "FO")
+    (first, second) = simulate(only: [], () => {
+      tasks.all(() => send("sam", "PLAY g 2 GO"), () => send("tablet", "PLAY g 2 {other}"))
+    })
+
+    expect [first, second].sorted() == [if other == "GO" { "OK" } else { "ERR taken" }, "OK"]
+    expect receive("gran") == on_deck
+  })
+}
+
+test "a follow that races with a revocation doesn't outlive it" {
+  with_game(_ => {
+    _ = simulate(only: [], () => {
+      tasks.all(() => send("gran", "FOLLOW owls LEAD"), () => send("league", "REVOKE owls gran"))
+    })
+
+    expect send("gran", "FOLLOWS") == "OK 0"
   })
 }

@@ -5,7 +5,7 @@ import ./names { GameId, Jersey, PlayerName, TeamId, UserId }
 import ./pitching { PitchLimit }
 import ./rejection { Rejection }
 
-pub type Request = query(Query) | command(Command)
+pub type Request = query(Query) | command(Command) | listen(after: Int)
 
 pub type Query =
   | ping
@@ -36,6 +36,8 @@ pub fn parse(line: [u8]) -> Request {
   text = line.utf8() else fail Rejection.bad
   words = text.words().list()
   match words[..] {
+    ["LISTEN"] => :listen(0)
+    ["LISTEN", after] => :listen(parse_number(after))
     ["PING"] => :query(:ping)
     ["ROSTER", team] => :query(:roster(parse_team(team)))
     ["MEMBERS", team] => :query(:members(parse_team(team)))
@@ -68,6 +70,7 @@ pub fn parse(line: [u8]) -> Request {
 fn is_command(word: Str) -> Bool {
   word is "PING" | "ROSTER" | "MEMBERS" | "ACCOUNT" | "TEAM" | "PLAYER" | "COACH" | "APPROVE"
     | "REVOKE" | "FOLLOW" | "UNFOLLOW" | "FOLLOWS" | "GAME" | "SCORER" | "PLAY" | "PLAYS" | "SHOW"
+    | "LISTEN"
 }
 
 fn parse_user(word: Str) -> UserId { UserId.of(word) else fail Rejection.bad }

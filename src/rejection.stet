@@ -10,5 +10,5 @@ pub type Rejection =
   | no_player
   | no_game
   | taken  // A different play already has that number.
-  | gap    // The play before that one hasn't been sent.
+  | gap    // The number is past the next play, or past the last notice.
   | full   // A quota is used up.

@@ -9,7 +9,9 @@ import server/listener
 import server/rules
 import ./accounts { Caller }
 import ./commands
+import ./feed
 import ./mistake { IllegalPlay }
+import ./names { UserId }
 import ./protocol
 import ./queries
 import ./rejection { Rejection }
@@ -30,10 +32,15 @@ pub const options: listener.Options = listener.Options {
 // The caller's token has been replaced since they signed in.
 data SignedOut {}
 
+// How far through the journal a listener has got.
+data Cursor { user: UserId, after: Int }
+data Session { caller: Caller, cursor: Cursor? = none }
+
 pub fn handle_connection(edit connection: listener.Connection, league_tokens: config.Tokens) {
   caller = sign_in(edit connection, league_tokens) else return
   connection.idle_timeout = signed_in_idle_timeout
-  serve(edit connection, caller) catch e {
+  var session = Session { caller }
+  serve(edit connection, edit session) catch e {
     match e {
       SignedOut(_) => connection.send("BYE signed_out\n")
       error.Error(failure) => {
@@ -70,11 +77,10 @@ fn sign_in(edit connection: listener.Connection, league_tokens: config.Tokens) -
   none
 }
 
-fn serve(edit connection: listener.Connection, caller: Caller) {
+fn serve(edit connection: listener.Connection, edit session: Session) {
   loop {
-    connection.mark_idle()  // A shutdown doesn't wait for a connection that is between requests.
-    line = connection.read_line(max_line_size)
-    reply = respond(caller, line) catch e {
+    line = next_request(edit connection, edit session)
+    reply = session.respond(line) catch e {
       match e {
         Rejection(reason) => "ERR {reason.name}"
         IllegalPlay(play) => play.reply()
@@ -86,24 +92,52 @@ fn serve(edit connection: listener.Connection, caller: Caller) {
   }
 }
 
-fn respond(caller: Caller, line: [u8]) -> Text {
-  match protocol.parse(line) {
-    :query(query) => {
-      state = database.state()
-      check_signed_in(state, caller)
-      queries.run(state, caller, query)
+// Waits for a line, and meanwhile sends a listener their feed.
+fn next_request(edit connection: listener.Connection, edit session: Session) -> List<u8> {
+  caller = session.caller
+  if edit session.cursor is some(cursor) {
+    connection.idle_timeout = forever  // TCP keepalive drops a listener who has gone.
+    loop {
+      page = feed.page(state_for(caller), cursor.user, cursor.after)
+      cursor.after = page.through
+      connection.send(page.text)
+
+      news = database.watch(state => {
+        not state.accounts.is_signed_in(caller) or feed.has_more(state, cursor.user, cursor.after)
+      })
+
+      connection.mark_idle()
+      return connection.read_line_or(max_line_size, news.key, () => news.is_due()) else continue
     }
-    :command(command) => {
-      database.change(rules.no_caller(), (state, tx) => {
-        if not state.accounts.is_signed_in(caller) { return none }
-        some(commands.run(edit state, caller, command, tx.now))
-      }) else fail SignedOut {}
+  }
+
+  connection.mark_idle()  // A shutdown doesn't wait for a connection that is between requests.
+  connection.read_line(max_line_size)
+}
+
+fn Session.respond(edit self, line: [u8]) -> Text {
+  caller = @caller
+  match protocol.parse(line) {
+    :query(query) => queries.run(state_for(caller), caller, query)
+    :command(command) => database.change(rules.no_caller(), (state, tx) => {
+      if not state.accounts.is_signed_in(caller) { return none }
+      some(commands.run(edit state, caller, command, tx.now))
+    }) else fail SignedOut {}
+    :listen(after) => {
+      last = state_for(caller).journal.last_number()
+      user = caller.user()
+      if after > last { fail Rejection.gap }
+      @cursor = Cursor { user, after }
+      "OK {last}"
     }
   }
 }
 
-fn check_signed_in(state: State, caller: Caller) {
+// The saved State, for a caller who is still signed in.
+fn state_for(caller: Caller) -> Frozen<State> {
+  state = database.state()
   if not state.accounts.is_signed_in(caller) { fail SignedOut {} }
+  state
 }
 
 pub fn send_goodbye(socket: net.Conn, reason: listener.EndReason) {

@@ -39,7 +39,11 @@ pub fn run(edit state: State, caller: Caller, command: Command, now: Moment) -> 
     }
     :add_play(game, play) => {
       state.games.add_play(caller, game, play)
-      publish(edit state, game, now)
+      publish(edit state, game, now, is_correction: false)
+    }
+    :fix_plays(game, plays) => {
+      for play in plays { state.games.fix_play(caller, game, play) }
+      publish(edit state, game, now, is_correction: true)
     }
   }
 
@@ -47,7 +51,12 @@ pub fn run(edit state: State, caller: Caller, command: Command, now: Moment) -> 
 }
 
 // Replays a game whose plays have changed, and sends the differences.
-fn publish(edit state: State, id: GameId, now: Moment) {
+fn publish(edit state: State, id: GameId, now: Moment, is_correction: Bool) {
   game = state.games.replay(id, state.teams)
-  state.journal.publish(id, notices.of_game(id, state.games.fixture(id), game), now)
+  fixture = state.games.fixture(id)
+  truth = notices.of_game(id, fixture, game)
+
+  // A correction mustn't make it sound as if a turn from innings ago were about to happen.
+  current = notices.heads_ups(fixture, game, truth)
+  state.journal.publish(id, truth, now, notice => is_correction and not current.has(notice))
 }

@@ -50,6 +50,7 @@ fn line(state: State, item: Item) -> Text {
 fn heading(number: Int, entry: Entry) -> Text {
   match entry.kind {
     :notice => "NOTICE {number}"
+    :amendment => "AMEND {number}"
     :retraction(original) => "RETRACT {number} {original}"
   }
 }

@@ -87,6 +87,18 @@ pub fn Games.add_play(edit self, caller: Caller, id: GameId, play: Play) {
   @lines.insert((id, play.number), Line { codes: play.codes })
 }
 
+// Plays keep their numbers, so one with no codes stands for a play that never happened. Follow this
+// with `replay` too.
+pub fn Games.fix_play(edit self, caller: Caller, id: GameId, play: Play) {
+  claim if succeeds {
+    caller is :person(user, _) and (old @fixtures).get(id)?.scorekeeper == user
+  }
+
+  if not @fixture(id).is_kept_by(caller) { fail Rejection.denied }
+  if not @lines.has((id, play.number)) { fail Rejection.no_play }
+  @lines.put((id, play.number), Line { codes: play.codes })
+}
+
 pub fn Games.replay(self, id: GameId, league: Teams) -> Game {
   fixture = @fixture(id)
   var game = Game(fixture.pitch_limit, league.jerseys(fixture.away), league.jerseys(fixture.home))

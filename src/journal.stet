@@ -9,7 +9,8 @@ import ./rejection { Rejection }
 // A real game has about 400 entries. This stops one scorekeeper from filling the server.
 const max_entries_per_game = 100_000
 
-pub type Kind = notice | retraction(of: Int)
+// An amendment is a notice about an earlier moment, which a correction has brought to light.
+pub type Kind = notice | amendment | retraction(of: Int)
 
 pub data Entry { kind: Kind, notice: Notice, time: Moment }
 
@@ -59,7 +60,13 @@ fn Journal.standing_in(self, game: GameId) -> List<Posted> {
 
 // Brings what has been said of a game into line with `truth`. The retractions go first, so that
 // nobody is left holding two notices that contradict each other.
-pub fn Journal.publish(edit self, game: GameId, truth: [Notice], time: Moment) {
+pub fn Journal.publish(
+  edit self,
+  game: GameId,
+  truth: [Notice],
+  time: Moment,
+  is_late: fn(Notice) -> Bool,
+) {
   changes = notices.differences(@standing_in(game), truth)
   for Posted { number, notice } in changes.withdrawn {
     @standing.remove((game, number))
@@ -67,7 +74,8 @@ pub fn Journal.publish(edit self, game: GameId, truth: [Notice], time: Moment) {
   }
 
   for notice in changes.fresh {
-    number = @append(Entry { kind: :notice, notice, time })
+    kind: Kind = if is_late(notice) { :amendment } else { :notice }
+    number = @append(Entry { kind, notice, time })
     @standing.insert((game, number), notice)
   }
 

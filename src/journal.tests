@@ -41,7 +41,10 @@ fn is_allowed(make_edit: fn(edit Journal)) -> Bool {
 }
 
 test "a notice can't be dropped without a retraction" {
-  expect is_allowed(journal => journal.publish("g", [], Moment.epoch()) catch _ { panic("full") })
+  expect is_allowed(journal => journal.publish("g", [], Moment.epoch(), _ => false) catch _ {
+    panic("full")
+  })
+
   expect not is_allowed(journal => journal.standing.remove(("g", 1)))
   expect not is_allowed(journal => journal.entries.remove(("owls", 1)))
 }

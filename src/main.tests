@@ -66,7 +66,7 @@ test "a mistyped request is told why, and a line that's too long ends the connec
     expect send("league", "HELLO") == "ERR unknown"
     expect send("league", "ACCOUNT") == "ERR args"
     expect send("league", "ACCOUNT Gran") == "ERR bad"
-    expect send("league", "x".repeat(4_097)) == "BYE too_long"
+    expect send("league", "x".repeat(16_385)) == "BYE too_long"
   })
 }
 
@@ -189,5 +189,25 @@ test "a follow that races with a revocation doesn't outlive it" {
     })
 
     expect send("gran", "FOLLOWS") == "OK 0"
+  })
+}
+
+// ## Corrections
+
+// This runs many times, each with a different fault inside `simulate`: a crash, a power loss, a
+// full disk or a failed sync, at each write and sync in turn.
+test "whatever fails, a correction is saved with its retractions or not at all, and OK means saved" {
+  with_game(tokens => {
+    ok("sam", "PLAY g 2 GO")
+    reply = simulate(() => send("sam", "FIX g 2 B"))
+
+    log_in("sam-again", tokens.sam)
+    log_in("gran-again", tokens.gran)
+    plays = send("sam-again", "PLAYS g")
+    heard = timeless(send("gran-again", "LISTEN"))
+    retraction = "RETRACT 10 7 g owls on_deck (top 1) #3 Mia is on deck"
+    was_saved = plays.ends_with("\n2 B") and heard == "OK 10\n{on_deck}\n{retraction}"
+    was_dropped = plays.ends_with("\n2 GO") and heard == "OK 7\n{on_deck}"
+    expect was_saved or (was_dropped and reply != "OK")
   })
 }

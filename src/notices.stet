@@ -19,6 +19,16 @@ pub fn of_game(id: GameId, fixture: Fixture, game: Game) -> List<Notice> {
   notices
 }
 
+// Those of a game's notices that say who is about to bat now.
+pub fn heads_ups(fixture: Fixture, game: Game, all: [Notice]) -> List<Notice> {
+  game.heads_ups().map(event => {
+    team = fixture.team(event.side)
+    all.last_where(
+      notice => notice.team == team and notice.half == event.half and notice.news == event.news
+    ) else panic("every heads-up is an event")
+  })
+}
+
 // A notice that has gone out, and its number in the journal.
 pub data Posted { number: Int, notice: Notice }
 

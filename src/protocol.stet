@@ -25,6 +25,7 @@ pub type Command =
   | schedule(game: GameId, fixture: Fixture)
   | hand_over(game: GameId, scorekeeper: UserId)
   | add_play(game: GameId, play: Play)
+  | fix_plays(game: GameId, plays: List<Play>)
 
 // Returns the token, if this line is a LOGIN.
 pub fn parse_login(line: [u8]) -> Text? {
@@ -62,6 +63,7 @@ pub fn parse(line: [u8]) -> Request {
     ["SCORER", game, user] => :command(:hand_over(parse_game(game), parse_user(user)))
     ["PLAY", game, number, _, ..] =>
       :command(:add_play(parse_game(game), parse_play(number, words[3..])))
+    ["FIX", game, _, ..] => :command(:fix_plays(parse_game(game), parse_fixes(words[2..])))
     [word, ..] if is_command(word) => fail Rejection.args
     else => fail Rejection.unknown
   }
@@ -70,7 +72,7 @@ pub fn parse(line: [u8]) -> Request {
 fn is_command(word: Str) -> Bool {
   word is "PING" | "ROSTER" | "MEMBERS" | "ACCOUNT" | "TEAM" | "PLAYER" | "COACH" | "APPROVE"
     | "REVOKE" | "FOLLOW" | "UNFOLLOW" | "FOLLOWS" | "GAME" | "SCORER" | "PLAY" | "PLAYS" | "SHOW"
-    | "LISTEN"
+    | "LISTEN" | "FIX"
 }
 
 fn parse_user(word: Str) -> UserId { UserId.of(word) else fail Rejection.bad }
@@ -117,4 +119,17 @@ fn parse_play(number: Str, codes: [Str]) -> Play {
     number: PlayNumber.of(parse_number(number)) else fail Rejection.bad,
     codes: codes.join(" "),
   }
+}
+
+// Each fix is a play's number and its new codes, and a `;` comes between two fixes.
+fn parse_fixes(words: [Str]) -> List<Play> {
+  var plays = List<Play>()
+  for fix in words.join(" ").split(';') {
+    parts = fix.words().list()
+    play = parse_play(parts.first() else fail Rejection.args, parts[1..])
+    if plays.any(other => other.number == play.number) { fail Rejection.bad }
+    plays.push(play)
+  }
+
+  plays
 }

@@ -14,8 +14,9 @@ pub fn run(state: State, caller: Caller, query: Query) -> Text {
     :members(team) =>
       listing(state.teams.members(caller, team).map(((user, role)) => "{user} {role.name}"))
     :follows => listing(follows(state, caller.user()))
-    :plays(game) =>
-      listing(state.games.plays(caller, game).map(play => "{play.number} {play.codes}"))
+    :plays(game) => listing(
+      state.games.plays(caller, game).map(play => Text("{play.number} {play.codes}".trim_end()))
+    )
     :show(game) => listing(scoreboard.lines(state, caller, game))
   }
 }

@@ -9,6 +9,7 @@ pub type Rejection =
   | no_team
   | no_player
   | no_game
+  | no_play
   | taken  // A different play already has that number.
   | gap    // The number is past the next play, or past the last notice.
   | full   // A quota is used up.

@@ -18,7 +18,7 @@ import ./rejection { Rejection }
 import ./state { database, State }
 
 const max_login_size = 256
-const max_line_size = 4_096
+const max_line_size = 16_384       // One FIX can rewrite every play of a real game.
 const signed_in_idle_timeout = 2h  // A scorekeeper may sit out a rain delay.
 
 pub const options: listener.Options = listener.Options {

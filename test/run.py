@@ -1,0 +1,146 @@
+#!/usr/bin/env python3
+"""Runs the built server on real sockets: a game with a crowd, the largest game, and a kill.
+
+The test runner sets PROGRAM and PORT, and starts this in an empty folder.
+"""
+import os
+import secrets
+import socket
+import subprocess
+import time
+
+PORT = int(os.environ["PORT"])
+LEAGUE_TOKEN = secrets.token_hex(16)
+CROWD = 300
+JERSEYS = range(1, 31)
+LINEUP = ",".join(map(str, JERSEYS))
+OPENING = f"AWAY={LINEUP} HOME={LINEUP} AP=1 HP=1 START"
+
+
+def start_server():
+    server = subprocess.Popen(
+        [os.environ["PROGRAM"], "--listen", f"127.0.0.1:{PORT}"],
+        env={**os.environ, "LEAGUE_TOKENS": f"office:{LEAGUE_TOKEN}"},
+        stdout=subprocess.PIPE,
+    )
+    assert server.stdout.readline().startswith(b"listening on "), "the server didn't start"
+    return server
+
+
+class Client:
+    def __init__(self, token):
+        self.socket = socket.create_connection(("127.0.0.1", PORT), timeout=60)
+        self.lines = self.socket.makefile(encoding="utf-8")
+        self.beliefs = {}
+        self.ok(f"LOGIN {token}")
+
+    def ask(self, request):
+        self.socket.sendall(request.encode() + b"\n")
+        return self.lines.readline().rstrip("\n")
+
+    def ok(self, request):
+        reply = self.ask(request)
+        assert reply.split(" ")[0] == "OK", f"{request[:60]} gave {reply}"
+        return reply[3:]
+
+    def listing(self, request):
+        return [self.lines.readline().rstrip("\n") for _ in range(int(self.ok(request)))]
+
+    def read_feed_to(self, ending):
+        """Reads as far as a notice that ends so, and returns the notices that still stand."""
+        while True:
+            kind, number, rest = self.lines.readline().rstrip("\n").split(" ", 2)
+            if kind == "RETRACT":
+                del self.beliefs[rest.split(" ")[0]]
+            else:
+                self.beliefs[number] = rest.split(" ", 1)[1]
+                if rest.endswith(ending):
+                    return list(self.beliefs.values())
+
+
+def timed(what, work):
+    began = time.monotonic()
+    work()
+    print(f"{what}: {time.monotonic() - began:.2f} s")
+
+
+def set_up(league):
+    for team in ["owls", "foxes"]:
+        league.ok(f"TEAM {team}")
+        for jersey in JERSEYS:
+            league.ok(f"PLAYER {team} {jersey} {'N' * 100}")
+    return league.ok("ACCOUNT sam")
+
+
+def add_fan(league, name, topics):
+    token = league.ok(f"ACCOUNT {name}")
+    league.ok(f"APPROVE owls {name}")
+    fan = Client(token)
+    for topic in topics:
+        fan.ok(f"FOLLOW owls {topic}")
+    fan.ok("LISTEN")
+    return token, fan
+
+
+def game_with_a_crowd(league, sam):
+    league.ok("GAME small owls foxes sam 85 75")
+    fans = [add_fan(league, f"fan{n}", ["LEAD"])[1] for n in range(CROWD)]
+    inning = "B S HR B B S F GO 1B B FO S S S".split()
+    for number, codes in enumerate([OPENING] + inning * 12 + ["END"], 1):
+        sam.ok(f"PLAY small {number} {codes}")
+    for fan in fans:
+        assert len(fan.read_feed_to("owls tie 6-6")) == 13  # The lead changes in every half.
+        fan.socket.shutdown(socket.SHUT_RDWR)
+
+
+def largest_game(sam):
+    sam.ok(f"PLAY big 1 {OPENING}")
+    sam.ok("PLAY big 2 SIDE")
+    for number in range(3, 1996):
+        sam.ok(f"PLAY big {number} 3B")
+    sam.ok("PLAY big 1996 END")
+    assert sam.ask("PLAY big 1997 B") == "ERR full"
+    assert len(sam.listing("PLAYS big")) == 1996
+
+
+def largest_corrections(sam):
+    # The game has 8,000 notices. Each of these gives every hit to the other team, and so adds
+    # 16,000 entries, until the sixth would go over the game's 100,000.
+    replies = [sam.ask(f"FIX big 2 {code}") for code in ["3B", "SIDE"] * 3]
+    assert replies == ["OK"] * 5 + ["ERR full"], replies
+
+
+def main():
+    server = start_server()
+    try:
+        league = Client(LEAGUE_TOKEN)
+        sam_token = set_up(league)
+        sam = Client(sam_token)
+        timed(f"a game with {CROWD} listeners", lambda: game_with_a_crowd(league, sam))
+
+        # Gran follows everything and reads none of it, which mustn't hold up the scorekeeper.
+        league.ok("GAME big owls foxes sam 85 75")
+        gran_token, _stalled = add_fan(league, "gran", [*JERSEYS, "LEAD"])
+        timed("the largest game", lambda: largest_game(sam))
+        timed("the largest corrections", lambda: largest_corrections(sam))
+
+        server.kill()
+        server.wait()
+        server = start_server()
+        board = Client(sam_token).listing("SHOW big")
+        assert board[2] == "away owls turns 1994 out 0 on_base 0 scored 1993 left 1", board
+
+        gran = Client(gran_token)
+        gran.ok("LISTEN")
+        for _ in range(3):  # Three of the corrections gave the Owls the game.
+            beliefs = gran.read_feed_to("owls win 1993-0")
+        assert sum(belief.endswith(" triples") for belief in beliefs) == 1994
+        assert sum(" final " in belief for belief in beliefs) == 1
+
+        server.terminate()
+        assert server.wait(10) == 0, "the server didn't stop cleanly"
+    finally:
+        server.kill()
+
+
+main()

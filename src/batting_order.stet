@@ -19,6 +19,8 @@ pub fn BattingOrder.next_turn(edit self) {
 // A lineup that changes during a game, for a substitute, a late arrival or an early leaver. If the
 // player who was due up is gone, whoever now has that slot is up.
 pub fn BattingOrder.changed_to(self, players: Lineup) -> BattingOrder {
+  claim result.players == players
+
   // Nobody loses their turn because someone else came or went.
   claim if players.has(@batter()) { result.batter() == @batter() }
 

@@ -100,6 +100,11 @@ fn Follow.ended(self, now: Int) -> Follow { Follow { ..self, through: @through e
 pub type Delivery = nothing | number_only | in_full
 
 pub fn Membership.delivery(self, number: Int, entry: Entry) -> Delivery {
+  // A notice goes to those who were following its topic when it was made, and to nobody else.
+  claim if entry.kind is not :retraction(_) {
+    (result is not :nothing) == @is_addressed(number, entry.notice.news)
+  }
+
   // **Privacy.** Only someone who is approved now is told what an entry says.
   claim if result is not :nothing { (result is :in_full) == (@role is not none) }
 

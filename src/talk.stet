@@ -27,6 +27,8 @@ pub const options: listener.Options = listener.Options {
   request_read_timeout: 30s,
   shutdown_timeout: 4s,
   files_per_connection: 0,
+  // A listener who has stopped reading holds a page of their feed.
+  memory_per_connection: 128 << 10,
 }
 
 // The caller's token has been replaced since they signed in.

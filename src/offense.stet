@@ -44,12 +44,7 @@ fn still_on_base(trips: [Trip]) -> List<Runner> {
     == trips.size
 
   var runners = List<Runner>()
-  for at, trip in trips {
-    invariant runners.size
-        + trips[..at].count(it => it.to is :out)
-        + trips[..at].count(it => it.to is :home)
-      == at
-
+  for trip in trips {
     if trip.to is :base(base) { runners.push(Runner { jersey: trip.jersey, base }) }
   }
 

@@ -15,3 +15,32 @@
 4. Every pitch counts against the child who threw it, and the warning comes before the limit.
 5. Only a game's scorekeeper can change it, and a play that's sent twice counts once.
 6. A play that got OK is never lost, and its notices wait for me while I'm offline.
+
+## Other rules
+- A follow starts from that moment. It brings no earlier notice, but does bring a later `AMEND`.
+- Taking back an approval ends the person's follows, and approving them again doesn't restore those.
+- Only the league names, demotes or revokes a coach. A coach counts as approved.
+- A scorekeeper needs no approval, and sees both teams' jersey numbers but no names. `SHOW` gives a
+  family both teams' totals, and only its own team's players.
+- A new token signs out every connection that used the old one.
+- A player is a team and a jersey, from 0 to 999 with no leading zero. Nobody is taken off a roster,
+  so a jersey that's given to another child keeps its followers, and old notices show the new name.
+- A heads-up (`due_up`, `on_deck`, `at_bat`) is retracted if a lineup change, `SIDE` or `END`
+  overtakes it before another pitch or move.
+- A game ends only at `END`, so a league can have any number of innings, a time limit or a mercy
+  rule. Runners still on base then are left on base.
+- A lineup has 2 to 30 players. When it changes, whoever was due up still is. If they've gone, it's
+  whoever has their slot, or the top of the order if that's gone too.
+- A batter whose turn is cut short by the end of a half leads off the next one, with a new count.
+- A batter who is still on base can't be pitched to until a pinch runner replaces them.
+- No run counts when there are two out and the batter strikes out, grounds out or flies out. On any
+  other third out, the scorekeeper judges, even on a force.
+- A pitch past the limit is recorded, not refused. An intentional walk is scored as its balls. There's
+  no code to start an extra inning with a runner on base.
+- The first run, each tie and each new leader is a lead change.
+- Quotas: a line has 16,384 bytes. A game has 2,000 codes and 100,000 notices and retractions. A person
+  can start 1,000 follows on each team. Past a quota, the request gets `ERR full`, or a long line `BYE
+  too_long`.
+- A connection has 30 seconds to sign in, and may then be silent for two hours, or forever if it
+  listens.
+- Nothing is ever deleted, so start each season with a new data folder.

@@ -1,2 +1,140 @@
 # Follow Your Young Ballplayer
-A TCP broker that turns a scorekeeper's play codes into notices for the players' families.
+A broker for youth baseball. A scorekeeper sends lineups and short play codes over TCP. The broker
+keeps the count, the runners, the batting orders and the pitch totals, and tells each family about
+the players and situations that it follows. When an earlier play is corrected, it replays the game
+and sends the differences.
+
+## Running it
+
+    stet release
+    LEAGUE_TOKENS=office:change-me-to-32-random-hex-digits out/main --listen 127.0.0.1:7070 --data data
+
+`LEAGUE_TOKENS` holds the league officials' `name:token` pairs, with commas between. The protocol is
+plain text, so put a TLS proxy in front of it before it leaves the machine.
+
+Open three connections, as with `nc 127.0.0.1 7070`. The league sets up a game with a limit of 85
+pitches and a warning at 75. Each `ACCOUNT` replies with that person's token.
+
+    LOGIN change-me-to-32-random-hex-digits
+    ACCOUNT sam
+    ACCOUNT gran
+    TEAM owls
+    PLAYER owls 3 Ana
+    PLAYER owls 7 Mia
+    TEAM foxes
+    PLAYER foxes 4 Ben
+    PLAYER foxes 9 Cy
+    APPROVE owls gran
+    GAME sat owls foxes sam 85 75
+
+Gran follows Mia:
+
+    LOGIN <gran's token>
+    FOLLOW owls 7
+    LISTEN
+
+Sam keeps score, and then finds that Mia's home run was a double:
+
+    LOGIN <sam's token>
+    PLAY sat 1 AWAY=3,7 HOME=4,9 AP=3 HP=9 START
+    PLAY sat 2 B S GO
+    PLAY sat 3 HR
+    FIX sat 3 2B
+
+Gran reads:
+
+    NOTICE 2 <time> sat owls on_deck (top 1) #7 Mia is on deck
+    NOTICE 6 <time> sat owls at_bat (top 1) #7 Mia is up to bat
+    NOTICE 8 <time> sat owls batted (top 1) #7 Mia hits a home run
+    NOTICE 12 <time> sat owls on_deck (top 1, time 2) #7 Mia is on deck
+    RETRACT 13 8 <time> sat owls batted (top 1) #7 Mia hits a home run
+    AMEND 16 <time> sat owls batted (top 1) #7 Mia doubles
+
+## The protocol
+A request is one line of words, and the first is `LOGIN token`. The reply is `OK …` or `ERR word`
+(src/rejection.stet explains the words), and a listing is `OK n` and then n lines. A rejected request
+changes nothing. `BYE reason` ends the connection. After `BYE down` or no reply, a write may have been
+saved, and it's safe to send a `PLAY` or a `FIX` again. Accounts, teams and games are named with up
+to 32 lower-case letters, digits and hyphens.
+
+| Who | Request | |
+|-|-|-|
+| The league | `ACCOUNT user` | Makes an account, or replaces its token |
+| | `TEAM team`, `COACH team user` | |
+| | `GAME game away home scorekeeper limit warn_at` | Schedules a game, with its pitch limit |
+| | `SCORER game user` | Changes its scorekeeper |
+| A coach, or the league | `PLAYER team jersey name` | Adds a player, or mends a name |
+| | `APPROVE team user`, `REVOKE team user`, `MEMBERS team` | |
+| Someone approved | `FOLLOW team topic`, `UNFOLLOW team topic` | A topic is a jersey, `LEAD` or `PITCHING` |
+| | `ROSTER team`, `SHOW game` | The league may too, and a scorekeeper may `SHOW` |
+| The scorekeeper | `PLAY game n codes…` | Adds play n, counting from 1 |
+| | `FIX game n codes… ; n codes…` | Replaces one or more plays. With no codes, it erases one |
+| | `PLAYS game` | The league may too |
+| Any account | `LISTEN`, `LISTEN n` | Replies with the latest number, and sends your feed from the start, or after number n |
+| | `FOLLOWS`, `PING` | |
+
+### The feed
+These lines come between replies. Their numbers rise, with gaps, so reconnect with `LISTEN` and the
+last one that you saw.
+
+| Line | Means |
+|-|-|
+| `NOTICE n time game team kind sentence` | This has just happened |
+| `AMEND n time game team kind sentence` | A correction shows that this happened earlier |
+| `RETRACT n m time game team kind sentence` | Number m was false |
+| `WITHHELD n`, `RETRACT n m` | The same, about a team that you're no longer approved for |
+
+A jersey gives the kinds `due_up`, `on_deck`, `at_bat`, `batted`, `scored`, `out`, `pitching`,
+`near_limit` and `at_limit`. `PITCHING` gives the last two for all of a team's pitchers. `LEAD` gives
+`lead` and `final`.
+
+### Play codes
+| Code | Means |
+|-|-|
+| `AWAY=3,7,12`, `HOME=…` | A batting order. Send all of it again for a substitute or a late arrival |
+| `AP=3`, `HP=9` | The away or the home pitcher |
+| `R1=5`, `R2=…`, `R3=…` | A pinch runner on that base |
+| `START`, `SIDE`, `END` | Play begins; a half ends early, as at a run limit; the game ends |
+| `B`, `S`, `F` | A ball, a strike, a foul. The broker calls walks and strikeouts |
+| `1B`, `2B`, `3B`, `HR` | A hit. Runners advance as far as the batter |
+| `HBP`, `E`, `FC` | Hit by a pitch, an error, a fielder's choice. Forced runners advance |
+| `GO`, `FO` | A ground out, a fly out. Runners hold |
+| `1-2`, `3-H`, `2X` | A move: the runner on that base advances, scores or is out. From `B`, it's the batter |
+
+Every code from `B` to `FO` is one pitch. Join moves to a pitch or to each other with `/`, as in
+`1B/2-H`, the double play `GO/1X`, the dropped third strike `S/B-1` or the double steal `1-2/2-3`.
+**On the play that makes the third out, a run counts only if it's written.**
+
+A `PLAY` or a `FIX` that would leave an impossible game gets `ERR illegal play code reason`
+(src/mistake.stet explains the reasons). If that names a later play, mend both in one `FIX`.
+
+## What's proved
+- A team's finished turns always equal its batters out, on base, scored and left on base, and they go
+  up by one just when a turn ends. Which of those a batter becomes is only tested.
+- A pitch that's accepted adds one to the total of the fielding team's pitcher, and no code changes
+  any other total. An alert is due exactly at the warning number and at the limit. Sending it is only
+  tested.
+- Comparing a replay with the notices that stand finds exactly those that are now false, and exactly
+  those that are new.
+- A retraction is addressed to exactly the people that its notice was, whatever they've followed or
+  unfollowed since, and even if their approval was taken back.
+- Someone who isn't approved for a team can't start following it, follows nothing there, and is never
+  cleared for the words of its notices. Only the league and the team's coaches change who is approved.
+- Only a game's scorekeeper can add or fix a play, and a `PLAY` whose number is in use changes no play.
+
+Those are about the functions that decide. That the commands and the feed call them rightly is only
+tested. Two more rules are checked on every write: a notice is never dropped without a retraction,
+and the journal of notices is never rewritten.
+
+The rest is only tested: the rules of baseball, which events a game gives, their words, who may see
+rosters and scoreboards, sign-in, and that confirmed plays survive crashes and disk faults. One test
+makes random plays, corrections and revocations, and compares what each family is left believing with
+a game that was scored right the first time. test/run.py runs 300 listeners and the largest game
+through the built server.
+
+## The layout of src/
+- **Baseball:** codes, running, offense, batting_order, pitching and game, which gives news.
+- **Notices:** notices compares a replay with the journal, membership decides who gets each entry,
+  and feed and wording make the lines.
+- **Stored data:** state holds accounts, teams, games and the journal.
+- **Requests:** talk handles a connection, protocol parses, and commands, queries and scoreboard answer.

@@ -22,6 +22,7 @@
 - Only the league names, demotes or revokes a coach. A coach counts as approved.
 - A scorekeeper needs no approval, and sees both teams' jersey numbers but no names. `SHOW` gives a
   family both teams' totals, and only its own team's players.
+- Only the league gets `ERR no_game`. Anyone else gets `ERR denied`, as for a game that isn't theirs.
 - A new token signs out every connection that used the old one.
 - A player is a team and a jersey, from 0 to 999 with no leading zero. Nobody is taken off a roster,
   so a jersey that's given to another child keeps its followers, and old notices show the new name.

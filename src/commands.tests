@@ -84,7 +84,7 @@ test "a FIX is told why it's rejected" {
     ("FIX g B", "bad"),
     ("FIX g 1 ; 1", "bad"),
     ("FIX g 2 B", "no_play"),
-    ("FIX h 1", "no_game"),
+    ("FIX h 1", "denied"),
   ] {
     expect league.send("sam", line) == "ERR {rejection}"
   }

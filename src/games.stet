@@ -44,6 +44,12 @@ pub fn Games.new() -> Games { Games {} }
 
 pub fn Games.fixture(self, id: GameId) -> Fixture { @fixtures.get(id) else fail Rejection.no_game }
 
+// Only the league is told that there's no such game. Anyone else gets the answer that they'd get
+// for a game that isn't theirs, so they can't probe for its name.
+pub fn Games.fixture_for(self, caller: Caller, id: GameId) -> Fixture {
+  if caller is :league { @fixture(id) } else { @fixtures.get(id) else fail Rejection.denied }
+}
+
 pub fn Games.schedule(edit self, caller: Caller, id: GameId, fixture: Fixture) {
   if caller is not :league { fail Rejection.denied }
   if @fixtures.has(id) { fail Rejection.exists }
@@ -60,7 +66,8 @@ pub fn Games.hand_over(edit self, caller: Caller, id: GameId, scorekeeper: UserI
 pub fn Games.play_count(self, id: GameId) -> Int { @lines.count_under(id) }
 
 pub fn Games.plays(self, caller: Caller, id: GameId) -> List<Play> {
-  if not @fixture(id).is_kept_by(caller) and caller is not :league { fail Rejection.denied }
+  fixture = @fixture_for(caller, id)
+  if not fixture.is_kept_by(caller) and caller is not :league { fail Rejection.denied }
   @all_plays(id)
 }
 
@@ -77,7 +84,7 @@ pub fn Games.add_play(edit self, caller: Caller, id: GameId, play: Play) {
 
   claim if (old @lines).has((id, play.number)) { identical(self, old self) }
 
-  if not @fixture(id).is_kept_by(caller) { fail Rejection.denied }
+  if not @fixture_for(caller, id).is_kept_by(caller) { fail Rejection.denied }
   if @lines.get((id, play.number)) is some(line) {
     if line.codes != play.codes { fail Rejection.taken }
     return
@@ -94,7 +101,7 @@ pub fn Games.fix_play(edit self, caller: Caller, id: GameId, play: Play) {
     caller is :person(user, _) and (old @fixtures).get(id)?.scorekeeper == user
   }
 
-  if not @fixture(id).is_kept_by(caller) { fail Rejection.denied }
+  if not @fixture_for(caller, id).is_kept_by(caller) { fail Rejection.denied }
   if not @lines.has((id, play.number)) { fail Rejection.no_play }
   @lines.put((id, play.number), Line { codes: play.codes })
 }

@@ -19,6 +19,15 @@ test "the scoreboard shows each caller the players that they may see" {
   expect league.send("eve", "SHOW g") == "ERR denied"
 }
 
+test "a stranger can't tell whether a game exists" {
+  var league = League.at_first_pitch()
+  league.join("eve")
+  game = each("g", "h")
+  for line in ["SHOW {game}", "PLAYS {game}", "PLAY {game} 2 B", "FIX {game} 1"] {
+    expect league.send("eve", line) == "ERR denied"
+  }
+}
+
 test "a play that's sent twice counts once" {
   var league = League.at_first_pitch()
   for line in ["PLAY g 2 B S", "PLAY g 3 B", "PLAY g 2 B  S", "PLAY g 3 B"] {
@@ -66,13 +75,14 @@ test "a request about a game is told why it's rejected" {
     ("league", "SCORER h kim", "no_game"),
     ("kim", "PLAY g 2 B", "denied"),
     ("league", "PLAY g 2 B", "denied"),
-    ("sam", "PLAY h 1 B", "no_game"),
+    ("sam", "PLAY h 1 B", "denied"),
     ("sam", "PLAY g 1 B", "taken"),
     ("sam", "PLAY g 3 B", "gap"),
     ("sam", "PLAY g 0 B", "bad"),
     ("sam", "PLAY g 2", "args"),
     ("gran", "PLAYS g", "denied"),
     ("league", "PLAYS h", "no_game"),
+    ("league", "SHOW h", "no_game"),
   ] {
     expect league.send(user, line) == "ERR {rejection}"
   }

@@ -8,7 +8,7 @@ import ./state { State }
 
 // The other team's families see a team's totals, and nothing about its players.
 pub fn lines(state: State, caller: Caller, id: GameId) -> List<Text> {
-  fixture = state.games.fixture(id)
+  fixture = state.games.fixture_for(caller, id)
   visible = Side.all.filter(side => {
     fixture.is_kept_by(caller) or state.teams.may_see(caller, fixture.team(side))
   })

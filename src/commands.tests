@@ -90,25 +90,33 @@ test "a FIX is told why it's rejected" {
   }
 }
 
-// ## Any game, with any corrections
+// ## Any games, with any corrections
 
 const words: List<Text> = [
   "B", "F F F", "1B", "2B", "HR", "GO", "GO GO", "1-2", "1X", "HP=8", "AWAY=2,1,7,4,5,6", "SIDE",
-  "END", "",
+  "END", "", "R1=7", "1B R1=9", "AP=2", "F F F F F F F F",
 ]
 
-const topics: List<Text> = ["1", "2", "LEAD"]
+// In both games, 1 and 9 are the starting pitchers, and 7 and 9 may be pinch runners.
+const topics: List<Text> = ["1", "2", "7", "9", "LEAD", "PITCHING"]
 
-type Word = Int where 0 <= it < 14
-type Topic = Int where 0 <= it < 3
+// The Owls are away in game g, and at home in game h.
+type Match = g | h
+type Club = owls | foxes
+type Word = Int where 0 <= it < 18
+type Topic = Int where 0 <= it < 6
+
+// New codes for the play that's `back` from the last.
+data Fix { back: Int, word: Word } where 0 <= back <= 3
+type Fixes = List<Fix> where 1 <= it.size <= 3
 
 type Step =
-  | play(Word)
-  | fix(back: Topic, word: Word)
-  | follow(Topic)
-  | unfollow(Topic)
-  | revoke
-  | approve
+  | play(Match, Word)
+  | fix(Match, Fixes)
+  | follow(Club, Topic)
+  | unfollow(Club, Topic)
+  | revoke(Club)
+  | approve(Club)
 
 // What a family believes, going only by the lines that it was sent.
 type Reader { after: Int = 0, beliefs: Map<Text, Text> = Map() }
@@ -125,6 +133,10 @@ fn Reader.catch_up(edit self, league: League, user: Str) -> List<Text> {
         @beliefs[number] = parts[3..].join(" ")
         fresh.push(@beliefs[number])
       }
+      ["WITHHELD", number] => {
+        @beliefs[number] = "withheld"
+        fresh.push("withheld")
+      }
       ["RETRACT", _, original, ..] => expect @beliefs.swap_remove(original) is not none
       else => panic("an unexpected line")
     }
@@ -135,53 +147,170 @@ fn Reader.catch_up(edit self, league: League, user: Str) -> List<Text> {
 
 fn league_where_kim_follows_all() -> League {
   var league = League.scheduled()
-  for topic in topics { league.ok("kim", "FOLLOW owls {topic}") }
+  league.ok("league", "GAME h foxes owls sam 10 8")
+  league.ok("league", "COACH foxes kim")
+  league.ok("kim", "APPROVE foxes gran")
+  for club in Club.all {
+    league.ok("kim", "FOLLOW {club.name} LEAD")
+    for jersey in 1..=9 { league.ok("kim", "FOLLOW {club.name} {jersey}") }
+  }
+
   league
 }
 
-// What Kim would have heard if the plays had been right the first time, and sent all at once.
-fn truth_of(edit league: League, start: League) -> List<Text> {
+// What Kim would have heard of a game if these plays had been right the first time, and sent all
+// at once. It's none if they're impossible.
+fn truth_of(start: League, game: Match, plays: [Text]) -> List<Text>? {
   var clean = copy start, reader = Reader {}
-  plays = league.send("sam", "PLAYS g").lines()
-  clean.play(plays[1..].map(line => line.cut(' ').1 else "").join(" "))
+  if clean.send("sam", "PLAY {game.name} 1 {plays.join(" ")}") != "OK" { return none }
   reader.catch_up(clean, "kim")
 }
 
-fn topic_of(notice: Str) -> Text {
-  if notice.cut('#').1 is some(rest) { rest.cut(' ').0 } else { "LEAD" }
+// The follows that bring this notice, each as a team and a topic.
+fn follows_for(notice: Str) -> List<Text> {
+  [_, team, kind, ..] = notice.words().list() else panic("a notice has more words")
+  jersey = (notice.cut('#').1 else return ["{team} LEAD"]).cut(' ').0
+  if kind is "near_limit" | "at_limit" {
+    ["{team} {jersey}", "{team} PITCHING"]
+  } else {
+    ["{team} {jersey}"]
+  }
 }
 
-test "nobody is left believing anything false, and followers miss nothing" (steps: List<Step>) {
-  start = league_where_kim_follows_all()
-  var league = copy start, kim = Reader {}, gran = Reader {}
-  var is_approved = true, followed = Set<Text>()
-  league.play(helpers.opening)
-  _ = kim.catch_up(league, "kim")
-  for step in [Step.follow(0), Step.play(2), Step.play(4)] + steps {
-    count = league.state.games.play_count("g")
-    match step {
-      :play(word) => _ = league.send("sam", "PLAY g {count + 1} {words[word]}")
-      :fix(back, word) => _ = league.send("sam", "FIX g {max(count - back, 2)} {words[word]}")
-      :follow(topic) => {
-        expect (league.send("gran", "FOLLOW owls {topics[topic]}") == "OK") == is_approved
-        if is_approved { followed.add(topics[topic]) }
-      }
-      :unfollow(topic) => {
-        league.ok("gran", "UNFOLLOW owls {topics[topic]}")
-        followed.swap_remove(topics[topic])
-      }
-      :revoke | :approve => {
-        is_approved = step is :approve
-        league.ok("kim", if is_approved { "APPROVE owls gran" } else { "REVOKE owls gran" })
-        if not is_approved { followed.clear() }
-      }
-    }
+// A league, beside a plain account of what it should hold.
+type Season {
+  start: League,
+  league: League,
+  plays: [List<Text>; 2] = [[], []],
+  truths: [List<Text>; 2] = [[], []],
+  approved: Set<Club> = Set.of(Club.all),
+  followed: Set<Text> = Set(),
+  kim: Reader = Reader {},
+  gran: Reader = Reader {},
+}
 
-    truth = truth_of(edit league, start)
-    if not is_approved { expect not league.feed("gran", 0).text.contains("owls") }
-    news = kim.catch_up(league, "kim")
-    expect kim.beliefs.values().sorted() == truth.sorted()
-    expect gran.catch_up(league, "gran") == news.filter(notice => followed.has(topic_of(notice)))
-    expect gran.beliefs.values().all(belief => truth.has(belief))
+fn Season.new() -> Season {
+  start = league_where_kim_follows_all()
+  var season = Season { league: copy start, start: copy start }
+  for game in Match.all { season.play(game, helpers.opening) }
+  _ = season.kim.catch_up(season.league, "kim")
+  season
+}
+
+// Sends a line that would leave the game with these plays. It's accepted just if they're possible.
+fn Season.score(edit self, game: Match, line: Str, plays: [Text]) {
+  reply = @league.send("sam", line)
+  if truth_of(@start, game, plays) is some(truth) {
+    expect reply == "OK"
+    @plays[Int(game)] = plays
+    @truths[Int(game)] = truth
+  } else {
+    expect reply.starts_with("ERR illegal ")
   }
+}
+
+fn Season.play(edit self, game: Match, codes: Text) {
+  plays = @plays[Int(game)] + [codes]
+  line = "PLAY {game.name} {plays.size} {codes}"
+  if codes == "" {
+    expect @league.send("sam", line) == "ERR args"
+  } else {
+    @score(game, line, plays)
+  }
+}
+
+fn Season.fix(edit self, game: Match, fixes: [Fix]) {
+  var plays = copy @plays[Int(game)], changes = Map<Int, Text>()
+  for fix in fixes {
+    number = max(plays.size - fix.back, 1)
+    kept = if number == 1 { helpers.opening } else { "" }
+    plays[number - 1] = "{kept} {words[fix.word]}".trim()
+    changes[number] = "{number} {plays[number - 1]}"
+  }
+
+  @score(game, "FIX {game.name} {changes.values().join(" ; ")}", plays)
+}
+
+fn Season.take_step(edit self, step: Step) {
+  match step {
+    :play(game, word) => @play(game, words[word])
+    :fix(game, fixes) => @fix(game, fixes)
+    :follow(club, topic) => {
+      follow = "{club.name} {topics[topic]}"
+      expect (@league.send("gran", "FOLLOW {follow}") == "OK") == @approved.has(club)
+      if @approved.has(club) { @followed.add(follow) }
+    }
+    :unfollow(club, topic) => {
+      follow = "{club.name} {topics[topic]}"
+      @league.ok("gran", "UNFOLLOW {follow}")
+      @followed.swap_remove(follow)
+    }
+    :revoke(club) => {
+      @league.ok("kim", "REVOKE {club.name} gran")
+      @approved.swap_remove(club)
+      @followed.retain(follow => not follow.starts_with(club.name))
+    }
+    :approve(club) => {
+      @league.ok("kim", "APPROVE {club.name} gran")
+      @approved.add(club)
+    }
+  }
+}
+
+fn Season.check(edit self) {
+  for game in Match.all {
+    saved = @league.send("sam", "PLAYS {game.name}").lines()
+    expect saved[1..].map(line => Text(line.cut(' ').1 else "")) == @plays[Int(game)]
+  }
+
+  truth = @truths[0] + @truths[1]
+  news = @kim.catch_up(@league, "kim")
+  expect @kim.beliefs.values().sorted() == truth.sorted()
+  expect @gran.catch_up(@league, "gran")
+    == news.filter(it => @followed.has_any(Set.of(follows_for(it))))
+  expect @gran.beliefs.values().all(belief => truth.has(belief))
+
+  // A device of Gran's that has been offline all along ends up with the same notices.
+  var offline = Reader {}
+  _ = offline.catch_up(@league, "gran")
+  expect offline.beliefs.keys().sorted() == @gran.beliefs.keys().sorted()
+  for club in Club.all {
+    if not @approved.has(club) { expect not @league.feed("gran", 0).text.contains(club.name) }
+  }
+}
+
+// Gran hears of a batter, their pinch runner, a pitcher and the pitching, so any correction that
+// comes next may take something back.
+const warm_up: List<Step> = [
+  :follow(:owls, 0),
+  :follow(:owls, 2),
+  :follow(:foxes, 3),
+  :follow(:owls, 5),
+  :play(:g, 2),
+  :play(:h, 17),
+  :play(:g, 14),
+  :play(:g, 4),
+]
+
+test "nobody is left believing anything false, and followers miss nothing" (steps: List<Step>) {
+  var season = Season.new()
+  for step in warm_up + steps {
+    season.take_step(step)
+    season.check()
+  }
+}
+
+test "one FIX can take back a pinch runner's run, and leaves another game's notices alone" {
+  var season = Season.new()
+  for step in warm_up {
+    season.take_step(step)
+    season.check()
+  }
+
+  before = season.league.now()
+  season.fix(:g, [Fix { back: 1, word: 13 }, Fix { back: 0, word: 0 }])
+  season.check()
+  expect season.league.news("gran", before) == "RETRACT g owls scored (top 1) #7 Owl7 scores"
+  expect season.gran.beliefs.values()
+    .has("h owls near_limit (top 1) #9 Owl9 has thrown 8 of 10 pitches")
 }

@@ -74,14 +74,60 @@ fn Game.team_to_edit(edit self, side: Side) -> edit Team {
   if side is :away { @away } else { @home }
 }
 
+// **The bases.** Only the team at bat has anyone on base, only while the game is being played, and
+// never two on one base. A half never goes on after its third out.
+pub spec fn Game.is_sound(self) -> Bool {
+  @team(@half.batting.other()).offense.runners.is_empty()
+    and (@phase is :playing or @at_bat().runners.is_empty())
+    and running.are_in_order(@at_bat().runners)
+    and 0 <= @outs <= 2
+}
+
+spec fn Game.at_bat(self) -> Offense { @team(@half.batting).offense }
+
 // If this fails, discard the game, since it may have been partly changed.
 pub fn Game.apply(edit self, code: Code) {
+  proved require @is_sound()
+
+  claim if succeeds { @is_sound() }
+
+  // **The columns.** The team at bat gains just the outs and the runs that the code stands for.
+  claim if succeeds {
+    after = @team(old @half.batting).offense
+    after.outs == old @at_bat().outs + outs_made(old self, code)
+      and after.runs == old @at_bat().runs + runs_scored(old self, code)
+  }
+
+  // A half ends just at its third out or at SIDE, and only that or END leaves anyone on base.
+  claim if succeeds {
+    (@half != old @half) == (code is :end_half or old @outs + outs_made(old self, code) == 3)
+  }
+
+  claim if succeeds {
+    if @half == old @half {
+      @outs == old @outs + outs_made(old self, code)
+    } else {
+      @outs == 0 and @half.batting != old @half.batting
+    }
+  }
+
+  claim if succeeds { (@phase is :final) == (code is :end_game) }
+  claim if succeeds and @half == old @half and @phase is not :final {
+    @at_bat().left_on_base == old @at_bat().left_on_base
+  }
+
+  // Nothing happens to the totals of the team in the field.
+  claim if succeeds {
+    fielding = old @half.batting.other()
+    @team(fielding).offense == (old self).team(fielding).offense
+  }
+
   // **Turns.** A team's turns go up by one when its batter finishes one, and at no other time.
   claim if succeeds {
     every side: Side {
       @team(side).offense.turns
         == (old self).team(side).offense.turns
-          + if side == old @half.batting and finishes_turn(old self, code) { 1 } else { 0 }
+          + if side == old @half.batting and ending(old self, code) is not none { 1 } else { 0 }
     }
   }
 
@@ -143,10 +189,30 @@ pub fn Game.apply(edit self, code: Code) {
   }
 }
 
-spec fn finishes_turn(game: Game, code: Code) -> Bool {
-  code is :pitch(:ends_turn(_), _)
-    or (code is :pitch(:ball, _) and game.balls == 3)
-    or (code is :pitch(:strike, _) and game.strikes == 2)
+// How the batter's turn ends at this code, if it does.
+spec fn ending(game: Game, code: Code) -> Outcome? {
+  match code {
+    :pitch(:ends_turn(outcome), _) => outcome
+    :pitch(:ball, _) if game.balls == 3 => :walk
+    :pitch(:strike, _) if game.strikes == 2 => :strikeout
+    else => none
+  }
+}
+
+spec fn outs_made(game: Game, code: Code) -> Int {
+  match code {
+    :pitch(_, moves) | :running(moves) =>
+      running.outs_made(game.at_bat().runners, ending(game, code), moves)
+    else => 0
+  }
+}
+
+spec fn runs_scored(game: Game, code: Code) -> Int {
+  match code {
+    :pitch(_, moves) | :running(moves) =>
+      running.runs_scored(game.at_bat().runners, ending(game, code), moves, game.outs)
+    else => 0
+  }
 }
 
 spec fn is_pitch_by(game: Game, code: Code, side: Side, jersey: Jersey) -> Bool {
@@ -166,6 +232,8 @@ fn Game.check_phase(self, code: Code) {
 fn is_ready(team: Team) -> Bool { team.order is not none and team.staff.pitcher is not none }
 
 fn Game.throw(edit self, pitch: Pitch, moves: [Move]) {
+  proved require running.are_in_order(@at_bat().runners)
+
   side = @half.batting
   jersey = @team(side).batting_order().batter()
   if @team(side).offense.is_on_base(jersey) { fail Mistake.already_on_base }
@@ -203,6 +271,8 @@ fn Game.end_turn(edit self) {
 }
 
 fn Game.run_bases(edit self, batter: Batter?, moves: [Move]) {
+  proved require running.are_in_order(@at_bat().runners)
+
   outs = @outs
   leader_before = @leader()
   trips = @team_to_edit(@half.batting).offense.advance(batter, moves, outs)

@@ -107,6 +107,8 @@ pub fn Games.fix_play(edit self, caller: Caller, id: GameId, play: Play) {
 }
 
 pub fn Games.replay(self, id: GameId, league: Teams) -> Game {
+  claim if succeeds { result.is_sound() }
+
   fixture = @fixture(id)
   var game = Game(fixture.pitch_limit, league.jerseys(fixture.away), league.jerseys(fixture.home))
   var code_count = 0

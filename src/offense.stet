@@ -23,12 +23,23 @@ pub fn Offense.is_on_base(self, jersey: Jersey) -> Bool {
 
 // Plays out one code, and returns what became of everyone. `outs` is the outs in this half inning.
 pub fn Offense.advance(edit self, batter: Batter?, moves: [Move], outs: Int) -> List<Trip> {
+  proved require running.are_in_order(@runners)
+
   claim if succeeds {
     @turns == old @turns + if batter is none { 0 } else { 1 }
   }
 
   claim if succeeds { @outs == old @outs + result.count(trip => trip.to is :out) }
-  claim if succeeds { @runs == old @runs + result.count(trip => trip.to is :home) }
+  claim if succeeds {
+    @outs == old @outs + running.outs_made(old @runners, batter?.outcome, moves)
+  }
+
+  claim if succeeds {
+    @runs == old @runs + running.runs_scored(old @runners, batter?.outcome, moves, outs)
+  }
+
+  claim if succeeds { outs + @outs - old @outs <= 3 }
+  claim if succeeds and outs + @outs - old @outs < 3 { running.are_in_order(@runners) }
   claim @left_on_base == old @left_on_base
 
   trips = running.plan(@runners, batter, moves, outs)
@@ -42,9 +53,16 @@ pub fn Offense.advance(edit self, batter: Batter?, moves: [Move], outs: Int) -> 
 fn still_on_base(trips: [Trip]) -> List<Runner> {
   claim result.size + trips.count(trip => trip.to is :out) + trips.count(trip => trip.to is :home)
     == trips.size
+  claim if running.nobody_passes(trips) { running.are_in_order(result) }
 
   var runners = List<Runner>()
-  for trip in trips {
+  for at, trip in trips {
+    invariant every runner in runners {
+      any i in 0..at { trips[i].to == :base(runner.base) }
+    }
+
+    invariant if running.nobody_passes(trips) { running.are_in_order(runners) }
+
     if trip.to is :base(base) { runners.push(Runner { jersey: trip.jersey, base }) }
   }
 
@@ -53,6 +71,9 @@ fn still_on_base(trips: [Trip]) -> List<Runner> {
 
 // The pinch runner takes over the turn, so whatever becomes of them is counted for it.
 pub fn Offense.replace_runner(edit self, base: Base, jersey: Jersey) {
+  claim identical(self, Offense { ..old self, runners: @runners })
+  claim if running.are_in_order(old @runners) { running.are_in_order(@runners) }
+
   if @is_on_base(jersey) { fail Mistake.already_on_base }
   at = @runners.find_where(runner => runner.base == base) else fail Mistake.no_runner
   @runners[at].jersey = jersey

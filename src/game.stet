@@ -143,6 +143,11 @@ pub fn Game.apply(edit self, code: Code) {
     }
   }
 
+  // **Alerts.** The pitch that reaches the warning number or the limit makes an event for that
+  // pitcher, and no later code takes an event out of the history.
+  claim if succeeds { (old @history).is_prefix_of(@history) }
+  claim if succeeds and code is :pitch(_, _) { has_alerts(self, old @half) }
+
   @check_phase(code)
   match code {
     :lineup(side, players) => {
@@ -213,6 +218,17 @@ spec fn runs_scored(game: Game, code: Code) -> Int {
       running.runs_scored(game.at_bat().runners, ending(game, code), moves, game.outs)
     else => 0
   }
+}
+
+// Whether the history has the alert, if any, that the last pitch of this half called for.
+spec fn has_alerts(game: Game, half: Half) -> Bool {
+  side = half.batting.other()
+  jersey = game.team(side).staff.pitcher else return false
+  thrown = game.team(side).staff.thrown_by(jersey)
+  PitchLimit { warn_at, limit } = game.pitch_limit
+  warning = Event { side, half, news: :player(jersey, :near_limit(warn_at, limit)) }
+  stop = Event { side, half, news: :player(jersey, :at_limit(limit)) }
+  (thrown != warn_at or game.history.has(warning)) and (thrown != limit or game.history.has(stop))
 }
 
 spec fn is_pitch_by(game: Game, code: Code, side: Side, jersey: Jersey) -> Bool {
@@ -295,7 +311,11 @@ fn Game.end_half(edit self) {
 // ## Events
 
 // Everything that's true to say of the game so far, in order.
-pub fn Game.events(self) -> List<Event> { @history + @unconfirmed_heads_ups() }
+pub fn Game.events(self) -> List<Event> {
+  claim @history.is_prefix_of(result)
+
+  @history + @unconfirmed_heads_ups()
+}
 
 // Who is about to bat. These go out at once, but join the history only when play goes on. So if a
 // pinch hitter or the end of the game comes first, they stop being events, and are withdrawn.

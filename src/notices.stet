@@ -9,6 +9,10 @@ import ./news { News }
 pub data Notice { game: GameId, team: TeamId, half: Half?, news: News, occurrence: Int }
 
 pub fn of_game(id: GameId, fixture: Fixture, game: Game) -> List<Notice> {
+  // Each event becomes one notice, for the team that it's about.
+  claim result.size == game.events().size
+  claim every at, event in game.events() { result[at].states(id, fixture, event) }
+
   var seen = Map<Event, Int>(), notices = List<Notice>()
   for event in game.events() {
     seen.increment(event)
@@ -17,6 +21,13 @@ pub fn of_game(id: GameId, fixture: Fixture, game: Game) -> List<Notice> {
   }
 
   notices
+}
+
+spec fn Notice.states(self, id: GameId, fixture: Fixture, event: Event) -> Bool {
+  @game == id
+    and @half == event.half
+    and @news == event.news
+    and @team == if event.side is :away { fixture.away } else { fixture.home }
 }
 
 // Those of a game's notices that say who is about to bat now.

@@ -1,6 +1,8 @@
 // The requests that write. Each edits a draft of the State, which is discarded if it's rejected.
 import codec
 import ./accounts { Caller }
+import ./games
+import ./journal
 import ./names { GameId }
 import ./notices
 import ./protocol { Command }
@@ -10,6 +12,29 @@ import ./state { State }
 // Returns the reply. Names are looked up after the caller's rights, so a stranger can't probe for
 // them.
 pub fn run(edit state: State, caller: Caller, command: Command, now: Moment) -> Text {
+  // **Plays.** The scorekeeper's next play is accepted, unless the game would be impossible or too
+  // long, and so is a fix of plays that exist. Nobody else's is.
+  claim if command is :add_play(game, play) {
+    if (old state).games.may_add(caller, game, play) { succeeds or publish failed _ } else { fails }
+  }
+
+  claim if command is :fix_plays(game, plays) and not plays.is_empty() {
+    if (old state).games.may_fix(caller, game, plays) {
+      succeeds or publish failed _
+    } else {
+      fails
+    }
+  }
+
+  // OK means that those plays are in the book as they were sent. No command changes any other play.
+  claim if succeeds {
+    match command {
+      :add_play(game, play) => state.games.is_after((old state).games, game, [play])
+      :fix_plays(game, plays) => state.games.is_after((old state).games, game, plays)
+      else => state.games.has_same_plays((old state).games)
+    }
+  }
+
   match command {
     :issue_token(user) => {
       if caller is not :league { fail Rejection.denied }
@@ -42,7 +67,12 @@ pub fn run(edit state: State, caller: Caller, command: Command, now: Moment) -> 
       publish(edit state, game, now, is_correction: false)
     }
     :fix_plays(game, plays) => {
-      for play in plays { state.games.fix_play(caller, game, play) }
+      for done, play in plays {
+        invariant state.games.is_after((old state).games, game, plays[..done])
+
+        state.games.fix_play(caller, game, play)
+      }
+
       publish(edit state, game, now, is_correction: true)
     }
   }
@@ -52,6 +82,10 @@ pub fn run(edit state: State, caller: Caller, command: Command, now: Moment) -> 
 
 // Replays a game whose plays have changed, and sends the differences.
 fn publish(edit state: State, id: GameId, now: Moment, is_correction: Bool) {
+  claim if fails {
+    games.Games.replay failed _ or journal.Journal.publish failed _
+  }
+
   game = state.games.replay(id, state.teams)
   fixture = state.games.fixture(id)
   truth = notices.of_game(id, fixture, game)

@@ -75,12 +75,14 @@ fn Game.team_to_edit(edit self, side: Side) -> edit Team {
 }
 
 // **The bases.** Only the team at bat has anyone on base, only while the game is being played, and
-// never two on one base. A half never goes on after its third out.
+// never two on one base. A half never goes on after its third out, and play never starts without
+// lineups and pitchers.
 pub spec fn Game.is_sound(self) -> Bool {
   @team(@half.batting.other()).offense.runners.is_empty()
     and (@phase is :playing or @at_bat().runners.is_empty())
     and running.are_in_order(@at_bat().runners)
     and 0 <= @outs <= 2
+    and (@phase is :pregame or (is_ready(@away) and is_ready(@home)))
 }
 
 spec fn Game.at_bat(self) -> Offense { @team(@half.batting).offense }
@@ -90,6 +92,13 @@ pub fn Game.apply(edit self, code: Code) {
   proved require @is_sound()
 
   claim if succeeds { @is_sound() }
+
+  // **Ordinary codes are accepted.** A pitch with no moves is refused only if the batter is on
+  // base.
+  claim if old @phase is :playing and code is :end_half | :end_game { succeeds }
+  claim if old @phase is :playing and code is :pitch(_, moves) and moves.is_empty() {
+    succeeds == not old @at_bat().is_on_base(old @team(@half.batting).batting_order().batter())
+  }
 
   // **The columns.** The team at bat gains just the outs and the runs that the code stands for.
   claim if succeeds {

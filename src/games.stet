@@ -75,13 +75,52 @@ fn Games.all_plays(self, id: GameId) -> List<Play> {
   @lines.all().under(id).map(row => Play { number: row.key().1, codes: row.value().codes })
 }
 
+pub spec fn Games.codes(self, id: GameId, number: PlayNumber) -> Text? {
+  @lines.row((id, number))?.codes
+}
+
+pub spec fn Games.is_scorekeeper(self, caller: Caller, id: GameId) -> Bool {
+  caller is :person(user, _) and @fixtures.row(id)?.scorekeeper == user
+}
+
+// It's the next play, or one that's being sent again.
+pub spec fn Games.may_add(self, caller: Caller, id: GameId, play: Play) -> Bool {
+  @is_scorekeeper(caller, id) and match @codes(id, play.number) {
+    some(saved) => saved == play.codes
+    none => play.number == @lines.count_in(:under(id)) + 1
+  }
+}
+
+pub spec fn Games.may_fix(self, caller: Caller, id: GameId, plays: [Play]) -> Bool {
+  @is_scorekeeper(caller, id) and every play in plays { @codes(id, play.number) is not none }
+}
+
+// Whether this is `before` with these plays written in one game, and nothing else changed.
+pub spec fn Games.is_after(self, before: Games, id: GameId, plays: [Play]) -> Bool {
+  identical(@fixtures, before.fixtures) and every game: GameId {
+    every number: PlayNumber {
+      @codes(game, number)
+        == if game == id {
+          last_written(plays, number) else before.codes(game, number)
+        } else {
+          before.codes(game, number)
+        }
+    }
+  }
+}
+
+pub spec fn Games.has_same_plays(self, before: Games) -> Bool { identical(@lines, before.lines) }
+
+spec fn last_written(plays: [Play], number: PlayNumber) -> Text? {
+  last = plays.last() else return none
+  if last.number == number { last.codes } else { last_written(plays[..plays.size - 1], number) }
+}
+
 // The scorekeeper numbers each play, so one that's sent again after a lost reply is recognized.
 // Follow this with `replay`, which finds out whether the play was legal.
 pub fn Games.add_play(edit self, caller: Caller, id: GameId, play: Play) {
-  claim if succeeds {
-    caller is :person(user, _) and (old @fixtures).get(id)?.scorekeeper == user
-  }
-
+  claim succeeds == (old self).may_add(caller, id, play)
+  claim if succeeds { @is_after(old self, id, [play]) }
   claim if (old @lines).has((id, play.number)) { identical(self, old self) }
 
   if not @fixture_for(caller, id).is_kept_by(caller) { fail Rejection.denied }
@@ -97,9 +136,8 @@ pub fn Games.add_play(edit self, caller: Caller, id: GameId, play: Play) {
 // Plays keep their numbers, so one with no codes stands for a play that never happened. Follow this
 // with `replay` too.
 pub fn Games.fix_play(edit self, caller: Caller, id: GameId, play: Play) {
-  claim if succeeds {
-    caller is :person(user, _) and (old @fixtures).get(id)?.scorekeeper == user
-  }
+  claim succeeds == (old self).may_fix(caller, id, [play])
+  claim if succeeds { @is_after(old self, id, [play]) }
 
   if not @fixture_for(caller, id).is_kept_by(caller) { fail Rejection.denied }
   if not @lines.has((id, play.number)) { fail Rejection.no_play }
@@ -109,11 +147,21 @@ pub fn Games.fix_play(edit self, caller: Caller, id: GameId, play: Play) {
 pub fn Games.replay(self, id: GameId, league: Teams) -> Game {
   claim if succeeds { result.is_sound() }
 
+  // A game is refused only for a code that's misspelled or can't have happened, or for its length.
+  claim if fails IllegalPlay(_) { codes.parse returned none or Game.apply failed _ }
+  claim if fails Rejection and @fixtures.has(id) {
+    fails :full and Game.apply.calls.size == max_codes
+  }
+
   fixture = @fixture(id)
   var game = Game(fixture.pitch_limit, league.jerseys(fixture.away), league.jerseys(fixture.home))
   var code_count = 0
   for Play { number, codes: text } in @all_plays(id) {
+    invariant code_count == Game.apply.calls.size and code_count <= max_codes
+
     for word in text.words() {
+      invariant code_count == Game.apply.calls.size and code_count <= max_codes
+
       code_count += 1
       if code_count > max_codes { fail Rejection.full }
       code = codes.parse(word) else fail IllegalPlay { number, word, mistake: :misspelled }

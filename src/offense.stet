@@ -41,6 +41,7 @@ pub fn Offense.advance(edit self, batter: Batter?, moves: [Move], outs: Int) -> 
   claim if succeeds { outs + @outs - old @outs <= 3 }
   claim if succeeds and outs + @outs - old @outs < 3 { running.are_in_order(@runners) }
   claim @left_on_base == old @left_on_base
+  claim if moves.is_empty() and outs < 3 { succeeds }
 
   trips = running.plan(@runners, batter, moves, outs)
   if batter is not none { @turns += 1 }

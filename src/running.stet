@@ -70,6 +70,9 @@ pub spec fn runs_scored(runners: [Runner], outcome: Outcome?, moves: [Move], out
 pub fn plan(runners: [Runner], batter: Batter?, moves: [Move], outs: Int) -> List<Trip> {
   proved require are_in_order(runners)
 
+  // A code with no moves written is never refused.
+  claim if moves.is_empty() and outs < 3 { succeeds }
+
   claim if succeeds { is_everyone(result, runners, batter) }
   claim if succeeds {
     result.count(trip => trip.to is :out) == outs_made(runners, batter?.outcome, moves)
@@ -118,6 +121,7 @@ fn apply_moves(edit trips: List<Trip>, moves: [Move], outcome: Outcome?) {
     every i in 0..j { trips[i].from != trips[j].from }
   }
 
+  claim if moves.is_empty() { succeeds }
   claim if succeeds { are_moved(old trips, trips, moves) }
 
   for done, move in moves {
@@ -208,6 +212,13 @@ pub spec fn nobody_passes(trips: [Trip]) -> Bool {
   }
 }
 
+// Nobody scores from behind a runner who stays on base.
+spec fn score_in_order(trips: [Trip]) -> Bool {
+  every j in 0..trips.size {
+    every i in 0..j { not (trips[i].to is :base(_) and trips[j].to is :home) }
+  }
+}
+
 fn usual_trip(runner: Runner, runners: [Runner], outcome: Outcome?) -> Trip {
   proved require are_in_order(runners) and runners.has(runner)
 
@@ -246,6 +257,7 @@ fn check_move(move: Move, outcome: Outcome?) {
 
 fn check_order(trips: [Trip]) {
   claim if succeeds { nobody_passes(trips) }
+  claim if nobody_passes(trips) and score_in_order(trips) { succeeds }
 
   var ahead = 4
   for at, trip in trips {
@@ -253,6 +265,8 @@ fn check_order(trips: [Trip]) {
     invariant every i in 0..at {
       if trips[i].to is :base(base) { ahead <= base }
     }
+
+    invariant ahead == 4 or any i in 0..at { trips[i].to is :base(base) and base == ahead }
 
     reached = distance(trip.to) else continue
     if reached >= ahead and ahead < 4 { fail Mistake.passing }

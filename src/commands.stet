@@ -3,7 +3,8 @@ import codec
 import ./accounts { Caller }
 import ./games
 import ./journal
-import ./names { GameId }
+import ./membership { Topic }
+import ./names { GameId, TeamId, UserId }
 import ./notices
 import ./protocol { Command }
 import ./rejection { Rejection }
@@ -32,6 +33,28 @@ pub fn run(edit state: State, caller: Caller, command: Command, now: Moment) -> 
       :add_play(game, play) => state.games.is_after((old state).games, game, [play])
       :fix_plays(game, plays) => state.games.is_after((old state).games, game, plays)
       else => state.games.has_same_plays((old state).games)
+    }
+  }
+
+  // **Approvals.** A role changes only when the league or one of the team's coaches sets it.
+  claim if succeeds {
+    every user: UserId {
+      every team: TeamId {
+        has_right_role(old state, state, caller, command, user, team)
+      }
+    }
+  }
+
+  // **Follows.** A follow starts only when an approved person asks for it, and ends only when they
+  // ask or lose their approval.
+  claim if succeeds {
+    every user: UserId {
+      every team: TeamId {
+        every topic: Topic {
+          state.teams.membership(user, team).is_following(topic)
+            == follows_after(old state, caller, command, user, team, topic)
+        }
+      }
     }
   }
 
@@ -78,6 +101,40 @@ pub fn run(edit state: State, caller: Caller, command: Command, now: Moment) -> 
   }
 
   "OK"
+}
+
+spec fn has_right_role(
+  before: State,
+  after: State,
+  caller: Caller,
+  command: Command,
+  user: UserId,
+  team: TeamId,
+) -> Bool {
+  role = after.teams.membership(user, team).role
+  if command is :set_role(asked_team, asked_user, asked_role)
+      and asked_team == team
+      and asked_user == user {
+    role == asked_role and before.teams.may_set_role(caller, team, user, role)
+  } else {
+    role == before.teams.membership(user, team).role
+  }
+}
+
+// Whether someone follows a topic once this command has been accepted.
+spec fn follows_after(
+  before: State,
+  caller: Caller,
+  command: Command,
+  user: UserId,
+  team: TeamId,
+  topic: Topic,
+) -> Bool {
+  membership = before.teams.membership(user, team)
+  is_caller = caller is :person(id, _) and id == user
+  if is_caller and command == :follow(team, topic) { return membership.role is not none }
+  if is_caller and command == :unfollow(team, topic) { return false }
+  membership.is_following(topic) and command != :set_role(team, user, none)
 }
 
 // Replays a game whose plays have changed, and sends the differences.

@@ -104,7 +104,7 @@ const topics: List<Text> = ["1", "2", "7", "9", "LEAD", "PITCHING"]
 type Match = g | h
 type Club = owls | foxes
 type Word = Int where 0 <= it < 18
-type Topic = Int where 0 <= it < 6
+type TopicIndex = Int where 0 <= it < 6
 
 // New codes for the play that's `back` from the last.
 data Fix { back: Int, word: Word } where 0 <= back <= 3
@@ -113,8 +113,8 @@ type Fixes = List<Fix> where 1 <= it.size <= 3
 type Step =
   | play(Match, Word)
   | fix(Match, Fixes)
-  | follow(Club, Topic)
-  | unfollow(Club, Topic)
+  | follow(Club, TopicIndex)
+  | unfollow(Club, TopicIndex)
   | revoke(Club)
   | approve(Club)
 

@@ -46,7 +46,7 @@ pub fn Membership.topics(self) -> List<Topic> {
 }
 
 // Whether the notice with this number was, or will be, addressed to this person.
-fn Membership.is_addressed(self, number: Int, news: News) -> Bool {
+pub fn Membership.is_addressed(self, number: Int, news: News) -> Bool {
   @follows.any(follow => follow.covers(number, news))
 }
 
@@ -54,7 +54,7 @@ fn Membership.is_addressed(self, number: Int, news: News) -> Bool {
 // In each of these, `now` is the number of the journal's last entry.
 
 // No change affects who the notices up to now were addressed to.
-spec fn keeps_the_past(before: Membership, after: Membership, now: Int) -> Bool {
+pub spec fn keeps_the_past(before: Membership, after: Membership, now: Int) -> Bool {
   every number: Int {
     every news: News {
       number > now or after.is_addressed(number, news) == before.is_addressed(number, news)
@@ -62,9 +62,25 @@ spec fn keeps_the_past(before: Membership, after: Membership, now: Int) -> Bool 
   }
 }
 
+// No follow starts or ends at an entry that's still to come.
+pub spec fn Membership.is_as_of(self, now: Int) -> Bool {
+  @follows.all(follow => follow.after <= now and (follow.through else now) <= now)
+}
+
+pub spec fn same_follows_but(before: Membership, after: Membership, topic: Topic) -> Bool {
+  every other: Topic {
+    other == topic or after.is_following(other) == before.is_following(other)
+  }
+}
+
 pub fn Membership.set_role(edit self, role: Role?, now: Int) {
   claim @role == role
+  claim every topic: Topic {
+    @is_following(topic) == (role is not none and old @is_following(topic))
+  }
+
   claim keeps_the_past(old self, self, now)
+  claim if old @is_as_of(now) { @is_as_of(now) }
 
   if role is none { @follows = @follows.map(follow => follow.ended(now)) }
   @role = role
@@ -74,7 +90,9 @@ pub fn Membership.follow(edit self, topic: Topic, now: Int) {
   claim succeeds
     == (old @is_approved() and (old @is_following(topic) or old @follows.size < max_follows))
   claim if succeeds { @is_following(topic) }
+  claim @role == old @role and same_follows_but(old self, self, topic)
   claim keeps_the_past(old self, self, now)
+  claim if old @is_as_of(now) { @is_as_of(now) }
 
   if not @is_approved() { fail Rejection.denied }
   if @is_following(topic) { return }
@@ -84,12 +102,14 @@ pub fn Membership.follow(edit self, topic: Topic, now: Int) {
 
 pub fn Membership.unfollow(edit self, topic: Topic, now: Int) {
   claim not @is_following(topic)
+  claim @role == old @role and same_follows_but(old self, self, topic)
   claim keeps_the_past(old self, self, now)
+  claim if old @is_as_of(now) { @is_as_of(now) }
 
   @follows = @follows.map(follow => if follow.topic == topic { follow.ended(now) } else { follow })
 }
 
-fn Membership.is_following(self, topic: Topic) -> Bool {
+pub fn Membership.is_following(self, topic: Topic) -> Bool {
   @follows.any(follow => follow.is_open() and follow.topic == topic)
 }
 
@@ -111,6 +131,29 @@ pub fn Membership.delivery(self, number: Int, entry: Entry) -> Delivery {
   addressed_at = if entry.kind is :retraction(original) { original } else { number }
   if not @is_addressed(addressed_at, entry.notice.news) { return :nothing }
   if @is_approved() { :in_full } else { :number_only }
+}
+
+// **Later notices.** A notice that's still to come is addressed to just those who follow its topic
+// now. So none is addressed to someone whose approval has been taken back.
+pub proof fn later_notices_go_to_followers(
+  membership: Membership,
+  now: Int,
+  number: Int,
+  news: News,
+) {
+  require membership.is_as_of(now) and number > now
+
+  claim membership.is_addressed(number, news) == membership.wants(news)
+  claim if membership.role is none { not membership.is_addressed(number, news) }
+}
+
+pub spec fn Membership.wants(self, news: News) -> Bool {
+  match news {
+    :player(jersey, :near_limit(_, _) | :at_limit(_)) =>
+      @is_following(:player(jersey)) or @is_following(:pitching)
+    :player(jersey, _) => @is_following(:player(jersey))
+    :lead(_, _) | :final(_, _) => @is_following(:lead)
+  }
 }
 
 // **Retractions.** A retraction goes to exactly the people whom its notice went to, whatever they

@@ -30,7 +30,9 @@ pub fn Teams.new() -> Teams { Teams {} }
 // What a caller is to one team.
 type Rank = outsider | family | coach | league
 
-fn Teams.membership(self, user: UserId, team: TeamId) -> Membership {
+pub fn Teams.membership(self, user: UserId, team: TeamId) -> Membership {
+  claim result == (@memberships.row((user, team)) else Membership.new())
+
   @memberships.get((user, team)) else Membership.new()
 }
 
@@ -92,6 +94,47 @@ pub fn Teams.jerseys(self, team: TeamId) -> Set<Jersey> {
   Set.of(@players.all().under(team).map(row => row.key().1))
 }
 
+// ## What a change may do
+
+// Every membership is as of the journal's entry number `now`.
+pub spec fn Teams.is_as_of(self, now: Int) -> Bool {
+  every user: UserId {
+    every team: TeamId { @membership(user, team).is_as_of(now) }
+  }
+}
+
+pub spec fn Teams.has_same_members(self, before: Teams) -> Bool {
+  identical(@memberships, before.memberships)
+}
+
+// Whether this differs from `before` only in what one person is to one team from `now` on.
+pub spec fn Teams.changes_only(self, before: Teams, user: UserId, team: TeamId, now: Int) -> Bool {
+  membership.keeps_the_past(before.membership(user, team), @membership(user, team), now)
+    and (not before.membership(user, team).is_as_of(now) or @membership(user, team).is_as_of(now))
+    and every other_user: UserId {
+      every other_team: TeamId {
+        (other_user == user and other_team == team)
+          or @membership(other_user, other_team) == before.membership(other_user, other_team)
+      }
+    }
+}
+
+// The league may give any role. A team's coach may approve or revoke anyone but a coach.
+pub spec fn Teams.may_set_role(
+  self,
+  caller: Caller,
+  team: TeamId,
+  user: UserId,
+  role: Role?,
+) -> Bool {
+  @teams.row(team) is not none and match caller {
+    :league => true
+    :person(id, _) => @membership(id, team).role == :coach
+      and role != :coach
+      and @membership(user, team).role != :coach
+  }
+}
+
 // ## Approvals
 
 // With none, this takes the person's approval away. `now` is the number of the journal's last
@@ -104,8 +147,8 @@ pub fn Teams.set_role(
   role: Role?,
   now: Int,
 ) {
-  // **Approving.** Only the league and the team's own coaches change who is approved for it.
-  claim if succeeds and caller is :person(id, _) { (old self).membership(id, team).role == :coach }
+  claim succeeds == (old self).may_set_role(caller, team, user, role)
+  claim if succeeds { @changes_only(old self, user, team, now) }
 
   @check_manages(caller, team)
   var membership = @membership(user, team)
@@ -131,6 +174,8 @@ pub fn Teams.memberships_of(self, user: UserId) -> List<(TeamId, Membership)> {
 }
 
 pub fn Teams.follow(edit self, user: UserId, team: TeamId, topic: Topic, now: Int) {
+  claim if succeeds { @changes_only(old self, user, team, now) }
+
   var membership = @membership(user, team)
   membership.follow(topic, now)
   if topic is :player(jersey) and not @players.has((team, jersey)) { fail Rejection.no_player }
@@ -138,5 +183,7 @@ pub fn Teams.follow(edit self, user: UserId, team: TeamId, topic: Topic, now: In
 }
 
 pub fn Teams.unfollow(edit self, user: UserId, team: TeamId, topic: Topic, now: Int) {
+  claim @changes_only(old self, user, team, now)
+
   _ = @memberships.update((user, team), membership => membership.unfollow(topic, now))
 }

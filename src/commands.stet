@@ -1,14 +1,15 @@
 // The requests that write. Each edits a draft of the State, which is discarded if it's rejected.
 import codec
 import ./accounts { Caller }
-import ./games
+import ./games { Games }
 import ./journal
 import ./membership { Topic }
 import ./names { GameId, TeamId, UserId }
-import ./notices
+import ./notices { Notice }
 import ./protocol { Command }
 import ./rejection { Rejection }
 import ./state { State }
+import ./teams { Teams }
 
 // Returns the reply. Names are looked up after the caller's rights, so a stranger can't probe for
 // them.
@@ -56,6 +57,16 @@ pub fn run(edit state: State, caller: Caller, command: Command, now: Moment) -> 
         }
       }
     }
+  }
+
+  claim if succeeds and old state.is_valid() {
+    state.is_valid() and state.journal.continues(old state.journal)
+  }
+
+  // **Notices.** After a PLAY or a FIX, the notices that stand are just those that the replay
+  // gives.
+  claim if succeeds and old state.is_valid() and scored_game(command) is some(game) {
+    state.journal.agrees_with(game, true_notices(state.games, state.teams, game))
   }
 
   match command {
@@ -137,10 +148,28 @@ spec fn follows_after(
   membership.is_following(topic) and command != :set_role(team, user, none)
 }
 
+spec fn scored_game(command: Command) -> GameId? {
+  match command {
+    :add_play(game, _) | :fix_plays(game, _) => game
+    else => none
+  }
+}
+
+// All that's true to say of a game, going by its saved plays. Only claims call this.
+fn true_notices(games: Games, teams: Teams, id: GameId) -> List<Notice> {
+  game = games.replay(id, teams)
+  notices.of_game(id, games.fixture(id), game)
+}
+
 // Replays a game whose plays have changed, and sends the differences.
 fn publish(edit state: State, id: GameId, now: Moment, is_correction: Bool) {
-  claim if fails {
-    games.Games.replay failed _ or journal.Journal.publish failed _
+  claim if fails { Games.replay failed _ or journal.Journal.publish failed _ }
+
+  claim identical(state, State { ..old state, journal: state.journal })
+  claim if succeeds and old state.journal.is_valid() {
+    state.journal.is_valid()
+      and state.journal.continues(old state.journal)
+      and state.journal.agrees_with(id, true_notices(state.games, state.teams, id))
   }
 
   game = state.games.replay(id, state.teams)

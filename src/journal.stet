@@ -44,6 +44,101 @@ pub fn Journal.guard_rules(self, before: Journal, edit tx: saved_state.Tx) {
   tx.guard_rule("a notice stands until it's retracted", is_retracted)
 }
 
+// ## What's true of a journal
+
+pub spec fn Journal.entry(self, team: TeamId, number: Int) -> Entry? {
+  @entries.row((team, number))
+}
+
+// Whether this notice went out under this number.
+pub spec fn Journal.has_said(self, number: Int, notice: Notice) -> Bool {
+  @entry(notice.team, number) is some(entry)
+    and entry.kind is not :retraction(_)
+    and entry.notice == notice
+}
+
+// Whether the entry with the number `later` retracts this notice.
+pub spec fn Journal.retracts(self, later: Int, number: Int, notice: Notice) -> Bool {
+  @entry(notice.team, later) is some(entry)
+    and entry.kind == :retraction(number)
+    and entry.notice == notice
+}
+
+pub spec fn Journal.stands(self, number: Int, notice: Notice) -> Bool {
+  @standing.row((notice.game, number)) == notice
+}
+
+spec fn Journal.is_standing(self, notice: Notice) -> Bool {
+  any number: Int { @stands(number, notice) }
+}
+
+pub spec fn Journal.is_valid(self) -> Bool {
+  @is_numbered() and @is_accounted_for() and @standing_was_said() and @retractions_are_right()
+}
+
+// Each entry is under its own team, and has a number of its own.
+pub spec fn Journal.is_numbered(self) -> Bool {
+  every team: TeamId {
+    every number: Int {
+      if @entry(team, number) is some(entry) {
+        1 <= number <= @last_number()
+          and entry.notice.team == team
+          and every other: TeamId { other == team or @entry(other, number) is none }
+      }
+    }
+  }
+}
+
+// Every notice that has gone out still stands, or has been retracted.
+spec fn Journal.is_accounted_for(self) -> Bool {
+  every number: Int {
+    every notice: Notice {
+      if @has_said(number, notice) {
+        @stands(number, notice) or any later: Int { @retracts(later, number, notice) }
+      }
+    }
+  }
+}
+
+spec fn Journal.standing_was_said(self) -> Bool {
+  every game: GameId {
+    every number: Int {
+      if @standing.row((game, number)) is some(notice) {
+        notice.game == game and @has_said(number, notice)
+      }
+    }
+  }
+}
+
+// A retraction names an earlier notice, repeats it exactly, and ends its standing.
+spec fn Journal.retractions_are_right(self) -> Bool {
+  every team: TeamId {
+    every later: Int {
+      if @entry(team, later) is some(entry) and entry.kind is :retraction(number) {
+        number < later and @has_said(number, entry.notice) and not @stands(number, entry.notice)
+      }
+    }
+  }
+}
+
+// Whether this is `before` with entries added at its end.
+pub spec fn Journal.continues(self, before: Journal) -> Bool {
+  @last_number() >= before.last_number() and every team: TeamId {
+    every number: Int {
+      number > before.last_number() or @entry(team, number) == before.entry(team, number)
+    }
+  }
+}
+
+// Whether the notices that stand for this game are just those in `truth`.
+pub spec fn Journal.agrees_with(self, game: GameId, truth: [Notice]) -> Bool {
+  every notice: Notice {
+    if notice.game == game { truth.has(notice) == @is_standing(notice) }
+  }
+}
+
+// ## Reading
+
 pub fn Journal.last_number(self) -> Int { @entries.size() }
 
 pub fn Journal.entries_after(self, team: TeamId, number: Int, limit: Int) -> List<(Int, Entry)> {
@@ -55,8 +150,14 @@ pub fn Journal.entries_after(self, team: TeamId, number: Int, limit: Int) -> Lis
 }
 
 fn Journal.standing_in(self, game: GameId) -> List<Posted> {
-  @standing.all().under(game).map(row => Posted { number: row.key().1, notice: row.value() })
+  claim every posted: Posted {
+    result.has(posted) == (@standing.row((game, posted.number)) == posted.notice)
+  }
+
+  @standing.all().under(game).to_list().map(((id, notice)) => Posted { number: id.1, notice })
 }
+
+// ## Writing
 
 // Brings what has been said of a game into line with `truth`. The retractions go first, so that
 // nobody is left holding two notices that contradict each other.
@@ -67,19 +168,83 @@ pub fn Journal.publish(
   time: Moment,
   is_late: fn(Notice) -> Bool,
 ) {
-  changes = notices.differences(@standing_in(game), truth)
-  for Posted { number, notice } in changes.withdrawn {
-    @standing.remove((game, number))
-    _ = @append(Entry { kind: :retraction(number), notice, time })
+  proved require every notice in truth { notice.game == game }
+
+  claim if old @is_valid() {
+    @is_valid() and @continues(old self) and @agrees_with(game, truth)
   }
 
-  for notice in changes.fresh {
-    kind: Kind = if is_late(notice) { :amendment } else { :notice }
-    number = @append(Entry { kind, notice, time })
-    @standing.insert((game, number), notice)
+  // A notice that's still true, or is about another game, keeps its number.
+  claim every number: Int {
+    every notice: Notice {
+      if old @is_valid() and (old self).stands(number, notice) {
+        @stands(number, notice) == (notice.game != game or truth.has(notice))
+      }
+    }
+  }
+
+  claim fails == (@entries.count_by(it => it.game, game) > max_entries_per_game)
+
+  spec was_valid = @is_valid()
+  standing = @standing_in(game)
+  changes = notices.differences(standing, truth)
+  for done, Posted { number, notice } in changes.withdrawn {
+    invariant if was_valid { @is_valid() and @continues(old self) }
+    invariant if was_valid { @stands_but_for(old self, changes.withdrawn[..done]) }
+
+    @retract(number, notice, time)
+  }
+
+  spec kept = self
+  for done, notice in changes.fresh {
+    invariant if was_valid { @is_valid() and @continues(old self) }
+    invariant if was_valid { @stands_also(kept, changes.fresh[..done]) }
+
+    @post(if is_late(notice) { :amendment } else { :notice }, notice, time)
+  }
+
+  prove every notice in truth {
+    if was_valid { @is_standing(notice) }
+  } by {
+    if standing.first_where(posted => posted.notice == notice) is some(posted) {
+      prove standing.has(posted) and not changes.withdrawn.has(posted)
+      prove kept.stands(posted.number, notice)
+    } else {
+      prove changes.fresh.has(notice)
+    }
+  }
+
+  prove every number: Int {
+    every notice: Notice {
+      if was_valid and notice.game == game and @stands(number, notice) { truth.has(notice) }
+    }
+  } by {
+    prove standing.has(Posted { number, notice }) == (old self).stands(number, notice)
   }
 
   if @entries.count_by(it => it.game, game) > max_entries_per_game { fail Rejection.full }
+}
+
+fn Journal.retract(edit self, number: Int, notice: Notice, time: Moment) {
+  claim if old @is_valid() and old @has_said(number, notice) {
+    @is_valid() and @continues(old self) and @stands_but_for(old self, [Posted { number, notice }])
+  }
+
+  @standing.remove((notice.game, number))
+  later = @append(Entry { kind: :retraction(number), notice, time })
+  prove @retracts(later, number, notice)
+}
+
+fn Journal.post(edit self, kind: Kind, notice: Notice, time: Moment) {
+  proved require kind is not :retraction(_)
+
+  claim if old @is_valid() {
+    @is_valid() and @continues(old self) and @stands_also(old self, [notice])
+  }
+
+  number = @append(Entry { kind, notice, time })
+  @standing.insert((notice.game, number), notice)
+  prove @stands(number, notice)
 }
 
 fn Journal.append(edit self, take entry: Entry) -> Int {
@@ -87,4 +252,27 @@ fn Journal.append(edit self, take entry: Entry) -> Int {
   team = entry.notice.team
   @entries.insert((team, number), entry)
   number
+}
+
+// What stands is what stood before, without these.
+spec fn Journal.stands_but_for(self, before: Journal, withdrawn: [Posted]) -> Bool {
+  every number: Int {
+    every notice: Notice {
+      @stands(number, notice)
+        == (before.stands(number, notice) and not withdrawn.has(Posted { number, notice }))
+    }
+  }
+}
+
+// What stands is what stood before, and these.
+spec fn Journal.stands_also(self, before: Journal, fresh: [Notice]) -> Bool {
+  (every notice in fresh { @is_standing(notice) }) and every number: Int {
+    every notice: Notice {
+      if before.stands(number, notice) {
+        @stands(number, notice)
+      } else {
+        not @stands(number, notice) or fresh.has(notice)
+      }
+    }
+  }
 }

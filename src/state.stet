@@ -17,8 +17,20 @@ pub State is store.Tables
 
 pub const database = saved_state.Database<State>.new()
 
+// What the claims about the feed rely on. A new server starts out so, and every change keeps it so.
+pub spec fn State.is_valid(self) -> Bool {
+  @journal.is_valid() and @teams.is_as_of(@journal.last_number())
+}
+
+pub proof fn new_state_is_valid() { claim State {}.is_valid() }
+
 pub State is saved_state.Stored {
   fn rules(before: State, after: State, edit tx: saved_state.Tx) {
     after.journal.guard_rules(before.journal, edit tx)
+    if not tx.skips_proof {
+      proved require if before.is_valid() {
+        after.is_valid() and after.journal.continues(before.journal)
+      }
+    }
   }
 }

@@ -2,7 +2,7 @@
 // listener who is slow or offline costs nothing, and misses nothing.
 import ./journal { Entry }
 import ./membership { Delivery }
-import ./names { UserId }
+import ./names { TeamId, UserId }
 import ./state { State }
 import ./wording
 
@@ -13,30 +13,188 @@ pub data Page { text: Text, through: Int }
 
 data Item { number: Int, entry: Entry, delivery: Delivery }
 
+// Whether the team's entry with this number is one that this person is sent.
+pub spec fn is_in_feed(state: State, user: UserId, team: TeamId, number: Int) -> Bool {
+  state.journal.entry(team, number) is some(entry)
+    and state.teams.membership(user, team).delivery(number, entry) is not :nothing
+}
+
 pub fn page(state: State, user: UserId, after: Int) -> Page {
-  var items = List<Item>()
-  for (team, membership) in state.teams.memberships_of(user) {
-    for (number, entry) in state.journal.entries_after(team, after, page_size) {
-      items.push(Item { number, entry, delivery: membership.delivery(number, entry) })
+  // **Pages.** A page has a line for each entry in this person's feed, up to where it says that it
+  // got. It gets further whenever there's more.
+  claim result.text == next_items(state, user, after).map(item => line(state, item)).join("")
+  claim if state.is_valid() {
+    every team: TeamId {
+      every number: Int {
+        if number > after and is_in_feed(state, user, team, number) {
+          result.through > after
+            and (number > result.through
+              or next_items(state, user, after)
+                .any(item => item.number == number and item.delivery is not :nothing))
+        }
+      }
     }
   }
 
-  // Past the first `page_size`, there may be gaps where one team's entries were cut off.
-  items.sort_by(item => item.number)
-  items.truncate(page_size)
+  // The next page repeats none of them.
+  claim if state.is_valid() {
+    result.through >= after
+      and every item in next_items(state, user, after) { item.number <= result.through }
+  }
+
+  items = next_items(state, user, after)
   Page {
     text: items.map(item => line(state, item)).join(""),
     through: items.last()?.number else after,
   }
 }
 
+// The next entries of this person's teams, whether or not they're addressed to them.
+fn next_items(state: State, user: UserId, after: Int) -> List<Item> {
+  claim if state.journal.is_numbered() {
+    every item in result { is_real(state, user, item) and item.number > after }
+  }
+
+  claim if state.journal.is_numbered() {
+    every j in 0..result.size {
+      every i in 0..j { result[i].number < result[j].number }
+    }
+  }
+
+  claim if state.journal.is_numbered() {
+    every team: TeamId {
+      every number: Int {
+        if number > after and is_in_feed(state, user, team, number) {
+          result.any(item => item.number == number)
+            or (result.size == page_size and result[page_size - 1].number < number)
+        }
+      }
+    }
+  }
+
+  var items = gather(state, user, after)
+
+  // Past the first `page_size`, there may be gaps where one team's entries were cut off.
+  items.sort_by(item => item.number)
+  spec all = items
+  items.truncate(page_size)
+  prove every number: Int {
+    if holds_or_stops_before(all, number) {
+      items.any(item => item.number == number)
+        or (items.size == page_size and items[page_size - 1].number < number)
+    }
+  } by {
+    first_page(all, number)
+  }
+
+  items
+}
+
+proof fn first_page(all: [Item], number: Int) {
+  require every j in 0..all.size {
+    every i in 0..j { all[i].number <= all[j].number }
+  }
+
+  claim if all.count(item => item.number < number) >= page_size {
+    all[page_size - 1].number < number
+  }
+
+  if all.size >= page_size and all[page_size - 1].number >= number {
+    count_range(all[page_size - 1..], item => item.number < number)
+    count_join(all[..page_size - 1], all[page_size - 1..], item => item.number < number)
+  }
+}
+
+spec fn is_real(state: State, user: UserId, item: Item) -> Bool {
+  team = item.entry.notice.team
+  state.journal.entry(team, item.number) == item.entry
+    and item.delivery == state.teams.membership(user, team).delivery(item.number, item.entry)
+}
+
+spec fn holds_or_stops_before(items: [Item], number: Int) -> Bool {
+  items.any(item => item.number == number) or items.count(item => item.number < number) >= page_size
+}
+
+// Up to a page of entries from each team.
+fn gather(state: State, user: UserId, after: Int) -> List<Item> {
+  claim if state.journal.is_numbered() {
+    every item in result { is_real(state, user, item) and item.number > after }
+  }
+
+  claim if state.journal.is_numbered() { result.all_distinct(item => item.number) }
+  claim every team: TeamId {
+    every number: Int {
+      if number > after and is_in_feed(state, user, team, number) {
+        holds_or_stops_before(result, number)
+      }
+    }
+  }
+
+  var items = List<Item>()
+  memberships = state.teams.memberships_of(user)
+  for done, (team, membership) in memberships {
+    invariant if state.journal.is_numbered() {
+      every item in items { is_real(state, user, item) and item.number > after }
+    }
+
+    invariant if state.journal.is_numbered() {
+      every item in items {
+        any i in 0..done { memberships[i].0 == item.entry.notice.team }
+      }
+    }
+
+    invariant if state.journal.is_numbered() { items.all_distinct(item => item.number) }
+    invariant every i in 0..done {
+      every number: Int {
+        if number > after and state.journal.entry(memberships[i].0, number) is not none {
+          holds_or_stops_before(items, number)
+        }
+      }
+    }
+
+    entries = state.journal.entries_after(team, after, page_size)
+    found = entries.map(((number, entry)) => Item {
+      number,
+      entry,
+      delivery: membership.delivery(number, entry),
+    })
+
+    prove every number: Int {
+      if number > after and state.journal.entry(team, number) is not none {
+        holds_or_stops_before(found, number)
+      }
+    }
+
+    spec earlier = items
+    spec added = found
+    items.append(found)
+    prove every number: Int {
+      if holds_or_stops_before(earlier, number) or holds_or_stops_before(added, number) {
+        holds_or_stops_before(items, number)
+      }
+    }
+  }
+
+  items
+}
+
 // Whether `page` would get any further.
 pub fn has_more(state: State, user: UserId, after: Int) -> Bool {
+  claim result or every team: TeamId {
+    every number: Int { number <= after or not is_in_feed(state, user, team, number) }
+  }
+
   state.teams.memberships_of(user)
     .any(((team, _)) => { not state.journal.entries_after(team, after, 1).is_empty() })
 }
 
 fn line(state: State, item: Item) -> Text {
+  claim result.is_empty() == (item.delivery is :nothing)
+  claim if item.delivery is not :nothing and item.entry.kind is :retraction(original) {
+    result == "RETRACT {item.number} {original}\n"
+      or result.starts_with("RETRACT {item.number} {original} ")
+  }
+
   Item { number, entry, delivery } = item
   match delivery {
     :nothing => ""

@@ -141,12 +141,22 @@ pub spec fn Journal.agrees_with(self, game: GameId, truth: [Notice]) -> Bool {
 
 pub fn Journal.last_number(self) -> Int { @entries.size() }
 
-pub fn Journal.entries_after(self, team: TeamId, number: Int, limit: Int) -> List<(Int, Entry)> {
-  @entries.all()
-    .under(team)
-    .after((team, number))
-    .limit(limit)
-    .map(row => (row.key().1, row.value()))
+pub fn Journal.entries_after(self, team: TeamId, number: Int, limit: u16) -> List<(Int, Entry)> {
+  claim result.size <= limit
+  claim every (later, entry) in result { later > number and @entry(team, later) == entry }
+  claim every j in 0..result.size {
+    every i in 0..j { result[i].0 < result[j].0 }
+  }
+
+  // It leaves out only those that come after a full list.
+  claim every later: Int {
+    if later > number and @entry(team, later) is some(entry) {
+      result.has((later, entry)) or (result.size == limit and result.all(found => found.0 < later))
+    }
+  }
+
+  rows = @entries.all().under(team).after((team, number)).limit(limit).to_list()
+  rows.map(((id, entry)) => (id.1, entry))
 }
 
 fn Journal.standing_in(self, game: GameId) -> List<Posted> {

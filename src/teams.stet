@@ -170,7 +170,16 @@ pub fn Teams.members(self, caller: Caller, team: TeamId) -> List<(UserId, Role)>
 
 // This includes the teams that the person is no longer approved for.
 pub fn Teams.memberships_of(self, user: UserId) -> List<(TeamId, Membership)> {
-  @memberships.all().under(user).map(row => (row.key().1, row.value()))
+  claim every (team, membership) in result { membership == @membership(user, team) }
+  claim every team: TeamId {
+    result.has((team, @membership(user, team))) or @membership(user, team) == Membership.new()
+  }
+
+  claim every j in 0..result.size {
+    every i in 0..j { result[i].0 != result[j].0 }
+  }
+
+  @memberships.all().under(user).to_list().map(((id, membership)) => (id.1, membership))
 }
 
 pub fn Teams.follow(edit self, user: UserId, team: TeamId, topic: Topic, now: Int) {

@@ -1,6 +1,7 @@
 // The requests that write. Each edits a draft of the State, which is discarded if it's rejected.
 import codec
 import ./accounts { Caller }
+import ./feed
 import ./games { Games }
 import ./journal
 import ./membership { Topic }
@@ -68,6 +69,53 @@ pub fn run(edit state: State, caller: Caller, command: Command, now: Moment) -> 
   claim if succeeds and old state.is_valid() and scored_game(command) is some(game) {
     state.journal.agrees_with(game, true_notices(state.games, state.teams, game))
   }
+
+  // **Corrections.** Everyone who was sent a notice that the replay no longer gives has its
+  // retraction in their feed, and a notice that it still gives isn't retracted.
+  claim if succeeds and old state.is_valid() and scored_game(command) is some(game) {
+    truth = true_notices(state.games, state.teams, game)
+    every user: UserId {
+      every number: Int {
+        every notice: Notice {
+          if notice.game == game
+              and feed.has_notice(old state, user, number, notice)
+              and not truth.has(notice) {
+            feed.has_retraction(state, user, number, notice)
+          }
+        }
+      }
+    }
+  } by {
+    if scored_game(command) is some(game) {
+      prove every user: UserId {
+        every number: Int {
+          every notice: Notice {
+            if feed.has_notice(state, user, number, notice)
+                and not state.journal.stands(number, notice) {
+              feed.has_retraction(state, user, number, notice)
+            }
+          }
+        }
+      } by {
+        feed.retraction_reaches(state, user, number, notice)
+      }
+    }
+  }
+
+  claim if succeeds and old state.is_valid() and scored_game(command) is some(game) {
+    state.journal.keeps_true_notices(
+      old state.journal,
+      game,
+      true_notices(state.games, state.teams, game),
+    )
+  }
+
+  // No other command adds to the journal, and none puts an old entry in a feed or takes one out.
+  claim if scored_game(command) is none { identical(state.journal, old state.journal) }
+  claim if succeeds and old state.is_valid() { feed.keeps_the_past(old state, state) }
+
+  // A new notice goes to just those who were following its topic.
+  claim if succeeds and old state.is_valid() { feed.goes_to_followers(old state, state) }
 
   match command {
     :issue_token(user) => {
@@ -170,6 +218,11 @@ fn publish(edit state: State, id: GameId, now: Moment, is_correction: Bool) {
     state.journal.is_valid()
       and state.journal.continues(old state.journal)
       and state.journal.agrees_with(id, true_notices(state.games, state.teams, id))
+      and state.journal.keeps_true_notices(
+        old state.journal,
+        id,
+        true_notices(state.games, state.teams, id),
+      )
   }
 
   game = state.games.replay(id, state.teams)

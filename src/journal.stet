@@ -137,6 +137,22 @@ pub spec fn Journal.agrees_with(self, game: GameId, truth: [Notice]) -> Bool {
   }
 }
 
+// A notice that's still true, or is about another game, still stands under the same number.
+pub spec fn Journal.keeps_true_notices(
+  self,
+  before: Journal,
+  game: GameId,
+  truth: [Notice],
+) -> Bool {
+  every number: Int {
+    every notice: Notice {
+      if before.stands(number, notice) {
+        @stands(number, notice) == (notice.game != game or truth.has(notice))
+      }
+    }
+  }
+}
+
 // ## Reading
 
 pub fn Journal.last_number(self) -> Int { @entries.size() }
@@ -184,15 +200,7 @@ pub fn Journal.publish(
     @is_valid() and @continues(old self) and @agrees_with(game, truth)
   }
 
-  // A notice that's still true, or is about another game, keeps its number.
-  claim every number: Int {
-    every notice: Notice {
-      if old @is_valid() and (old self).stands(number, notice) {
-        @stands(number, notice) == (notice.game != game or truth.has(notice))
-      }
-    }
-  }
-
+  claim if old @is_valid() { @keeps_true_notices(old self, game, truth) }
   claim fails == (@entries.count_by(it => it.game, game) > max_entries_per_game)
 
   spec was_valid = @is_valid()

@@ -21,7 +21,7 @@ pub fn run(edit state: State, caller: Caller, command: Command, now: Moment) -> 
     if (old state).games.may_add(caller, game, play) { succeeds or publish failed _ } else { fails }
   }
 
-  claim if command is :fix_plays(game, plays) and not plays.is_empty() {
+  claim if command is :fix_plays(game, plays) {
     if (old state).games.may_fix(caller, game, plays) {
       succeeds or publish failed _
     } else {
@@ -37,6 +37,10 @@ pub fn run(edit state: State, caller: Caller, command: Command, now: Moment) -> 
       else => state.games.has_same_plays((old state).games)
     }
   }
+
+  // **Privacy.** An outsider gets the same refusal whatever a team or a game holds, and whether or
+  // not it exists.
+  claim if caller is :person(user, _) and is_off_limits(old state, user, command) { fails :denied }
 
   // **Approvals.** A role changes only when the league or one of the team's coaches sets it.
   claim if succeeds {
@@ -151,6 +155,7 @@ pub fn run(edit state: State, caller: Caller, command: Command, now: Moment) -> 
     :fix_plays(game, plays) => {
       for done, play in plays {
         invariant state.games.is_after((old state).games, game, plays[..done])
+        invariant done == 0 or (old state).games.may_fix(caller, game, plays[..done])
 
         state.games.fix_play(caller, game, play)
       }
@@ -160,6 +165,17 @@ pub fn run(edit state: State, caller: Caller, command: Command, now: Moment) -> 
   }
 
   "OK"
+}
+
+spec fn is_off_limits(state: State, user: UserId, command: Command) -> Bool {
+  match command {
+    :issue_token(_) | :add_team(_) | :schedule(_, _) | :hand_over(_, _) => true
+    :name_player(team, _, _) | :set_role(team, _, _) =>
+      state.teams.membership(user, team).role != :coach
+    :follow(team, _) => not state.teams.is_approved(user, team)
+    :unfollow(_, _) => false
+    :add_play(game, _) | :fix_plays(game, _) => state.games.scheduled(game)?.scorekeeper != user
+  }
 }
 
 spec fn has_right_role(

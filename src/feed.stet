@@ -5,6 +5,7 @@ import ./membership { Delivery }
 import ./names { TeamId, UserId }
 import ./notices { Notice }
 import ./state { State }
+import ./teams { Teams }
 import ./wording
 
 const page_size = 200
@@ -83,6 +84,16 @@ pub fn page(state: State, user: UserId, after: Int) -> Page {
   claim if state.is_valid() {
     result.through >= after
       and every item in next_items(state, user, after) { item.number <= result.through }
+  }
+
+  // **Privacy.** An entry is put into words, and a child's name is looked up, only for someone who
+  // is approved for its team.
+  claim before wording.describe(notice, _) {
+    not state.is_valid() or state.teams.is_approved(user, notice.team)
+  }
+
+  claim before Teams.player_name(_, team, _) {
+    not state.is_valid() or state.teams.is_approved(user, team)
   }
 
   items = next_items(state, user, after)
@@ -236,6 +247,15 @@ fn line(state: State, item: Item) -> Text {
   claim if item.delivery is not :nothing and item.entry.kind is :retraction(original) {
     result == "RETRACT {item.number} {original}\n"
       or result.starts_with("RETRACT {item.number} {original} ")
+  }
+
+  // Without the words, a line has nothing but numbers.
+  claim if item.delivery is :number_only {
+    if item.entry.kind is :retraction(original) {
+      result == "RETRACT {item.number} {original}\n"
+    } else {
+      result == "WITHHELD {item.number}\n"
+    }
   }
 
   Item { number, entry, delivery } = item

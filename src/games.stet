@@ -75,6 +75,8 @@ fn Games.all_plays(self, id: GameId) -> List<Play> {
   @lines.all().under(id).map(row => Play { number: row.key().1, codes: row.value().codes })
 }
 
+pub spec fn Games.scheduled(self, id: GameId) -> Fixture? { @fixtures.row(id) }
+
 pub spec fn Games.codes(self, id: GameId, number: PlayNumber) -> Text? {
   @lines.row((id, number))?.codes
 }

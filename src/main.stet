@@ -9,8 +9,14 @@ import tasks
 import server/config
 import server/listener
 import server/saved_state
+import ./feed
 import ./state { database }
 import ./talk
+import ./teams
+
+// So the claims on `commands.run` cover every write, and those on `feed.page` every notice.
+claim never uses saved_state.Database.change except [talk.save]
+claim never uses teams.Teams.player_name except [feed.page]
 
 data Options is cli.Cli {
   listen: net.Address,  // where clients connect

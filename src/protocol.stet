@@ -25,7 +25,10 @@ pub type Command =
   | schedule(game: GameId, fixture: Fixture)
   | hand_over(game: GameId, scorekeeper: UserId)
   | add_play(game: GameId, play: Play)
-  | fix_plays(game: GameId, plays: List<Play>)
+  | fix_plays(game: GameId, plays: Fixes)
+
+// With none, there would be nothing to check the caller's rights on.
+pub type Fixes = List<Play> where not it.is_empty()
 
 // Returns the token, if this line is a LOGIN.
 pub fn parse_login(line: [u8]) -> Text? {
@@ -122,7 +125,7 @@ fn parse_play(number: Str, codes: [Str]) -> Play {
 }
 
 // Each fix is a play's number and its new codes, and a `;` comes between two fixes.
-fn parse_fixes(words: [Str]) -> List<Play> {
+fn parse_fixes(words: [Str]) -> Fixes {
   var plays = List<Play>()
   for fix in words.join(" ").split(';') {
     parts = fix.words().list()

@@ -7,6 +7,10 @@ import ./state { State }
 
 // Returns the reply.
 pub fn run(state: State, caller: Caller, query: Query) -> Text {
+  // **Privacy.** An outsider gets the same refusal whatever a team or a game holds, and whether or
+  // not it exists.
+  claim if caller is :person(user, _) and is_off_limits(state, user, query) { fails :denied }
+
   match query {
     :ping => "OK"
     :roster(team) =>
@@ -18,6 +22,21 @@ pub fn run(state: State, caller: Caller, query: Query) -> Text {
       state.games.plays(caller, game).map(play => Text("{play.number} {play.codes}".trim_end()))
     )
     :show(game) => listing(scoreboard.lines(state, caller, game))
+  }
+}
+
+spec fn is_off_limits(state: State, user: UserId, query: Query) -> Bool {
+  match query {
+    :ping | :follows => false
+    :roster(team) => not state.teams.is_approved(user, team)
+    :members(team) => state.teams.membership(user, team).role != :coach
+    :plays(game) => state.games.scheduled(game)?.scorekeeper != user
+    :show(game) => {
+      fixture = state.games.scheduled(game) else return true
+      fixture.scorekeeper != user
+        and not state.teams.is_approved(user, fixture.away)
+        and not state.teams.is_approved(user, fixture.home)
+    }
   }
 }
 

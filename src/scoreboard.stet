@@ -2,12 +2,17 @@
 import ./accounts { Caller }
 import ./codes { Side }
 import ./game { Game }
-import ./names { GameId, TeamId }
+import ./names { GameId, TeamId, UserId }
 import ./rejection { Rejection }
 import ./state { State }
 
 // The other team's families see a team's totals, and nothing about its players.
 pub fn lines(state: State, caller: Caller, id: GameId) -> List<Text> {
+  // **Privacy.** A team's players are listed only for the scorekeeper and those approved for it.
+  claim before players(_, side, _) {
+    if caller is :person(user, _) { may_see_side(state, user, id, side) }
+  }
+
   fixture = state.games.fixture_for(caller, id)
   visible = Side.all.filter(side => {
     fixture.is_kept_by(caller) or state.teams.may_see(caller, fixture.team(side))
@@ -20,6 +25,12 @@ pub fn lines(state: State, caller: Caller, id: GameId) -> List<Text> {
   for side in Side.all { board.push(totals(game, side, fixture.team(side))) }
   for side in visible { board.append(players(game, side, fixture.team(side))) }
   board
+}
+
+spec fn may_see_side(state: State, user: UserId, id: GameId, side: Side) -> Bool {
+  fixture = state.games.scheduled(id) else return false
+  team = if side is :away { fixture.away } else { fixture.home }
+  fixture.scorekeeper == user or state.teams.is_approved(user, team)
 }
 
 fn status(game: Game) -> Text {

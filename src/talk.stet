@@ -12,7 +12,7 @@ import ./commands
 import ./feed
 import ./mistake { IllegalPlay }
 import ./names { UserId }
-import ./protocol
+import ./protocol { Command }
 import ./queries
 import ./rejection { Rejection }
 import ./state { database, State }
@@ -121,10 +121,7 @@ fn Session.respond(edit self, line: [u8]) -> Text {
   caller = @caller
   match protocol.parse(line) {
     :query(query) => queries.run(state_for(caller), caller, query)
-    :command(command) => database.change(rules.no_caller(), (state, tx) => {
-      if not state.accounts.is_signed_in(caller) { return none }
-      some(commands.run(edit state, caller, command, tx.now))
-    }) else fail SignedOut {}
+    :command(command) => save(caller, command)
     :listen(after) => {
       last = state_for(caller).journal.last_number()
       user = caller.user()
@@ -133,6 +130,14 @@ fn Session.respond(edit self, line: [u8]) -> Text {
       "OK {last}"
     }
   }
+}
+
+// Every write goes through here.
+fn save(caller: Caller, command: Command) -> Text {
+  database.change(rules.no_caller(), (state, tx) => {
+    if not state.accounts.is_signed_in(caller) { return none }
+    some(commands.run(edit state, caller, command, tx.now))
+  }) else fail SignedOut {}
 }
 
 // The saved State, for a caller who is still signed in.

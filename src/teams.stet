@@ -36,6 +36,10 @@ pub fn Teams.membership(self, user: UserId, team: TeamId) -> Membership {
   @memberships.get((user, team)) else Membership.new()
 }
 
+pub spec fn Teams.is_approved(self, user: UserId, team: TeamId) -> Bool {
+  @memberships.row((user, team)) is some(membership) and membership.role is not none
+}
+
 fn Teams.rank(self, caller: Caller, team: TeamId) -> Rank {
   :person(user, _) = caller else return :league
   match @membership(user, team).role {
@@ -80,6 +84,11 @@ pub fn Teams.name_player(
 }
 
 pub fn Teams.roster(self, caller: Caller, team: TeamId) -> List<(Jersey, PlayerName)> {
+  // It gives this team's children, and no other's.
+  claim if succeeds {
+    every (jersey, name) in result { @players.row((team, jersey))?.name == name }
+  }
+
   if not @may_see(caller, team) { fail Rejection.denied }
   @check_exists(team)
   @players.all().under(team).map(row => (row.key().1, row.value().name))

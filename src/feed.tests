@@ -20,6 +20,26 @@ test "a follower hears about their player, and nobody else's" {
   expect league.news("kim") == ""
 }
 
+test "each way that a turn can end has its own words" {
+  (codes, sentence) = each(
+    ("3B", "triples"),
+    ("B B B B", "walks"),
+    ("HBP", "is hit by a pitch"),
+    ("E", "reaches on an error"),
+    ("FC", "reaches on a fielder's choice"),
+    ("GO", "grounds out"),
+    ("FO", "flies out"),
+    ("2B/BX", "doubles, and is out on the bases"),
+    ("3B/B-H", "triples, and scores"),
+    ("E/B-3", "reaches on an error, and gets to third"),
+  )
+
+  var league = League.at_first_pitch()
+  league.ok("gran", "FOLLOW owls 1")
+  league.play(codes)
+  expect league.news("gran") == "NOTICE g owls batted (top 1) #1 Owl1 {sentence}"
+}
+
 test "each side hears the lead from its own point of view" {
   var league = League.at_first_pitch()
   league.ok("gran", "FOLLOW owls LEAD")

@@ -66,6 +66,7 @@ test "a lineup can change during the game" {
 test "a pinch runner takes the runner's place" {
   game = after("2B R2=15 1B")
   expect game.away.offense.runners.map(runner => (runner.jersey, runner.base)) == [(15, 3), (2, 1)]
+  expect after("3B R3=15 1B").deeds(:away, 15) == [:scored]
 }
 
 test "a code that can't have happened is refused" {

@@ -211,3 +211,40 @@ test "whatever fails, a correction is saved with its retractions or not at all, 
     expect was_saved or (was_dropped and reply != "OK")
   })
 }
+
+test "whatever fails, a play that's sent again counts once, and its notice comes once" {
+  with_game(tokens => {
+    reply = simulate(() => send("sam", "PLAY g 2 GO"))
+
+    log_in("sam-again", tokens.sam)
+    if reply == "OK" { expect send("sam-again", "PLAYS g").ends_with("\n2 GO") }
+    ok("sam-again", "PLAY g 2 GO")
+    expect send("sam-again", "PLAYS g").ends_with("START\n2 GO")
+
+    log_in("gran-again", tokens.gran)
+    expect timeless(send("gran-again", "LISTEN")) == "OK 7\n{on_deck}"
+  })
+}
+
+test "a correction that races with an unfollow and a revocation still reaches a listener, once" {
+  with_game(tokens => {
+    log_in("phone", tokens.gran)
+    expect send("gran", "LISTEN") == "OK 3"
+    ok("sam", "PLAY g 2 GO")
+    expect receive("gran") == on_deck
+
+    replies = simulate(only: [], () => {
+      tasks.all(
+        () => send("sam", "FIX g 2 B"),
+        () => send("phone", "UNFOLLOW owls 3"),
+        () => send("league", "REVOKE owls gran"),
+      )
+    })
+
+    // It has the words only if it went out before the revocation.
+    expect replies == ("OK", "OK", "OK")
+    expect receive("gran") is "RETRACT 10 7"
+      | "RETRACT 10 7 g owls on_deck (top 1) #3 Mia is on deck"
+    expect timeless(send("phone", "LISTEN")) == "OK 10\nWITHHELD 7\nRETRACT 10 7"
+  })
+}

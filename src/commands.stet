@@ -38,6 +38,9 @@ pub fn run(edit state: State, caller: Caller, command: Command, now: Moment) -> 
     }
   }
 
+  // Only the league can make someone a game's scorekeeper.
+  claim if caller is not :league { state.games.has_same_schedule((old state).games) }
+
   // **Privacy.** An outsider gets the same refusal whatever a team or a game holds, and whether or
   // not it exists.
   claim if caller is :person(user, _) and is_off_limits(old state, user, command) { fails :denied }

@@ -72,7 +72,10 @@ pub fn Games.plays(self, caller: Caller, id: GameId) -> List<Play> {
 }
 
 fn Games.all_plays(self, id: GameId) -> List<Play> {
-  @lines.all().under(id).map(row => Play { number: row.key().1, codes: row.value().codes })
+  claim every play: Play { result.has(play) == (@codes(id, play.number) == play.codes) }
+  claim every i in 1..result.size { result[i - 1].number < result[i].number }
+
+  @lines.all().under(id).to_list().map(((key, line)) => Play { number: key.1, codes: line.codes })
 }
 
 pub spec fn Games.scheduled(self, id: GameId) -> Fixture? { @fixtures.row(id) }
@@ -112,6 +115,10 @@ pub spec fn Games.is_after(self, before: Games, id: GameId, plays: [Play]) -> Bo
 }
 
 pub spec fn Games.has_same_plays(self, before: Games) -> Bool { identical(@lines, before.lines) }
+
+pub spec fn Games.has_same_schedule(self, before: Games) -> Bool {
+  identical(@fixtures, before.fixtures)
+}
 
 spec fn last_written(plays: [Play], number: PlayNumber) -> Text? {
   last = plays.last() else return none

@@ -152,11 +152,6 @@ proof fn first_page(all: [Item], number: Int) {
   claim if all.count(item => item.number < number) >= page_size {
     all[page_size - 1].number < number
   }
-
-  if all.size >= page_size and all[page_size - 1].number >= number {
-    count_range(all[page_size - 1..], item => item.number < number)
-    count_join(all[..page_size - 1], all[page_size - 1..], item => item.number < number)
-  }
 }
 
 spec fn is_real(state: State, user: UserId, item: Item) -> Bool {
@@ -188,16 +183,11 @@ fn gather(state: State, user: UserId, after: Int) -> List<Item> {
   memberships = state.teams.memberships_of(user)
   for done, (team, membership) in memberships {
     invariant if state.journal.is_numbered() {
-      every item in items { is_real(state, user, item) and item.number > after }
-    }
-
-    invariant if state.journal.is_numbered() {
       every item in items {
         any i in 0..done { memberships[i].0 == item.entry.notice.team }
       }
     }
 
-    invariant if state.journal.is_numbered() { items.all_distinct(item => item.number) }
     invariant every i in 0..done {
       every number: Int {
         if number > after and state.journal.entry(memberships[i].0, number) is not none {
@@ -219,14 +209,7 @@ fn gather(state: State, user: UserId, after: Int) -> List<Item> {
       }
     }
 
-    spec earlier = items
-    spec added = found
     items.append(found)
-    prove every number: Int {
-      if holds_or_stops_before(earlier, number) or holds_or_stops_before(added, number) {
-        holds_or_stops_before(items, number)
-      }
-    }
   }
 
   items

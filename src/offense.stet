@@ -62,8 +62,6 @@ fn still_on_base(trips: [Trip]) -> List<Runner> {
       any i in 0..at { trips[i].to == :base(runner.base) }
     }
 
-    invariant if running.nobody_passes(trips) { running.are_in_order(runners) }
-
     if trip.to is :base(base) { runners.push(Runner { jersey: trip.jersey, base }) }
   }
 

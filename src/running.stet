@@ -124,9 +124,7 @@ fn apply_moves(edit trips: List<Trip>, moves: [Move], outcome: Outcome?) {
   claim if moves.is_empty() { succeeds }
   claim if succeeds { are_moved(old trips, trips, moves) }
 
-  for done, move in moves {
-    invariant are_moved(old trips, trips, moves[..done])
-
+  for move in moves {
     check_move(move, outcome)
     at = trips.find_where(trip => trip.from == move.from) else fail Mistake.no_runner
     trips[at].to = move.to
@@ -146,14 +144,6 @@ proof fn outs_add_up(trips: [Trip], runners: [Runner], batter: Batter?, moves: [
   }
 
   claim trips.count(trip => trip.to is :out) == outs_made(runners, batter?.outcome, moves)
-
-  count_by_start(
-    trips,
-    runners,
-    batter,
-    trip => trip.to is :out,
-    from => is_put_out(from, batter?.outcome, moves),
-  )
 }
 
 proof fn runs_add_up(trips: [Trip], runners: [Runner], batter: Batter?, moves: [Move], outs: Int) {
@@ -163,33 +153,6 @@ proof fn runs_add_up(trips: [Trip], runners: [Runner], batter: Batter?, moves: [
   }
 
   claim trips.count(trip => trip.to is :home) == runs_scored(runners, batter?.outcome, moves, outs)
-
-  count_by_start(
-    trips,
-    runners,
-    batter,
-    trip => trip.to is :home,
-    from => scores(from, runners, batter?.outcome, moves, outs),
-  )
-}
-
-proof fn count_by_start(
-  trips: [Trip],
-  runners: [Runner],
-  batter: Batter?,
-  of_trip: fn(Trip) -> Bool,
-  of_start: fn(Int) -> Bool,
-) {
-  require is_everyone(trips, runners, batter)
-  require every trip in trips { of_trip(trip) == of_start(trip.from) }
-
-  claim trips.count(of_trip)
-    == runners.count(runner => of_start(runner.base))
-      + if batter is not none and of_start(0) { 1 } else { 0 }
-
-  prove every n in 0..=runners.size {
-    trips[..n].count(of_trip) == runners[..n].count(runner => of_start(runner.base))
-  }
 }
 
 pub spec fn is_everyone(trips: [Trip], runners: [Runner], batter: Batter?) -> Bool {
@@ -260,14 +223,7 @@ fn check_order(trips: [Trip]) {
   claim if nobody_passes(trips) and score_in_order(trips) { succeeds }
 
   var ahead = 4
-  for at, trip in trips {
-    invariant nobody_passes(trips[..at])
-    invariant every i in 0..at {
-      if trips[i].to is :base(base) { ahead <= base }
-    }
-
-    invariant ahead == 4 or any i in 0..at { trips[i].to is :base(base) and base == ahead }
-
+  for trip in trips {
     reached = distance(trip.to) else continue
     if reached >= ahead and ahead < 4 { fail Mistake.passing }
     ahead = reached

@@ -138,3 +138,4 @@ through the built server.
   and feed and wording make the lines.
 - **Stored data:** state holds accounts, teams, games and the journal.
 - **Requests:** talk handles a connection, protocol parses, and commands, queries and scoreboard answer.
+- **terms/** defines the words that those modules' claims use. None of it runs.

@@ -1,5 +1,7 @@
 // A game as its codes leave it: the count, the runners, the batting orders and the pitch totals,
 // and the events that it has had so far.
+part terms/game
+
 import ./batting_order { BattingOrder }
 import ./codes { Code, Move, Outcome, Pitch, Side }
 import ./mistake { Mistake }
@@ -73,19 +75,6 @@ pub fn Game.team(self, side: Side) -> read Team {
 fn Game.team_to_edit(edit self, side: Side) -> edit Team {
   if side is :away { @away } else { @home }
 }
-
-// **The bases.** Only the team at bat has anyone on base, only while the game is being played, and
-// never two on one base. A half never goes on after its third out, and play never starts without
-// lineups and pitchers.
-pub spec fn Game.is_sound(self) -> Bool {
-  @team(@half.batting.other()).offense.runners.is_empty()
-    and (@phase is :playing or @at_bat().runners.is_empty())
-    and running.are_in_order(@at_bat().runners)
-    and 0 <= @outs <= 2
-    and (@phase is :pregame or (is_ready(@away) and is_ready(@home)))
-}
-
-spec fn Game.at_bat(self) -> Offense { @team(@half.batting).offense }
 
 // If this fails, discard the game, since it may have been partly changed.
 pub fn Game.apply(edit self, code: Code) {
@@ -201,47 +190,6 @@ pub fn Game.apply(edit self, code: Code) {
       }
     }
   }
-}
-
-// How the batter's turn ends at this code, if it does.
-spec fn ending(game: Game, code: Code) -> Outcome? {
-  match code {
-    :pitch(:ends_turn(outcome), _) => outcome
-    :pitch(:ball, _) if game.balls == 3 => :walk
-    :pitch(:strike, _) if game.strikes == 2 => :strikeout
-    else => none
-  }
-}
-
-spec fn outs_made(game: Game, code: Code) -> Int {
-  match code {
-    :pitch(_, moves) | :running(moves) =>
-      running.outs_made(game.at_bat().runners, ending(game, code), moves)
-    else => 0
-  }
-}
-
-spec fn runs_scored(game: Game, code: Code) -> Int {
-  match code {
-    :pitch(_, moves) | :running(moves) =>
-      running.runs_scored(game.at_bat().runners, ending(game, code), moves, game.outs)
-    else => 0
-  }
-}
-
-// Whether the history has the alert, if any, that the last pitch of this half called for.
-spec fn has_alerts(game: Game, half: Half) -> Bool {
-  side = half.batting.other()
-  jersey = game.team(side).staff.pitcher else return false
-  thrown = game.team(side).staff.thrown_by(jersey)
-  PitchLimit { warn_at, limit } = game.pitch_limit
-  warning = Event { side, half, news: :player(jersey, :near_limit(warn_at, limit)) }
-  stop = Event { side, half, news: :player(jersey, :at_limit(limit)) }
-  (thrown != warn_at or game.history.has(warning)) and (thrown != limit or game.history.has(stop))
-}
-
-spec fn is_pitch_by(game: Game, code: Code, side: Side, jersey: Jersey) -> Bool {
-  code is :pitch(_, _) and side != game.half.batting and game.team(side).staff.pitcher == jersey
 }
 
 fn Game.check_phase(self, code: Code) {

@@ -1,5 +1,7 @@
 // The schedule, and each game's plays as its scorekeeper wrote them. Nothing else about a game is
 // stored, since it's all worked out by replaying them.
+part terms/games
+
 import server/store
 import ./accounts { Caller }
 import ./codes { Side }
@@ -76,53 +78,6 @@ fn Games.all_plays(self, id: GameId) -> List<Play> {
   claim every i in 1..result.size { result[i - 1].number < result[i].number }
 
   @lines.all().under(id).to_list().map(((key, line)) => Play { number: key.1, codes: line.codes })
-}
-
-pub spec fn Games.scheduled(self, id: GameId) -> Fixture? { @fixtures.row(id) }
-
-pub spec fn Games.codes(self, id: GameId, number: PlayNumber) -> Text? {
-  @lines.row((id, number))?.codes
-}
-
-pub spec fn Games.is_scorekeeper(self, caller: Caller, id: GameId) -> Bool {
-  caller is :person(user, _) and @fixtures.row(id)?.scorekeeper == user
-}
-
-// It's the next play, or one that's being sent again.
-pub spec fn Games.may_add(self, caller: Caller, id: GameId, play: Play) -> Bool {
-  @is_scorekeeper(caller, id) and match @codes(id, play.number) {
-    some(saved) => saved == play.codes
-    none => play.number == @lines.count_in(:under(id)) + 1
-  }
-}
-
-pub spec fn Games.may_fix(self, caller: Caller, id: GameId, plays: [Play]) -> Bool {
-  @is_scorekeeper(caller, id) and every play in plays { @codes(id, play.number) is not none }
-}
-
-// Whether this is `before` with these plays written in one game, and nothing else changed.
-pub spec fn Games.is_after(self, before: Games, id: GameId, plays: [Play]) -> Bool {
-  identical(@fixtures, before.fixtures) and every game: GameId {
-    every number: PlayNumber {
-      @codes(game, number)
-        == if game == id {
-          last_written(plays, number) else before.codes(game, number)
-        } else {
-          before.codes(game, number)
-        }
-    }
-  }
-}
-
-pub spec fn Games.has_same_plays(self, before: Games) -> Bool { identical(@lines, before.lines) }
-
-pub spec fn Games.has_same_schedule(self, before: Games) -> Bool {
-  identical(@fixtures, before.fixtures)
-}
-
-spec fn last_written(plays: [Play], number: PlayNumber) -> Text? {
-  last = plays.last() else return none
-  if last.number == number { last.codes } else { last_written(plays[..plays.size - 1], number) }
 }
 
 // The scorekeeper numbers each play, so one that's sent again after a lost reply is recognized.

@@ -1,5 +1,7 @@
 // The teams, their rosters, and who is approved for each. Every method that takes a Caller checks
 // what that caller may do.
+part terms/teams
+
 import server/store
 import ./accounts { Caller }
 import ./membership { Membership, Role, Topic }
@@ -34,10 +36,6 @@ pub fn Teams.membership(self, user: UserId, team: TeamId) -> Membership {
   claim result == (@memberships.row((user, team)) else Membership.new())
 
   @memberships.get((user, team)) else Membership.new()
-}
-
-pub spec fn Teams.is_approved(self, user: UserId, team: TeamId) -> Bool {
-  @memberships.row((user, team)) is some(membership) and membership.role is not none
 }
 
 fn Teams.rank(self, caller: Caller, team: TeamId) -> Rank {
@@ -101,47 +99,6 @@ pub fn Teams.player_name(self, team: TeamId, jersey: Jersey) -> PlayerName {
 
 pub fn Teams.jerseys(self, team: TeamId) -> Set<Jersey> {
   Set.of(@players.all().under(team).map(row => row.key().1))
-}
-
-// ## What a change may do
-
-// Every membership is as of the journal's entry number `now`.
-pub spec fn Teams.is_as_of(self, now: Int) -> Bool {
-  every user: UserId {
-    every team: TeamId { @membership(user, team).is_as_of(now) }
-  }
-}
-
-pub spec fn Teams.has_same_members(self, before: Teams) -> Bool {
-  identical(@memberships, before.memberships)
-}
-
-// Whether this differs from `before` only in what one person is to one team from `now` on.
-pub spec fn Teams.changes_only(self, before: Teams, user: UserId, team: TeamId, now: Int) -> Bool {
-  membership.keeps_the_past(before.membership(user, team), @membership(user, team), now)
-    and (not before.membership(user, team).is_as_of(now) or @membership(user, team).is_as_of(now))
-    and every other_user: UserId {
-      every other_team: TeamId {
-        (other_user == user and other_team == team)
-          or @membership(other_user, other_team) == before.membership(other_user, other_team)
-      }
-    }
-}
-
-// The league may give any role. A team's coach may approve or revoke anyone but a coach.
-pub spec fn Teams.may_set_role(
-  self,
-  caller: Caller,
-  team: TeamId,
-  user: UserId,
-  role: Role?,
-) -> Bool {
-  @teams.row(team) is not none and match caller {
-    :league => true
-    :person(id, _) => @membership(id, team).role == :coach
-      and role != :coach
-      and @membership(user, team).role != :coach
-  }
 }
 
 // ## Approvals

@@ -1,0 +1,60 @@
+// The terms that the commands' claims use.
+part of commands
+
+spec fn is_off_limits(state: State, user: UserId, command: Command) -> Bool {
+  match command {
+    :issue_token(_) | :add_team(_) | :schedule(_, _) | :hand_over(_, _) => true
+    :name_player(team, _, _) | :set_role(team, _, _) =>
+      state.teams.membership(user, team).role != :coach
+    :follow(team, _) => not state.teams.is_approved(user, team)
+    :unfollow(_, _) => false
+    :add_play(game, _) | :fix_plays(game, _) => state.games.scheduled(game)?.scorekeeper != user
+  }
+}
+
+spec fn has_right_role(
+  before: State,
+  after: State,
+  caller: Caller,
+  command: Command,
+  user: UserId,
+  team: TeamId,
+) -> Bool {
+  role = after.teams.membership(user, team).role
+  if command is :set_role(asked_team, asked_user, asked_role)
+      and asked_team == team
+      and asked_user == user {
+    role == asked_role and before.teams.may_set_role(caller, team, user, role)
+  } else {
+    role == before.teams.membership(user, team).role
+  }
+}
+
+// Whether someone follows a topic once this command has been accepted.
+spec fn follows_after(
+  before: State,
+  caller: Caller,
+  command: Command,
+  user: UserId,
+  team: TeamId,
+  topic: Topic,
+) -> Bool {
+  membership = before.teams.membership(user, team)
+  is_caller = caller is :person(id, _) and id == user
+  if is_caller and command == :follow(team, topic) { return membership.role is not none }
+  if is_caller and command == :unfollow(team, topic) { return false }
+  membership.is_following(topic) and command != :set_role(team, user, none)
+}
+
+spec fn scored_game(command: Command) -> GameId? {
+  match command {
+    :add_play(game, _) | :fix_plays(game, _) => game
+    else => none
+  }
+}
+
+// All that's true to say of a game, going by its saved plays. Only claims call this.
+fn true_notices(games: Games, teams: Teams, id: GameId) -> List<Notice> {
+  game = games.replay(id, teams)
+  notices.of_game(id, games.fixture(id), game)
+}

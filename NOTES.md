@@ -7,6 +7,9 @@
 - **Is the league's pitch limit per game or per day?** It's taken to be one number, per game. A
   doubleheader starts again from zero, and there are no age bands or rest days.
 - **Who approves people?** The league, and any coach whom the league has named for that team.
+- **May outsiders see how busy the league is?** Notices are numbered across the whole league, so the
+  reply to `LISTEN` and the gaps in a feed tell any account how many there have been, and so roughly
+  when. They name no team or child. Hiding that would take separate numbers for each person.
 
 ## Rules that must always hold
 1. Every batter who has finished a turn is counted once: as out, on base, scored or left on base.

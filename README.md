@@ -109,28 +109,65 @@ A `PLAY` or a `FIX` that would leave an impossible game gets `ERR illegal play c
 (src/mistake.stet explains the reasons). If that names a later play, mend both in one `FIX`.
 
 ## What's proved
+**Batters**
 - A team's finished turns always equal its batters out, on base, scored and left on base, and they go
-  up by one just when a turn ends. Which of those a batter becomes is only tested.
+  up by one just when a turn ends.
+- Each code adds just the outs and the runs that it stands for. A half ends just at its third out or
+  at `SIDE`, and only that or `END` leaves anyone on base.
+- Only the team at bat has runners, never two on one base, and none once the game is over.
+- Which base a runner stops on, whose turn is next and the count of balls and strikes are only tested.
+
+**Pitches**
 - A pitch that's accepted adds one to the total of the fielding team's pitcher, and no code changes
-  any other total. An alert is due exactly at the warning number and at the limit. Sending it is only
+  any other total. The pitch that reaches the warning number or the limit makes a notice about that
+  pitcher.
+
+**Plays**
+- Only a game's scorekeeper can add or fix a play, and only the league can change who that is.
+- The scorekeeper's next play, a play that's sent again and a fix of plays that exist are accepted,
+  unless a code is refused or a quota is passed. During play, `SIDE`, `END` and a pitch with no moves
+  are never refused as codes, unless that batter is on base. Which other codes are refused is only
   tested.
-- Comparing a replay with the notices that stand finds exactly those that are now false, and exactly
-  those that are new.
-- A retraction is addressed to exactly the people that its notice was, whatever they've followed or
-  unfollowed since, and even if their approval was taken back.
-- Someone who isn't approved for a team can't start following it, follows nothing there, and is never
-  cleared for the words of its notices. Only the league and the team's coaches change who is approved.
-- Only a game's scorekeeper can add or fix a play, and a `PLAY` whose number is in use changes no play.
+- An accepted `PLAY` or `FIX` writes just its own plays, as they were sent. A `PLAY` whose number is
+  in use changes no play, and nor does any other command.
 
-Those are about the functions that decide. That the commands and the feed call them rightly is only
-tested. Two more rules are checked on every write: a notice is never dropped without a retraction,
-and the journal of notices is never rewritten.
+**Corrections**
+- After an accepted `PLAY` or `FIX`, the game's standing notices are just those that its replay gives.
+- Everyone who was sent a notice that the replay no longer gives has a retraction with that notice's
+  number in their feed, even if they've since unfollowed or lost their approval. Nobody else has, and
+  a notice that's still true isn't retracted.
+- A new notice goes to just those who follow its topic then. No command changes the journal's
+  earlier entries, or whose feeds they're in.
+- A feed's pages come in order, and skip and repeat nothing.
+- These take the replay as the truth. That it applies each saved code in turn, which other events it
+  gives, their words, and whether one is an `AMEND` are only tested.
 
-The rest is only tested: the rules of baseball, which events a game gives, their words, who may see
-rosters and scoreboards, sign-in, and that confirmed plays survive crashes and disk faults. One test
-makes random plays, corrections and revocations, and compares what each family is left believing with
-a game that was scored right the first time. test/run.py runs 300 listeners and the largest game
-through the built server.
+**Approvals and privacy**
+- Whatever the command, a role changes only when the league or one of the team's coaches sets it,
+  and only the league changes a coach's.
+- A follow starts only when an approved person asks for it, and ends only when they ask or are
+  revoked. No later notice goes to someone who has been revoked.
+- Someone who isn't approved for a team gets only numbers in their feed about it.
+- A request about a team or a game that the caller has no right to make gets `ERR denied`, whatever
+  that holds and whether or not it exists. `ROSTER` gives no other team's children, and `SHOW` lists
+  a team's players only for those approved for it, the scorekeeper and the league.
+- That nothing else in a reply depends on another team's children is only tested, by sending every
+  kind of request to two leagues that differ in a secret. Timing isn't compared, and the feed's
+  numbers do show how many notices the whole league has had (see NOTES.md).
+
+**Where the proofs stop.** They start from a parsed request and a known caller, and end at the
+changed data, the reply or the page. It's proved that every write goes through one function, and
+that the journal stays consistent from an empty data folder on. They take the store's word for what
+its tables do, and say nothing of a request that panics.
+
+Two rules are also checked on every write: a notice is never dropped without a retraction, and the
+journal is never rewritten.
+
+The rest is only tested: parsing, sign-in, that a connection passes on the right caller and sends each
+page, that a rejected request changes nothing, and that confirmed plays survive crashes and disk
+faults. One test makes random plays, corrections, follows and revocations in two games, and compares
+what each family is left believing with games that were scored right the first time. test/run.py runs
+300 listeners and the largest game through the built server.
 
 ## The layout of src/
 - **Baseball:** codes, running, offense, batting_order, pitching and game, which gives news.

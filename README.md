@@ -148,9 +148,9 @@ A `PLAY` or a `FIX` that would leave an impossible game gets `ERR illegal play c
 - A follow starts only when an approved person asks for it, and ends only when they ask or are
   revoked. No later notice goes to someone who has been revoked.
 - Someone who isn't approved for a team gets only numbers in their feed about it.
-- A request about a team or a game that the caller has no right to make gets `ERR denied`, whatever
-  that holds and whether or not it exists. `ROSTER` gives no other team's children, and `SHOW` lists
-  a team's players only for those approved for it, the scorekeeper and the league.
+- Someone with no part in a team or a game gets `ERR denied` for any request about it but `UNFOLLOW`,
+  whatever it holds and whether or not it exists. `ROSTER` gives no other team's children, and `SHOW`
+  lists a team's players only for those approved for it, the scorekeeper and the league.
 - That nothing else in a reply depends on another team's children is only tested, by sending every
   kind of request to two leagues that differ in a secret. Timing isn't compared, and the feed's
   numbers do show how many notices the whole league has had (see NOTES.md).

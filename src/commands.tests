@@ -45,6 +45,21 @@ test "a retraction goes to whoever got the notice, and not to whoever follows no
   expect league.news("kim") == ""
 }
 
+test "when a child singles twice in a half, correcting the first retracts the first" {
+  var league = League.at_first_pitch()
+  league.ok("gran", "FOLLOW owls 1")
+  league.play("1B")
+  league.ok("gran", "UNFOLLOW owls 1")
+  league.play("HR HR HR HR HR")
+  league.ok("kim", "FOLLOW owls 1")
+  league.play("1B")
+
+  before = league.now()
+  league.ok("sam", "FIX g 2 E")
+  expect league.news("gran", before) == "RETRACT g owls batted (top 1) #1 Owl1 singles"
+  expect league.news("kim", before) == "AMEND g owls batted (top 1) #1 Owl1 reaches on an error"
+}
+
 test "a missed pitching change moves the pitches, and withdraws the warning" {
   var league = League.at_first_pitch()
   league.ok("uncle", "FOLLOW foxes PITCHING")

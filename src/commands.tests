@@ -329,3 +329,61 @@ test "one FIX can take back a pinch runner's run, and leaves another game's noti
   expect season.gran.beliefs.values()
     .has("h owls near_limit (top 1) #9 Owl9 has thrown 8 of 10 pitches")
 }
+
+// ## A half in which the order comes round again
+
+// Each is one whole turn, down to what becomes of the runner. 8 and 9 are pinch runners.
+const whole_turns: List<Text> = [
+  "HR", "1B/B-H", "1B 1-H", "E 1-H", "1B R1=8 1-H", "1B R1=9 1-H", "1B 1X", "1B R1=9 1X",
+]
+
+type WholeTurn = Int where 0 <= it < 8
+type TurnIndex = Int where 0 <= it < 5
+
+// Two children bat in rotation. Each turn has a fan, who follows during that one alone.
+fn watched_half(turns: [WholeTurn]) -> League {
+  var league = League.scheduled()
+  league.play("AWAY=1,2 HOME=1,2 AP=1 HP=1 START")
+  for at, turn in turns {
+    fan = "fan{at}"
+    league.join(fan)
+    league.ok("kim", "APPROVE owls {fan}")
+    for jersey in [1, 2, 8, 9] { league.ok(fan, "FOLLOW owls {jersey}") }
+    league.play(whole_turns[turn])
+    for jersey in [1, 2, 8, 9] { league.ok(fan, "UNFOLLOW owls {jersey}") }
+  }
+
+  league
+}
+
+// What a turn's fan believes that the children did, in the bare sentences.
+fn deeds_believed(league: League, at: Int) -> List<Text> {
+  var fan = Reader {}
+  _ = fan.catch_up(league, "fan{at}")
+  fan.beliefs.values()
+    .filter(belief => belief.words().get(2) is some("batted" | "scored" | "out"))
+    .map(belief => Text(belief.cut_text(") ").1 else panic("a notice says when")))
+}
+
+// This doesn't rely on how notices are told apart, since each fan knows of only one turn.
+test "a fan of one turn is left believing just what was true of that turn" (
+  turns: [WholeTurn; 5],
+  fixed: TurnIndex,
+  right_turn: WholeTurn,
+) {
+  var right_turns = turns
+  right_turns[fixed] = right_turn
+
+  // A third out would give the later turns to the other team.
+  for half in [turns, right_turns] {
+    if half.count(turn => whole_turns[turn].ends_with("X")) >= 3 { return }
+  }
+
+  (before, right) = (watched_half(turns), watched_half(right_turns))
+  var after = copy before
+  after.ok("sam", "FIX g {fixed + 2} {whole_turns[right_turn]}")
+  for at in 0..turns.size {
+    truth = deeds_believed(right, at)
+    expect deeds_believed(after, at) == deeds_believed(before, at).filter(deed => truth.has(deed))
+  }
+}

@@ -31,6 +31,10 @@
   so a jersey that's given to another child keeps its followers, and old notices show the new name.
 - A heads-up (`due_up`, `on_deck`, `at_bat`) is retracted if a lineup change, `SIDE` or `END`
   overtakes it before another pitch or move.
+- A notice of what a batter or a runner did is about one turn: the batter's first of that half, or
+  with `time 2`, their second. A pinch runner's says whose turn it was. So if a correction gives a
+  child's first turn to someone else, their second becomes their first, and it's `time 2` that's
+  retracted. Heads-ups are counted in the same way.
 - A game ends only at `END`, so a league can have any number of innings, a time limit or a mercy
   rule. Runners still on base then are left on base.
 - A lineup has 2 to 30 players. When it changes, whoever was due up still is. If they've gone, it's

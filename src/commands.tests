@@ -325,7 +325,8 @@ test "one FIX can take back a pinch runner's run, and leaves another game's noti
   before = season.league.now()
   season.fix(:g, [Fix { back: 1, word: 13 }, Fix { back: 0, word: 0 }])
   season.check()
-  expect season.league.news("gran", before) == "RETRACT g owls scored (top 1) #7 Owl7 scores"
+  expect season.league.news("gran", before)
+    == "RETRACT g owls scored (top 1) #7 Owl7 scores, running for #1"
   expect season.gran.beliefs.values()
     .has("h owls near_limit (top 1) #9 Owl9 has thrown 8 of 10 pitches")
 }

@@ -40,6 +40,23 @@ test "each way that a turn can end has its own words" {
   expect league.news("gran") == "NOTICE g owls batted (top 1) #1 Owl1 {sentence}"
 }
 
+test "a notice says which of a half's turns it's about, and whose" {
+  var league = League.at_first_pitch()
+  league.ok("gran", "FOLLOW owls 9")
+  league.play("AWAY=9,2 HR 1B 1-H 3B 3X 2B R2=9 2-H SIDE SIDE GO")
+  expect league.news("gran")
+      .lines()
+      .filter(line => line.words().get(3) is some("batted" | "scored" | "out"))
+      .join("\n")
+    == """
+      NOTICE g owls batted (top 1) #9 Owl9 hits a home run
+      NOTICE g owls batted (top 1, time 2) #9 Owl9 triples
+      NOTICE g owls out (top 1, time 2) #9 Owl9 is out on the bases
+      NOTICE g owls scored (top 1, time 2) #9 Owl9 scores, running for #2
+      NOTICE g owls batted (top 2) #9 Owl9 grounds out
+      """
+}
+
 test "each side hears the lead from its own point of view" {
   var league = League.at_first_pitch()
   league.ok("gran", "FOLLOW owls LEAD")

@@ -9,7 +9,7 @@ import ./names { Jersey }
 import ./news { Deed, News }
 import ./offense { Offense }
 import ./pitching { PitchLimit, Staff }
-import ./running { Batter, Trip }
+import ./running { Batter, Trip, Turn }
 
 pub type Phase = pregame | playing | final
 
@@ -29,8 +29,9 @@ fn Half.next(self) -> Half {
   }
 }
 
-// News for one side. Only the final score has no half.
-pub data Event { side: Side, half: Half?, news: News }
+// News for one side. Only the final score has no half, and only what a batter or a runner did has
+// a turn.
+pub data Event { side: Side, half: Half?, news: News, turn: Turn? = none }
 
 pub data Team {
   roster: Set<Jersey>,
@@ -56,6 +57,7 @@ pub type Game {
   pub readonly outs: Int = 0,
   pub readonly balls: Balls = 0,
   pub readonly strikes: Strikes = 0,
+  turns_in_half: Map<Jersey, Int> = Map(),
   history: List<Event> = [],
   confirmed: List<Event> = [],  // The heads-ups in `history` that needn't be given again yet.
 }
@@ -214,7 +216,9 @@ fn Game.throw(edit self, pitch: Pitch, moves: [Move]) {
   @charge_pitch(side.other())
   outcome = @count_pitch(pitch) else return @run_bases(none, moves)
   @end_turn()
-  @run_bases(Batter { jersey, outcome }, moves)
+  @turns_in_half.increment(jersey)
+  turn = Turn { batter: jersey, number: @turns_in_half[jersey] }
+  @run_bases(Batter { turn, outcome }, moves)
 }
 
 fn Game.charge_pitch(edit self, side: Side) {
@@ -259,6 +263,7 @@ fn Game.run_bases(edit self, batter: Batter?, moves: [Move]) {
 fn Game.end_half(edit self) {
   @team_to_edit(@half.batting).offense.leave_runners()
   @half = @half.next()
+  @turns_in_half.clear()
   @confirmed.clear()
   @outs = 0
   @balls = 0
@@ -296,21 +301,25 @@ fn Game.confirm_heads_ups(edit self) {
   @confirmed.extend(events)
 }
 
-fn Game.event(self, side: Side, news: News) -> Event { Event { side, half: @half, news } }
+fn Game.event(self, side: Side, news: News, turn: Turn? = none) -> Event {
+  Event { side, half: @half, news, turn }
+}
 
 fn Game.record(edit self, side: Side, news: News) { @history.push(@event(side, news)) }
 
 fn Game.record_trips(edit self, batter: Batter?, trips: [Trip]) {
-  var happenings = List<News>()
+  var deeds = List<(Trip, Deed)>()
   for trip in trips {
-    if trip.from == 0 and batter is some(Batter { jersey, outcome }) {
-      happenings.insert(0, :player(jersey, :batted(outcome, trip.to)))
+    if trip.from == 0 and batter?.outcome is some(outcome) {
+      deeds.insert(0, (trip, :batted(outcome, trip.to)))
     } else if runner_deed(trip) is some(deed) {
-      happenings.push(:player(trip.jersey, deed))
+      deeds.push((trip, deed))
     }
   }
 
-  @history.append(happenings.map(news => @event(@half.batting, news)))
+  @history.append(
+    deeds.map(((trip, deed)) => @event(@half.batting, :player(trip.jersey, deed), trip.turn))
+  )
 }
 
 fn runner_deed(trip: Trip) -> Deed? {

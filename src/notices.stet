@@ -1,12 +1,20 @@
 // A notice is one statement about a game. It's true for as long as replaying the game gives it.
 import ./game { Event, Game, Half }
 import ./games { Fixture }
-import ./names { GameId, TeamId }
+import ./names { GameId, Jersey, TeamId }
 import ./news { News }
 
 // A notice doesn't say which play it came from, so it stays true when a correction only moves it
-// to another. `occurrence` counts from 1, and tells apart the same news twice in one half.
-pub data Notice { game: GameId, team: TeamId, half: Half?, news: News, occurrence: Int }
+// to another. What a batter or a runner did is tied to its turn, so that it isn't taken for the
+// same news from another turn when a correction changes one of them.
+pub data Notice {
+  game: GameId,
+  team: TeamId,
+  half: Half?,
+  news: News,
+  occurrence: Int,  // The turn's number, or without one, how often the half has had this news.
+  running_for: Jersey? = none,  // Whose turn it was, if a pinch runner took it over.
+}
 
 pub fn of_game(id: GameId, fixture: Fixture, game: Game) -> List<Notice> {
   // Each event becomes one notice, for the team that it's about.
@@ -16,11 +24,22 @@ pub fn of_game(id: GameId, fixture: Fixture, game: Game) -> List<Notice> {
   var seen = Map<Event, Int>(), notices = List<Notice>()
   for event in game.events() {
     seen.increment(event)
-    Event { side, half, news } = event
-    notices.push(Notice { game: id, team: fixture.team(side), half, news, occurrence: seen[event] })
+    notices.push(Notice {
+      game: id,
+      team: fixture.team(event.side),
+      half: event.half,
+      news: event.news,
+      occurrence: event.turn?.number else seen[event],
+      running_for: replaced_batter(event),
+    })
   }
 
   notices
+}
+
+fn replaced_batter(event: Event) -> Jersey? {
+  batter = try event.turn?.batter
+  if event.news is :player(jersey, _) and jersey != batter { batter } else { none }
 }
 
 spec fn Notice.states(self, id: GameId, fixture: Fixture, event: Event) -> Bool {

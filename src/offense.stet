@@ -62,7 +62,9 @@ fn still_on_base(trips: [Trip]) -> List<Runner> {
       any i in 0..at { trips[i].to == :base(runner.base) }
     }
 
-    if trip.to is :base(base) { runners.push(Runner { jersey: trip.jersey, base }) }
+    if trip.to is :base(base) {
+      runners.push(Runner { jersey: trip.jersey, turn: trip.turn, base })
+    }
   }
 
   runners

@@ -5,13 +5,17 @@ import ./codes { Base, Finish, Move, Outcome, Start }
 import ./mistake { Mistake }
 import ./names { Jersey }
 
-pub data Runner { jersey: Jersey, base: Base }
+// A turn at bat. `number` counts that batter's turns in one half, from 1.
+pub data Turn { batter: Jersey, number: Int }
+
+// `turn` is the one that put them on base, which for a pinch runner is someone else's.
+pub data Runner { jersey: Jersey, turn: Turn, base: Base }
 
 // A batter whose turn has just ended.
-pub data Batter { jersey: Jersey, outcome: Outcome }
+pub data Batter { turn: Turn, outcome: Outcome }
 
 // What became of one runner, or of the batter.
-pub data Trip { jersey: Jersey, from: Start, to: Finish }
+pub data Trip { jersey: Jersey, turn: Turn, from: Start, to: Finish }
 
 // Returns a trip for each runner, and then the batter's. The lead runner comes first in both lists.
 // `outs` is how many were out before this code.
@@ -34,8 +38,8 @@ pub fn plan(runners: [Runner], batter: Batter?, moves: [Move], outs: Int) -> Lis
   claim if succeeds and outs + result.count(trip => trip.to is :out) < 3 { nobody_passes(result) }
 
   var trips = runners.map(runner => usual_trip(runner, runners, batter?.outcome))
-  if batter is some(Batter { jersey, outcome }) {
-    trips.push(Trip { jersey, from: 0, to: outcome.finish })
+  if batter is some(Batter { turn, outcome }) {
+    trips.push(Trip { jersey: turn.batter, turn, from: 0, to: outcome.finish })
   }
 
   apply_moves(edit trips, moves, batter?.outcome)
@@ -82,7 +86,8 @@ fn apply_moves(edit trips: List<Trip>, moves: [Move], outcome: Outcome?) {
 fn usual_trip(runner: Runner, runners: [Runner], outcome: Outcome?) -> Trip {
   proved require are_in_order(runners) and runners.has(runner)
 
-  claim result.jersey == runner.jersey and result.from == runner.base and result.to is not :out
+  claim result.jersey == runner.jersey and result.turn == runner.turn
+  claim result.from == runner.base and result.to is not :out
   claim (result.to is :home) == is_driven_in(runner.base, outcome, runners.size == 3)
 
   var base: Int = runner.base
@@ -93,7 +98,7 @@ fn usual_trip(runner: Runner, runners: [Runner], outcome: Outcome?) -> Trip {
   }
 
   to: Finish = if Base.of(base) is some(reached) { :base(reached) } else { :home }
-  Trip { jersey: runner.jersey, from: runner.base, to }
+  Trip { jersey: runner.jersey, turn: runner.turn, from: runner.base, to }
 }
 
 // How many bases from the plate this is. Someone who's out has no place on the bases.

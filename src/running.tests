@@ -1,7 +1,12 @@
 // Plays one code with runners on the bases in `occupied`, such as "31". Returns where everyone ends
 // up, lead runner first, or else the mistake.
 fn after(occupied: Str, outs: Int, word: Str) -> Text {
-  runners = occupied.bytes.map(digit => Runner { jersey: 1, base: Int(digit - '0') })
+  runners = occupied.bytes.map(digit => Runner {
+    jersey: 1,
+    turn: Turn { batter: 1, number: 1 },
+    base: Int(digit - '0'),
+  })
+
   (outcome, moves): (Outcome?, List<Move>) = match codes.parse(word) {
     some(:pitch(:ends_turn(ending), written)) => (ending, written)
     some(:pitch(:ball, written)) => (:walk, written)
@@ -10,7 +15,7 @@ fn after(occupied: Str, outs: Int, word: Str) -> Text {
     else => panic("the test's code isn't a play")
   }
 
-  batter = outcome.map(ending => Batter { jersey: 2, outcome: ending })
+  batter = outcome.map(ending => Batter { turn: Turn { batter: 2, number: 1 }, outcome: ending })
   trips = plan(runners, batter, moves, outs) catch mistake { return mistake.name }
   trips.map(trip => spelled(trip.to)).join("")
 }

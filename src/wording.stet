@@ -5,7 +5,7 @@ import ./notices { Notice }
 import ./teams { Teams }
 
 pub fn describe(notice: Notice, league: Teams) -> Text {
-  Notice { game, team, half, news, occurrence } = notice
+  Notice { game, team, half, news, occurrence, running_for } = notice
   sentence = match news {
     :player(jersey, deed) => "#{jersey} {league.player_name(team, jersey)} {deed_phrase(deed)}"
     :lead(ours, theirs) => "{team} {standing(ours, theirs, "lead", "trail", "are tied")}"
@@ -14,7 +14,8 @@ pub fn describe(notice: Notice, league: Teams) -> Text {
 
   when = half?.text() else "game over"
   repeat = if occurrence > 1 { ", time {occurrence}" } else { "" }
-  "{game} {team} {keyword(news)} ({when}{repeat}) {sentence}"
+  stand_in = if running_for is some(batter) { ", running for #{batter}" } else { "" }
+  "{game} {team} {keyword(news)} ({when}{repeat}) {sentence}{stand_in}"
 }
 
 table keyword(news: News) -> Str {

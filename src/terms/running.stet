@@ -77,10 +77,14 @@ proof fn runs_add_up(trips: [Trip], runners: [Runner], batter: Batter?, moves: [
 pub spec fn is_everyone(trips: [Trip], runners: [Runner], batter: Batter?) -> Bool {
   trips.size == runners.size + (if batter is none { 0 } else { 1 })
     and (every at, runner in runners {
-      trips[at].jersey == runner.jersey and trips[at].from == runner.base
+      trips[at].jersey == runner.jersey
+        and trips[at].turn == runner.turn
+        and trips[at].from == runner.base
     })
     and if batter is some(it) {
-      trips[runners.size].jersey == it.jersey and trips[runners.size].from == 0
+      trips[runners.size].jersey == it.turn.batter
+        and trips[runners.size].turn == it.turn
+        and trips[runners.size].from == 0
     } else {
       true
     }

@@ -63,6 +63,13 @@ test "a lineup can change during the game" {
   expect replay("AWAY=6,5,4 {opening}").batter() == 1
 }
 
+test "when the batter goes as others come or go, nobody is skipped and nobody bats again" {
+  expect after("GO GO AWAY=1,4,5,6").batter() == 4
+  expect after("GO GO AWAY=2,13,4,5,6").batter() == 13
+  expect after("GO GO AWAY=17,1,2,13,4,5,6").batter() == 13
+  expect after("HR HR HR HR AWAY=2,3,4,6").batter() == 6
+}
+
 test "a pinch runner takes the runner's place" {
   game = after("2B R2=15 1B")
   expect game.away.offense.runners.map(runner => (runner.jersey, runner.base)) == [(15, 3), (2, 1)]

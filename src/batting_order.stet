@@ -16,14 +16,31 @@ pub fn BattingOrder.next_turn(edit self) {
   @due_up = (@due_up + 1) % @players.size
 }
 
-// A lineup that changes during a game, for a substitute, a late arrival or an early leaver. If the
-// player who was due up is gone, whoever now has that slot is up.
+// A lineup that changes during a game, for a substitute, a late arrival or an early leaver.
 pub fn BattingOrder.changed_to(self, players: Lineup) -> BattingOrder {
   claim result.players == players
 
-  // Nobody loses their turn because someone else came or went.
+  // The batter doesn't lose their turn because someone else came or went.
   claim if players.has(@batter()) { result.batter() == @batter() }
 
-  same_slot = if @due_up < players.size { @due_up } else { 0 }
-  BattingOrder { players, due_up: players.find(@batter()) else same_slot }
+  BattingOrder {
+    players,
+    due_up: players.find(@batter()) else (@slots_done(players) % players.size),
+  }
+}
+
+// How many slots of a new lineup have had their turn in this round. The old number won't do, since
+// players may have come or gone ahead of the batter.
+fn BattingOrder.slots_done(self, players: Lineup) -> Int {
+  var done = 0
+  for jersey in @players[..@due_up] {
+    if players.has(jersey) {
+      while not @players.has(players[done]) { done += 1 }  // late arrivals
+      done += 1
+    } else if players.get(done) is some(next) and not @players.has(next) {
+      done += 1  // their substitute
+    }
+  }
+
+  done
 }

@@ -64,6 +64,13 @@ test "on the third out, only a written run counts" {
   expect after("3", 2, each("GO/3-H", "FO/3-H", "S/3-H")) == "run_after_out"
 }
 
+test "on the third out, nobody scores past a runner who is left on base" {
+  expect after("32", 2, each("1B/2-H/BX", "1B/3-3/2-H/BX")) == "passing"
+  expect after("321", 2, "1-H/2X") == "passing"
+  expect after("32", 2, "1B/3-H/2-H/BX") == "HHX"
+  expect after("32", 1, "FO/2-H/3X") == "XHX"
+}
+
 test "a move that can't have happened is refused" {
   expect after("2", 0, each("1-2", "1B/3X", "B-1", "BX")) == "no_runner"
   expect after("2", 0, each("2-1", "2B/B-1")) == "backward"

@@ -37,6 +37,9 @@ pub fn plan(runners: [Runner], batter: Batter?, moves: [Move], outs: Int) -> Lis
   claim if succeeds { outs + result.count(trip => trip.to is :out) <= 3 }
   claim if succeeds and outs + result.count(trip => trip.to is :out) < 3 { nobody_passes(result) }
 
+  // Whatever the outs, a run never counts while a runner ahead of it is still on base.
+  claim if succeeds { score_in_order(result) }
+
   var trips = runners.map(runner => usual_trip(runner, runners, batter?.outcome))
   if batter is some(Batter { turn, outcome }) {
     trips.push(Trip { jersey: turn.batter, turn, from: 0, to: outcome.finish })

@@ -103,7 +103,8 @@ A jersey gives the kinds `due_up`, `on_deck`, `at_bat`, `batted`, `scored`, `out
 
 Every code from `B` to `FO` is one pitch. Join moves to a pitch or to each other with `/`, as in
 `1B/2-H`, the double play `GO/1X`, the dropped third strike `S/B-1` or the double steal `1-2/2-3`.
-**On the play that makes the third out, a run counts only if it's written.**
+**On the play that makes the third out, a run counts only if it's written.** So if two score, write
+both, as in `1B/3-H/2-H/BX`.
 
 A `PLAY` or a `FIX` that would leave an impossible game gets `ERR illegal play code reason`
 (src/mistake.stet explains the reasons). If that names a later play, mend both in one `FIX`.

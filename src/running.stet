@@ -51,6 +51,8 @@ pub fn plan(runners: [Runner], batter: Batter?, moves: [Move], outs: Int) -> Lis
   outs_after = outs + trips.count(trip => trip.to is :out)
   if outs_after > 3 { fail Mistake.too_many_outs }
   if outs_after < 3 {
+    prove if moves.is_empty() { nobody_passes(trips) }
+    prove if moves.is_empty() { score_in_order(trips) }
     check_order(trips)
     proof runs_add_up(trips, runners, batter, moves, outs)
     return trips
@@ -65,6 +67,11 @@ pub fn plan(runners: [Runner], batter: Batter?, moves: [Move], outs: Int) -> Lis
   } else {
     trip
   })
+
+  prove if moves.is_empty() { counted.all(trip => trip.to is not :home) }
+
+  // Play stops there, so it doesn't matter which bases the others are left on.
+  check_runs(counted)
 
   proof outs_add_up(counted, runners, batter, moves)
   proof runs_add_up(counted, runners, batter, moves, outs)
@@ -124,8 +131,7 @@ fn check_move(move: Move, outcome: Outcome?) {
 }
 
 fn check_order(trips: [Trip]) {
-  claim if succeeds { nobody_passes(trips) }
-  claim if nobody_passes(trips) and score_in_order(trips) { succeeds }
+  claim succeeds == (nobody_passes(trips) and score_in_order(trips))
 
   var ahead = 4
   for trip in trips {
@@ -133,4 +139,11 @@ fn check_order(trips: [Trip]) {
     if reached >= ahead and ahead < 4 { fail Mistake.passing }
     ahead = reached
   }
+}
+
+fn check_runs(trips: [Trip]) {
+  claim succeeds == score_in_order(trips)
+
+  first_left = trips.find_where(trip => trip.to is :base(_)) else return
+  if trips[first_left..].any(trip => trip.to is :home) { fail Mistake.passing }
 }

@@ -4,6 +4,7 @@
 The test runner sets PROGRAM and PORT, and starts this in an empty folder.
 """
 import os
+import resource
 import secrets
 import socket
 import subprocess
@@ -22,6 +23,8 @@ def start_server():
         [os.environ["PROGRAM"], "--listen", f"127.0.0.1:{PORT}"],
         env={**os.environ, "LEAGUE_TOKENS": f"office:{LEAGUE_TOKEN}"},
         stdout=subprocess.PIPE,
+        # The usual limit on open files, which leaves room for about 700 connections.
+        preexec_fn=lambda: resource.setrlimit(resource.RLIMIT_NOFILE, (1024, 1024)),
     )
     assert server.stdout.readline().startswith(b"listening on "), "the server didn't start"
     return server
@@ -110,12 +113,29 @@ def largest_corrections(sam):
     assert replies == ["OK"] * 5 + ["ERR full"], replies
 
 
+def hog(league, sam_token):
+    """Someone who is approved for nothing takes every connection that they can get."""
+    token = league.ok("ACCOUNT eve")
+    held = []
+    for _ in range(900):
+        connection = socket.create_connection(("127.0.0.1", PORT), timeout=60)
+        held.append(connection)
+        connection.sendall(f"LOGIN {token}\nLISTEN\n".encode())
+        if not connection.recv(100).startswith(b"OK"):
+            break
+    for other_token in [sam_token, LEAGUE_TOKEN]:
+        Client(other_token).ok("PING")
+    for connection in held:
+        connection.close()
+
+
 def main():
     server = start_server()
     try:
         league = Client(LEAGUE_TOKEN)
         sam_token = set_up(league)
         sam = Client(sam_token)
+        hog(league, sam_token)
         timed(f"a game with {CROWD} listeners", lambda: game_with_a_crowd(league, sam))
 
         # Gran follows everything and reads none of it, which mustn't hold up the scorekeeper.

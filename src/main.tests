@@ -79,6 +79,40 @@ test "a shutdown doesn't wait for an idle client" {
   })
 }
 
+// ## Sharing the connections
+
+// Signs in on that many new connections at once, and returns those that were let in.
+fn crowd_in(name: Str, token: Str, count: Int) -> List<Text> {
+  replies = tasks.map_index(count, at => send("{name}{at}", "LOGIN {token}"))
+  expect replies.all(reply => reply is "OK" | "BYE too_many")
+  List.filled_by(count, at => at).filter(at => replies[at] == "OK").map(at => "{name}{at}")
+}
+
+test "a token holds 100 connections at most, and gets one back however it ends" {
+  with_server(() => {
+    token = join("eve")
+    expect crowd_in("first", token, 105).size == 99
+    _ = join("sam")
+
+    if each(false, true) { expect send("eve", "LISTEN") == "OK 0" }
+    if each(false, true) {
+      close("eve")
+      wait(1s)
+    } else {
+      expect send("eve", "x".repeat(16_385)) == "BYE too_long"
+    }
+
+    expect crowd_in("second", token, 3).size == 1
+  })
+}
+
+test "a new token lets someone in, however many connections a thief holds with the old one" {
+  with_server(() => {
+    expect crowd_in("thief", join("gran"), 100).size == 99
+    log_in("phone", send("league", "ACCOUNT gran").trim_prefix("OK "))
+  })
+}
+
 // ## Listening
 
 fn ok(connection: Str, request: Str) { expect send(connection, request) == "OK" }

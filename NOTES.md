@@ -52,4 +52,5 @@
   too_long`.
 - A connection has 30 seconds to sign in, and may then be silent for two hours, or forever if it
   listens.
+- An account's token holds up to 100 connections at once, and the next gets `BYE too_many`.
 - Nothing is ever deleted, so start each season with a new data folder.

@@ -175,5 +175,6 @@ what each family is left believing with games that were scored right the first t
 - **Notices:** notices compares a replay with the journal, membership decides who gets each entry,
   and feed and wording make the lines.
 - **Stored data:** state holds accounts, teams, games and the journal.
-- **Requests:** talk handles a connection, protocol parses, and commands, queries and scoreboard answer.
+- **Requests:** talk handles a connection, seats limits how many a token holds, protocol parses,
+  and commands, queries and scoreboard answer.
 - **terms/** defines the words that those modules' claims use. None of it runs.

@@ -10,6 +10,7 @@ import server/config
 import server/listener
 import server/saved_state
 import ./feed
+import ./seats { Seating, Seats }
 import ./state { database }
 import ./talk
 import ./teams
@@ -40,7 +41,7 @@ fn main() {
   options = cli.read<Options>("ballplayer")
   league_tokens = config.tokens_from_env("LEAGUE_TOKENS")
   data: Path = options.data?.path() else "data"
-  with saved_state.Store = database.open_in(data, saved_state.Options {}) {
+  with saved_state.Store = database.open_in(data, saved_state.Options {}), Seats = Seating.new() {
     database.upkeep().run(() => run_listener(options.listen, league_tokens))
   }
 }

@@ -15,6 +15,7 @@ import ./names { UserId }
 import ./protocol { Command }
 import ./queries
 import ./rejection { Rejection }
+import ./seats { Seat, Seats }
 import ./state { database, State }
 
 const max_login_size = 256
@@ -40,6 +41,13 @@ data Session { caller: Caller, cursor: Cursor? = none }
 
 pub fn handle_connection(edit connection: listener.Connection, league_tokens: config.Tokens) {
   caller = sign_in(edit connection, league_tokens) else return
+  _seat: Seat? = match caller {
+    :league => none
+    :person(_, token_hash) =>
+      Seats.reserve(token_hash) else return connection.send("BYE too_many\n")
+  }
+
+  connection.send("OK\n")
   connection.idle_timeout = signed_in_idle_timeout
   var session = Session { caller }
   serve(edit connection, edit session) catch e {
@@ -62,16 +70,10 @@ fn sign_in(edit connection: listener.Connection, league_tokens: config.Tokens) -
     return none
   }
 
-  if database.state().accounts.sign_in(token) is some(person) {
-    connection.send("OK\n")
-    return person
-  }
+  if database.state().accounts.sign_in(token) is some(person) { return person }
 
   match auth_throttle.verify_token_text(connection.socket, token, league_tokens) {
-    :valid(_) => {
-      connection.send("OK\n")
-      return :league
-    }
+    :valid(_) => return :league
     :invalid => connection.send("BYE bad_token\n")
     :try_later => connection.send("BYE try_later\n")
   }

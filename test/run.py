@@ -113,6 +113,14 @@ def largest_corrections(sam):
     assert replies == ["OK"] * 5 + ["ERR full"], replies
 
 
+def poll(token, after):
+    """Asks for the feed as a pipe into ncat does, by closing its own side after the last line."""
+    with socket.create_connection(("127.0.0.1", PORT), timeout=60) as connection:
+        connection.sendall(f"LOGIN {token}\nLISTEN {after}\n".encode())
+        connection.shutdown(socket.SHUT_WR)
+        return connection.makefile(encoding="utf-8").readlines()[2:]
+
+
 def hog(league, sam_token):
     """Someone who is approved for nothing takes every connection that they can get."""
     token = league.ok("ACCOUNT eve")
@@ -156,6 +164,8 @@ def main():
             beliefs = gran.read_feed_to("owls win 1993-0")
         assert sum(belief.endswith(" triples") for belief in beliefs) == 1994
         assert sum(" final " in belief for belief in beliefs) == 1
+
+        assert sum(line.endswith("owls win 1993-0\n") for line in poll(gran_token, 0)) == 5
 
         server.terminate()
         assert server.wait(10) == 0, "the server didn't stop cleanly"

@@ -34,6 +34,7 @@ class Client:
     def __init__(self, token):
         self.socket = socket.create_connection(("127.0.0.1", PORT), timeout=60)
         self.lines = self.socket.makefile(encoding="utf-8")
+        self.heard = []
         self.beliefs = {}
         self.ok(f"LOGIN {token}")
 
@@ -52,7 +53,8 @@ class Client:
     def read_feed_to(self, ending):
         """Reads as far as a notice that ends so, and returns the notices that still stand."""
         while True:
-            kind, number, rest = self.lines.readline().rstrip("\n").split(" ", 2)
+            self.heard.append(self.lines.readline())
+            kind, number, rest = self.heard[-1].rstrip("\n").split(" ", 2)
             if kind == "RETRACT":
                 del self.beliefs[rest.split(" ")[0]]
             else:
@@ -165,6 +167,12 @@ def main():
         assert sum(belief.endswith(" triples") for belief in beliefs) == 1994
         assert sum(" final " in belief for belief in beliefs) == 1
 
+
+        # From anywhere in the feed, a poll gets just what a listener does. A page is 200 entries.
+        for waiting in [0, 1, 199, 200, 201, 400, 401, len(gran.heard) - 1]:
+            seen = len(gran.heard) - waiting
+            lines = poll(gran_token, gran.heard[seen - 1].split(" ")[1])
+            assert lines == gran.heard[seen:], f"{len(lines)} lines came, of {waiting}"
         assert sum(line.endswith("owls win 1993-0\n") for line in poll(gran_token, 0)) == 5
 
         server.terminate()

@@ -75,7 +75,8 @@ to 32 lower-case letters, digits and hyphens.
 
 ### The feed
 These lines come between replies. Their numbers rise, with gaps, so reconnect with `LISTEN` and the
-last one that you saw.
+last one that you saw. If you close your side after `LISTEN`, you get all that's waiting, and then
+the connection ends.
 
 | Line | Means |
 |-|-|

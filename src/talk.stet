@@ -111,7 +111,13 @@ fn next_request(edit connection: listener.Connection, edit session: Session) -> 
       })
 
       connection.mark_idle()
-      return connection.read_line_or(max_line_size, news.key, () => news.is_due()) else continue
+      line = connection.read_line_or(max_line_size, news.key, () => news.is_due()) catch :closed {
+        // A client that has sent its last line may still be reading, so it gets what's waiting.
+        if not (news.is_due() and tasks.yield_now()) { fail listener.EndReason.closed }
+        none
+      }
+
+      return line else continue
     }
   }
 

@@ -235,6 +235,9 @@ test "whatever fails, a correction is saved with its retractions or not at all, 
     ok("sam", "PLAY g 2 GO")
     reply = simulate(() => send("sam", "FIX g 2 B"))
 
+    // If the connection was cut, a slow disk may still be saving it. That mustn't end between the
+    // two reads below.
+    wait(10s)
     log_in("sam-again", tokens.sam)
     log_in("gran-again", tokens.gran)
     plays = send("sam-again", "PLAYS g")

@@ -10,6 +10,18 @@
 - **May outsiders see how busy the league is?** Notices are numbered across the whole league, so the
   reply to `LISTEN` and the gaps in a feed tell any account how many there have been, and so roughly
   when. They name no team or child. Hiding that would take separate numbers for each person.
+- **Should `ACCOUNT` refuse a name that's in use?** Today it replaces the token, with the same reply
+  as for a new account. If the league signs up a second `gran`, she gets the first one's approvals,
+  follows and notices. The alternative is a separate command to replace a token.
+- **Can a jersey pass to another child in mid-season?** `PLAYER` can't tell that from a mended name,
+  so the first child's followers follow the second, and old notices show the new name. The
+  alternative is a command that retires a player.
+- **Should a run be refused when the third out looks like a force?** `FC/3-H/1X` with two out counts
+  it, since the code doesn't say whether the runner was forced, or tagged past second.
+- **What if the batter is still on base, and nobody is free to run?** A team of three with the bases
+  loaded can't go on, except by `SIDE` or an out that didn't happen. There are no ghost runners.
+- **May a quota stop a correction?** Once a game has 100,000 entries, a `FIX` gets `ERR full`, and
+  false notices stand. A real game has about 400.
 
 ## Rules that must always hold
 1. Every batter who has finished a turn is counted once: as out, on base, scored or left on base.
@@ -27,10 +39,9 @@
   family both teams' totals, and only its own team's players.
 - Only the league gets `ERR no_game`. Anyone else gets `ERR denied`, as for a game that isn't theirs.
 - A new token signs out every connection that used the old one.
-- A player is a team and a jersey, from 0 to 999 with no leading zero. Nobody is taken off a roster,
-  so a jersey that's given to another child keeps its followers, and old notices show the new name.
+- A player is a team and a jersey, from 0 to 999 with no leading zero. Nobody is taken off a roster.
 - A heads-up (`due_up`, `on_deck`, `at_bat`) is retracted if a lineup change, `SIDE` or `END`
-  overtakes it before another pitch or move.
+  overtakes it before another pitch or move. After that it stands, even if the turn never comes.
 - A notice of what a batter or a runner did is about one turn: the batter's first of that half, or
   with `time 2`, their second. A pinch runner's says whose turn it was. So if a correction gives a
   child's first turn to someone else, their second becomes their first, and it's `time 2` that's
@@ -49,7 +60,7 @@
 - The first run, each tie and each new leader is a lead change.
 - Quotas: a line has 16,384 bytes. A game has 2,000 codes and 100,000 notices and retractions. A person
   can start 1,000 follows on each team. Past a quota, the request gets `ERR full`, or a long line `BYE
-  too_long`.
+  too_long`. A play's number past 2,000 gets `ERR bad`.
 - A connection has 30 seconds to sign in, and may then be silent for two hours, or forever if it
   listens.
 - An account's token holds up to 100 connections at once, and the next gets `BYE too_many`.

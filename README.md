@@ -117,12 +117,13 @@ A `PLAY` or a `FIX` that would leave an impossible game gets `ERR illegal play c
 - Each code adds just the outs and the runs that it stands for. A half ends just at its third out or
   at `SIDE`, and only that or `END` leaves anyone on base.
 - Only the team at bat has runners, never two on one base, and none once the game is over.
+- A run never counts while a runner ahead of it is still on base, even on a third out.
 - Which base a runner stops on, whose turn is next and the count of balls and strikes are only tested.
 
 **Pitches**
 - A pitch that's accepted adds one to the total of the fielding team's pitcher, and no code changes
   any other total. The pitch that reaches the warning number or the limit makes a notice about that
-  pitcher.
+  pitcher. That `AP=` and `HP=` change the right team's pitcher is only tested.
 
 **Plays**
 - Only a game's scorekeeper can add or fix a play, and only the league can change who that is.
@@ -142,7 +143,8 @@ A `PLAY` or a `FIX` that would leave an impossible game gets `ERR illegal play c
   earlier entries, or whose feeds they're in.
 - A feed's pages come in order, and skip and repeat nothing.
 - These take the replay as the truth. That it applies each saved code in turn, which other events it
-  gives, their words, and whether one is an `AMEND` are only tested.
+  gives, their words, and whether one is an `AMEND` are only tested. So is that a notice keeps to its
+  own turn when a child bats or runs twice in a half.
 
 **Approvals and privacy**
 - Whatever the command, a role changes only when the league or one of the team's coaches sets it,
@@ -165,11 +167,12 @@ its tables do, and say nothing of a request that panics.
 Two rules are also checked on every write: a notice is never dropped without a retraction, and the
 journal is never rewritten.
 
-The rest is only tested: parsing, sign-in, that a connection passes on the right caller and sends each
-page, that a rejected request changes nothing, and that confirmed plays survive crashes and disk
-faults. One test makes random plays, corrections, follows and revocations in two games, and compares
-what each family is left believing with games that were scored right the first time. test/run.py runs
-300 listeners and the largest game through the built server.
+The rest is only tested: parsing, sign-in, the limit on a token's connections, that a connection
+passes on the right caller and sends each page, that a rejected request changes nothing, and that
+confirmed plays survive crashes and disk faults. One test makes random plays, corrections, follows
+and revocations in two games, and compares what each family is left believing with games that were
+scored right the first time. test/run.py runs 300 listeners and the largest game through the built
+server.
 
 ## The layout of src/
 - **Baseball:** codes, running, offense, batting_order, pitching and game, which gives news.

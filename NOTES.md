@@ -1,27 +1,12 @@
 # Notes
 
 ## Open questions about the spec
-- **A correction for someone who is no longer approved.** The spec says both that it reaches them and
-  that they can't follow the team's players. They get the number of the notice that was withdrawn,
-  and no words about the child.
-- **Is the league's pitch limit per game or per day?** It's taken to be one number, per game. A
-  doubleheader starts again from zero, and there are no age bands or rest days.
-- **Who approves people?** The league, and any coach whom the league has named for that team.
-- **May outsiders see how busy the league is?** Notices are numbered across the whole league, so the
-  reply to `LISTEN` and the gaps in a feed tell any account how many there have been, and so roughly
-  when. They name no team or child. Hiding that would take separate numbers for each person.
 - **Should `ACCOUNT` refuse a name that's in use?** Today it replaces the token, with the same reply
   as for a new account. If the league signs up a second `gran`, she gets the first one's approvals,
   follows and notices. The alternative is a separate command to replace a token.
 - **Can a jersey pass to another child in mid-season?** `PLAYER` can't tell that from a mended name,
   so the first child's followers follow the second, and old notices show the new name. The
   alternative is a command that retires a player.
-- **Should a run be refused when the third out looks like a force?** `FC/3-H/1X` with two out counts
-  it, since the code doesn't say whether the runner was forced, or tagged past second.
-- **What if the batter is still on base, and nobody is free to run?** A team of three with the bases
-  loaded can't go on, except by `SIDE` or an out that didn't happen. There are no ghost runners.
-- **May a quota stop a correction?** Once a game has 100,000 entries, a `FIX` gets `ERR full`, and
-  false notices stand. A real game has about 400.
 
 ## Rules that must always hold
 1. Every batter who has finished a turn is counted once: as out, on base, scored or left on base.
@@ -34,7 +19,11 @@
 ## Other rules
 - A follow starts from that moment. It brings no earlier notice, but does bring a later `AMEND`.
 - Taking back an approval ends the person's follows, and approving them again doesn't restore those.
-- Only the league names, demotes or revokes a coach. A coach counts as approved.
+- Someone who is no longer approved still gets a retraction, with its numbers and no words.
+- The league and a team's coaches approve people. Only the league names, demotes or revokes a coach.
+  A coach counts as approved.
+- Notices are numbered across the whole league. So the reply to `LISTEN` and the gaps in a feed tell
+  any account how many there have been, though they name no team or child.
 - A scorekeeper needs no approval, and sees both teams' jersey numbers but no names. `SHOW` gives a
   family both teams' totals, and only its own team's players.
 - Only the league gets `ERR no_game`. Anyone else gets `ERR denied`, as for a game that isn't theirs.
@@ -52,15 +41,19 @@
   their substitute, or else the next in the order. Where several neighbors go and fewer come, the
   newcomers are taken to replace the first of them.
 - A batter whose turn is cut short by the end of a half leads off the next one, with a new count.
-- A batter who is still on base can't be pitched to until a pinch runner replaces them.
+- A batter who is still on base can't be pitched to until a pinch runner replaces them. There are no
+  ghost runners.
 - No run counts when there are two out and the batter strikes out, grounds out or flies out. On any
-  other third out, the scorekeeper judges, even on a force.
+  other third out, the scorekeeper judges, even on what looks like a force, as in `FC/3-H/1X`.
+- The pitch limit is one number, per game. A doubleheader starts again from zero, and there are no
+  age bands or rest days.
 - A pitch past the limit is recorded, not refused. An intentional walk is scored as its balls. There's
   no code to start an extra inning with a runner on base.
 - The first run, each tie and each new leader is a lead change.
 - Quotas: a line has 16,384 bytes. A game has 2,000 codes and 100,000 notices and retractions. A person
   can start 1,000 follows on each team. Past a quota, the request gets `ERR full`, or a long line `BYE
   too_long`. A play's number past 2,000 gets `ERR bad`.
+- A quota may refuse a `FIX` too, and the notices that it would have retracted then stand.
 - A connection has 30 seconds to sign in, and may then be silent for two hours, or forever if it
   listens.
 - An account's token holds up to 100 connections at once, and the next gets `BYE too_many`.

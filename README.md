@@ -107,6 +107,8 @@ Every code from `B` to `FO` is one pitch. Join moves to a pitch or to each other
 **On the play that makes the third out, a run counts only if it's written.** So if two score, write
 both, as in `1B/3-H/2-H/BX`.
 
+There are no ghost runners, so a team needs four players to bat with the bases loaded.
+
 A `PLAY` or a `FIX` that would leave an impossible game gets `ERR illegal play code reason`
 (src/mistake.stet explains the reasons). If that names a later play, mend both in one `FIX`.
 

@@ -27,7 +27,8 @@
 - A scorekeeper needs no approval, and sees both teams' jersey numbers but no names. `SHOW` gives a
   family both teams' totals, and only its own team's players.
 - Only the league gets `ERR no_game`. Anyone else gets `ERR denied`, as for a game that isn't theirs.
-- A new token signs out every connection that used the old one.
+- `TOKEN` signs out every connection that used the old token. The account keeps its roles, follows,
+  feed and games.
 - A player is a team and a jersey, from 0 to 999 with no leading zero. Nobody is taken off a roster.
 - A heads-up (`due_up`, `on_deck`, `at_bat`) is retracted if a lineup change, `SIDE` or `END`
   overtakes it before another pitch or move. After that it stands, even if the turn never comes.

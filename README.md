@@ -60,6 +60,7 @@ to 32 lower-case letters, digits and hyphens.
 | Who | Request | |
 |-|-|-|
 | The league | `ACCOUNT user` | Makes an account, or replaces its token |
+| | `TOKEN user` | Replaces an account's token, and replies with the new one |
 | | `TEAM team`, `COACH team user` | |
 | | `GAME game away home scorekeeper limit warn_at` | Schedules a game, with its pitch limit |
 | | `SCORER game user` | Changes its scorekeeper |

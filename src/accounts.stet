@@ -1,4 +1,5 @@
 // People's accounts, and the tokens that they sign in with. Only a token's hash is kept.
+import codec
 import sha256
 import server/store
 import ./names { UserId }
@@ -32,9 +33,23 @@ pub Accounts is store.Tables
 
 pub fn Accounts.new() -> Accounts { Accounts {} }
 
-// Creates the account, or replaces its token.
-pub fn Accounts.set_token(edit self, id: UserId, token: Str) {
+// Returns the account's token.
+pub fn Accounts.add(edit self, caller: Caller, id: UserId) -> Text {
+  if caller is not :league { fail Rejection.denied }
+  @issue_token(id)
+}
+
+// Returns the new token.
+pub fn Accounts.replace_token(edit self, caller: Caller, id: UserId) -> Text {
+  if caller is not :league { fail Rejection.denied }
+  @check_exists(id)
+  @issue_token(id)
+}
+
+fn Accounts.issue_token(edit self, id: UserId) -> Text {
+  token = codec.hex(Random.bytes(16))
   @accounts.put(id, Account { token_hash: sha256.sha256(token) })
+  token
 }
 
 pub fn Accounts.check_exists(self, id: UserId) {

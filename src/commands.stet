@@ -1,7 +1,6 @@
 // The requests that write. Each edits a draft of the State, which is discarded if it's rejected.
 part terms/commands
 
-import codec
 import ./accounts { Caller }
 import ./feed
 import ./games { Games }
@@ -10,7 +9,6 @@ import ./membership { Topic }
 import ./names { GameId, TeamId, UserId }
 import ./notices { Notice }
 import ./protocol { Command }
-import ./rejection { Rejection }
 import ./state { State }
 import ./teams { Teams }
 
@@ -129,12 +127,8 @@ pub fn run(edit state: State, caller: Caller, command: Command, now: Moment) -> 
   claim if succeeds and old state.is_valid() { feed.goes_to_followers(old state, state) }
 
   match command {
-    :issue_token(user) => {
-      if caller is not :league { fail Rejection.denied }
-      token = codec.hex(Random.bytes(16))
-      state.accounts.set_token(user, token)
-      return "OK {token}"
-    }
+    :add_account(user) => return "OK {state.accounts.add(caller, user)}"
+    :replace_token(user) => return "OK {state.accounts.replace_token(caller, user)}"
     :add_team(team) => state.teams.add(caller, team)
     :name_player(team, jersey, name) => state.teams.name_player(caller, team, jersey, name)
     :set_role(team, user, role) => {

@@ -55,7 +55,7 @@ test "only the league makes accounts, and they survive a power failure" {
 test "a new token signs out the connections that used the old one" {
   with_server(() => {
     old_token = join("gran")
-    expect send("league", "ACCOUNT gran").starts_with("OK ")
+    expect send("league", "TOKEN gran").starts_with("OK ")
     expect send("gran", each("PING", "ACCOUNT eve")) == "BYE signed_out"
     expect send("thief", "LOGIN {old_token}") == "BYE bad_token"
   })
@@ -109,7 +109,7 @@ test "a token holds 100 connections at most, and gets one back however it ends" 
 test "a new token lets someone in, however many connections a thief holds with the old one" {
   with_server(() => {
     expect crowd_in("thief", join("gran"), 100).size == 99
-    log_in("phone", send("league", "ACCOUNT gran").trim_prefix("OK "))
+    log_in("phone", send("league", "TOKEN gran").trim_prefix("OK "))
   })
 }
 
@@ -197,8 +197,23 @@ test "a listener stops hearing when their approval or their token is taken back"
     ok("sam", "PLAY g 2 GO GO")
     expect receive("gran") == ""
 
-    _ = send("league", "ACCOUNT gran")
+    _ = send("league", "TOKEN gran")
     expect receive("gran") == "BYE signed_out"
+  })
+}
+
+test "an account keeps its roles, follows, feed and games when its token is replaced" {
+  with_game(_ => {
+    ok("league", "COACH foxes gran")
+    ok("sam", "PLAY g 2 GO")
+    for user in ["gran", "sam"] {
+      log_in("new-{user}", send("league", "TOKEN {user}").trim_prefix("OK "))
+    }
+
+    ok("new-sam", "PLAY g 3 GO")
+    expect send("new-gran", "MEMBERS foxes") == "OK 1\ngran coach"
+    expect send("new-gran", "FOLLOWS") == "OK 1\nowls 3"
+    expect timeless(send("new-gran", "LISTEN")) == "OK 10\n{on_deck}\n{at_bat}"
   })
 }
 

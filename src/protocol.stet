@@ -16,7 +16,8 @@ pub type Query =
   | show(game: GameId)
 
 pub type Command =
-  | issue_token(user: UserId)
+  | add_account(user: UserId)
+  | replace_token(user: UserId)
   | add_team(team: TeamId)
   | name_player(team: TeamId, jersey: Jersey, name: PlayerName)
   | set_role(team: TeamId, user: UserId, role: Role?)
@@ -48,7 +49,8 @@ pub fn parse(line: [u8]) -> Request {
     ["FOLLOWS"] => :query(:follows)
     ["PLAYS", game] => :query(:plays(parse_game(game)))
     ["SHOW", game] => :query(:show(parse_game(game)))
-    ["ACCOUNT", user] => :command(:issue_token(parse_user(user)))
+    ["ACCOUNT", user] => :command(:add_account(parse_user(user)))
+    ["TOKEN", user] => :command(:replace_token(parse_user(user)))
     ["TEAM", team] => :command(:add_team(parse_team(team)))
     ["PLAYER", team, jersey, _, ..] =>
       :command(:name_player(parse_team(team), parse_jersey(jersey), parse_name(words[3..])))
@@ -75,7 +77,7 @@ pub fn parse(line: [u8]) -> Request {
 fn is_command(word: Str) -> Bool {
   word is "PING" | "ROSTER" | "MEMBERS" | "ACCOUNT" | "TEAM" | "PLAYER" | "COACH" | "APPROVE"
     | "REVOKE" | "FOLLOW" | "UNFOLLOW" | "FOLLOWS" | "GAME" | "SCORER" | "PLAY" | "PLAYS" | "SHOW"
-    | "LISTEN" | "FIX"
+    | "LISTEN" | "FIX" | "TOKEN"
 }
 
 fn parse_user(word: Str) -> UserId { UserId.of(word) else fail Rejection.bad }

@@ -5,7 +5,7 @@ import ./helpers { League }
 // Every kind of request, about each of the things that exist in either league, or in neither.
 fn every_request() -> List<Text> {
   var lines: List<Text> = ["PING", "FOLLOWS"]
-  for user in ["kim", "pat", "nobody"] { lines.push("ACCOUNT {user}") }
+  for user in ["kim", "pat", "nobody"] { lines.append(["ACCOUNT {user}", "TOKEN {user}"]) }
   for team in ["owls", "foxes", "bats"] {
     lines.append(["TEAM {team}", "ROSTER {team}", "MEMBERS {team}"])
     for verb in ["APPROVE", "COACH", "REVOKE"] { lines.push("{verb} {team} pat") }

@@ -52,6 +52,28 @@ test "only the league makes accounts, and they survive a power failure" {
   })
 }
 
+test "ACCOUNT refuses a name that's in use, and its owner stays signed in" {
+  with_server(() => {
+    token = join("gran")
+    expect send("league", "ACCOUNT gran") == "ERR exists"
+    expect send("gran", "PING") == "OK"
+    log_in("phone", token)
+  })
+}
+
+test "when two officials make the same account at once, just one gets it" {
+  with_server(() => {
+    log_in("office", league_token)
+    (first, second) = simulate(only: [], () => {
+      tasks.all(() => send("league", "ACCOUNT gran"), () => send("office", "ACCOUNT gran"))
+    })
+
+    replies = [first, second].sorted()
+    expect replies[0] == "ERR exists"
+    log_in("gran", replies[1].trim_prefix("OK "))
+  })
+}
+
 test "a new token signs out the connections that used the old one" {
   with_server(() => {
     old_token = join("gran")

@@ -33,6 +33,9 @@ pub Accounts is store.Tables
 
 pub fn Accounts.new() -> Accounts { Accounts {} }
 
+// The hash of the token that signs in as this person, if they have an account.
+pub spec fn Accounts.token_hash(self, id: UserId) -> TokenHash? { @accounts.row(id)?.token_hash }
+
 // Returns the account's token.
 pub fn Accounts.add(edit self, caller: Caller, id: UserId) -> Text {
   if caller is not :league { fail Rejection.denied }

@@ -15,6 +15,15 @@ import ./teams { Teams }
 // Returns the reply. Names are looked up after the caller's rights, so a stranger can't probe for
 // them.
 pub fn run(edit state: State, caller: Caller, command: Command, now: Moment) -> Text {
+  // **Accounts.** Once someone has an account, only the league's TOKEN for their name changes which
+  // token is theirs.
+  claim every user: UserId {
+    if (old state).accounts.token_hash(user) is some(token_hash)
+        and not (caller is :league and command == :replace_token(user)) {
+      state.accounts.token_hash(user) == token_hash
+    }
+  }
+
   // **Plays.** The scorekeeper's next play is accepted, unless the game would be impossible or too
   // long, and so is a fix of plays that exist. Nobody else's is.
   claim if command is :add_play(game, play) {

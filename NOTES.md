@@ -1,9 +1,6 @@
 # Notes
 
 ## Open questions about the spec
-- **Should `ACCOUNT` refuse a name that's in use?** Today it replaces the token, with the same reply
-  as for a new account. If the league signs up a second `gran`, she gets the first one's approvals,
-  follows and notices. The alternative is a separate command to replace a token.
 - **Can a jersey pass to another child in mid-season?** `PLAYER` can't tell that from a mended name,
   so the first child's followers follow the second, and old notices show the new name. The
   alternative is a command that retires a player.
@@ -15,6 +12,8 @@
 4. Every pitch counts against the child who threw it, and the warning comes before the limit.
 5. Only a game's scorekeeper can change it, and a play that's sent twice counts once.
 6. A play that got OK is never lost, and its notices wait for me while I'm offline.
+7. Once I have an account, nothing but the league's `TOKEN` for my name changes which token signs in
+   as me.
 
 ## Other rules
 - A follow starts from that moment. It brings no earlier notice, but does bring a later `AMEND`.

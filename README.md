@@ -54,12 +54,13 @@ Gran reads:
 A request is one line of words, and the first is `LOGIN token`. The reply is `OK …` or `ERR word`
 (src/rejection.stet explains the words), and a listing is `OK n` and then n lines. A rejected request
 changes nothing. `BYE reason` ends the connection. After `BYE down` or no reply, a write may have been
-saved, and it's safe to send a `PLAY` or a `FIX` again. Accounts, teams and games are named with up
-to 32 lower-case letters, digits and hyphens.
+saved, and it's safe to send a `PLAY` or a `FIX` again. If the reply to `ACCOUNT` is lost, get a
+token with `TOKEN`. Accounts, teams and games are named with up to 32 lower-case letters, digits and
+hyphens.
 
 | Who | Request | |
 |-|-|-|
-| The league | `ACCOUNT user` | Makes an account, or replaces its token |
+| The league | `ACCOUNT user` | Makes an account. A name that's in use gets `ERR exists` |
 | | `TOKEN user` | Replaces an account's token, and replies with the new one |
 | | `TEAM team`, `COACH team user` | |
 | | `GAME game away home scorekeeper limit warn_at` | Schedules a game, with its pitch limit |
@@ -114,6 +115,12 @@ A `PLAY` or a `FIX` that would leave an impossible game gets `ERR illegal play c
 (src/mistake.stet explains the reasons). If that names a later play, mend both in one `FIX`.
 
 ## What's proved
+**Accounts**
+- Once someone has an account, only the league's `TOKEN` for their name changes the token that's
+  saved for it. That `LOGIN` finds the account by that token is only tested.
+- The league's `ACCOUNT` is accepted just when the name is free, and its `TOKEN` just when it isn't.
+  Each replies with the token that's now the account's. Anyone else gets `ERR denied` for both.
+
 **Batters**
 - A team's finished turns always equal its batters out, on base, scored and left on base, and they go
   up by one just when a turn ends.

@@ -39,6 +39,7 @@ pub spec fn Accounts.token_hash(self, id: UserId) -> TokenHash? { @accounts.row(
 // Returns the account's token.
 pub fn Accounts.add(edit self, caller: Caller, id: UserId) -> Text {
   if caller is not :league { fail Rejection.denied }
+  if @accounts.has(id) { fail Rejection.exists }
   @issue_token(id)
 }
 

@@ -1,6 +1,7 @@
 // The requests that write. Each edits a draft of the State, which is discarded if it's rejected.
 part terms/commands
 
+import sha256
 import ./accounts { Caller }
 import ./feed
 import ./games { Games }
@@ -21,6 +22,24 @@ pub fn run(edit state: State, caller: Caller, command: Command, now: Moment) -> 
     if (old state).accounts.token_hash(user) is some(token_hash)
         and not (caller is :league and command == :replace_token(user)) {
       state.accounts.token_hash(user) == token_hash
+    }
+  }
+
+  // The league can make any account that's new and replace the token of any that isn't, and is
+  // given the token that now belongs to it.
+  claim if caller is :league and command is :add_account(user) {
+    if (old state).accounts.token_hash(user) is none {
+      succeeds and gives_token(result, state, user)
+    } else {
+      fails :exists
+    }
+  }
+
+  claim if caller is :league and command is :replace_token(user) {
+    if (old state).accounts.token_hash(user) is none {
+      fails :no_account
+    } else {
+      succeeds and gives_token(result, state, user)
     }
   }
 

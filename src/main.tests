@@ -74,6 +74,22 @@ test "when two officials make the same account at once, just one gets it" {
   })
 }
 
+test "whatever fails, a league that gets no reply to ACCOUNT can still get that person a token" {
+  with_server(() => {
+    reply = simulate(() => send("league", "ACCOUNT gran"))
+
+    log_in("office", league_token)
+    again = send("office", "ACCOUNT gran")
+    if reply.starts_with("OK ") {
+      expect again == "ERR exists"
+      log_in("gran", reply.trim_prefix("OK "))
+    } else {
+      latest = if again == "ERR exists" { send("office", "TOKEN gran") } else { again }
+      log_in("gran", latest.trim_prefix("OK "))
+    }
+  })
+}
+
 test "a new token signs out the connections that used the old one" {
   with_server(() => {
     old_token = join("gran")

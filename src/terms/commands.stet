@@ -12,6 +12,10 @@ spec fn is_off_limits(state: State, user: UserId, command: Command) -> Bool {
   }
 }
 
+spec fn gives_token(reply: Str, state: State, user: UserId) -> Bool {
+  reply.starts_with("OK ") and state.accounts.token_hash(user) == sha256.sha256(reply[3..])
+}
+
 spec fn has_right_role(
   before: State,
   after: State,

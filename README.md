@@ -66,6 +66,7 @@ hyphens.
 | | `GAME game away home scorekeeper limit warn_at` | Schedules a game, with its pitch limit |
 | | `SCORER game user` | Changes its scorekeeper |
 | A coach, or the league | `PLAYER team jersey name` | Adds a player, or mends a name |
+| | `RENAME team jersey name` | Mends a name, in old notices too. Follows stay, and nothing is sent |
 | | `APPROVE team user`, `REVOKE team user`, `MEMBERS team` | |
 | Someone approved | `FOLLOW team topic`, `UNFOLLOW team topic` | A topic is a jersey, `LEAD` or `PITCHING` |
 | | `ROSTER team`, `SHOW game` | The league may too, and a scorekeeper may `SHOW` |

@@ -158,7 +158,8 @@ pub fn run(edit state: State, caller: Caller, command: Command, now: Moment) -> 
     :add_account(user) => return "OK {state.accounts.add(caller, user)}"
     :replace_token(user) => return "OK {state.accounts.replace_token(caller, user)}"
     :add_team(team) => state.teams.add(caller, team)
-    :name_player(team, jersey, name) => state.teams.name_player(caller, team, jersey, name)
+    :add_player(team, jersey, name) => state.teams.add_player(caller, team, jersey, name)
+    :rename_player(team, jersey, name) => state.teams.rename_player(caller, team, jersey, name)
     :set_role(team, user, role) => {
       state.teams.set_role(caller, team, user, role, state.journal.last_number())
       state.accounts.check_exists(user)

@@ -19,7 +19,8 @@ pub type Command =
   | add_account(user: UserId)
   | replace_token(user: UserId)
   | add_team(team: TeamId)
-  | name_player(team: TeamId, jersey: Jersey, name: PlayerName)
+  | add_player(team: TeamId, jersey: Jersey, name: PlayerName)
+  | rename_player(team: TeamId, jersey: Jersey, name: PlayerName)
   | set_role(team: TeamId, user: UserId, role: Role?)
   | follow(team: TeamId, topic: Topic)
   | unfollow(team: TeamId, topic: Topic)
@@ -53,7 +54,9 @@ pub fn parse(line: [u8]) -> Request {
     ["TOKEN", user] => :command(:replace_token(parse_user(user)))
     ["TEAM", team] => :command(:add_team(parse_team(team)))
     ["PLAYER", team, jersey, _, ..] =>
-      :command(:name_player(parse_team(team), parse_jersey(jersey), parse_name(words[3..])))
+      :command(:add_player(parse_team(team), parse_jersey(jersey), parse_name(words[3..])))
+    ["RENAME", team, jersey, _, ..] =>
+      :command(:rename_player(parse_team(team), parse_jersey(jersey), parse_name(words[3..])))
     ["COACH", team, user] => :command(:set_role(parse_team(team), parse_user(user), :coach))
     ["APPROVE", team, user] => :command(:set_role(parse_team(team), parse_user(user), :family))
     ["REVOKE", team, user] => :command(:set_role(parse_team(team), parse_user(user), none))
@@ -77,7 +80,7 @@ pub fn parse(line: [u8]) -> Request {
 fn is_command(word: Str) -> Bool {
   word is "PING" | "ROSTER" | "MEMBERS" | "ACCOUNT" | "TEAM" | "PLAYER" | "COACH" | "APPROVE"
     | "REVOKE" | "FOLLOW" | "UNFOLLOW" | "FOLLOWS" | "GAME" | "SCORER" | "PLAY" | "PLAYS" | "SHOW"
-    | "LISTEN" | "FIX" | "TOKEN"
+    | "LISTEN" | "FIX" | "TOKEN" | "RENAME"
 }
 
 fn parse_user(word: Str) -> UserId { UserId.of(word) else fail Rejection.bad }

@@ -13,7 +13,9 @@ fn every_request() -> List<Text> {
       lines.append(["FOLLOW {team} {topic}", "UNFOLLOW {team} {topic}"])
     }
 
-    for jersey in [1, 12] { lines.push("PLAYER {team} {jersey} Al") }
+    for jersey in [1, 12] {
+      lines.append(["RENAME {team} {jersey} Bo", "PLAYER {team} {jersey} Al"])
+    }
   }
 
   for game in ["g", "h"] {

@@ -69,8 +69,12 @@ pub fn Teams.add(edit self, caller: Caller, team: TeamId) {
   @teams.insert(team, Team {})
 }
 
-// Adds a player, or mends the name of the one who wears that number.
-pub fn Teams.name_player(
+pub fn Teams.add_player(edit self, caller: Caller, team: TeamId, jersey: Jersey, name: PlayerName) {
+  @check_manages(caller, team)
+  @players.put((team, jersey), Player { name })
+}
+
+pub fn Teams.rename_player(
   edit self,
   caller: Caller,
   team: TeamId,
@@ -78,6 +82,7 @@ pub fn Teams.name_player(
   name: PlayerName,
 ) {
   @check_manages(caller, team)
+  if not @players.has((team, jersey)) { fail Rejection.no_player }
   @players.put((team, jersey), Player { name })
 }
 

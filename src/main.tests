@@ -269,6 +269,19 @@ test "when two devices send the same play number at once, it counts once" {
   })
 }
 
+test "when two children are given the same jersey at once, the one who got OK has it" {
+  with_game(_ => {
+    ok("league", "COACH owls sam")
+    replies = simulate(only: [], () => {
+      tasks.all(() => send("sam", "PLAYER owls 7 Zoe"), () => send("league", "PLAYER owls 7 Cy"))
+    })
+
+    expect replies is ("OK", "ERR exists") | ("ERR exists", "OK")
+    expect send("gran", "ROSTER owls")
+      .ends_with(if replies.0 == "OK" { "\n7 Zoe" } else { "\n7 Cy" })
+  })
+}
+
 test "a follow that races with a revocation doesn't outlive it" {
   with_game(_ => {
     _ = simulate(only: [], () => {

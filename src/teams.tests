@@ -9,6 +9,23 @@ test "a coach keeps the roster, which only approved people can read" {
   expect league.send(each("uncle", "sam"), "ROSTER owls") == "ERR denied"
 }
 
+test "a mistyped jersey doesn't turn one child into another" {
+  var league = League.new()
+  league.ok("kim", "PLAYER owls 12 Mia Lopez")
+  roster = league.send("kim", "ROSTER owls")
+
+  name = each("Zoe", "mia lopez", "Mia", "MiaLopez", "Owl1")
+  expect league.send(each("kim", "league"), "PLAYER owls 12 {name}") == "ERR exists"
+  expect league.send("kim", "ROSTER owls") == roster
+}
+
+test "a roster can be sent twice, however it's spaced" {
+  var league = League.new()
+  league.ok("kim", "PLAYER owls 12 Mia  Lopez")
+  league.ok("kim", "PLAYER owls 12 {each("Mia  Lopez", "Mia Lopez", " Mia\tLopez ")}")
+  expect league.send("kim", "ROSTER owls").ends_with("\n9 Owl9\n12 Mia Lopez")
+}
+
 test "a mended name shows in old notices, keeps its followers, and sends nothing" {
   var league = League.at_first_pitch()
   league.ok("gran", "FOLLOW owls 1")

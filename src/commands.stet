@@ -7,7 +7,7 @@ import ./feed
 import ./games { Games }
 import ./journal
 import ./membership { Topic }
-import ./names { GameId, TeamId, UserId }
+import ./names { GameId, Jersey, TeamId, UserId }
 import ./notices { Notice }
 import ./protocol { Command }
 import ./state { State }
@@ -40,6 +40,17 @@ pub fn run(edit state: State, caller: Caller, command: Command, now: Moment) -> 
       fails :no_account
     } else {
       succeeds and gives_token(result, state, user)
+    }
+  }
+
+  // **Rosters.** Once a child is on a roster, only a RENAME of that jersey, by the league or that
+  // team's coach, changes their name.
+  claim every team: TeamId {
+    every jersey: Jersey {
+      if (old state).teams.name_on_roster(team, jersey) is some(name)
+          and not is_rightful_rename(old state, caller, command, team, jersey) {
+        state.teams.name_on_roster(team, jersey) == name
+      }
     }
   }
 

@@ -16,6 +16,19 @@ spec fn gives_token(reply: Str, state: State, user: UserId) -> Bool {
   reply.starts_with("OK ") and state.accounts.token_hash(user) == sha256.sha256(reply[3..])
 }
 
+spec fn is_rightful_rename(
+  state: State,
+  caller: Caller,
+  command: Command,
+  team: TeamId,
+  jersey: Jersey,
+) -> Bool {
+  command is :rename_player(asked_team, asked_jersey, _)
+    and asked_team == team
+    and asked_jersey == jersey
+    and state.teams.may_keep_roster(caller, team)
+}
+
 spec fn has_right_role(
   before: State,
   after: State,

@@ -1,5 +1,16 @@
-// Who may change a membership, and what a change may do.
+// Who may change a roster or a membership, and what a change may do.
 part of teams
+
+pub spec fn Teams.name_on_roster(self, team: TeamId, jersey: Jersey) -> PlayerName? {
+  @players.row((team, jersey))?.name
+}
+
+pub spec fn Teams.may_keep_roster(self, caller: Caller, team: TeamId) -> Bool {
+  @teams.row(team) is not none and match caller {
+    :league => true
+    :person(id, _) => @membership(id, team).role == :coach
+  }
+}
 
 pub spec fn Teams.is_approved(self, user: UserId, team: TeamId) -> Bool {
   @memberships.row((user, team)) is some(membership) and membership.role is not none

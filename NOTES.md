@@ -1,9 +1,7 @@
 # Notes
 
 ## Open questions about the spec
-- **Can a jersey pass to another child in mid-season?** `PLAYER` can't tell that from a mended name,
-  so the first child's followers follow the second, and old notices show the new name. The
-  alternative is a command that retires a player.
+None.
 
 ## Rules that must always hold
 1. Every batter who has finished a turn is counted once: as out, on base, scored or left on base.
@@ -14,6 +12,8 @@
 6. A play that got OK is never lost, and its notices wait for me while I'm offline.
 7. Once I have an account, nothing but the league's `TOKEN` for my name changes which token signs in
    as me.
+8. Once my child is on a roster, nothing but a `RENAME` of that jersey, by the league or that team's
+   coach, changes their name.
 
 ## Other rules
 - A follow starts from that moment. It brings no earlier notice, but does bring a later `AMEND`.
@@ -29,6 +29,9 @@
 - `TOKEN` signs out every connection that used the old token. The account keeps its roles, follows,
   feed and games.
 - A player is a team and a jersey, from 0 to 999 with no leading zero. Nobody is taken off a roster.
+- Two names are the same only if they match exactly, once each run of spaces is made one.
+- `RENAME` has `PLAYER`'s rules for names and its refusals. A jersey that's not on the roster gets
+  `ERR no_player`.
 - A heads-up (`due_up`, `on_deck`, `at_bat`) is retracted if a lineup change, `SIDE` or `END`
   overtakes it before another pitch or move. After that it stands, even if the turn never comes.
 - A notice of what a batter or a runner did is about one turn: the batter's first of that half, or

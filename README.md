@@ -65,7 +65,7 @@ hyphens.
 | | `TEAM team`, `COACH team user` | |
 | | `GAME game away home scorekeeper limit warn_at` | Schedules a game, with its pitch limit |
 | | `SCORER game user` | Changes its scorekeeper |
-| A coach, or the league | `PLAYER team jersey name` | Adds a player, or mends a name |
+| A coach, or the league | `PLAYER team jersey name` | Adds a player. A jersey that's in use gets `ERR exists`, unless the name is the same |
 | | `RENAME team jersey name` | Mends a name, in old notices too. Follows stay, and nothing is sent |
 | | `APPROVE team user`, `REVOKE team user`, `MEMBERS team` | |
 | Someone approved | `FOLLOW team topic`, `UNFOLLOW team topic` | A topic is a jersey, `LEAD` or `PITCHING` |
@@ -75,6 +75,9 @@ hyphens.
 | | `PLAYS game` | The league may too |
 | Any account | `LISTEN`, `LISTEN n` | Replies with the latest number, and sends your feed from the start, or after number n |
 | | `FOLLOWS`, `PING` | |
+
+A jersey is one child's for the season. Enter a child who inherits a shirt under an unused number,
+such as 107, since a `RENAME` would give them the first child's followers and notices.
 
 ### The feed
 These lines come between replies. Their numbers rise, with gaps, so reconnect with `LISTEN` and the
@@ -121,6 +124,13 @@ A `PLAY` or a `FIX` that would leave an impossible game gets `ERR illegal play c
   saved for it. That `LOGIN` finds the account by that token is only tested.
 - The league's `ACCOUNT` is accepted just when the name is free, and its `TOKEN` just when it isn't.
   Each replies with the token that's now the account's. Anyone else gets `ERR denied` for both.
+
+**Rosters**
+- Once a child is on a roster, they stay on it, and only a `RENAME` of that jersey, by the league or
+  that team's coach, changes their name.
+- From the league or that coach, `PLAYER` is accepted unless the jersey has another name, and
+  `RENAME` unless it has none. Either leaves the roster with the name that was sent. Tidying a name's
+  spaces, and that old notices show a mended name, are only tested.
 
 **Batters**
 - A team's finished turns always equal its batters out, on base, scored and left on base, and they go

@@ -54,6 +54,25 @@ pub fn run(edit state: State, caller: Caller, command: Command, now: Moment) -> 
     }
   }
 
+  // Those two can add a child under a free jersey, send the same one again, and mend any name.
+  claim if command is :add_player(team, jersey, name)
+      and (old state).teams.may_keep_roster(caller, team) {
+    if (old state).teams.name_on_roster(team, jersey) is some(other) and other != name {
+      fails :exists
+    } else {
+      succeeds and state.teams.name_on_roster(team, jersey) == name
+    }
+  }
+
+  claim if command is :rename_player(team, jersey, name)
+      and (old state).teams.may_keep_roster(caller, team) {
+    if (old state).teams.name_on_roster(team, jersey) is none {
+      fails :no_player
+    } else {
+      succeeds and state.teams.name_on_roster(team, jersey) == name
+    }
+  }
+
   // **Plays.** The scorekeeper's next play is accepted, unless the game would be impossible or too
   // long, and so is a fix of plays that exist. Nobody else's is.
   claim if command is :add_play(game, play) {

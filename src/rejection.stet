@@ -4,7 +4,7 @@ pub type Rejection =
   | args     // It has the wrong number of arguments.
   | bad      // An argument is malformed or out of range.
   | denied   // The caller may not do that.
-  | exists   // Something already has that name.
+  | exists   // Something already has that name, or another child has that jersey.
   | no_account
   | no_team
   | no_player

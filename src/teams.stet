@@ -69,9 +69,15 @@ pub fn Teams.add(edit self, caller: Caller, team: TeamId) {
   @teams.insert(team, Team {})
 }
 
+// The same player may be added again, so that a roster can be sent twice.
 pub fn Teams.add_player(edit self, caller: Caller, team: TeamId, jersey: Jersey, name: PlayerName) {
   @check_manages(caller, team)
-  @players.put((team, jersey), Player { name })
+  if @players.get((team, jersey)) is some(player) {
+    if player.name != name { fail Rejection.exists }
+    return
+  }
+
+  @players.insert((team, jersey), Player { name })
 }
 
 pub fn Teams.rename_player(

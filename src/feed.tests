@@ -40,6 +40,15 @@ test "each way that a turn can end has its own words" {
   expect league.news("gran") == "NOTICE g owls batted (top 1) #1 Owl1 {sentence}"
 }
 
+test "a home run's batter who is left on base by the third out is told that it doesn't count" {
+  var league = League.at_first_pitch()
+  league.play("GO GO 1B")
+  league.ok("gran", "FOLLOW owls 4")
+  league.play("HR/1X")
+  expect league.news("gran")
+    == "NOTICE g owls batted (top 1) #4 Owl4 hits a home run, but the run doesn't count"
+}
+
 test "a notice says which of a half's turns it's about, and whose" {
   var league = League.at_first_pitch()
   league.ok("gran", "FOLLOW owls 9")

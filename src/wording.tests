@@ -1,0 +1,62 @@
+// Every way that a turn can end, read as a family would read it.
+import ./game { Game }
+import ./helpers { League }
+import ./state { State }
+
+const endings: List<Text> = [
+  "1B", "2B", "3B", "HR", "HBP", "E", "FC", "GO", "FO", "B B B B", "S S S",
+]
+
+// The codes that end a turn, with each move or none for each of `starts`, such as "31B".
+fn every_play(starts: Str) -> List<Text> {
+  var plays = endings
+  for start in starts.chars {
+    plays = plays.flat_map(play => {
+      [play] + ["X", "-1", "-2", "-3", "-H"][..].map(to => "{play}/{start}{to}")
+    })
+  }
+
+  plays
+}
+
+// Returns none if a code is refused.
+fn after(before: Game, play: Str) -> Game? {
+  var game = copy before
+  for word in play.words() {
+    game.apply(codes.parse(word) else panic("the test's code is misspelled")) catch _ {
+      return none
+    }
+  }
+
+  game
+}
+
+test "a play's sentences tell of just the runs and outs that counted, and of no unwritten base" {
+  outs = each(0..3)
+  occupied = each("", "1", "2", "3", "21", "31", "32", "321")
+
+  var league = League.at_first_pitch()
+  for _ in 0..outs { league.play("GO") }
+  for base in occupied.chars { league.play("E/B-{base}") }
+  State { games, teams, .. } = league.state
+  before = games.replay("g", teams)
+  known = Set.of(notices.of_game("g", games.fixture("g"), before))
+
+  for play in every_play("{occupied}B") {
+    game = after(before, play) else continue
+    told = notices.of_game("g", games.fixture("g"), game)
+      .filter(notice => not known.has(notice))
+      .map(notice => describe(notice, teams))
+    runs_told = told.count(it => it.ends_with(" scores") or it.ends_with(" hits a home run"))
+    outs_told = told.count(it => it.ends_with(" out") or it.ends_with(" out on the bases"))
+    expect (play, runs_told) == (play, game.away.offense.runs)
+    expect (play, outs + outs_told) == (play, game.away.offense.outs)
+
+    for at, base in ["first", "second", "third"] {
+      if told.any(it => it.contains(base)) { expect play.contains("/B-{at + 1}") }
+    }
+
+    is_stranded = play.starts_with("HR") and outs + outs_told == 3 and not play.contains("/B")
+    expect (play, told.any(it => it.contains("doesn't count"))) == (play, is_stranded)
+  }
+}

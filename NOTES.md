@@ -38,6 +38,8 @@ None.
   with `time 2`, their second. A pinch runner's says whose turn it was. So if a correction gives a
   child's first turn to someone else, their second becomes their first, and it's `time 2` that's
   retracted. Heads-ups are counted in the same way.
+- A notice is retracted when what happened changes, and not when only its words do. It keeps its
+  number, and is read with today's name and wording.
 - A game ends only at `END`, so a league can have any number of innings, a time limit or a mercy
   rule. Runners still on base then are left on base.
 - A lineup has 2 to 30 players. When it changes, whoever was due up still is. If they've gone, it's

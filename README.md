@@ -111,7 +111,8 @@ A jersey gives the kinds `due_up`, `on_deck`, `at_bat`, `batted`, `scored`, `out
 Every code from `B` to `FO` is one pitch. Join moves to a pitch or to each other with `/`, as in
 `1B/2-H`, the double play `GO/1X`, the dropped third strike `S/B-1` or the double steal `1-2/2-3`.
 **On the play that makes the third out, a run counts only if it's written.** So if two score, write
-both, as in `1B/3-H/2-H/BX`.
+both, as in `1B/3-H/2-H/BX`. That goes for a home run too: with two out, `HR/1X` reads "hits a home
+run, but the run doesn't count", and `HR/1X/B-H` counts it.
 
 There are no ghost runners, so a team needs four players to bat with the bases loaded.
 

@@ -81,6 +81,21 @@ test "a correction that breaks a later play is refused, unless it mends that one
   expect league.send("sam", "PLAYS g").ends_with("\n2 GO\n3 B\n4")
 }
 
+test "a saved notice of a home run that didn't count keeps its number, whatever its words were" {
+  var league = League.at_first_pitch()
+  league.ok("gran", "FOLLOW owls 4")
+  league.play("GO GO 1B HR/1X")
+  before = league.now()
+
+  // Data folders hold it in this form, so a replay that gave any other would retract it.
+  expect league.state.journal.entries_after("owls", 0, 100)
+    .any(((_, entry)) => entry.notice.news == :player(4, :batted(:home_run, :base(3))))
+
+  league.play("B")
+  league.ok("sam", "FIX g 3 S")
+  expect league.news("gran", before) == ""
+}
+
 test "a game that was ended by mistake can go on" {
   var league = League.at_first_pitch()
   league.ok("gran", "FOLLOW owls LEAD")

@@ -69,6 +69,8 @@ fn aftermath(outcome: Outcome, finish: Finish) -> Text {
   if finish == outcome.finish { return "" }
   match finish {
     :out => ", and is out on the bases"
+    // Only a third out leaves a home run's batter on base, and the base then means nothing.
+    :base(_) if outcome is :home_run => ", but the run doesn't count"
     :base(base) => ", and gets to {["first", "second", "third"][base - 1]}"
     :home => ", and scores"
   }

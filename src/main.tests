@@ -351,3 +351,115 @@ test "a correction that races with an unfollow and a revocation still reaches a 
     expect timeless(send("phone", "LISTEN")) == "OK 10\nWITHHELD 7\nRETRACT 10 7"
   })
 }
+
+// ## README.md's example, and the week after it
+
+fn with_example(scenario: fn(Tokens)) {
+  with_server(() => {
+    tokens = Tokens { sam: join("sam"), gran: join("gran") }
+    for line in [
+      "TEAM owls",
+      "PLAYER owls 3 Ana",
+      "PLAYER owls 7 Mia",
+      "TEAM foxes",
+      "PLAYER foxes 4 Ben",
+      "PLAYER foxes 9 Cy",
+      "APPROVE owls gran",
+      "GAME sat owls foxes sam 85 75",
+    ] {
+      ok("league", line)
+    }
+
+    ok("gran", "FOLLOW owls 7")
+    expect send("gran", "LISTEN") == "OK 0"
+    ok("sam", "PLAY sat 1 AWAY=3,7 HOME=4,9 AP=3 HP=9 START")
+    for line in ["PLAY sat 2 B S GO", "PLAY sat 3 HR", "FIX sat 3 2B"] { ok("sam", line) }
+    expect receive("gran") == example_feed("Mia")
+    scenario(tokens)
+  })
+}
+
+fn example_feed(name: Str) -> Text {
+  """
+    NOTICE 2 sat owls on_deck (top 1) #7 {name} is on deck
+    NOTICE 6 sat owls at_bat (top 1) #7 {name} is up to bat
+    NOTICE 8 sat owls batted (top 1) #7 {name} hits a home run
+    NOTICE 12 sat owls on_deck (top 1, time 2) #7 {name} is on deck
+    RETRACT 13 8 sat owls batted (top 1) #7 {name} hits a home run
+    AMEND 16 sat owls batted (top 1) #7 {name} doubles
+    """
+}
+
+fn refused(connection: Str, request: Str, reason: Str) {
+  expect (request, send(connection, request)) == (request, "ERR {reason}")
+}
+
+test "through new accounts, tokens, players and names, nobody is taken for someone else" {
+  with_example(tokens => {
+    // A second gran is refused.
+    refused("league", "ACCOUNT gran", "exists")
+    ok("gran", "PING")
+    log_in("tablet", tokens.gran)
+
+    // The first one gets a new token.
+    new_token: Text = send("league", "TOKEN gran").trim_prefix("OK ")
+    expect new_token != tokens.gran
+    expect receive("gran") == "BYE signed_out"
+    expect send("thief", "LOGIN {tokens.gran}") == "BYE bad_token"
+    log_in("phone", new_token)
+    expect send("phone", "FOLLOWS") == "OK 1\nowls 7"
+    expect timeless(send("phone", "LISTEN")) == "OK 16\n{example_feed("Mia")}"
+
+    refused("league", "TOKEN zed", "no_account")
+    _ = join("zed")
+    refused("league", "TOKEN", "args")
+    for line in ["TOKEN sam", "TOKEN gran", "TOKEN nobody", "ACCOUNT gran"] {
+      refused("sam", line, "denied")
+    }
+
+    // A coach mistypes a jersey.
+    _ = join("kim")
+    ok("league", "COACH owls kim")
+    for name in ["Zoe", "mia"] { refused("kim", "PLAYER owls 7 {name}", "exists") }
+    for line in ["PLAYER owls 7 Mia", "PLAYER owls 17 Zoe"] { ok("kim", line) }
+    ok("league", "PLAYER foxes 7 Zoe")
+    expect send("kim", "ROSTER owls") == "OK 3\n3 Ana\n7 Mia\n17 Zoe"
+
+    refused("kim", "RENAME owls 8 Al", "no_player")
+    refused("kim", "RENAME owls 7", "args")
+    for player in ["foxes 4", "foxes 5", "cats 4"] {
+      refused("kim", "RENAME {player} Al", "denied")
+    }
+
+    refused("phone", "RENAME owls 7 Al", "denied")
+    refused("league", "RENAME cats 4 Al", "no_team")
+
+    // She mends a name.
+    ok("kim", "RENAME owls 7 Mia Lopez")
+    expect receive("phone") == ""
+    expect timeless(send("phone", "LISTEN")) == "OK 16\n{example_feed("Mia Lopez")}"
+    refused("kim", "PLAYER owls 7 Mia", "exists")
+
+    // A home run doesn't count, and then does.
+    ok("league", "GAME sun owls foxes sam 85 75")
+    ok("sam", "PLAY sun 1 AWAY=3,7 HOME=4,9 AP=3 HP=9 START")
+    for line in ["PLAY sun 2 GO GO 1B", "PLAY sun 3 HR/1X"] { ok("sam", line) }
+    home_run = "sun owls batted (top 1, time 2) #7 Mia Lopez hits a home run"
+    expect receive("phone").lines().has("NOTICE 30 {home_run}, but the run doesn't count")
+    expect send("sam", "SHOW sun").lines().has("away owls turns 4 out 3 on_base 0 scored 0 left 1")
+
+    ok("sam", "FIX sun 3 HR/1X/B-H")
+    expect receive("phone")
+      == "RETRACT 35 30 {home_run}, but the run doesn't count\nAMEND 36 {home_run}"
+    expect send("sam", "SHOW sun").lines().has("away owls turns 4 out 3 on_base 0 scored 1 left 0")
+
+    // It all outlasts a restart.
+    power_loss()
+    start([])
+    log_in("later", new_token)
+    expect send("thief-again", "LOGIN {tokens.gran}") == "BYE bad_token"
+    log_in("office", league_token)
+    refused("office", "ACCOUNT gran", "exists")
+    expect send("later", "ROSTER owls") == "OK 3\n3 Ana\n7 Mia Lopez\n17 Zoe"
+  })
+}

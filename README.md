@@ -54,9 +54,8 @@ Gran reads:
 A request is one line of words, and the first is `LOGIN token`. The reply is `OK …` or `ERR word`
 (src/rejection.stet explains the words), and a listing is `OK n` and then n lines. A rejected request
 changes nothing. `BYE reason` ends the connection. After `BYE down` or no reply, a write may have been
-saved, and it's safe to send a `PLAY` or a `FIX` again. If the reply to `ACCOUNT` is lost, get a
-token with `TOKEN`. Accounts, teams and games are named with up to 32 lower-case letters, digits and
-hyphens.
+saved, and it's safe to send a `PLAY` or a `FIX` again. Accounts, teams and games are named with up
+to 32 lower-case letters, digits and hyphens.
 
 | Who | Request | |
 |-|-|-|
@@ -75,6 +74,9 @@ hyphens.
 | | `PLAYS game` | The league may too |
 | Any account | `LISTEN`, `LISTEN n` | Replies with the latest number, and sends your feed from the start, or after number n |
 | | `FOLLOWS`, `PING` | |
+
+If the reply to `ACCOUNT` is lost, get a token with `TOKEN`. First make sure that the name wasn't
+already someone else's, since whoever is given the new token has that account.
 
 A jersey is one child's for the season. Enter a child who inherits a shirt under an unused number,
 such as 107, since a `RENAME` would give them the first child's followers and notices.

@@ -1,7 +1,11 @@
 # Notes
 
 ## Open questions about the spec
-None.
+- **Should notices be numbered for each account?** A scorekeeper is to learn nothing about other
+  games, and no reply about a game, and no line of their feed, tells them anything. But `LISTEN`
+  has always told any account how many notices the league has had. By comparing that before and
+  after a play, a scorekeeper can now work out that a pitcher is owed rest or has pitched that day.
+  Hiding it would change `LISTEN` and every feed's numbers, so they're left as they were.
 
 ## Rules that must always hold
 1. Every batter who has finished a turn is counted once: as out, on base, scored or left on base.
@@ -14,6 +18,10 @@ None.
    as me.
 8. Once my child is on a roster, nothing but a `RENAME` of that jersey, by the league or that team's
    coach, changes their name.
+9. Every pitch in a dated game counts once, toward that child's total for that day and no other.
+10. If my child is put in to pitch while owed rest, I'm told without waiting for a pitch.
+11. In whatever order games are scored, corrected and moved, the notices that stand are those of a
+    season entered right the first time.
 
 ## Other rules
 - A follow starts from that moment. It brings no earlier notice, but does bring a later `AMEND`.
@@ -50,14 +58,26 @@ None.
   ghost runners.
 - No run counts when there are two out and the batter strikes out, grounds out or flies out. On any
   other third out, the scorekeeper judges, even on what looks like a force, as in `FC/3-H/1X`.
-- The pitch limit is one number, per game. A doubleheader starts again from zero, and there are no
-  age bands or rest days.
+- Each game has one pitch limit, with no age bands. In a dated game it applies to the child's total
+  for the day, and in an undated one to that game's pitches alone.
+- A child who is put in with the limit already reached gets `at_limit` and no warning in that game,
+  since a warning would come too late.
+- The day in `needs_rest` and the total in `near_limit` are facts and not just words, so a notice is
+  retracted when its own changes.
+- `needs_rest` comes before a limit notice for the same child. When a request changes several games,
+  they're sent one game at a time, in the order that they're played.
+- A date is written as `2027-04-03` and a time as `09:00`, with no time zone. `ARMS` takes the same
+  dates as `DATE`. Anything else, or an eleventh rest step, gets `ERR bad`.
+- A game can be moved, but its date can't be taken away.
 - A pitch past the limit is recorded, not refused. An intentional walk is scored as its balls. There's
   no code to start an extra inning with a runner on base.
 - The first run, each tie and each new leader is a lead change.
 - Quotas: a line has 16,384 bytes. A game has 2,000 codes and 100,000 notices and retractions. A person
   can start 1,000 follows on each team. Past a quota, the request gets `ERR full`, or a long line `BYE
   too_long`. A play's number past 2,000 gets `ERR bad`.
+- What a `PLAY` or a `FIX` sends counts toward its own game's 100,000, whichever game it's about. So
+  one scorekeeper can't use up another's quota, or be refused because another game is full. What a
+  `DATE` or a `REST` sends counts toward none.
 - A quota may refuse a `FIX` too, and the notices that it would have retracted then stand.
 - A connection has 30 seconds to sign in, and may then be silent for two hours, or forever if it
   listens.

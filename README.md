@@ -64,6 +64,7 @@ to 32 lower-case letters, digits and hyphens.
 | | `TEAM team`, `COACH team user` | |
 | | `GAME game away home scorekeeper limit warn_at` | Schedules a game, with its pitch limit |
 | | `SCORER game user` | Changes its scorekeeper |
+| | `DATE game 2027-04-03 10:00` | Says when it's played, or moves it. `SHOW` then ends with `date 2027-04-03 10:00` |
 | A coach, or the league | `PLAYER team jersey name` | Adds a player. A jersey that's in use gets `ERR exists`, unless the name is the same |
 | | `RENAME team jersey name` | Mends a name, in old notices too. Follows stay, and nothing is sent |
 | | `APPROVE team user`, `REVOKE team user`, `MEMBERS team` | |

@@ -96,7 +96,7 @@ pub fn run(edit state: State, caller: Caller, command: Command, now: Moment) -> 
     }
   }
 
-  // Only the league can make someone a game's scorekeeper.
+  // Only the league can make someone a game's scorekeeper, or change its date.
   claim if caller is not :league { state.games.has_same_schedule((old state).games) }
 
   // **Privacy.** An outsider gets the same refusal whatever a team or a game holds, and whether or
@@ -208,6 +208,7 @@ pub fn run(edit state: State, caller: Caller, command: Command, now: Moment) -> 
       state.games.hand_over(caller, game, scorekeeper)
       state.accounts.check_exists(scorekeeper)
     }
+    :set_date(game, date) => state.games.set_date(caller, game, date)
     :add_play(game, play) => {
       state.games.add_play(caller, game, play)
       publish(edit state, game, now, is_correction: false)

@@ -4,6 +4,7 @@ part terms/games
 
 import server/store
 import ./accounts { Caller }
+import ./calendar { GameTime }
 import ./codes { Side }
 import ./game { Game }
 import ./mistake { IllegalPlay }
@@ -20,8 +21,13 @@ pub type PlayNumber = Int where 1 <= it <= max_codes
 // One line of the scorebook, which holds any number of codes.
 pub data Play { number: PlayNumber, codes: Text }
 
-pub data Fixture { away: TeamId, home: TeamId, scorekeeper: UserId, pitch_limit: PitchLimit }
-  where away != home
+pub data Fixture {
+  away: TeamId,
+  home: TeamId,
+  scorekeeper: UserId,
+  pitch_limit: PitchLimit,
+  date: GameTime? = none,
+} where away != home
 
 pub fn Fixture.team(self, side: Side) -> TeamId {
   if side is :away { @away } else { @home }
@@ -61,6 +67,11 @@ pub fn Games.schedule(edit self, caller: Caller, id: GameId, fixture: Fixture) {
 pub fn Games.hand_over(edit self, caller: Caller, id: GameId, scorekeeper: UserId) {
   if caller is not :league { fail Rejection.denied }
   @fixtures.put(id, Fixture { ..@fixture(id), scorekeeper })
+}
+
+pub fn Games.set_date(edit self, caller: Caller, id: GameId, date: GameTime) {
+  if caller is not :league { fail Rejection.denied }
+  @fixtures.put(id, Fixture { ..@fixture(id), date })
 }
 
 // ## Plays

@@ -53,6 +53,30 @@ test "the league can hand a game to another scorekeeper" {
   league.ok("kim", "PLAY g 2 B")
 }
 
+test "a game's date ends its scoreboard, and the league can move even a finished game" {
+  var league = League.at_first_pitch()
+  league.play("B END")
+  undated = league.send("gran", "SHOW g").lines()[1..].join("\n")
+  for date in ["2027-04-03 10:00", "2000-01-01 00:00", "2099-12-31 23:59", "2028-02-29 09:05"] {
+    league.ok("league", "DATE g {date}")
+    expect league.send("gran", "SHOW g") == "OK 5\n{undated}\ndate {date}"
+  }
+
+  league.ok("league", "SCORER g kim")
+  expect league.send("kim", "SHOW g").ends_with("\ndate 2028-02-29 09:05")
+}
+
+test "a date and a time have to be real, and written in full" {
+  var league = League.scheduled()
+  for day in ["2027-02-29", "2027-04-31", "1999-12-31", "2100-01-01", "2027-4-3", "20270403"] {
+    expect (day, league.send("league", "DATE g {day} 10:00")) == (day, "ERR bad")
+  }
+
+  for clock in ["24:00", "10:60", "9:00", "+9:00", "10:00:00", "1000", "10.00"] {
+    expect (clock, league.send("league", "DATE g 2027-04-03 {clock}")) == (clock, "ERR bad")
+  }
+}
+
 test "a game holds 2,000 codes" {
   var league = League.at_first_pitch()
   league.play("F ".repeat(1_995))
@@ -73,6 +97,10 @@ test "a request about a game is told why it's rejected" {
     ("kim", "SCORER g kim", "denied"),
     ("league", "SCORER g nobody", "no_account"),
     ("league", "SCORER h kim", "no_game"),
+    ("sam", "DATE g 2027-04-03 10:00", "denied"),
+    ("kim", "DATE h 2027-04-03 10:00", "denied"),
+    ("league", "DATE h 2027-04-03 10:00", "no_game"),
+    ("league", "DATE g 2027-04-03", "args"),
     ("kim", "PLAY g 2 B", "denied"),
     ("league", "PLAY g 2 B", "denied"),
     ("sam", "PLAY h 1 B", "denied"),

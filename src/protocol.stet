@@ -1,4 +1,5 @@
 // Parses a line into a request. README.md lists the commands.
+import ./calendar { Day, GameTime }
 import ./games { Fixture, Play, PlayNumber }
 import ./membership { Role, Topic }
 import ./names { GameId, Jersey, PlayerName, TeamId, UserId }
@@ -26,6 +27,7 @@ pub type Command =
   | unfollow(team: TeamId, topic: Topic)
   | schedule(game: GameId, fixture: Fixture)
   | hand_over(game: GameId, scorekeeper: UserId)
+  | set_date(game: GameId, date: GameTime)
   | add_play(game: GameId, play: Play)
   | fix_plays(game: GameId, plays: Fixes)
 
@@ -69,6 +71,8 @@ pub fn parse(line: [u8]) -> Request {
       )
     )
     ["SCORER", game, user] => :command(:hand_over(parse_game(game), parse_user(user)))
+    ["DATE", game, day, minute] =>
+      :command(:set_date(parse_game(game), parse_game_time(day, minute)))
     ["PLAY", game, number, _, ..] =>
       :command(:add_play(parse_game(game), parse_play(number, words[3..])))
     ["FIX", game, _, ..] => :command(:fix_plays(parse_game(game), parse_fixes(words[2..])))
@@ -80,7 +84,7 @@ pub fn parse(line: [u8]) -> Request {
 fn is_command(word: Str) -> Bool {
   word is "PING" | "ROSTER" | "MEMBERS" | "ACCOUNT" | "TEAM" | "PLAYER" | "COACH" | "APPROVE"
     | "REVOKE" | "FOLLOW" | "UNFOLLOW" | "FOLLOWS" | "GAME" | "SCORER" | "PLAY" | "PLAYS" | "SHOW"
-    | "LISTEN" | "FIX" | "TOKEN" | "RENAME"
+    | "LISTEN" | "FIX" | "TOKEN" | "RENAME" | "DATE"
 }
 
 fn parse_user(word: Str) -> UserId { UserId.of(word) else fail Rejection.bad }
@@ -88,6 +92,7 @@ fn parse_team(word: Str) -> TeamId { TeamId.of(word) else fail Rejection.bad }
 fn parse_game(word: Str) -> GameId { GameId.of(word) else fail Rejection.bad }
 fn parse_number(word: Str) -> Int { word.parse_digits(10) else fail Rejection.bad }
 fn parse_jersey(word: Str) -> Jersey { names.parse_jersey(word) else fail Rejection.bad }
+fn parse_day(word: Str) -> Day { calendar.parse_day(word) else fail Rejection.bad }
 fn parse_name(words: [Str]) -> PlayerName { PlayerName.of(words.join(" ")) else fail Rejection.bad }
 
 fn parse_topic(word: Str) -> Topic {
@@ -120,6 +125,10 @@ fn parse_fixture(away: Str, home: Str, scorekeeper: Str, pitch_limit: PitchLimit
     scorekeeper: parse_user(scorekeeper),
     pitch_limit,
   }
+}
+
+fn parse_game_time(day: Str, minute: Str) -> GameTime {
+  GameTime { day: parse_day(day), minute: calendar.parse_minute(minute) else fail Rejection.bad }
 }
 
 fn parse_play(number: Str, codes: [Str]) -> Play {

@@ -70,6 +70,7 @@ to 32 lower-case letters, digits and hyphens.
 | | `APPROVE team user`, `REVOKE team user`, `MEMBERS team` | |
 | Someone approved | `FOLLOW team topic`, `UNFOLLOW team topic` | A topic is a jersey, `LEAD` or `PITCHING` |
 | | `ROSTER team`, `SHOW game` | The league may too, and a scorekeeper may `SHOW` |
+| | `ARMS team 2027-04-05` | Lists the roster, with each child's pitches that day. The league may too |
 | The scorekeeper | `PLAY game n codes…` | Adds play n, counting from 1 |
 | | `FIX game n codes… ; n codes…` | Replaces one or more plays. With no codes, it erases one |
 | | `PLAYS game` | The league may too |

@@ -3,8 +3,11 @@ part terms/commands
 
 import sha256
 import ./accounts { Caller }
+import ./arms { Arms }
+import ./calendar { GameTime }
 import ./feed
-import ./games { Games }
+import ./game { Game }
+import ./games { Fixture, Games }
 import ./journal
 import ./membership { Topic }
 import ./names { GameId, Jersey, TeamId, UserId }
@@ -208,7 +211,7 @@ pub fn run(edit state: State, caller: Caller, command: Command, now: Moment) -> 
       state.games.hand_over(caller, game, scorekeeper)
       state.accounts.check_exists(scorekeeper)
     }
-    :set_date(game, date) => state.games.set_date(caller, game, date)
+    :set_date(game, date) => move_game(edit state, caller, game, date)
     :add_play(game, play) => {
       state.games.add_play(caller, game, play)
       publish(edit state, game, now, is_correction: false)
@@ -232,7 +235,7 @@ pub fn run(edit state: State, caller: Caller, command: Command, now: Moment) -> 
 fn publish(edit state: State, id: GameId, now: Moment, is_correction: Bool) {
   claim if fails { Games.replay failed _ or journal.Journal.publish failed _ }
 
-  claim identical(state, State { ..old state, journal: state.journal })
+  claim identical(state, State { ..old state, arms: state.arms, journal: state.journal })
   claim if succeeds and old state.journal.is_valid() {
     state.journal.is_valid()
       and state.journal.continues(old state.journal)
@@ -251,4 +254,23 @@ fn publish(edit state: State, id: GameId, now: Moment, is_correction: Bool) {
   // A correction mustn't make it sound as if a turn from innings ago were about to happen.
   current = notices.heads_ups(fixture, game, truth)
   state.journal.publish(id, truth, now, notice => is_correction and not current.has(notice))
+  count_pitches(edit state.arms, id, fixture, game)
+}
+
+// Gives a game its date, and takes its pitches there.
+fn move_game(edit state: State, caller: Caller, id: GameId, date: GameTime) {
+  was = state.games.set_date(caller, id, date)
+  if was.slot(id) is some(slot) {
+    state.arms.record(was.away, slot, none)
+    state.arms.record(was.home, slot, none)
+  }
+
+  game = state.games.replay(id, state.teams)
+  count_pitches(edit state.arms, id, state.games.fixture(id), game)
+}
+
+fn count_pitches(edit arms: Arms, id: GameId, fixture: Fixture, game: Game) {
+  slot = fixture.slot(id) else return
+  arms.record(fixture.away, slot, game.pitches(:away))
+  arms.record(fixture.home, slot, game.pitches(:home))
 }

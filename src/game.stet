@@ -74,6 +74,11 @@ pub fn Game.team(self, side: Side) -> read Team {
   if side is :away { @away } else { @home }
 }
 
+// What each of a side's pitchers has thrown in this game. It's none until the game starts.
+pub fn Game.pitches(self, side: Side) -> Map<Jersey, Int>? {
+  if @phase is :pregame { none } else { @team(side).staff.totals }
+}
+
 fn Game.team_to_edit(edit self, side: Side) -> edit Team {
   if side is :away { @away } else { @home }
 }

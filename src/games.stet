@@ -4,7 +4,7 @@ part terms/games
 
 import server/store
 import ./accounts { Caller }
-import ./calendar { GameTime }
+import ./calendar { GameTime, Slot }
 import ./codes { Side }
 import ./game { Game }
 import ./mistake { IllegalPlay }
@@ -31,6 +31,11 @@ pub data Fixture {
 
 pub fn Fixture.team(self, side: Side) -> TeamId {
   if side is :away { @away } else { @home }
+}
+
+pub fn Fixture.slot(self, id: GameId) -> Slot? {
+  GameTime { day, minute } = try @date
+  Slot { day, minute, game: id }
 }
 
 pub fn Fixture.is_kept_by(self, caller: Caller) -> Bool {
@@ -69,9 +74,12 @@ pub fn Games.hand_over(edit self, caller: Caller, id: GameId, scorekeeper: UserI
   @fixtures.put(id, Fixture { ..@fixture(id), scorekeeper })
 }
 
-pub fn Games.set_date(edit self, caller: Caller, id: GameId, date: GameTime) {
+// Returns the fixture as it was.
+pub fn Games.set_date(edit self, caller: Caller, id: GameId, date: GameTime) -> Fixture {
   if caller is not :league { fail Rejection.denied }
-  @fixtures.put(id, Fixture { ..@fixture(id), date })
+  was = @fixture(id)
+  @fixtures.put(id, Fixture { ..was, date })
+  was
 }
 
 // ## Plays

@@ -48,6 +48,15 @@ pub fn League.play(edit self, codes: Str) {
   @ok("sam", "PLAY g {@state.games.play_count("g") + 1} {codes}")
 }
 
+// Schedules a dated game at the Owls, with the same limits as game g. It starts with each team's #1
+// pitching, and `codes` are its second play.
+pub fn League.host(edit self, game: Str, date: Str, codes: Str) {
+  @ok("league", "GAME {game} foxes owls sam 10 8")
+  @ok("league", "DATE {game} {date}")
+  @ok("sam", "PLAY {game} 1 AWAY=4,5,6,7 HOME=4,5,6,7 AP=1 HP=1 START")
+  if codes != "" { @ok("sam", "PLAY {game} 2 {codes}") }
+}
+
 pub fn League.join(edit self, user: Str) {
   reply = @send("league", "ACCOUNT {user}")
   @callers[user] = @state.accounts.sign_in(reply.trim_prefix("OK ")) else panic("no account")

@@ -11,6 +11,7 @@ pub type Request = query(Query) | command(Command) | listen(after: Int)
 pub type Query =
   | ping
   | roster(team: TeamId)
+  | arms(team: TeamId, day: Day)
   | members(team: TeamId)
   | follows
   | plays(game: GameId)
@@ -48,6 +49,7 @@ pub fn parse(line: [u8]) -> Request {
     ["LISTEN", after] => :listen(parse_number(after))
     ["PING"] => :query(:ping)
     ["ROSTER", team] => :query(:roster(parse_team(team)))
+    ["ARMS", team, day] => :query(:arms(parse_team(team), parse_day(day)))
     ["MEMBERS", team] => :query(:members(parse_team(team)))
     ["FOLLOWS"] => :query(:follows)
     ["PLAYS", game] => :query(:plays(parse_game(game)))
@@ -84,7 +86,7 @@ pub fn parse(line: [u8]) -> Request {
 fn is_command(word: Str) -> Bool {
   word is "PING" | "ROSTER" | "MEMBERS" | "ACCOUNT" | "TEAM" | "PLAYER" | "COACH" | "APPROVE"
     | "REVOKE" | "FOLLOW" | "UNFOLLOW" | "FOLLOWS" | "GAME" | "SCORER" | "PLAY" | "PLAYS" | "SHOW"
-    | "LISTEN" | "FIX" | "TOKEN" | "RENAME" | "DATE"
+    | "LISTEN" | "FIX" | "TOKEN" | "RENAME" | "DATE" | "ARMS"
 }
 
 fn parse_user(word: Str) -> UserId { UserId.of(word) else fail Rejection.bad }

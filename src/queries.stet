@@ -1,6 +1,7 @@
 // The requests that only read.
 import ./accounts { Caller }
-import ./names { UserId }
+import ./calendar { Day }
+import ./names { TeamId, UserId }
 import ./protocol { Query }
 import ./scoreboard
 import ./state { State }
@@ -15,6 +16,7 @@ pub fn run(state: State, caller: Caller, query: Query) -> Text {
     :ping => "OK"
     :roster(team) =>
       listing(state.teams.roster(caller, team).map(((jersey, name)) => "{jersey} {name}"))
+    :arms(team, day) => listing(arms(state, caller, team, day))
     :members(team) =>
       listing(state.teams.members(caller, team).map(((user, role)) => "{user} {role.name}"))
     :follows => listing(follows(state, caller.user()))
@@ -28,7 +30,7 @@ pub fn run(state: State, caller: Caller, query: Query) -> Text {
 spec fn is_off_limits(state: State, user: UserId, query: Query) -> Bool {
   match query {
     :ping | :follows => false
-    :roster(team) => not state.teams.is_approved(user, team)
+    :roster(team) | :arms(team, _) => not state.teams.is_approved(user, team)
     :members(team) => state.teams.membership(user, team).role != :coach
     :plays(game) => state.games.scheduled(game)?.scorekeeper != user
     :show(game) => {
@@ -38,6 +40,12 @@ spec fn is_off_limits(state: State, user: UserId, query: Query) -> Bool {
         and not state.teams.is_approved(user, fixture.home)
     }
   }
+}
+
+fn arms(state: State, caller: Caller, team: TeamId, day: Day) -> List<Text> {
+  roster = state.teams.roster(caller, team)
+  totals = state.arms.totals(team, day)
+  roster.map(((jersey, name)) => "{jersey} thrown {totals.get(jersey) else 0} rested {name}")
 }
 
 fn follows(state: State, user: UserId) -> List<Text> {

@@ -2,6 +2,7 @@
 import server/saved_state
 import server/store
 import ./accounts { Accounts }
+import ./arms { Arms }
 import ./games { Games }
 import ./journal { Journal }
 import ./teams { Teams }
@@ -10,6 +11,7 @@ pub type State {
   pub accounts: Accounts = Accounts.new(),
   pub teams: Teams = Teams.new(),
   pub games: Games = Games.new(),
+  pub arms: Arms = Arms.new(),
   pub journal: Journal = Journal.new(),
 }
 

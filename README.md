@@ -65,12 +65,13 @@ to 32 lower-case letters, digits and hyphens.
 | | `GAME game away home scorekeeper limit warn_at` | Schedules a game, with its pitch limit |
 | | `SCORER game user` | Changes its scorekeeper |
 | | `DATE game 2027-04-03 10:00` | Says when it's played, or moves it. `SHOW` then ends with `date 2027-04-03 10:00` |
+| | `REST team 21:1 36:2 …`, `REST team NONE` | Replaces or clears a team's rest steps |
 | A coach, or the league | `PLAYER team jersey name` | Adds a player. A jersey that's in use gets `ERR exists`, unless the name is the same |
 | | `RENAME team jersey name` | Mends a name, in old notices too. Follows stay, and nothing is sent |
 | | `APPROVE team user`, `REVOKE team user`, `MEMBERS team` | |
 | Someone approved | `FOLLOW team topic`, `UNFOLLOW team topic` | A topic is a jersey, `LEAD` or `PITCHING` |
 | | `ROSTER team`, `SHOW game` | The league may too, and a scorekeeper may `SHOW` |
-| | `ARMS team 2027-04-05` | Lists the roster, with each child's pitches that day. The league may too |
+| | `ARMS team 2027-04-05` | Lists the roster, with each child's pitches that day and any rest that's owed. The league may too |
 | The scorekeeper | `PLAY game n codes…` | Adds play n, counting from 1 |
 | | `FIX game n codes… ; n codes…` | Replaces one or more plays. With no codes, it erases one |
 | | `PLAYS game` | The league may too |

@@ -1,20 +1,30 @@
-// How many pitches each child has thrown in each dated game, filed by team and day. It's a copy of
-// what the replays give, kept so that no request has to replay a season to add up a day.
+// Each team's rest steps, and how many pitches each child has thrown in each dated game. The
+// pitches are a copy of what the replays give, filed by team and day so that no request replays a
+// season.
 import server/store
-import ./calendar { Slot }
+import ./accounts { Caller }
+import ./calendar { Day, Slot }
 import ./names { Jersey, TeamId }
+import ./rejection { Rejection }
+import ./rest { max_days_off, Steps }
 
 // One team's pitches in one game that has started.
 data Tally { slot: Slot, thrown: Map<Jersey, Int> }
 data Workday { tallies: List<Tally> }
+data RestRule { steps: Steps }
 
-pub type Arms { days: store.Table<(TeamId, Int), Workday> = store.Table() }
+pub type Arms {
+  days: store.Table<(TeamId, Int), Workday> = store.Table(),
+  rules: store.Table<TeamId, RestRule> = store.Table(),
+}
 
 pub Arms is store.Tables
 
 pub fn Arms.new() -> Arms { Arms {} }
 
 // ## Reading
+
+fn Arms.steps(self, team: TeamId) -> Steps { @rules.get(team)?.steps else [] }
 
 fn Arms.tallies(self, team: TeamId, day: Int) -> List<Tally> {
   @days.get((team, day))?.tallies else []
@@ -32,7 +42,26 @@ fn add_up(tallies: [Tally]) -> Map<Jersey, Int> {
   totals
 }
 
+// Those who are owed rest on this day, and the day that each is back.
+pub fn Arms.resting(self, team: TeamId, day: Day) -> Map<Jersey, Int> {
+  steps = @steps(team)
+  var resting = Map<Jersey, Int>()
+  for earlier in day - max_days_off..day {
+    for jersey, thrown in @totals(team, earlier) {
+      back = earlier + rest.days_off(steps, thrown) + 1
+      if back > (resting.get(jersey) else day) { resting[jersey] = back }
+    }
+  }
+
+  resting
+}
+
 // ## Writing
+
+pub fn Arms.set_rest(edit self, caller: Caller, team: TeamId, steps: Steps) {
+  if caller is not :league { fail Rejection.denied }
+  @rules.put(team, RestRule { steps })
+}
 
 // Replaces what the team threw in the game at this slot. With none, that game isn't played then.
 pub fn Arms.record(edit self, team: TeamId, slot: Slot, thrown: Map<Jersey, Int>?) {

@@ -49,3 +49,82 @@ test "ARMS is refused as ROSTER is" {
     expect league.send(user, line) == "ERR {rejection}"
   }
 }
+
+// ## Rest
+
+test "a day's total earns rest on later days only, under the team's latest steps" {
+  var league = League.new()
+  league.host("am", "2027-04-03 10:00", "F F F SIDE F F F F F")
+  league.host("pm", "2027-04-03 14:00", "F F")
+  expect league.arm(1, "2027-04-04") == "thrown 0 rested"
+
+  league.ok("league", "REST owls 3:1 5:2 6:3")
+  expect [2, 3, 4, 5, 6][..].map(day => league.arm(1, "2027-04-0{day}")) == [
+    "thrown 0 rested",
+    "thrown 5 rested",
+    "thrown 0 back 2027-04-06",
+    "thrown 0 back 2027-04-06",
+    "thrown 0 rested",
+  ]
+  expect not league.send("uncle", "ARMS foxes 2027-04-04").contains("back")
+
+  league.ok("league", each("REST owls NONE", "REST owls 6:3"))
+  expect league.arm(1, "2027-04-04") == "thrown 0 rested"
+}
+
+test "a pitch during rest counts, and the latest return holds" {
+  var league = League.new()
+  league.ok("league", "REST owls 1:1 3:5")
+  league.host("sat", "2027-04-03 10:00", "F F F")
+  league.host("mon", "2027-04-05 10:00", "F")
+  expect league.arm(1, "2027-04-05") == "thrown 1 back 2027-04-09"
+  expect league.arm(1, "2027-04-06") == "thrown 0 back 2027-04-09"
+
+  league.host("thu", "2027-04-08 10:00", "F")
+  expect league.arm(1, "2027-04-08") == "thrown 1 back 2027-04-09"
+  expect league.arm(1, "2027-04-09") == "thrown 0 back 2027-04-10"
+}
+
+test "the longest rest crosses a leap day, and the ends of the calendar" {
+  (pitched, last_day_off, back) = each(
+    ("2028-02-20", "2028-03-05", "2028-03-06"),
+    ("2000-01-01", "2000-01-15", "2000-01-16"),
+    ("2099-12-30", "2099-12-31", "2100-01-14"),
+  )
+  var league = League.new()
+  league.ok("league", "REST owls 1:14")
+  league.host("a", "{pitched} 10:00", "F")
+  expect league.arm(1, pitched) == "thrown 1 rested"
+  expect league.arm(1, last_day_off) == "thrown 0 back {back}"
+}
+
+test "a REST is told why it's rejected" {
+  var league = League.new()
+  ten = "1:1 2:2 3:3 4:4 5:5 6:6 7:7 8:8 9:9 10:10"
+  for steps in [ten, "999:14"] { league.ok("league", "REST owls {steps}") }
+  for steps in [
+    "{ten} 11:11",
+    "0:1",
+    "1000:1",
+    "5:0",
+    "5:15",
+    "5:1 5:2",
+    "5:2 6:2",
+    "6:1 5:2",
+    "5:2 6:1",
+    "5",
+    "5:",
+    ":1",
+    "5:1:2",
+    "+5:1",
+    "NONE 5:1",
+    "5:1 NONE",
+    "none",
+  ] {
+    expect (steps, league.send("league", "REST owls {steps}")) == (steps, "ERR bad")
+  }
+
+  expect league.send("league", "REST owls") == "ERR args"
+  expect league.send("league", "REST bats {each("5:1", "NONE")}") == "ERR no_team"
+  expect league.send("kim", "REST {each("owls", "bats")} 5:1") == "ERR denied"
+}

@@ -212,6 +212,10 @@ pub fn run(edit state: State, caller: Caller, command: Command, now: Moment) -> 
       state.accounts.check_exists(scorekeeper)
     }
     :set_date(game, date) => move_game(edit state, caller, game, date)
+    :set_rest(team, steps) => {
+      state.arms.set_rest(caller, team, steps)
+      state.teams.check_exists(team)
+    }
     :add_play(game, play) => {
       state.games.add_play(caller, game, play)
       publish(edit state, game, now, is_correction: false)

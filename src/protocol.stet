@@ -5,6 +5,7 @@ import ./membership { Role, Topic }
 import ./names { GameId, Jersey, PlayerName, TeamId, UserId }
 import ./pitching { PitchLimit }
 import ./rejection { Rejection }
+import ./rest { DaysOff, Pitches, Step, Steps }
 
 pub type Request = query(Query) | command(Command) | listen(after: Int)
 
@@ -29,6 +30,7 @@ pub type Command =
   | schedule(game: GameId, fixture: Fixture)
   | hand_over(game: GameId, scorekeeper: UserId)
   | set_date(game: GameId, date: GameTime)
+  | set_rest(team: TeamId, steps: Steps)
   | add_play(game: GameId, play: Play)
   | fix_plays(game: GameId, plays: Fixes)
 
@@ -75,6 +77,8 @@ pub fn parse(line: [u8]) -> Request {
     ["SCORER", game, user] => :command(:hand_over(parse_game(game), parse_user(user)))
     ["DATE", game, day, minute] =>
       :command(:set_date(parse_game(game), parse_game_time(day, minute)))
+    ["REST", team, "NONE"] => :command(:set_rest(parse_team(team), []))
+    ["REST", team, _, ..] => :command(:set_rest(parse_team(team), parse_steps(words[2..])))
     ["PLAY", game, number, _, ..] =>
       :command(:add_play(parse_game(game), parse_play(number, words[3..])))
     ["FIX", game, _, ..] => :command(:fix_plays(parse_game(game), parse_fixes(words[2..])))
@@ -86,7 +90,7 @@ pub fn parse(line: [u8]) -> Request {
 fn is_command(word: Str) -> Bool {
   word is "PING" | "ROSTER" | "MEMBERS" | "ACCOUNT" | "TEAM" | "PLAYER" | "COACH" | "APPROVE"
     | "REVOKE" | "FOLLOW" | "UNFOLLOW" | "FOLLOWS" | "GAME" | "SCORER" | "PLAY" | "PLAYS" | "SHOW"
-    | "LISTEN" | "FIX" | "TOKEN" | "RENAME" | "DATE" | "ARMS"
+    | "LISTEN" | "FIX" | "TOKEN" | "RENAME" | "DATE" | "ARMS" | "REST"
 }
 
 fn parse_user(word: Str) -> UserId { UserId.of(word) else fail Rejection.bad }
@@ -131,6 +135,18 @@ fn parse_fixture(away: Str, home: Str, scorekeeper: Str, pitch_limit: PitchLimit
 
 fn parse_game_time(day: Str, minute: Str) -> GameTime {
   GameTime { day: parse_day(day), minute: calendar.parse_minute(minute) else fail Rejection.bad }
+}
+
+fn parse_steps(words: [Str]) -> Steps {
+  Steps.of(words.map(word => parse_step(word))) else fail Rejection.bad
+}
+
+fn parse_step(word: Str) -> Step {
+  (pitches, days) = word.cut(':')
+  Step {
+    pitches: Pitches.of(parse_number(pitches)) else fail Rejection.bad,
+    days: DaysOff.of(parse_number(days else fail Rejection.bad)) else fail Rejection.bad,
+  }
 }
 
 fn parse_play(number: Str, codes: [Str]) -> Play {

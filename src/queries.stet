@@ -44,8 +44,16 @@ spec fn is_off_limits(state: State, user: UserId, query: Query) -> Bool {
 
 fn arms(state: State, caller: Caller, team: TeamId, day: Day) -> List<Text> {
   roster = state.teams.roster(caller, team)
-  totals = state.arms.totals(team, day)
-  roster.map(((jersey, name)) => "{jersey} thrown {totals.get(jersey) else 0} rested {name}")
+  (totals, resting) = (state.arms.totals(team, day), state.arms.resting(team, day))
+  roster.map(((jersey, name)) => {
+    rest = if resting.get(jersey) is some(back) {
+      "back {calendar.day_text(back)}"
+    } else {
+      "rested"
+    }
+
+    "{jersey} thrown {totals.get(jersey) else 0} {rest} {name}"
+  })
 }
 
 fn follows(state: State, user: UserId) -> List<Text> {

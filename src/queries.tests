@@ -8,6 +8,7 @@ fn every_request() -> List<Text> {
   for user in ["kim", "pat", "nobody"] { lines.append(["ACCOUNT {user}", "TOKEN {user}"]) }
   for team in ["owls", "foxes", "bats"] {
     lines.append(["TEAM {team}", "ROSTER {team}", "MEMBERS {team}", "ARMS {team} 2027-04-03"])
+    lines.push("REST {team} 1:1")
     for verb in ["APPROVE", "COACH", "REVOKE"] { lines.push("{verb} {team} pat") }
     for topic in ["1", "12", "77", "LEAD", "PITCHING"] {
       lines.append(["FOLLOW {team} {topic}", "UNFOLLOW {team} {topic}"])

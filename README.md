@@ -97,8 +97,26 @@ the connection ends.
 | `WITHHELD n`, `RETRACT n m` | The same, about a team that you're no longer approved for |
 
 A jersey gives the kinds `due_up`, `on_deck`, `at_bat`, `batted`, `scored`, `out`, `pitching`,
-`near_limit` and `at_limit`. `PITCHING` gives the last two for all of a team's pitchers. `LEAD` gives
-`lead` and `final`.
+`near_limit`, `at_limit` and `needs_rest`. `PITCHING` gives the last three for all of a team's
+pitchers. `LEAD` gives `lead` and `final`.
+
+### Days and rest
+Dated games go in order of date, time and then name, whenever they're scored. **All of a game's
+pitches count on its date, even if it's resumed on a later day.** An undated game counts toward
+nothing, and its limit applies to its own pitches alone.
+
+In a dated game, `near_limit` and `at_limit` add the child's pitches in their team's earlier games
+that day. `SHOW` still gives that game's pitches.
+
+`REST owls 21:1 36:2 51:3 66:4` says that a day's total of 36 to 50 earns two days off, so Saturday's
+pitcher is back on Tuesday. There are one to ten steps, whose pitches (1 to 999) and days (1 to 14)
+both rise. Rest covers only later days, and the latest return holds. A pitch during rest is recorded,
+and counts like any other. `ARMS` has a line such as `3 thrown 40 rested Ana` or
+`7 thrown 0 back 2027-04-07 Mia` for each child.
+
+A pitcher is put in at `START`, or by a later `AP=` or `HP=`. The first time in each game, their
+followers get `needs_rest` if they're resting, and `at_limit` or else `near_limit` if the day's
+earlier games already reach that number. These stand even if the child never throws.
 
 ### Play codes
 | Code | Means |

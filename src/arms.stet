@@ -5,6 +5,7 @@ import server/store
 import ./accounts { Caller }
 import ./calendar { Day, Slot }
 import ./names { Jersey, TeamId }
+import ./pitching { Workloads }
 import ./rejection { Rejection }
 import ./rest { max_days_off, Steps }
 
@@ -54,6 +55,14 @@ pub fn Arms.resting(self, team: TeamId, day: Day) -> Map<Jersey, Int> {
   }
 
   resting
+}
+
+// What the team's children bring to the game at this slot.
+pub fn Arms.workloads(self, team: TeamId, slot: Slot) -> Workloads {
+  Workloads {
+    earlier: add_up(@tallies(team, slot.day).filter(tally => tally.slot < slot)),
+    resting: @resting(team, slot.day),
+  }
 }
 
 // ## Writing

@@ -128,3 +128,73 @@ test "a REST is told why it's rejected" {
   expect league.send("league", "REST bats {each("5:1", "NONE")}") == "ERR no_team"
   expect league.send("kim", "REST {each("owls", "bats")} 5:1") == "ERR denied"
 }
+
+// ## Alerts
+
+// Gran follows the Owls' pitching. Five pitches earn a day off, and ten earn three.
+fn watched_league() -> League {
+  var league = League.new()
+  league.ok("league", "REST owls 5:1 10:3")
+  league.ok("gran", "FOLLOW owls PITCHING")
+  league
+}
+
+test "the warning and the limit count the day's earlier games, and SHOW doesn't" {
+  var league = watched_league()
+  league.host("fri", "2027-04-02 10:00", "F F F F")
+  league.host("night", "2027-04-03 20:00", "HP=2 F")
+  league.host("am", "2027-04-03 10:00", "F F F F F F")
+  league.host("pm", "2027-04-03 14:00", "F")
+  expect league.news("gran") == ""
+
+  league.ok("sam", "PLAY pm 3 F SIDE SIDE F F F")
+  expect league.news("gran").lines().filter(line => line.contains(" pm ")) == [
+    "NOTICE pm owls near_limit (top 1) #1 Owl1 has thrown 8 of 10 pitches",
+    "NOTICE pm owls at_limit (top 2) #1 Owl1 has reached the limit of 10 pitches",
+  ]
+  expect league.send("sam", "SHOW pm").contains("pitches owls 1 thrown 5\n")
+}
+
+test "a pitcher who is put in near the limit or at it gets one alert, before any pitch" {
+  (earlier, alert) = each(
+    (7, ""),
+    (8, "NOTICE pm owls near_limit (top 1) #1 Owl1 has thrown 8 of 10 pitches"),
+    (9, "NOTICE pm owls near_limit (top 1) #1 Owl1 has thrown 9 of 10 pitches"),
+    (10, "NOTICE pm owls at_limit (top 1) #1 Owl1 has reached the limit of 10 pitches"),
+    (11, "NOTICE pm owls at_limit (top 1) #1 Owl1 has reached the limit of 10 pitches"),
+  )
+  var league = watched_league()
+  league.host("am", "2027-04-03 10:00", "F ".repeat(earlier))
+  before = league.now()
+  league.host("pm", "2027-04-03 14:00", "HP=2 F HP=1 HP=1 END")
+  expect league.news("gran", before) == alert
+}
+
+test "a resting pitcher is announced once, at START or when they're brought in, on either side" {
+  var league = watched_league()
+  league.ok("kim", "FOLLOW owls 2")
+  league.host("sat", "2027-04-03 10:00", "F F F F F HP=2 F F F F F HP=3 F F F F F")
+  before = league.now()
+  league.ok("league", "GAME sun owls foxes sam 10 8")
+  league.ok("league", "DATE sun 2027-04-04 10:00")
+  league.ok("sam", "PLAY sun 1 AWAY=4,5 HOME=4,5 AP=3 AP=1 HP=1")
+  expect league.now() == before
+
+  league.ok("sam", "PLAY sun 2 START SIDE AP=2 AP=1 SIDE AP=2 END")
+  second =
+    "NOTICE sun owls needs_rest (bottom 1) #2 Owl2 needs rest, and can't pitch until 2027-04-05"
+  expect league.news("kim", before) == second
+  expect league.news("gran", before) == """
+    NOTICE sun owls needs_rest (top 1) #1 Owl1 needs rest, and can't pitch until 2027-04-05
+    {second}
+    """
+}
+
+test "an undated game is alerted to nothing from other games" {
+  var league = watched_league()
+  league.host("am", "2027-04-03 10:00", "F ".repeat(10))
+  before = league.now()
+  league.ok("league", "GAME g owls foxes sam 10 8")
+  league.play("{helpers.opening} SIDE F F F F F F F")
+  expect league.news("gran", before) == ""
+}

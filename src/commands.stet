@@ -136,13 +136,13 @@ pub fn run(edit state: State, caller: Caller, command: Command, now: Moment) -> 
   // **Notices.** After a PLAY or a FIX, the notices that stand are just those that the replay
   // gives.
   claim if succeeds and old state.is_valid() and scored_game(command) is some(game) {
-    state.journal.agrees_with(game, true_notices(state.games, state.teams, game))
+    state.journal.agrees_with(game, true_notices(state, game))
   }
 
   // **Corrections.** Everyone who was sent a notice that the replay no longer gives has its
   // retraction in their feed.
   claim if succeeds and old state.is_valid() and scored_game(command) is some(game) {
-    truth = true_notices(state.games, state.teams, game)
+    truth = true_notices(state, game)
     every user: UserId {
       every number: Int {
         every notice: Notice {
@@ -173,11 +173,7 @@ pub fn run(edit state: State, caller: Caller, command: Command, now: Moment) -> 
 
   // A notice that it still gives, or that's about another game, isn't retracted.
   claim if succeeds and old state.is_valid() and scored_game(command) is some(game) {
-    state.journal.keeps_true_notices(
-      old state.journal,
-      game,
-      true_notices(state.games, state.teams, game),
-    )
+    state.journal.keeps_true_notices(old state.journal, game, true_notices(state, game))
   }
 
   // No other command adds to the journal, and none puts an old entry in a feed or takes one out.
@@ -243,15 +239,11 @@ fn publish(edit state: State, id: GameId, now: Moment, is_correction: Bool) {
   claim if succeeds and old state.journal.is_valid() {
     state.journal.is_valid()
       and state.journal.continues(old state.journal)
-      and state.journal.agrees_with(id, true_notices(state.games, state.teams, id))
-      and state.journal.keeps_true_notices(
-        old state.journal,
-        id,
-        true_notices(state.games, state.teams, id),
-      )
+      and state.journal.agrees_with(id, true_notices(state, id))
+      and state.journal.keeps_true_notices(old state.journal, id, true_notices(state, id))
   }
 
-  game = state.games.replay(id, state.teams)
+  game = state.replay(id)
   fixture = state.games.fixture(id)
   truth = notices.of_game(id, fixture, game)
 

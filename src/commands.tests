@@ -1,8 +1,6 @@
 // Corrections, from the scorekeeper's FIX to what each family reads.
 import ./helpers { League }
 
-fn League.now(self) -> Int { @state.journal.last_number() }
-
 test "a correction sends only the differences" {
   var league = League.at_first_pitch()
   for topic in ["1", "LEAD"] { league.ok("gran", "FOLLOW owls {topic}") }

@@ -8,7 +8,7 @@ import ./mistake { Mistake }
 import ./names { Jersey }
 import ./news { Deed, News }
 import ./offense { Offense }
-import ./pitching { PitchLimit, Staff }
+import ./pitching { PitchLimit, Staff, Workloads }
 import ./running { Batter, Trip, Turn }
 
 pub type Phase = pregame | playing | final
@@ -37,7 +37,7 @@ pub data Team {
   roster: Set<Jersey>,
   order: BattingOrder? = none,
   offense: Offense = Offense.new(),
-  staff: Staff = Staff.new(),
+  staff: Staff,
 }
 
 pub fn Team.batting_order(self) -> read BattingOrder {
@@ -66,8 +66,14 @@ pub fn Game.new(
   pitch_limit: PitchLimit,
   away_roster: Set<Jersey>,
   home_roster: Set<Jersey>,
+  away_workloads: Workloads = Workloads {},
+  home_workloads: Workloads = Workloads {},
 ) -> Game {
-  Game { pitch_limit, away: Team { roster: away_roster }, home: Team { roster: home_roster } }
+  Game {
+    pitch_limit,
+    away: Team { roster: away_roster, staff: Staff(away_workloads) },
+    home: Team { roster: home_roster, staff: Staff(home_workloads) },
+  }
 }
 
 pub fn Game.team(self, side: Side) -> read Team {
@@ -148,8 +154,8 @@ pub fn Game.apply(edit self, code: Code) {
     }
   }
 
-  // **Alerts.** The pitch that reaches the warning number or the limit makes an event for that
-  // pitcher, and no later code takes an event out of the history.
+  // **Alerts.** The pitch that takes the day's total to the warning number or the limit makes an
+  // event for that pitcher, and no later code takes an event out of the history.
   claim if succeeds { (old @history).is_prefix_of(@history) }
   claim if succeeds and code is :pitch(_, _) { has_alerts(self, old @half) }
 
@@ -169,6 +175,7 @@ pub fn Game.apply(edit self, code: Code) {
       edit team = @team_to_edit(side)
       team.check_on_roster(jersey)
       team.staff.bring_in(jersey)
+      if @phase is :playing { @put_pitcher_in(side) }
     }
     :pinch_runner(base, jersey) => {
       edit team = @team_to_edit(@half.batting)
@@ -178,6 +185,8 @@ pub fn Game.apply(edit self, code: Code) {
     :start_game => {
       if not is_ready(@away) or not is_ready(@home) { fail Mistake.not_ready }
       @phase = :playing
+      @put_pitcher_in(:away)
+      @put_pitcher_in(:home)
     }
     :pitch(pitch, moves) => {
       @confirm_heads_ups()
@@ -211,6 +220,12 @@ fn Game.check_phase(self, code: Code) {
 
 fn is_ready(team: Team) -> Bool { team.order is not none and team.staff.pitcher is not none }
 
+fn Game.put_pitcher_in(edit self, side: Side) {
+  pitch_limit = @pitch_limit
+  alerts = @team_to_edit(side).staff.take_the_mound(pitch_limit)
+  @history.append(alerts.map(news => @event(side, news)))
+}
+
 fn Game.throw(edit self, pitch: Pitch, moves: [Move]) {
   proved require running.are_in_order(@at_bat().runners)
 
@@ -228,9 +243,9 @@ fn Game.throw(edit self, pitch: Pitch, moves: [Move]) {
 
 fn Game.charge_pitch(edit self, side: Side) {
   jersey = @team_to_edit(side).staff.charge_pitch()
-  thrown = @team(side).staff.thrown_by(jersey)
-  if thrown == 1 { @record(side, :player(jersey, :pitching)) }
-  if @pitch_limit.alert(thrown) is some(alert) { @record(side, :player(jersey, alert)) }
+  if @team(side).staff.thrown_by(jersey) == 1 { @record(side, :player(jersey, :pitching)) }
+  day_total = @team(side).staff.day_total(jersey)
+  if @pitch_limit.alert(day_total) is some(alert) { @record(side, :player(jersey, alert)) }
 }
 
 // Adds a pitch to the count, and returns how the turn ends, if it does.

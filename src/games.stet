@@ -9,7 +9,7 @@ import ./codes { Side }
 import ./game { Game }
 import ./mistake { IllegalPlay }
 import ./names { GameId, TeamId, UserId }
-import ./pitching { PitchLimit }
+import ./pitching { PitchLimit, Workloads }
 import ./rejection { Rejection }
 import ./teams { Teams }
 
@@ -127,7 +127,14 @@ pub fn Games.fix_play(edit self, caller: Caller, id: GameId, play: Play) {
   @lines.put((id, play.number), Line { codes: play.codes })
 }
 
-pub fn Games.replay(self, id: GameId, league: Teams) -> Game {
+// The workloads make a difference only to the game's alerts about its pitchers.
+pub fn Games.replay(
+  self,
+  id: GameId,
+  league: Teams,
+  away: Workloads = Workloads {},
+  home: Workloads = Workloads {},
+) -> Game {
   claim if succeeds { result.is_sound() }
 
   // A game is refused only for a code that's misspelled or can't have happened, or for its length.
@@ -137,7 +144,13 @@ pub fn Games.replay(self, id: GameId, league: Teams) -> Game {
   }
 
   fixture = @fixture(id)
-  var game = Game(fixture.pitch_limit, league.jerseys(fixture.away), league.jerseys(fixture.home))
+  var game = Game(
+    fixture.pitch_limit,
+    league.jerseys(fixture.away),
+    league.jerseys(fixture.home),
+    away,
+    home,
+  )
   var code_count = 0
   for Play { number, codes: text } in @all_plays(id) {
     invariant code_count == Game.apply.calls.size and code_count <= max_codes

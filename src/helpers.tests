@@ -57,6 +57,9 @@ pub fn League.host(edit self, game: Str, date: Str, codes: Str) {
   if codes != "" { @ok("sam", "PLAY {game} 2 {codes}") }
 }
 
+// The number of the journal's last entry.
+pub fn League.now(self) -> Int { @state.journal.last_number() }
+
 pub fn League.join(edit self, user: Str) {
   reply = @send("league", "ACCOUNT {user}")
   @callers[user] = @state.accounts.sign_in(reply.trim_prefix("OK ")) else panic("no account")

@@ -16,7 +16,7 @@ fn Topic.includes(self, news: News) -> Bool {
   match self {
     :player(followed) => news is :player(jersey, _) and jersey == followed
     :lead => news is :lead(_, _) | :final(_, _)
-    :pitching => news is :player(_, :near_limit(_, _) | :at_limit(_))
+    :pitching => news is :player(_, :near_limit(_, _) | :at_limit(_) | :needs_rest(_))
   }
 }
 
@@ -149,7 +149,7 @@ pub proof fn later_notices_go_to_followers(
 
 pub spec fn Membership.wants(self, news: News) -> Bool {
   match news {
-    :player(jersey, :near_limit(_, _) | :at_limit(_)) =>
+    :player(jersey, :near_limit(_, _) | :at_limit(_) | :needs_rest(_)) =>
       @is_following(:player(jersey)) or @is_following(:pitching)
     :player(jersey, _) => @is_following(:player(jersey))
     :lead(_, _) | :final(_, _) => @is_following(:lead)

@@ -17,3 +17,4 @@ pub type Deed =
   | pitching  // This is the player's first pitch of the game.
   | near_limit(thrown: Int, limit: Int)
   | at_limit(limit: Int)
+  | needs_rest(back: Int)  // The player was put in to pitch before this day, counted from 1970.

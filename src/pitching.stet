@@ -1,8 +1,9 @@
 // One team's pitchers, and how many pitches each has thrown.
 import ./names { Jersey }
-import ./news { Deed }
+import ./news { Deed, News }
 
-// The league's limit for one pitcher in one game, and the total at which to warn of it.
+// The league's limit for one pitcher's day, as one game sets it, and the total at which to warn of
+// it.
 pub data PitchLimit { warn_at: Int, limit: Int } where 1 <= warn_at < limit
 
 // A pitch past the limit isn't refused, since the broker only records what happened.
@@ -18,20 +19,59 @@ pub fn PitchLimit.alert(self, thrown: Int) -> Deed? {
   none
 }
 
-pub type Staff {
-  pub readonly pitcher: Jersey? = none,
-  pub readonly totals: Map<Jersey, Int> = Map(),
+// The alert for a pitcher who is put in, with this many pitches from the day's earlier games.
+fn PitchLimit.opening_alert(self, earlier: Int) -> Deed? {
+  if earlier >= @limit { return :at_limit(@limit) }
+  if earlier >= @warn_at { return :near_limit(earlier, @limit) }
+  none
 }
 
-pub fn Staff.new() -> Staff { Staff {} }
+// What a team's children bring to a game from other games. They bring nothing to an undated one.
+pub data Workloads {
+  earlier: Map<Jersey, Int> = Map(),  // their pitches in that day's earlier games
+  resting: Map<Jersey, Int> = Map(),  // the day they're back, for those who are owed rest
+}
+
+pub fn Workloads.thrown_earlier(self, jersey: Jersey) -> Int { @earlier.get(jersey) else 0 }
+
+pub type Staff {
+  pub readonly workloads: Workloads,
+  pub readonly pitcher: Jersey? = none,
+  pub readonly totals: Map<Jersey, Int> = Map(),
+  pub readonly put_in: Set<Jersey> = Set(),
+}
+
+pub fn Staff.new(workloads: Workloads) -> Staff { Staff { workloads } }
 
 pub fn Staff.thrown_by(self, jersey: Jersey) -> Int { @totals.get(jersey) else 0 }
+
+pub fn Staff.day_total(self, jersey: Jersey) -> Int {
+  @workloads.thrown_earlier(jersey) + @thrown_by(jersey)
+}
 
 pub fn Staff.bring_in(edit self, jersey: Jersey) {
   // A pitcher who comes back carries on from their earlier total.
   claim @pitcher == jersey and identical(@totals, old @totals)
 
   @pitcher = jersey
+}
+
+// Notes that the pitcher is in a game that has started. The first time for each, this returns what
+// their followers should know before they throw.
+pub fn Staff.take_the_mound(edit self, limit: PitchLimit) -> List<News> {
+  jersey = @pitcher else panic("a game doesn't start without pitchers")
+  if not @put_in.add(jersey) { return [] }
+
+  var alerts = List<News>()
+  if @workloads.resting.get(jersey) is some(back) {
+    alerts.push(:player(jersey, :needs_rest(back)))
+  }
+
+  if limit.opening_alert(@workloads.thrown_earlier(jersey)) is some(alert) {
+    alerts.push(:player(jersey, alert))
+  }
+
+  alerts
 }
 
 // Counts one pitch, and returns who threw it.

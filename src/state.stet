@@ -3,8 +3,10 @@ import server/saved_state
 import server/store
 import ./accounts { Accounts }
 import ./arms { Arms }
+import ./game { Game }
 import ./games { Games }
 import ./journal { Journal }
+import ./names { GameId }
 import ./teams { Teams }
 
 pub type State {
@@ -18,6 +20,18 @@ pub type State {
 pub State is store.Tables
 
 pub const database = saved_state.Database<State>.new()
+
+// Replays a game, with what its pitchers bring to it from other games.
+pub fn State.replay(self, id: GameId) -> Game {
+  fixture = @games.fixture(id)
+  slot = fixture.slot(id) else return @games.replay(id, @teams)
+  @games.replay(
+    id,
+    @teams,
+    @arms.workloads(fixture.away, slot),
+    @arms.workloads(fixture.home, slot),
+  )
+}
 
 // What the claims about the feed rely on. A new server starts out so, and every change keeps it so.
 pub spec fn State.is_valid(self) -> Bool {

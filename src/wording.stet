@@ -1,4 +1,5 @@
 // Puts a notice into words: one for a program to match on, and then a sentence for a person.
+import ./calendar
 import ./codes { Finish, Outcome }
 import ./news { Deed, News }
 import ./notices { Notice }
@@ -28,6 +29,7 @@ table keyword(news: News) -> Str {
   :player(_, :pitching)         => "pitching"
   :player(_, :near_limit(_, _)) => "near_limit"
   :player(_, :at_limit(_))      => "at_limit"
+  :player(_, :needs_rest(_))    => "needs_rest"
   :lead(_, _)                   => "lead"
   :final(_, _)                  => "final"
 }
@@ -48,6 +50,7 @@ fn deed_phrase(deed: Deed) -> Text {
     :pitching => "is pitching"
     :near_limit(thrown, limit) => "has thrown {thrown} of {limit} pitches"
     :at_limit(limit) => "has reached the limit of {limit} pitches"
+    :needs_rest(back) => "needs rest, and can't pitch until {calendar.day_text(back)}"
   }
 }
 

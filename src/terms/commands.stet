@@ -71,8 +71,9 @@ spec fn scored_game(command: Command) -> GameId? {
   }
 }
 
-// All that's true to say of a game, going by its saved plays. Only claims call this.
-fn true_notices(games: Games, teams: Teams, id: GameId) -> List<Notice> {
-  game = games.replay(id, teams)
-  notices.of_game(id, games.fixture(id), game)
+// All that's true to say of a game, going by its saved plays and its pitchers' workloads. Only
+// claims call this.
+fn true_notices(state: State, id: GameId) -> List<Notice> {
+  game = state.replay(id)
+  notices.of_game(id, state.games.fixture(id), game)
 }

@@ -44,7 +44,8 @@ spec fn runs_scored(game: Game, code: Code) -> Int {
 spec fn has_alerts(game: Game, half: Half) -> Bool {
   side = half.batting.other()
   jersey = game.team(side).staff.pitcher else return false
-  thrown = game.team(side).staff.thrown_by(jersey)
+  staff = game.team(side).staff
+  thrown = (staff.workloads.earlier.get(jersey) else 0) + staff.thrown_by(jersey)
   PitchLimit { warn_at, limit } = game.pitch_limit
   warning = Event { side, half, news: :player(jersey, :near_limit(warn_at, limit)) }
   stop = Event { side, half, news: :player(jersey, :at_limit(limit)) }

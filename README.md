@@ -118,6 +118,9 @@ A pitcher is put in at `START`, or by a later `AP=` or `HP=`. The first time in 
 followers get `needs_rest` if they're resting, and `at_limit` or else `near_limit` if the day's
 earlier games already reach that number. These stand even if the child never throws.
 
+A `PLAY`, `FIX`, `DATE` or `REST` can change what's true in other games. What has become false there
+is retracted, and what's newly true is an `AMEND`. It's all saved with the request, or none of it is.
+
 ### Play codes
 | Code | Means |
 |-|-|

@@ -65,6 +65,21 @@ pub fn Arms.workloads(self, team: TeamId, slot: Slot) -> Workloads {
   }
 }
 
+// The team's games that have started.
+pub fn Arms.slots(self, team: TeamId) -> List<Slot> {
+  @days.all().under(team).to_list().flat_map(((_, day)) => day.tallies.map(tally => tally.slot))
+}
+
+// Those that come after `slot`, on its day or in the next `days`.
+fn Arms.slots_after(self, team: TeamId, slot: Slot, days: Int) -> List<Slot> {
+  var slots = List<Slot>()
+  for day in slot.day..slot.day + days + 1 {
+    slots.append(@tallies(team, day).map(tally => tally.slot).filter(other => slot < other))
+  }
+
+  slots
+}
+
 // ## Writing
 
 pub fn Arms.set_rest(edit self, caller: Caller, team: TeamId, steps: Steps) {
@@ -73,15 +88,31 @@ pub fn Arms.set_rest(edit self, caller: Caller, team: TeamId, steps: Steps) {
 }
 
 // Replaces what the team threw in the game at this slot. With none, that game isn't played then.
-pub fn Arms.record(edit self, team: TeamId, slot: Slot, thrown: Map<Jersey, Int>?) {
+// Returns the games whose workloads this may have changed, which are two weeks' worth at most.
+pub fn Arms.record(edit self, team: TeamId, slot: Slot, thrown: Map<Jersey, Int>?) -> List<Slot> {
   before = @tallies(team, slot.day)
-  if before.first_where(tally => tally.slot == slot)?.thrown == thrown { return }
+  if before.first_where(tally => tally.slot == slot)?.thrown == thrown { return [] }
 
   var after = before.filter(tally => tally.slot != slot)
   if thrown is some(counts) { after.push(Tally { slot, thrown: counts }) }
+  days = days_unsettled(@steps(team), add_up(before), add_up(after))
   if after.is_empty() {
     @days.remove((team, slot.day))
   } else {
     @days.put((team, slot.day), Workday { tallies: after })
   }
+
+  @slots_after(team, slot, days)
+}
+
+// How many later days a change in one day's totals reaches. Most pitches change nobody's rest.
+fn days_unsettled(steps: Steps, before: Map<Jersey, Int>, after: Map<Jersey, Int>) -> Int {
+  var days = 0
+  for jersey in before.keys() + after.keys() {
+    was = rest.days_off(steps, before.get(jersey) else 0)
+    now = rest.days_off(steps, after.get(jersey) else 0)
+    if was != now { days = max(days, max(was, now)) }
+  }
+
+  days
 }

@@ -198,3 +198,72 @@ test "an undated game is alerted to nothing from other games" {
   league.play("{helpers.opening} SIDE F F F F F F F")
   expect league.news("gran", before) == ""
 }
+
+// ## Corrections
+
+fn needs_rest(game: Str, back: Str) -> Text {
+  "{game} owls needs_rest (top 1) #1 Owl1 needs rest, and can't pitch until {back}"
+}
+
+test "a game that's scored late amends the later ones, pitch by pitch" {
+  var league = watched_league()
+  league.host("sun", "2027-04-04 10:00", "END")
+  league.host("tue", "2027-04-06 10:00", "")
+  league.host("wed", "2027-04-07 10:00", "")
+  league.host("sat", "2027-04-03 10:00", "F F F F")
+  expect league.news("gran") == ""
+
+  league.ok("sam", "PLAY sat 3 F")
+  expect league.news("gran") == "AMEND {needs_rest("sun", "2027-04-05")}"
+
+  before = league.now()
+  league.ok("sam", "PLAY sat 4 F F F F F")
+  expect league.news("gran", before) == """
+    NOTICE sat owls near_limit (top 1) #1 Owl1 has thrown 8 of 10 pitches
+    NOTICE sat owls at_limit (top 1) #1 Owl1 has reached the limit of 10 pitches
+    RETRACT {needs_rest("sun", "2027-04-05")}
+    AMEND {needs_rest("sun", "2027-04-07")}
+    AMEND {needs_rest("tue", "2027-04-07")}
+    """
+}
+
+test "a game that's moved takes its rest from one week to another, and owes none to itself" {
+  var league = watched_league()
+  league.host("a", "2027-04-03 10:00", "F F F F F")
+  league.host("b", "2027-04-04 10:00", "")
+  league.host("c", "2027-06-06 10:00", "")
+  before = league.now()
+  league.ok("league", "DATE a 2027-04-03 {each("10:00", "23:00")}")
+  expect league.now() == before
+
+  league.ok("league", "DATE a 2027-04-04 11:00")
+  expect league.news("gran", before) == "RETRACT {needs_rest("b", "2027-04-05")}"
+
+  moved = league.now()
+  league.ok("league", "DATE a 2027-06-05 10:00")
+  expect league.news("gran", moved) == "AMEND {needs_rest("c", "2027-06-07")}"
+}
+
+test "new steps reach all of a team's games, even the last of fourteen days off" {
+  var league = watched_league()
+  league.host("a", "2027-04-01 10:00", "F F")
+  league.host("b", "2027-04-15 10:00", "")
+  league.host("c", "2027-04-16 10:00", "")
+  league.ok("league", "REST owls 2:14")
+  league.ok("sam", "FIX a 2 F")
+  league.ok("sam", "FIX a 2 F F F")
+  league.ok("league", "REST owls 3:14")
+  league.ok("league", "REST owls NONE")
+  notice = needs_rest("b", "2027-04-16")
+  expect league.news("gran") == "AMEND {notice}\nRETRACT {notice}\nAMEND {notice}\nRETRACT {notice}"
+}
+
+test "a warning keeps its number when it only moves from a pitch to before the first" {
+  var league = watched_league()
+  league.host("am", "2027-04-03 10:00", "F F F F F F F")
+  league.host("pm", "2027-04-03 14:00", "F")
+  before = league.now()
+  league.ok("sam", "PLAY am 3 F")
+  expect league.news("gran", before)
+    == "NOTICE am owls near_limit (top 1) #1 Owl1 has thrown 8 of 10 pitches"
+}

@@ -14,6 +14,8 @@ pub data Slot { day: Day, minute: Minute, game: GameId }
 
 pub Slot is Ordered
 
+pub fn GameTime.slot(self, game: GameId) -> Slot { Slot { day: @day, minute: @minute, game } }
+
 pub fn parse_day(word: Str) -> Day? { Day.of((try time.Date.parse(word)).day_number()) }
 
 pub fn parse_minute(word: Str) -> Minute? {

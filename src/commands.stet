@@ -4,7 +4,7 @@ part terms/commands
 import sha256
 import ./accounts { Caller }
 import ./arms { Arms }
-import ./calendar { GameTime }
+import ./calendar { GameTime, Slot }
 import ./feed
 import ./game { Game }
 import ./games { Fixture, Games }
@@ -207,10 +207,11 @@ pub fn run(edit state: State, caller: Caller, command: Command, now: Moment) -> 
       state.games.hand_over(caller, game, scorekeeper)
       state.accounts.check_exists(scorekeeper)
     }
-    :set_date(game, date) => move_game(edit state, caller, game, date)
+    :set_date(game, date) => move_game(edit state, caller, game, date, now)
     :set_rest(team, steps) => {
       state.arms.set_rest(caller, team, steps)
       state.teams.check_exists(team)
+      amend(edit state, state.arms.slots(team), now)
     }
     :add_play(game, play) => {
       state.games.add_play(caller, game, play)
@@ -231,7 +232,7 @@ pub fn run(edit state: State, caller: Caller, command: Command, now: Moment) -> 
   "OK"
 }
 
-// Replays a game whose plays have changed, and sends the differences.
+// Replays a game whose plays have changed, and sends the differences, in it and in later games.
 fn publish(edit state: State, id: GameId, now: Moment, is_correction: Bool) {
   claim if fails { Games.replay failed _ or journal.Journal.publish failed _ }
 
@@ -250,23 +251,41 @@ fn publish(edit state: State, id: GameId, now: Moment, is_correction: Bool) {
   // A correction mustn't make it sound as if a turn from innings ago were about to happen.
   current = notices.heads_ups(fixture, game, truth)
   state.journal.publish(id, truth, now, notice => is_correction and not current.has(notice))
-  count_pitches(edit state.arms, id, fixture, game)
+  amend(edit state, count_pitches(edit state.arms, id, fixture, game), now)
 }
 
-// Gives a game its date, and takes its pitches there.
-fn move_game(edit state: State, caller: Caller, id: GameId, date: GameTime) {
+// Gives a game its date, takes its pitches there, and sends the differences.
+fn move_game(edit state: State, caller: Caller, id: GameId, date: GameTime, now: Moment) {
   was = state.games.set_date(caller, id, date)
+  var unsettled: List<Slot> = [date.slot(id)]
   if was.slot(id) is some(slot) {
-    state.arms.record(was.away, slot, none)
-    state.arms.record(was.home, slot, none)
+    unsettled.append(state.arms.record(was.away, slot, none))
+    unsettled.append(state.arms.record(was.home, slot, none))
   }
 
   game = state.games.replay(id, state.teams)
-  count_pitches(edit state.arms, id, state.games.fixture(id), game)
+  unsettled.append(count_pitches(edit state.arms, id, state.games.fixture(id), game))
+  amend(edit state, unsettled, now)
 }
 
-fn count_pitches(edit arms: Arms, id: GameId, fixture: Fixture, game: Game) {
-  slot = fixture.slot(id) else return
+// Returns the other games that this may make a difference to.
+fn count_pitches(edit arms: Arms, id: GameId, fixture: Fixture, game: Game) -> List<Slot> {
+  slot = fixture.slot(id) else return []
   arms.record(fixture.away, slot, game.pitches(:away))
-  arms.record(fixture.home, slot, game.pitches(:home))
+    + arms.record(fixture.home, slot, game.pitches(:home))
+}
+
+// Sends the differences for games whose plays are the same, but whose workloads may not be. No
+// game's pitches depend on another's, so this never has to go further.
+fn amend(edit state: State, take slots: List<Slot>, now: Moment) {
+  slots.sort()
+  slots.dedup()
+  for Slot { game: id, .. } in slots {
+    truth = notices_now(state, id) catch _ { panic("a dated game's saved plays are legal") }
+    state.journal.publish(id, truth, now, _ => true)
+  }
+}
+
+fn notices_now(state: State, id: GameId) -> List<Notice> {
+  notices.of_game(id, state.games.fixture(id), state.replay(id))
 }

@@ -33,10 +33,7 @@ pub fn Fixture.team(self, side: Side) -> TeamId {
   if side is :away { @away } else { @home }
 }
 
-pub fn Fixture.slot(self, id: GameId) -> Slot? {
-  GameTime { day, minute } = try @date
-  Slot { day, minute, game: id }
-}
+pub fn Fixture.slot(self, id: GameId) -> Slot? { (try @date).slot(id) }
 
 pub fn Fixture.is_kept_by(self, caller: Caller) -> Bool {
   caller is :person(user, _) and user == @scorekeeper

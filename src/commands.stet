@@ -8,7 +8,7 @@ import ./calendar { GameTime, Slot }
 import ./feed
 import ./game { Game }
 import ./games { Fixture, Games }
-import ./journal
+import ./journal { Cause }
 import ./membership { Topic }
 import ./names { GameId, Jersey, TeamId, UserId }
 import ./notices { Notice }
@@ -211,7 +211,7 @@ pub fn run(edit state: State, caller: Caller, command: Command, now: Moment) -> 
     :set_rest(team, steps) => {
       state.arms.set_rest(caller, team, steps)
       state.teams.check_exists(team)
-      amend(edit state, state.arms.slots(team), now)
+      amend(edit state, state.arms.slots(team), now, :league)
     }
     :add_play(game, play) => {
       state.games.add_play(caller, game, play)
@@ -234,7 +234,9 @@ pub fn run(edit state: State, caller: Caller, command: Command, now: Moment) -> 
 
 // Replays a game whose plays have changed, and sends the differences, in it and in later games.
 fn publish(edit state: State, id: GameId, now: Moment, is_correction: Bool) {
-  claim if fails { Games.replay failed _ or journal.Journal.publish failed _ }
+  claim if fails {
+    Games.replay failed _ or journal.Journal.check_quota failed _
+  }
 
   claim identical(state, State { ..old state, arms: state.arms, journal: state.journal })
   claim if succeeds and old state.journal.is_valid() {
@@ -250,8 +252,15 @@ fn publish(edit state: State, id: GameId, now: Moment, is_correction: Bool) {
 
   // A correction mustn't make it sound as if a turn from innings ago were about to happen.
   current = notices.heads_ups(fixture, game, truth)
-  state.journal.publish(id, truth, now, notice => is_correction and not current.has(notice))
-  amend(edit state, count_pitches(edit state.arms, id, fixture, game), now)
+  state.journal.publish(
+    id,
+    truth,
+    now,
+    :own_game,
+    notice => is_correction and not current.has(notice),
+  )
+  amend(edit state, count_pitches(edit state.arms, id, fixture, game), now, :other_game(id))
+  state.journal.check_quota(id)
 }
 
 // Gives a game its date, takes its pitches there, and sends the differences.
@@ -265,7 +274,7 @@ fn move_game(edit state: State, caller: Caller, id: GameId, date: GameTime, now:
 
   game = state.games.replay(id, state.teams)
   unsettled.append(count_pitches(edit state.arms, id, state.games.fixture(id), game))
-  amend(edit state, unsettled, now)
+  amend(edit state, unsettled, now, :league)
 }
 
 // Returns the other games that this may make a difference to.
@@ -277,12 +286,12 @@ fn count_pitches(edit arms: Arms, id: GameId, fixture: Fixture, game: Game) -> L
 
 // Sends the differences for games whose plays are the same, but whose workloads may not be. No
 // game's pitches depend on another's, so this never has to go further.
-fn amend(edit state: State, take slots: List<Slot>, now: Moment) {
+fn amend(edit state: State, take slots: List<Slot>, now: Moment, cause: Cause) {
   slots.sort()
   slots.dedup()
   for Slot { game: id, .. } in slots {
     truth = notices_now(state, id) catch _ { panic("a dated game's saved plays are legal") }
-    state.journal.publish(id, truth, now, _ => true)
+    state.journal.publish(id, truth, now, cause, _ => true)
   }
 }
 

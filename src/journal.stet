@@ -14,14 +14,22 @@ const max_entries_per_game = 100_000
 // An amendment is a notice about an earlier moment, which a correction has brought to light.
 pub type Kind = notice | amendment | retraction(of: Int)
 
-pub data Entry { kind: Kind, notice: Notice, time: Moment }
+// Whose request made an entry. It counts toward the quota of the game that was being scored, so
+// that no scorekeeper can use up another's, or find out that it's used up.
+pub type Cause = own_game | other_game(GameId) | league
+
+pub data Entry { kind: Kind, notice: Notice, time: Moment, cause: Cause = :own_game }
 
 data EntryIndexes { retracted: store.Index<Int>, game: store.Index<GameId> }
 
 EntryIndexes is store.Indexes<(TeamId, Int), Entry> {
   fn add_keys(edit self, _id: (TeamId, Int), entry: Entry) {
     if entry.kind is :retraction(number) { @retracted.add_unique(number) }
-    @game.add(entry.notice.game)
+    match entry.cause {
+      :own_game => @game.add(entry.notice.game)
+      :other_game(game) => @game.add(game)
+      :league => {}
+    }
   }
 }
 
@@ -49,6 +57,14 @@ pub fn Journal.guard_rules(self, before: Journal, edit tx: saved_state.Tx) {
 // ## Reading
 
 pub fn Journal.last_number(self) -> Int { @entries.size() }
+
+fn Journal.quota_used(self, game: GameId) -> Int { @entries.count_by(it => it.game, game) }
+
+pub fn Journal.check_quota(self, game: GameId) {
+  claim fails == (@entries.count_by(it => it.game, game) > max_entries_per_game)
+
+  if @quota_used(game) > max_entries_per_game { fail Rejection.full }
+}
 
 pub fn Journal.entries_after(self, team: TeamId, number: Int, limit: u16) -> List<(Int, Entry)> {
   claim result.size <= limit
@@ -85,6 +101,7 @@ pub fn Journal.publish(
   game: GameId,
   truth: [Notice],
   time: Moment,
+  cause: Cause,
   is_late: fn(Notice) -> Bool,
 ) {
   proved require every notice in truth { notice.game == game }
@@ -94,7 +111,6 @@ pub fn Journal.publish(
   }
 
   claim if old @is_valid() { @keeps_true_notices(old self, game, truth) }
-  claim fails == (@entries.count_by(it => it.game, game) > max_entries_per_game)
 
   spec was_valid = @is_valid()
   standing = @standing_in(game)
@@ -103,7 +119,7 @@ pub fn Journal.publish(
     invariant if was_valid { @is_valid() and @continues(old self) }
     invariant if was_valid { @stands_but_for(old self, changes.withdrawn[..done]) }
 
-    @retract(number, notice, time)
+    @retract(number, notice, time, cause)
   }
 
   spec kept = self
@@ -111,7 +127,7 @@ pub fn Journal.publish(
     invariant if was_valid { @is_valid() and @continues(old self) }
     invariant if was_valid { @stands_also(kept, changes.fresh[..done]) }
 
-    @post(if is_late(notice) { :amendment } else { :notice }, notice, time)
+    @post(if is_late(notice) { :amendment } else { :notice }, notice, time, cause)
   }
 
   prove every notice in truth {
@@ -132,28 +148,26 @@ pub fn Journal.publish(
   } by {
     prove standing.has(Posted { number, notice }) == (old self).stands(number, notice)
   }
-
-  if @entries.count_by(it => it.game, game) > max_entries_per_game { fail Rejection.full }
 }
 
-fn Journal.retract(edit self, number: Int, notice: Notice, time: Moment) {
+fn Journal.retract(edit self, number: Int, notice: Notice, time: Moment, cause: Cause) {
   claim if old @is_valid() and old @has_said(number, notice) {
     @is_valid() and @continues(old self) and @stands_but_for(old self, [Posted { number, notice }])
   }
 
   @standing.remove((notice.game, number))
-  later = @append(Entry { kind: :retraction(number), notice, time })
+  later = @append(Entry { kind: :retraction(number), notice, time, cause })
   prove @retracts(later, number, notice)
 }
 
-fn Journal.post(edit self, kind: Kind, notice: Notice, time: Moment) {
+fn Journal.post(edit self, kind: Kind, notice: Notice, time: Moment, cause: Cause) {
   proved require kind is not :retraction(_)
 
   claim if old @is_valid() {
     @is_valid() and @continues(old self) and @stands_also(old self, [notice])
   }
 
-  number = @append(Entry { kind, notice, time })
+  number = @append(Entry { kind, notice, time, cause })
   @standing.insert((notice.game, number), notice)
   prove @stands(number, notice)
 }

@@ -31,6 +31,21 @@ test "the same news twice in one half is two notices" {
   expect about(league, 1).filter(it => it.2 is :at_bat).map(it => it.3) == [1, 2]
 }
 
+test "an entry counts toward the quota of the game that was being scored, and the league's to none" {
+  var league = League.new()
+  league.ok("league", "REST owls 2:1")
+  league.host("sat", "2027-04-03 10:00", "F")
+  league.host("sun", "2027-04-04 10:00", "F")
+  before = league.now()
+  expect league.state.journal.quota_used("sat") == 4
+
+  for line in ["PLAY sat 3 F", "FIX sat 3"] { league.ok("sam", line) }
+  for line in ["REST owls 1:1", "DATE sun 2027-04-05 10:00"] { league.ok("league", line) }
+  expect league.now() == before + 4
+  expect league.state.journal.quota_used("sat") == 6
+  expect league.state.journal.quota_used("sun") == 4
+}
+
 // Returns whether the rules allow this edit, which no command makes.
 fn is_allowed(make_edit: fn(edit Journal)) -> Bool {
   before = League.at_first_pitch().state.journal
@@ -41,10 +56,7 @@ fn is_allowed(make_edit: fn(edit Journal)) -> Bool {
 }
 
 test "a notice can't be dropped without a retraction" {
-  expect is_allowed(journal => journal.publish("g", [], Moment.epoch(), _ => false) catch _ {
-    panic("full")
-  })
-
+  expect is_allowed(journal => journal.publish("g", [], Moment.epoch(), :own_game, _ => false))
   expect not is_allowed(journal => journal.standing.remove(("g", 1)))
   expect not is_allowed(journal => journal.entries.remove(("owls", 1)))
 }

@@ -1,5 +1,5 @@
 // Corrections, from the scorekeeper's FIX to what each family reads.
-import ./helpers { League }
+import ./helpers { League, Reader }
 
 test "a correction sends only the differences" {
   var league = League.at_first_pitch()
@@ -145,33 +145,6 @@ type Step =
   | unfollow(Club, TopicIndex)
   | revoke(Club)
   | approve(Club)
-
-// What a family believes, going only by the lines that it was sent.
-type Reader { after: Int = 0, beliefs: Map<Text, Text> = Map() }
-
-// Returns the new notices.
-fn Reader.catch_up(edit self, league: League, user: Str) -> List<Text> {
-  page = league.feed(user, @after)
-  @after = page.through
-  var fresh = List<Text>()
-  for line in page.text.lines() {
-    parts = line.words().list()
-    match parts[..] {
-      ["NOTICE" | "AMEND", number, _, ..] => {
-        @beliefs[number] = parts[3..].join(" ")
-        fresh.push(@beliefs[number])
-      }
-      ["WITHHELD", number] => {
-        @beliefs[number] = "withheld"
-        fresh.push("withheld")
-      }
-      ["RETRACT", _, original, ..] => expect @beliefs.swap_remove(original) is not none
-      else => panic("an unexpected line")
-    }
-  }
-
-  fresh
-}
 
 fn league_where_kim_follows_all() -> League {
   var league = League.scheduled()

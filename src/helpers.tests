@@ -110,3 +110,30 @@ fn respond(edit state: State, caller: Caller, line: Str) -> Text {
     :command(command) => commands.run(edit state, caller, command, Moment.epoch())
   }
 }
+
+// What a family believes, going only by the lines that it was sent.
+pub type Reader { pub after: Int = 0, pub beliefs: Map<Text, Text> = Map() }
+
+// Returns the new notices.
+pub fn Reader.catch_up(edit self, league: League, user: Str) -> List<Text> {
+  page = league.feed(user, @after)
+  @after = page.through
+  var fresh = List<Text>()
+  for line in page.text.lines() {
+    parts = line.words().list()
+    match parts[..] {
+      ["NOTICE" | "AMEND", number, _, ..] => {
+        @beliefs[number] = parts[3..].join(" ")
+        fresh.push(@beliefs[number])
+      }
+      ["WITHHELD", number] => {
+        @beliefs[number] = "withheld"
+        fresh.push("withheld")
+      }
+      ["RETRACT", _, original, ..] => expect @beliefs.swap_remove(original) is not none
+      else => panic("an unexpected line")
+    }
+  }
+
+  fresh
+}

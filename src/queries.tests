@@ -151,3 +151,40 @@ test "nobody outside two teams can tell that they played, or that one of them ex
   expect quiet.news("gran") == "WITHHELD (no words)\nRETRACT (no words)"
   expect_same_replies(quiet, busy, outsiders)
 }
+
+// ## What they threw in other games
+
+// The feeds are compared without their numbers here too.
+test "a scorekeeper and the other team can't tell what a child has thrown in other games" {
+  var fresh = with_outsiders()
+  for line in ["TEAM bats", "PLAYER bats 1 Bo", "PLAYER bats 2 Cy", "REST owls 1:1 3:2"] {
+    fresh.ok("league", line)
+  }
+
+  fresh.ok("league", "DATE g 2027-04-03 12:00")
+  fresh.ok("uncle", "FOLLOW foxes 1")
+  fresh.ok("gran", "FOLLOW owls 1")
+
+  var tired = copy fresh
+  for (game, date) in [("fri", "02 10:00"), ("h", "03 10:00"), ("sun", "04 10:00")] {
+    tired.ok("league", "GAME {game} bats owls kim 85 75")
+    tired.ok("league", "DATE {game} 2027-04-{date}")
+    tired.ok("kim", "PLAY {game} 1 AWAY=1,2 HOME=1,2 AP=1 HP=1 START {"F ".repeat(8)}")
+  }
+
+  for line in [
+    "PLAY g 1 {helpers.opening}",
+    "PLAY g 2 SIDE F F F",
+    "FIX g 2 SIDE AP=2 F",
+    "PLAY g 3 1-2",
+    "SHOW g",
+  ] {
+    expect fresh.send("sam", line) == tired.send("sam", line)
+  }
+
+  outsiders = ["eve", "uncle", "lee", "sam"]
+  for user in outsiders { expect fresh.news(user) == tired.news(user) }
+  expect_same_replies(fresh, tired, outsiders)
+  expect tired.news("gran").contains("g owls needs_rest")
+  expect not fresh.news("gran").contains("needs_rest")
+}

@@ -1,8 +1,9 @@
 #!/usr/bin/env python3
-"""Runs the built server on real sockets: a game with a crowd, the largest game, and a kill.
+"""Runs the built server on real sockets: a crowd, the largest game, a long season, and a kill.
 
 The test runner sets PROGRAM and PORT, and starts this in an empty folder.
 """
+import datetime
 import os
 import resource
 import secrets
@@ -115,6 +116,61 @@ def largest_corrections(sam):
     assert replies == ["OK"] * 5 + ["ERR full"], replies
 
 
+def add_game(league, sam, name, team, day, codes):
+    """The team is at home, so it pitches first."""
+    league.ok(f"GAME {name} foxes {team} sam 85 75")
+    league.ok(f"DATE {name} {datetime.date(2027, 1, 1) + datetime.timedelta(day)} 10:00")
+    sam.ok(f"PLAY {name} 1 AWAY=1,2 HOME=1,2 AP=1 HP=1 START")
+    sam.ok(f"PLAY {name} 2 {codes}")
+
+
+def add_team(league, team, size, steps):
+    league.ok(f"TEAM {team}")
+    league.ok(f"REST {team} {steps}")
+    for jersey in range(1, size + 1):
+        league.ok(f"PLAYER {team} {jersey} {'N' * 100}")
+
+
+def long_season(league, sam):
+    """A pitch takes as long in the middle of 1,000 games as in a team's only one."""
+    for team in ["bats", "elks"]:
+        add_team(league, team, 2, "21:1 36:2 51:3 66:14")
+    for day in range(1, 1001):
+        add_game(league, sam, f"day{day}", "bats", day, "F " * 200 if day != 500 else "F")
+    add_game(league, sam, "only", "elks", -100, "F")
+
+    times = {"day500": [], "only": []}
+    for number in range(3, 203):
+        for game, taken in times.items():
+            began = time.monotonic()
+            sam.ok(f"PLAY {game} {number} F")
+            taken.append(time.monotonic() - began)
+    busy, quiet = (sum(sorted(taken)[:180]) for taken in times.values())
+    assert busy < 3 * quiet, (busy, quiet)
+    timed("new steps for 1,000 games", lambda: league.ok("REST bats 1:1"))
+
+
+def largest_knock_on(league, sam):
+    """In each of 15 days, 997 children pitch, so one FIX changes 997 notices in each later game."""
+    add_team(league, "rams", 997, "1:14")
+    everyone = [f"HP={jersey}" for jersey in range(1, 998)]
+    all_pitch = " F ".join(everyone) + " F"
+    add_game(league, sam, "first", "rams", 0, all_pitch)
+    for day in range(1, 15):
+        add_game(league, sam, f"later{day}", "rams", day, " ".join(everyone))
+
+    # Each of these adds about 15,000 entries, nearly all about other games, until the quota is used.
+    replies = [sam.ask(f"FIX first 2 {codes}") for codes in ["", all_pitch] * 3 + [""]]
+    assert replies == ["OK"] * 6 + ["ERR full"], replies
+    assert all(" back 2027-01-16 " in line for line in league.listing("ARMS rams 2027-01-15"))
+
+    # That game's quota stops nobody else.
+    sam.ok("PLAY later1 3 F")
+    for day in ["2027-01-16", "2027-01-01"]:
+        league.ok(f"DATE first {day} 10:00")
+    league.ok("REST rams 1:13")
+
+
 def poll(token, after):
     """Asks for the feed as a pipe into ncat does, by closing its own side after the last line."""
     with socket.create_connection(("127.0.0.1", PORT), timeout=60) as connection:
@@ -174,6 +230,10 @@ def main():
             lines = poll(gran_token, gran.heard[seen - 1].split(" ")[1])
             assert lines == gran.heard[seen:], f"{len(lines)} lines came, of {waiting}"
         assert sum(line.endswith("owls win 1993-0\n") for line in poll(gran_token, 0)) == 5
+
+        league, sam = Client(LEAGUE_TOKEN), Client(sam_token)
+        timed("a long season", lambda: long_season(league, sam))
+        timed("the largest changes to other games", lambda: largest_knock_on(league, sam))
 
         server.terminate()
         assert server.wait(10) == 0, "the server didn't stop cleanly"

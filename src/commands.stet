@@ -5,10 +5,11 @@ import sha256
 import ./accounts { Caller }
 import ./arms { Arms }
 import ./calendar { GameTime, Slot }
+import ./codes { Side }
 import ./feed
 import ./game { Game }
 import ./games { Fixture, Games }
-import ./journal { Cause }
+import ./journal { Cause, Journal }
 import ./membership { Topic }
 import ./names { GameId, Jersey, TeamId, UserId }
 import ./notices { Notice }
@@ -134,15 +135,19 @@ pub fn run(edit state: State, caller: Caller, command: Command, now: Moment) -> 
   }
 
   // **Notices.** After a PLAY or a FIX, the notices that stand are just those that the replay
-  // gives.
+  // gives, and those that it gave before keep their numbers.
   claim if succeeds and old state.is_valid() and scored_game(command) is some(game) {
-    state.journal.agrees_with(game, true_notices(state, game))
+    state.journal.settles(
+      old state.journal,
+      game,
+      true_notices(state.games, state.teams, old state.arms, game),
+    )
   }
 
   // **Corrections.** Everyone who was sent a notice that the replay no longer gives has its
   // retraction in their feed.
   claim if succeeds and old state.is_valid() and scored_game(command) is some(game) {
-    truth = true_notices(state, game)
+    truth = true_notices(state.games, state.teams, old state.arms, game)
     every user: UserId {
       every number: Int {
         every notice: Notice {
@@ -171,13 +176,54 @@ pub fn run(edit state: State, caller: Caller, command: Command, now: Moment) -> 
     }
   }
 
-  // A notice that it still gives, or that's about another game, isn't retracted.
-  claim if succeeds and old state.is_valid() and scored_game(command) is some(game) {
-    state.journal.keeps_true_notices(old state.journal, game, true_notices(state, game))
+  // **Other games.** Each whose pitchers' workloads have changed is brought into line with its
+  // replay too, as is one that's moved. Any other game is either that or left alone.
+  claim if succeeds and old state.is_valid() { has_amended(old state, state, scored_game(command)) }
+  claim if succeeds and old state.is_valid() and command is :set_date(game, _) {
+    is_settled(old state.journal, state, game)
   }
 
-  // No other command adds to the journal, and none puts an old entry in a feed or takes one out.
-  claim if scored_game(command) is none { identical(state.journal, old state.journal) }
+  // Scoring an undated game makes no difference to any other.
+  claim if succeeds and old state.is_valid() and scored_game(command) is some(game) {
+    state.games.scheduled(game)?.date is not none
+      or changes_only(old state.journal, state.journal, game)
+  }
+
+  // Whatever the command and the game, a notice that stops standing is retracted for all who got
+  // it.
+  claim if succeeds and old state.is_valid() {
+    every user: UserId {
+      every number: Int {
+        every notice: Notice {
+          if feed.has_notice(state, user, number, notice)
+              and not state.journal.stands(number, notice) {
+            feed.has_retraction(state, user, number, notice)
+          }
+        }
+      }
+    }
+  }
+
+  // **The day's pitches.** After a PLAY, a FIX or a DATE, that game's pitches count on its date and
+  // on no other. No command changes any other game's.
+  claim if succeeds and old state.is_valid() and counted_game(command) is some(game) {
+    counts_only(old state.arms, state.arms, game)
+      and is_counted(
+        state.games,
+        state.arms,
+        game,
+        state.games.replay_in_season(game, state.teams, old state.arms),
+      )
+  }
+
+  claim if counted_game(command) is none { state.arms.has_same_pitches(old state.arms) }
+
+  // Only those three and REST add to the journal, and none puts an old entry in a feed or takes one
+  // out.
+  claim if counted_game(command) is none and command is not :set_rest(_, _) {
+    identical(state.journal, old state.journal)
+  }
+
   claim if succeeds and old state.is_valid() { feed.keeps_the_past(old state, state) }
 
   // A new notice goes to just those who were following its topic.
@@ -234,67 +280,163 @@ pub fn run(edit state: State, caller: Caller, command: Command, now: Moment) -> 
 
 // Replays a game whose plays have changed, and sends the differences, in it and in later games.
 fn publish(edit state: State, id: GameId, now: Moment, is_correction: Bool) {
+  // No other game can be the reason for a refusal.
   claim if fails {
-    Games.replay failed _ or journal.Journal.check_quota failed _
+    Games.replay_in_season(id: id) failed _ or Journal.check_quota(game: id) failed _
   }
 
   claim identical(state, State { ..old state, arms: state.arms, journal: state.journal })
-  claim if succeeds and old state.journal.is_valid() {
-    state.journal.is_valid()
-      and state.journal.continues(old state.journal)
-      and state.journal.agrees_with(id, true_notices(state, id))
-      and state.journal.keeps_true_notices(old state.journal, id, true_notices(state, id))
+  claim if succeeds and old state.is_valid() {
+    state.is_valid() and state.journal.continues(old state.journal)
   }
 
-  game = state.replay(id)
+  claim if succeeds and old state.is_valid() {
+    state.journal.settles(
+      old state.journal,
+      id,
+      true_notices(state.games, state.teams, old state.arms, id),
+    )
+  }
+
+  claim if succeeds and old state.is_valid() {
+    counts_only(old state.arms, state.arms, id)
+      and is_counted(
+        state.games,
+        state.arms,
+        id,
+        state.games.replay_in_season(id, state.teams, old state.arms),
+      )
+  }
+
+  claim if succeeds and old state.is_valid() { has_amended(old state, state, id) }
+  claim if succeeds and old state.is_valid() and state.games.scheduled(id)?.date is none {
+    changes_only(old state.journal, state.journal, id)
+  }
+
+  game = state.games.replay_in_season(id, state.teams, state.arms)
   fixture = state.games.fixture(id)
   truth = notices.of_game(id, fixture, game)
 
   // A correction mustn't make it sound as if a turn from innings ago were about to happen.
   current = notices.heads_ups(fixture, game, truth)
-  state.journal.publish(
-    id,
-    truth,
-    now,
-    :own_game,
-    notice => is_correction and not current.has(notice),
-  )
-  amend(edit state, count_pitches(edit state.arms, id, fixture, game), now, :other_game(id))
+  state.journal.publish(id, truth, now, :own_game, it => is_correction and not current.has(it))
+
+  unsettled = count_pitches(edit state.arms, state.games, id, game)
+  amend(edit state, unsettled, now, :other_game(id))
   state.journal.check_quota(id)
 }
 
 // Gives a game its date, takes its pitches there, and sends the differences.
 fn move_game(edit state: State, caller: Caller, id: GameId, date: GameTime, now: Moment) {
-  was = state.games.set_date(caller, id, date)
-  var unsettled: List<Slot> = [date.slot(id)]
-  if was.slot(id) is some(slot) {
-    unsettled.append(state.arms.record(was.away, slot, none))
-    unsettled.append(state.arms.record(was.home, slot, none))
+  claim if caller is not :league { fails :denied and identical(state, old state) }
+  claim identical(state.accounts, old state.accounts) and identical(state.teams, old state.teams)
+  claim state.games.has_same_plays(old state.games)
+  claim if succeeds and old state.is_valid() {
+    state.is_valid() and state.journal.continues(old state.journal)
   }
 
-  game = state.games.replay(id, state.teams)
-  unsettled.append(count_pitches(edit state.arms, id, state.games.fixture(id), game))
+  claim if succeeds and old state.is_valid() {
+    has_amended(old state, state, none) and is_settled(old state.journal, state, id)
+  }
+
+  claim if succeeds and old state.is_valid() {
+    counts_only(old state.arms, state.arms, id)
+      and is_counted(
+        state.games,
+        state.arms,
+        id,
+        state.games.replay_in_season(id, state.teams, old state.arms),
+      )
+  }
+
+  was = state.games.set_date(caller, id, date)
+  game = state.games.replay_in_season(id, state.teams, state.arms)
+  left = uncount_pitches(edit state.arms, id, was)
+  prove if old state.is_valid() { state.games.accounts_for(state.arms) }
+  joined = count_pitches(edit state.arms, state.games, id, game)
+  unsettled = left + joined + [date.slot(id)]
+  prove if old state.is_valid() { lists_unsettled(unsettled, old state.arms, state.arms) }
   amend(edit state, unsettled, now, :league)
 }
 
-// Returns the other games that this may make a difference to.
-fn count_pitches(edit arms: Arms, id: GameId, fixture: Fixture, game: Game) -> List<Slot> {
+// This and `uncount_pitches` return the other games that they may make a difference to.
+fn count_pitches(edit arms: Arms, games: Games, id: GameId, game: Game) -> List<Slot> {
+  claim succeeds == (games.scheduled(id) is not none)
+  claim if succeeds and games.scheduled(id)?.date is none { result.is_empty() }
+  claim if succeeds and games.accounts_for(old arms) {
+    games.accounts_for(arms)
+      and is_counted(games, arms, id, game)
+      and counts_only(old arms, arms, id)
+  }
+
+  claim if succeeds and games.accounts_for(old arms) {
+    lists_unsettled(result, old arms, arms) and result.all(slot => slot.game != id)
+  }
+
+  fixture = games.fixture(id)
   slot = fixture.slot(id) else return []
   arms.record(fixture.away, slot, game.pitches(:away))
     + arms.record(fixture.home, slot, game.pitches(:home))
 }
 
+fn uncount_pitches(edit arms: Arms, id: GameId, fixture: Fixture) -> List<Slot> {
+  claim counts_only(old arms, arms, id) and lists_unsettled(result, old arms, arms)
+  claim if old arms.is_valid() { arms.is_valid() }
+  claim every team: TeamId {
+    every slot: Slot {
+      if fixture.slot(id) == slot and (team == fixture.away or team == fixture.home) {
+        arms.thrown_in(team, slot) is none
+      } else {
+        identical(arms.thrown_in(team, slot), (old arms).thrown_in(team, slot))
+      }
+    }
+  }
+
+  slot = fixture.slot(id) else return []
+  arms.record(fixture.away, slot, none) + arms.record(fixture.home, slot, none)
+}
+
 // Sends the differences for games whose plays are the same, but whose workloads may not be. No
 // game's pitches depend on another's, so this never has to go further.
-fn amend(edit state: State, take slots: List<Slot>, now: Moment, cause: Cause) {
-  slots.sort()
-  slots.dedup()
-  for Slot { game: id, .. } in slots {
-    truth = notices_now(state, id) catch _ { panic("a dated game's saved plays are legal") }
-    state.journal.publish(id, truth, now, cause, _ => true)
+fn amend(edit state: State, slots: [Slot], now: Moment, cause: Cause) {
+  claim identical(state, State { ..old state, journal: state.journal })
+  claim if old state.journal.is_valid() {
+    state.journal.is_valid() and state.journal.continues(old state.journal)
+  }
+
+  claim if old state.journal.is_valid() { amends_just(old state.journal, state, slots) }
+
+  var in_order = slots.sorted()
+  in_order.dedup()
+  for done, slot in in_order {
+    invariant identical(state, State { ..old state, journal: state.journal })
+    invariant if old state.journal.is_valid() {
+      state.journal.is_valid() and state.journal.continues(old state.journal)
+    }
+
+    invariant if old state.journal.is_valid() {
+      amends_just(old state.journal, state, in_order[..done])
+    }
+
+    amend_game(edit state, slot.game, now, cause)
   }
 }
 
-fn notices_now(state: State, id: GameId) -> List<Notice> {
-  notices.of_game(id, state.games.fixture(id), state.replay(id))
+fn amend_game(edit state: State, id: GameId, now: Moment, cause: Cause) {
+  claim identical(state, State { ..old state, journal: state.journal })
+  claim if old state.journal.is_valid() {
+    state.journal.is_valid()
+      and state.journal.continues(old state.journal)
+      and is_settled(old state.journal, state, id)
+      and changes_only(old state.journal, state.journal, id)
+  }
+
+  truth = {
+    game = state.games.replay_in_season(id, state.teams, state.arms)
+    notices.of_game(id, state.games.fixture(id), game)
+  } catch _ {
+    panic("a dated game's saved plays are legal")
+  }
+
+  state.journal.publish(id, truth, now, cause, _ => true)
 }

@@ -159,6 +159,18 @@ pub fn Game.apply(edit self, code: Code) {
   claim if succeeds { (old @history).is_prefix_of(@history) }
   claim if succeeds and code is :pitch(_, _) { has_alerts(self, old @half) }
 
+  // **Before the first pitch.** No code puts a pitcher in without the alerts that their workload
+  // calls for, and none changes a workload.
+  claim if succeeds and old @has_opening_alerts() { @has_opening_alerts() } by {
+    opening_alerts_last(old self, self)
+  }
+
+  claim if succeeds {
+    every side: Side {
+      identical(@team(side).staff.workloads, (old self).team(side).staff.workloads)
+    }
+  }
+
   @check_phase(code)
   match code {
     :lineup(side, players) => {
@@ -223,7 +235,11 @@ fn is_ready(team: Team) -> Bool { team.order is not none and team.staff.pitcher 
 fn Game.put_pitcher_in(edit self, side: Side) {
   pitch_limit = @pitch_limit
   alerts = @team_to_edit(side).staff.take_the_mound(pitch_limit)
-  @history.append(alerts.map(news => @event(side, news)))
+  events = alerts.map(news => @event(side, news))
+  @history.append(events)
+  prove every news in alerts {
+    @history.any(event => event.side == side and event.news == news)
+  }
 }
 
 fn Game.throw(edit self, pitch: Pitch, moves: [Move]) {

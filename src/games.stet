@@ -4,6 +4,7 @@ part terms/games
 
 import server/store
 import ./accounts { Caller }
+import ./arms { Arms }
 import ./calendar { GameTime, Slot }
 import ./codes { Side }
 import ./game { Game }
@@ -132,7 +133,10 @@ pub fn Games.replay(
   away: Workloads = Workloads {},
   home: Workloads = Workloads {},
 ) -> Game {
-  claim if succeeds { result.is_sound() }
+  claim if succeeds { result.is_sound() and result.has_opening_alerts() }
+  claim if succeeds {
+    identical(result.away.staff.workloads, away) and identical(result.home.staff.workloads, home)
+  }
 
   // A game is refused only for a code that's misspelled or can't have happened, or for its length.
   claim if fails IllegalPlay(_) { codes.parse returned none or Game.apply failed _ }
@@ -163,4 +167,19 @@ pub fn Games.replay(
   }
 
   game
+}
+
+// Replays a game with what its pitchers bring to it from other games.
+pub fn Games.replay_in_season(self, id: GameId, league: Teams, arms: Arms) -> Game {
+  claim if fails and @fixtures.has(id) { Games.replay failed _ }
+
+  // In a dated game, each team brings its own workloads.
+  claim if succeeds and @scheduled(id) is some(fixture) and fixture.slot(id) is some(slot) {
+    identical(result.away.staff.workloads, arms.workloads(fixture.away, slot))
+      and identical(result.home.staff.workloads, arms.workloads(fixture.home, slot))
+  }
+
+  fixture = @fixture(id)
+  slot = fixture.slot(id) else return @replay(id, league)
+  @replay(id, league, arms.workloads(fixture.away, slot), arms.workloads(fixture.home, slot))
 }

@@ -107,10 +107,12 @@ pub fn Journal.publish(
   proved require every notice in truth { notice.game == game }
 
   claim if old @is_valid() {
-    @is_valid() and @continues(old self) and @agrees_with(game, truth)
+    @is_valid() and @continues(old self) and @settles(old self, game, truth)
   }
 
-  claim if old @is_valid() { @keeps_true_notices(old self, game, truth) }
+  claim if old @is_valid() {
+    every other: GameId { other == game or @leaves_alone(old self, other) }
+  }
 
   spec was_valid = @is_valid()
   standing = @standing_in(game)

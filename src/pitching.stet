@@ -59,6 +59,21 @@ pub fn Staff.bring_in(edit self, jersey: Jersey) {
 // Notes that the pitcher is in a game that has started. The first time for each, this returns what
 // their followers should know before they throw.
 pub fn Staff.take_the_mound(edit self, limit: PitchLimit) -> List<News> {
+  claim identical(self, Staff { ..old self, put_in: @put_in })
+  claim every jersey: Jersey {
+    @put_in.has(jersey) == ((old @put_in).has(jersey) or @pitcher == jersey)
+  }
+
+  // It gives just the alerts that the workload calls for.
+  claim every jersey: Jersey {
+    every deed: Deed {
+      result.has(:player(jersey, deed))
+        == (@pitcher == jersey
+          and not (old @put_in).has(jersey)
+          and is_called_for(@workloads, limit, jersey, deed))
+    }
+  }
+
   jersey = @pitcher else panic("a game doesn't start without pitchers")
   if not @put_in.add(jersey) { return [] }
 
@@ -85,4 +100,21 @@ pub fn Staff.charge_pitch(edit self) -> Jersey {
   jersey = @pitcher else panic("a game doesn't start without pitchers")
   @totals[jersey] = @thrown_by(jersey) + 1
   jersey
+}
+
+// Whether this is an alert that's owed when this pitcher is first put in.
+pub spec fn is_called_for(
+  workloads: Workloads,
+  pitch_limit: PitchLimit,
+  jersey: Jersey,
+  deed: Deed,
+) -> Bool {
+  earlier = workloads.earlier.get(jersey) else 0
+  match deed {
+    :needs_rest(back) => workloads.resting.get(jersey) == back
+    :near_limit(thrown, limit) =>
+      thrown == earlier and limit == pitch_limit.limit and pitch_limit.warn_at <= earlier < limit
+    :at_limit(limit) => limit == pitch_limit.limit and earlier >= limit
+    else => false
+  }
 }

@@ -19,5 +19,20 @@ fn are_rising(steps: [Step]) -> Bool {
 }
 
 pub fn days_off(steps: Steps, thrown: Int) -> Int {
+  claim result == days_earned(steps, thrown)
+
   steps.last_where(step => step.pitches <= thrown)?.days else 0
+}
+
+// The most days of any step that the total reaches.
+pub spec fn days_earned(steps: [Step], thrown: Int) -> Int {
+  claim 0 <= result <= max_days_off
+  claim every step in steps { thrown < step.pitches or step.days <= result }
+  claim result == 0 or any step in steps { thrown >= step.pitches and step.days == result }
+
+  last = steps.last() else return 0
+  max(
+    days_earned(steps[..steps.size - 1], thrown),
+    if thrown >= last.pitches { last.days } else { 0 },
+  )
 }

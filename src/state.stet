@@ -3,10 +3,8 @@ import server/saved_state
 import server/store
 import ./accounts { Accounts }
 import ./arms { Arms }
-import ./game { Game }
 import ./games { Games }
 import ./journal { Journal }
-import ./names { GameId }
 import ./teams { Teams }
 
 pub type State {
@@ -21,21 +19,10 @@ pub State is store.Tables
 
 pub const database = saved_state.Database<State>.new()
 
-// Replays a game, with what its pitchers bring to it from other games.
-pub fn State.replay(self, id: GameId) -> Game {
-  fixture = @games.fixture(id)
-  slot = fixture.slot(id) else return @games.replay(id, @teams)
-  @games.replay(
-    id,
-    @teams,
-    @arms.workloads(fixture.away, slot),
-    @arms.workloads(fixture.home, slot),
-  )
-}
-
-// What the claims about the feed rely on. A new server starts out so, and every change keeps it so.
+// What the claims about the feed and the pitches rely on. A new server starts out so, and every
+// change keeps it so.
 pub spec fn State.is_valid(self) -> Bool {
-  @journal.is_valid() and @teams.is_as_of(@journal.last_number())
+  @journal.is_valid() and @teams.is_as_of(@journal.last_number()) and @games.accounts_for(@arms)
 }
 
 pub proof fn new_state_is_valid() { claim State {}.is_valid() }

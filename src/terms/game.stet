@@ -55,3 +55,37 @@ spec fn has_alerts(game: Game, half: Half) -> Bool {
 spec fn is_pitch_by(game: Game, code: Code, side: Side, jersey: Jersey) -> Bool {
   code is :pitch(_, _) and side != game.half.batting and game.team(side).staff.pitcher == jersey
 }
+
+// Once play has begun, each team's pitcher has been put in. Everyone who has been put in owing
+// rest, or already at the warning number or the limit, has had an event that says so.
+pub spec fn Game.has_opening_alerts(self) -> Bool {
+  every side: Side {
+    staff = @team(side).staff
+    (@phase is :pregame or (staff.pitcher is some(pitcher) and staff.put_in.has(pitcher)))
+      and every jersey: Jersey {
+        every deed: Deed {
+          if staff.put_in.has(jersey)
+              and pitching.is_called_for(staff.workloads, @pitch_limit, jersey, deed) {
+            @history.any(event => event.side == side and event.news == :player(jersey, deed))
+          }
+        }
+      }
+  }
+}
+
+proof fn opening_alerts_last(before: Game, after: Game) {
+  claim if before.has_opening_alerts()
+      and before.history.is_prefix_of(after.history)
+      and before.pitch_limit == after.pitch_limit
+      and (before.phase is not :pregame or after.phase is :pregame)
+      and has_same_pitchers(before.away.staff, after.away.staff)
+      and has_same_pitchers(before.home.staff, after.home.staff) {
+    after.has_opening_alerts()
+  }
+}
+
+spec fn has_same_pitchers(before: Staff, after: Staff) -> Bool {
+  before.pitcher == after.pitcher
+    and identical(before.put_in, after.put_in)
+    and identical(before.workloads, after.workloads)
+}

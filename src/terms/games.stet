@@ -47,3 +47,21 @@ spec fn last_written(plays: [Play], number: PlayNumber) -> Text? {
   last = plays.last() else return none
   if last.number == number { last.codes } else { last_written(plays[..plays.size - 1], number) }
 }
+
+// Whether the schedule has the team playing in that game, at that date and time.
+pub spec fn Games.is_playing(self, team: TeamId, slot: Slot) -> Bool {
+  @fixtures.row(slot.game) is some(fixture)
+    and (fixture.away == team or fixture.home == team)
+    and fixture.date is some(date)
+    and date.day == slot.day
+    and date.minute == slot.minute
+}
+
+// Pitches are filed only under their game's teams and its date, and only once.
+pub spec fn Games.accounts_for(self, arms: Arms) -> Bool {
+  arms.is_valid() and every team: TeamId {
+    every slot: Slot {
+      arms.thrown_in(team, slot) is none or @is_playing(team, slot)
+    }
+  }
+}

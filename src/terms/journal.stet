@@ -92,17 +92,22 @@ pub spec fn Journal.agrees_with(self, game: GameId, truth: [Notice]) -> Bool {
   }
 }
 
-// A notice that's still true, or is about another game, still stands under the same number.
-pub spec fn Journal.keeps_true_notices(
-  self,
-  before: Journal,
-  game: GameId,
-  truth: [Notice],
-) -> Bool {
+// Whether the same notices stand for this game as did before, under the same numbers.
+pub spec fn Journal.leaves_alone(self, before: Journal, game: GameId) -> Bool {
   every number: Int {
     every notice: Notice {
-      if before.stands(number, notice) {
-        @stands(number, notice) == (notice.game != game or truth.has(notice))
+      notice.game != game or @stands(number, notice) == before.stands(number, notice)
+    }
+  }
+}
+
+// Whether this is `before` with one game brought into line with `truth`. What's still true of it
+// stands under the same number.
+pub spec fn Journal.settles(self, before: Journal, game: GameId, truth: [Notice]) -> Bool {
+  @agrees_with(game, truth) and every number: Int {
+    every notice: Notice {
+      if notice.game == game and before.stands(number, notice) {
+        @stands(number, notice) == truth.has(notice)
       }
     }
   }

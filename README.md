@@ -170,8 +170,20 @@ A `PLAY` or a `FIX` that would leave an impossible game gets `ERR illegal play c
 
 **Pitches**
 - A pitch that's accepted adds one to the total of the fielding team's pitcher, and no code changes
-  any other total. The pitch that reaches the warning number or the limit makes a notice about that
-  pitcher. That `AP=` and `HP=` change the right team's pitcher is only tested.
+  any other total. The pitch that takes the day's total to the warning number or the limit makes a
+  notice about that pitcher. That `AP=` and `HP=` change the right team's pitcher is only tested.
+
+**Days and rest**
+- After a `PLAY`, a `FIX` or a `DATE`, a dated game's pitches are filed once, under its date and each
+  team's own name, and an undated game's nowhere. No command changes what's filed for another game.
+- A child's total for a day is the sum of what's filed for it, and they bring to a game just the
+  pitches of that day's earlier games.
+- A day earns the most days off of any step that its total reaches. A child is resting just when an
+  earlier day's rest hasn't ended, and is back on the latest day that any of them gives.
+- In a replay, whoever is pitching for either team has been put in, and everyone who was put in owing
+  rest, or at the warning number or the limit, has a notice that says so.
+- Only the league can send `DATE` or `REST`. That it's accepted and saved as it was sent, the reading
+  and writing of dates, the half that an alert is marked with and the lines of `ARMS` are only tested.
 
 **Plays**
 - Only a game's scorekeeper can add or fix a play, and only the league can change who that is.
@@ -183,7 +195,10 @@ A `PLAY` or a `FIX` that would leave an impossible game gets `ERR illegal play c
   in use changes no play, and nor does any other command.
 
 **Corrections**
-- After an accepted `PLAY` or `FIX`, the game's standing notices are just those that its replay gives.
+- After an accepted `PLAY`, `FIX` or `DATE`, the game's standing notices are just those that its
+  replay gives. So are those of every started game to which a request changes the pitches or the rest
+  that a child brings. Any other game is either treated the same way or left alone. That those which
+  are left alone were still right, and so that the order of requests never matters, is only tested.
 - Everyone who was sent a notice that the replay no longer gives has a retraction with that notice's
   number in their feed, even if they've since unfollowed or lost their approval. Nobody else has, and
   a notice that's still true isn't retracted.
@@ -204,8 +219,9 @@ A `PLAY` or a `FIX` that would leave an impossible game gets `ERR illegal play c
   whatever it holds and whether or not it exists. `ROSTER` gives no other team's children, and `SHOW`
   lists a team's players only for those approved for it, the scorekeeper and the league.
 - That nothing else in a reply depends on another team's children is only tested, by sending every
-  kind of request to two leagues that differ in a secret. Timing isn't compared, and the feed's
-  numbers do show how many notices the whole league has had (see NOTES.md).
+  kind of request to two leagues that differ in a secret. So is that a scorekeeper's replies don't
+  depend on other games. Timing isn't compared, and the feed's numbers do show how many notices
+  the whole league has had (see NOTES.md).
 
 **Where the proofs stop.** They start from a parsed request and a known caller, and end at the
 changed data, the reply or the page. It's proved that every write goes through one function, and
@@ -219,14 +235,17 @@ The rest is only tested: parsing, sign-in, the limit on a token's connections, t
 passes on the right caller and sends each page, that a rejected request changes nothing, and that
 confirmed plays survive crashes and disk faults. One test makes random plays, corrections, follows
 and revocations in two games, and compares what each family is left believing with games that were
-scored right the first time. test/run.py runs 300 listeners and the largest game through the built
-server.
+scored right the first time. Another scores, corrects and moves four games in any order, and compares
+the alerts and `ARMS` with a slow model of the whole season. test/run.py runs 300 listeners and the
+largest game through the built server, and checks that a `PLAY` is no slower among 1,000 games.
 
 ## The layout of src/
 - **Baseball:** codes, running, offense, batting_order, pitching and game, which gives news.
 - **Notices:** notices compares a replay with the journal, membership decides who gets each entry,
   and feed and wording make the lines.
-- **Stored data:** state holds accounts, teams, games and the journal.
+- **Days and rest:** calendar puts games in order, rest has the steps, and arms files the pitches by
+  day and says which games a change bears on.
+- **Stored data:** state holds accounts, teams, games, arms and the journal.
 - **Requests:** talk handles a connection, seats limits how many a token holds, protocol parses,
   and commands, queries and scoreboard answer.
 - **terms/** defines the words that those modules' claims use. None of it runs.

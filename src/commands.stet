@@ -409,7 +409,6 @@ fn amend(edit state: State, slots: [Slot], now: Moment, cause: Cause) {
   var in_order = slots.sorted()
   in_order.dedup()
   for done, slot in in_order {
-    invariant identical(state, State { ..old state, journal: state.journal })
     invariant if old state.journal.is_valid() {
       state.journal.is_valid() and state.journal.continues(old state.journal)
     }

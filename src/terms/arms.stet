@@ -110,13 +110,6 @@ proof fn same_workloads(
     earlier_without(was, slot, other)
     earlier_without(now, slot, other)
   }
-
-  if not (other_team == team and slot < other and other.day <= slot.day + days) {
-    prove identical(
-      after.tallies(other_team, other.day).filter(tally => tally.slot < other),
-      before.tallies(other_team, other.day).filter(tally => tally.slot < other),
-    )
-  }
 }
 
 proof fn earlier_without(tallies: [Tally], slot: Slot, other: Slot) {

@@ -1,15 +1,14 @@
 # Notes
 
 ## Open questions about the spec
-- **Should notices be numbered for each account?** A scorekeeper is to learn nothing about other
-  games, and no reply about a game, and no line of their feed, tells them anything. But `LISTEN`
-  has always told any account how many notices the league has had. By comparing that before and
-  after a play, a scorekeeper can now work out that a pitcher is owed rest or has pitched that day.
-  Hiding it would change `LISTEN` and every feed's numbers, so they're left as they were.
+- **Should a mute hold back a retraction too?** A mute is to stop every new line of its kind, but by
+  rule 2, someone who was sent a notice is told if it was false. Rule 2 wins, so a notice from before
+  the mute is still retracted during it. The `AMEND` that would take its place is skipped.
 
 ## Rules that must always hold
 1. Every batter who has finished a turn is counted once: as out, on base, scored or left on base.
-2. If a notice that I was sent turns out to be false, I'm told, even if I've since stopped following.
+2. If a notice that I was sent turns out to be false, I'm told, even if I've since stopped following
+   or muted its kind.
 3. Only people approved for my child's team can follow my child, or be told anything about them.
 4. Every pitch counts against the child who threw it, and the warning comes before the limit.
 5. Only a game's scorekeeper can change it, and a play that's sent twice counts once.
@@ -22,20 +21,23 @@
 10. If my child is put in to pitch while owed rest, I'm told without waiting for a pitch.
 11. In whatever order games are scored, corrected and moved, the notices that stand are those of a
     season entered right the first time.
+12. My mutes change nobody else's feed, and no other kind or team in mine.
+13. Nothing but my own `MUTE` mutes anything for me.
 
 ## Other rules
 - A follow starts from that moment. It brings no earlier notice, but does bring a later `AMEND`.
-- Taking back an approval ends the person's follows, and approving them again doesn't restore those.
+- A mute goes by when a line is made, and not by when its play happened. So a correction after
+  `UNMUTE` can bring an `AMEND` about a play from during the mute.
+- Taking back an approval ends the person's follows and mutes, and approving them again doesn't
+  restore those. A change between family and coach keeps them.
 - Someone who is no longer approved still gets a retraction, with its numbers and no words.
 - The league and a team's coaches approve people. Only the league names, demotes or revokes a coach.
   A coach counts as approved.
-- Notices are numbered across the whole league. So the reply to `LISTEN` and the gaps in a feed tell
-  any account how many there have been, though they name no team or child.
 - A scorekeeper needs no approval, and sees both teams' jersey numbers but no names. `SHOW` gives a
   family both teams' totals, and only its own team's players.
 - Only the league gets `ERR no_game`. Anyone else gets `ERR denied`, as for a game that isn't theirs.
 - `TOKEN` signs out every connection that used the old token. The account keeps its roles, follows,
-  feed and games.
+  mutes, feed and games.
 - A player is a team and a jersey, from 0 to 999 with no leading zero. Nobody is taken off a roster.
 - Two names are the same only if they match exactly, once each run of spaces is made one.
 - `RENAME` has `PLAYER`'s rules for names and its refusals. A jersey that's not on the roster gets
@@ -73,8 +75,9 @@
   no code to start an extra inning with a runner on base.
 - The first run, each tie and each new leader is a lead change.
 - Quotas: a line has 16,384 bytes. A game has 2,000 codes and 100,000 notices and retractions. A person
-  can start 1,000 follows on each team. Past a quota, the request gets `ERR full`, or a long line `BYE
-  too_long`. A play's number past 2,000 gets `ERR bad`.
+  can start 1,000 follows and 1,000 mutes on each team, counting those that have ended, even by
+  `REVOKE`. Past a quota, the request gets `ERR full`, or a long line `BYE too_long`. A play's number
+  past 2,000 gets `ERR bad`.
 - What a `PLAY` or a `FIX` sends counts toward its own game's 100,000, whichever game it's about. So
   one scorekeeper can't use up another's quota, or be refused because another game is full. What a
   `DATE` or a `REST` sends counts toward none.

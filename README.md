@@ -100,6 +100,11 @@ A jersey gives the kinds `due_up`, `on_deck`, `at_bat`, `batted`, `scored`, `out
 `near_limit`, `at_limit` and `needs_rest`. `PITCHING` gives the last three for all of a team's
 pitchers. `LEAD` gives `lead` and `final`.
 
+**The numbers are a limit on privacy.** They count the whole league's notices, so the reply to
+`LISTEN` and the gaps in a feed tell any account how many there have been. They name no team or
+child. But by comparing that count before and after a play, a scorekeeper can work out that a pitcher
+is owed rest, or has pitched in another game that day.
+
 ### Days and rest
 Dated games go in order of date, time and then name, whenever they're scored. **All of a game's
 pitches count on its date, even if it's resumed on a later day.** An undated game counts toward
@@ -221,7 +226,7 @@ A `PLAY` or a `FIX` that would leave an impossible game gets `ERR illegal play c
 - That nothing else in a reply depends on another team's children is only tested, by sending every
   kind of request to two leagues that differ in a secret. So is that a scorekeeper's replies don't
   depend on other games. Timing isn't compared, and the feed's numbers do show how many notices
-  the whole league has had (see NOTES.md).
+  the whole league has had (see "The feed").
 
 **Where the proofs stop.** They start from a parsed request and a known caller, and end at the
 changed data, the reply or the page. It's proved that every write goes through one function, and

@@ -18,3 +18,33 @@ pub type Deed =
   | near_limit(thrown: Int, limit: Int)
   | at_limit(limit: Int)
   | needs_rest(back: Int)  // The player was put in to pitch before this day, counted from 1970.
+
+// A case's name is the word that a line of the feed has for it.
+pub type NewsKind =
+  | due_up
+  | on_deck
+  | at_bat
+  | batted
+  | scored
+  | out
+  | pitching
+  | near_limit
+  | at_limit
+  | needs_rest
+  | lead
+  | final
+
+pub table News.kind(self) -> NewsKind {
+  :player(_, :due_up)           => :due_up
+  :player(_, :on_deck)          => :on_deck
+  :player(_, :at_bat)           => :at_bat
+  :player(_, :batted(_, _))     => :batted
+  :player(_, :scored)           => :scored
+  :player(_, :out_on_bases)     => :out
+  :player(_, :pitching)         => :pitching
+  :player(_, :near_limit(_, _)) => :near_limit
+  :player(_, :at_limit(_))      => :at_limit
+  :player(_, :needs_rest(_))    => :needs_rest
+  :lead(_, _)                   => :lead
+  :final(_, _)                  => :final
+}

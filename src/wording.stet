@@ -16,22 +16,7 @@ pub fn describe(notice: Notice, league: Teams) -> Text {
   when = half?.text() else "game over"
   repeat = if occurrence > 1 { ", time {occurrence}" } else { "" }
   stand_in = if running_for is some(batter) { ", running for #{batter}" } else { "" }
-  "{game} {team} {keyword(news)} ({when}{repeat}) {sentence}{stand_in}"
-}
-
-table keyword(news: News) -> Str {
-  :player(_, :due_up)           => "due_up"
-  :player(_, :on_deck)          => "on_deck"
-  :player(_, :at_bat)           => "at_bat"
-  :player(_, :batted(_, _))     => "batted"
-  :player(_, :scored)           => "scored"
-  :player(_, :out_on_bases)     => "out"
-  :player(_, :pitching)         => "pitching"
-  :player(_, :near_limit(_, _)) => "near_limit"
-  :player(_, :at_limit(_))      => "at_limit"
-  :player(_, :needs_rest(_))    => "needs_rest"
-  :lead(_, _)                   => "lead"
-  :final(_, _)                  => "final"
+  "{game} {team} {news.kind().name} ({when}{repeat}) {sentence}{stand_in}"
 }
 
 fn standing(ours: Int, theirs: Int, ahead: Str, behind: Str, level: Str) -> Text {

@@ -243,6 +243,9 @@ pub fn run(edit state: State, caller: Caller, command: Command, now: Moment) -> 
       state.teams.follow(caller.user(), team, topic, state.journal.last_number())
     :unfollow(team, topic) =>
       state.teams.unfollow(caller.user(), team, topic, state.journal.last_number())
+    :mute(team, kind) => state.teams.mute(caller.user(), team, kind, state.journal.last_number())
+    :unmute(team, kind) =>
+      state.teams.unmute(caller.user(), team, kind, state.journal.last_number())
     :schedule(game, fixture) => {
       state.games.schedule(caller, game, fixture)
       state.teams.check_exists(fixture.away)

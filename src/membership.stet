@@ -1,12 +1,14 @@
-// One person's standing with one team: whether they're approved, and what they follow. This alone
-// decides what they're sent.
+// One person's standing with one team: whether they're approved, what they follow, and what they've
+// muted. This alone decides what they're sent.
 import server/store
 import ./journal { Entry }
 import ./names { Jersey }
-import ./news { News }
+import ./news { News, NewsKind, RoutineKind }
 import ./rejection { Rejection }
 
-const max_follows = 1_000  // This counts those that have ended too.
+// These count those that have ended too.
+const max_follows = 1_000
+const max_mutes = 1_000
 
 pub type Role = family | coach
 
@@ -30,8 +32,22 @@ fn Follow.covers(self, number: Int, news: News) -> Bool {
   @after < number and number <= (@through else number) and @topic.includes(news)
 }
 
+// The stretch of the journal in which a kind was muted. It's kept after it ends, so that what was
+// skipped stays out of the feed, and so do its retractions.
+data Mute { kind: RoutineKind, after: Int, through: Int? = none }
+
+fn Mute.is_open(self) -> Bool { @through is none }
+
+fn Mute.covers(self, number: Int, news: News) -> Bool {
+  @after < number and number <= (@through else number) and @kind == news.kind()
+}
+
 // The role is none for someone who isn't approved.
-pub type Membership { pub readonly role: Role? = none, follows: List<Follow> = [] }
+pub type Membership {
+  pub readonly role: Role? = none,
+  follows: List<Follow> = [],
+  mutes: List<Mute> = [],
+}
   // **Following.** Someone who isn't approved follows nothing.
   claim @role is not none or @follows.all(follow => follow.through is not none)
 
@@ -48,6 +64,7 @@ pub fn Membership.topics(self) -> List<Topic> {
 // Whether the notice with this number was, or will be, addressed to this person.
 pub fn Membership.is_addressed(self, number: Int, news: News) -> Bool {
   @follows.any(follow => follow.covers(number, news))
+    and not @mutes.any(mute => mute.covers(number, news))
 }
 
 // ## Changes
@@ -82,7 +99,11 @@ pub fn Membership.set_role(edit self, role: Role?, now: Int) {
   claim keeps_the_past(old self, self, now)
   claim if old @is_as_of(now) { @is_as_of(now) }
 
-  if role is none { @follows = @follows.map(follow => follow.ended(now)) }
+  if role is none {
+    @follows = @follows.map(follow => follow.ended(now))
+    @mutes = @mutes.map(mute => mute.ended(now))
+  }
+
   @role = role
 }
 
@@ -114,6 +135,23 @@ pub fn Membership.is_following(self, topic: Topic) -> Bool {
 }
 
 fn Follow.ended(self, now: Int) -> Follow { Follow { ..self, through: @through else now } }
+
+pub fn Membership.mute(edit self, kind: RoutineKind, now: Int) {
+  if not @is_approved() { fail Rejection.denied }
+  if @is_muting(kind) { return }
+  if @mutes.size >= max_mutes { fail Rejection.full }
+  @mutes.push(Mute { kind, after: now })
+}
+
+pub fn Membership.unmute(edit self, kind: RoutineKind, now: Int) {
+  @mutes = @mutes.map(mute => if mute.kind == kind { mute.ended(now) } else { mute })
+}
+
+pub fn Membership.is_muting(self, kind: NewsKind) -> Bool {
+  @mutes.any(mute => mute.is_open() and mute.kind == kind)
+}
+
+fn Mute.ended(self, now: Int) -> Mute { Mute { ..self, through: @through else now } }
 
 // ## Delivery
 

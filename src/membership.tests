@@ -1,4 +1,4 @@
-import ./helpers { League }
+import ./helpers { League, opening }
 
 test "only an approved person can follow, and they stop when that's taken back" {
   var league = League.new()
@@ -27,4 +27,136 @@ test "someone who has started 1,000 follows can still stop one" {
   expect membership.follow(:lead, 1_000) fails :full
   membership.unfollow(:player(7), 1_000)
   expect membership.topics().size == 999
+}
+
+// ## Mutes
+
+const routine_words: List<Text> = [
+  "at_bat", "batted", "due_up", "final", "lead", "on_deck", "out", "pitching", "scored",
+]
+
+const alert_words: List<Text> = ["near_limit", "at_limit", "needs_rest"]
+
+// Gran and Kim follow all there is of both teams. Each team's starter in game g is owed rest.
+fn with_two_fans() -> League {
+  var league = League.scheduled()
+  for team in ["owls", "foxes"] { league.ok("league", "REST {team} 1:1") }
+  league.host("fri", "2027-04-02 10:00", "F AP=9 SIDE F")
+  league.ok("league", "DATE g 2027-04-03 10:00")
+  for user in ["gran", "kim"] {
+    league.ok("league", "APPROVE foxes {user}")
+    for team in ["owls", "foxes"] {
+      for topic in ["LEAD", "PITCHING"] { league.ok(user, "FOLLOW {team} {topic}") }
+      for jersey in 1..=9 { league.ok(user, "FOLLOW {team} {jersey}") }
+    }
+  }
+
+  league
+}
+
+// This gives each team every kind of notice, and then amends some.
+fn play_every_kind(edit league: League) {
+  half = "1B HR 1B 1X {"F ".repeat(10)} SIDE"
+  league.play("{opening} {half} {half} END")
+  league.ok("sam", "FIX g 1 {opening} GO {half} GO {half} END")
+}
+
+test "a mute leaves out one kind about one team, for one person" {
+  kind = each(routine_words)
+  var plain = with_two_fans(), league = with_two_fans()
+  league.ok("gran", "MUTE owls {kind}")
+  play_every_kind(edit plain)
+  play_every_kind(edit league)
+
+  all = plain.feed("gran", 0).text
+  expect all.contains(" owls {kind} ") and all.contains(" foxes {kind} ")
+  expect league.feed("gran", 0).text.lines()
+    == all.lines().filter(line => not line.contains(" g owls {kind} "))
+  expect league.feed("kim", 0).text == all
+}
+
+test "someone who has muted all that they can still gets the alerts about a pitcher's arm" {
+  var league = with_two_fans()
+  for kind in routine_words { league.ok("gran", "MUTE owls {kind}") }
+  for kind in alert_words { expect league.send("gran", "MUTE owls {kind}") == "ERR bad" }
+  play_every_kind(edit league)
+
+  about_owls = league.news("gran").lines().filter(line => line.contains("owls"))
+  expect Set.of(about_owls.map(line => Text(line.words().list()[3]))) == Set.of(alert_words)
+}
+
+test "a notice from before a mute stays in the feed, and is retracted if it was false" {
+  var league = League.at_first_pitch()
+  league.ok("gran", "FOLLOW owls 1")
+  league.play("1B")
+  league.ok("gran", "MUTE owls batted")
+  league.ok("sam", "FIX g 2 2B")
+  expect league.news("gran") == """
+    NOTICE g owls batted (top 1) #1 Owl1 singles
+    RETRACT g owls batted (top 1) #1 Owl1 singles
+    """
+}
+
+test "ending a mute brings back neither what was skipped nor its retraction" {
+  var league = League.at_first_pitch()
+  for line in ["MUTE owls batted", "FOLLOW owls 1"] { league.ok("gran", line) }
+  league.play("1B")
+  league.ok("gran", "UNMUTE owls batted")
+  expect league.news("gran") == ""
+
+  league.ok("sam", "FIX g 2 2B")
+  expect league.news("gran") == "AMEND g owls batted (top 1) #1 Owl1 doubles"
+}
+
+test "a revocation ends a mute, and what was skipped isn't even withheld" {
+  var league = League.at_first_pitch()
+  for line in ["MUTE owls lead", "FOLLOW owls LEAD"] { league.ok("gran", line) }
+  league.play("HR")
+  league.ok("kim", "REVOKE owls gran")
+  expect league.news("gran") == ""
+
+  league.ok("kim", "APPROVE owls gran")
+  league.ok("gran", "FOLLOW owls LEAD")
+  league.play("SIDE HR")
+  expect league.news("gran") == "NOTICE g owls lead (bottom 1) owls are tied 1-1"
+}
+
+test "a MUTE or an UNMUTE is told why it's rejected" {
+  var league = League.new()
+  verb = each("MUTE", "UNMUTE")
+  for (user, line, reply) in [
+    ("gran", "{verb} owls", "ERR args"),
+    ("gran", "{verb} owls out lead", "ERR args"),
+    ("gran", "{verb} Owls out", "ERR bad"),
+    ("league", "{verb} owls out", "ERR denied"),
+    ("sam", "MUTE owls out", "ERR denied"),
+    ("gran", "MUTE foxes out", "ERR denied"),
+    ("gran", "MUTE bats out", "ERR denied"),
+    ("sam", "UNMUTE owls out", "OK"),
+    ("gran", "UNMUTE bats out", "OK"),
+  ] {
+    expect (line, league.send(user, line)) == (line, reply)
+  }
+
+  for word in alert_words + ["homers", "LEAD", "PITCHING", "7", "out_on_bases"] {
+    expect league.send("gran", "{verb} owls {word}") == "ERR bad"
+  }
+}
+
+test "someone who has started 1,000 mutes on a team can still do all but start another there" {
+  var league = League.new()
+  league.ok("league", "APPROVE foxes gran")
+  for _ in 0..999 {
+    for verb in ["MUTE", "MUTE", "UNMUTE"] { league.ok("gran", "{verb} owls out") }
+  }
+
+  league.ok("gran", "MUTE owls lead")
+  expect league.send("gran", "MUTE owls out") == "ERR full"
+  for line in ["MUTE owls lead", "FOLLOW owls 1", "MUTE foxes out", "UNMUTE owls lead"] {
+    league.ok("gran", line)
+  }
+
+  league.ok("kim", "MUTE owls out")
+  for verb in ["REVOKE", "APPROVE"] { league.ok("kim", "{verb} owls gran") }
+  expect league.send("gran", "MUTE owls lead") == "ERR full"
 }

@@ -34,6 +34,9 @@ pub type NewsKind =
   | lead
   | final
 
+// The kinds that can be muted, which are all but the alerts about a pitcher's arm.
+pub type RoutineKind = NewsKind where it is not :near_limit | :at_limit | :needs_rest
+
 pub table News.kind(self) -> NewsKind {
   :player(_, :due_up)           => :due_up
   :player(_, :on_deck)          => :on_deck

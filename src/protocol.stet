@@ -3,6 +3,7 @@ import ./calendar { Day, GameTime }
 import ./games { Fixture, Play, PlayNumber }
 import ./membership { Role, Topic }
 import ./names { GameId, Jersey, PlayerName, TeamId, UserId }
+import ./news { NewsKind, RoutineKind }
 import ./pitching { PitchLimit }
 import ./rejection { Rejection }
 import ./rest { DaysOff, Pitches, Step, Steps }
@@ -27,6 +28,8 @@ pub type Command =
   | set_role(team: TeamId, user: UserId, role: Role?)
   | follow(team: TeamId, topic: Topic)
   | unfollow(team: TeamId, topic: Topic)
+  | mute(team: TeamId, kind: RoutineKind)
+  | unmute(team: TeamId, kind: RoutineKind)
   | schedule(game: GameId, fixture: Fixture)
   | hand_over(game: GameId, scorekeeper: UserId)
   | set_date(game: GameId, date: GameTime)
@@ -68,6 +71,8 @@ pub fn parse(line: [u8]) -> Request {
     ["REVOKE", team, user] => :command(:set_role(parse_team(team), parse_user(user), none))
     ["FOLLOW", team, topic] => :command(:follow(parse_team(team), parse_topic(topic)))
     ["UNFOLLOW", team, topic] => :command(:unfollow(parse_team(team), parse_topic(topic)))
+    ["MUTE", team, kind] => :command(:mute(parse_team(team), parse_kind(kind)))
+    ["UNMUTE", team, kind] => :command(:unmute(parse_team(team), parse_kind(kind)))
     ["GAME", game, away, home, scorekeeper, limit, warn_at] => :command(
       :schedule(
         parse_game(game),
@@ -90,7 +95,7 @@ pub fn parse(line: [u8]) -> Request {
 fn is_command(word: Str) -> Bool {
   word is "PING" | "ROSTER" | "MEMBERS" | "ACCOUNT" | "TEAM" | "PLAYER" | "COACH" | "APPROVE"
     | "REVOKE" | "FOLLOW" | "UNFOLLOW" | "FOLLOWS" | "GAME" | "SCORER" | "PLAY" | "PLAYS" | "SHOW"
-    | "LISTEN" | "FIX" | "TOKEN" | "RENAME" | "DATE" | "ARMS" | "REST"
+    | "LISTEN" | "FIX" | "TOKEN" | "RENAME" | "DATE" | "ARMS" | "REST" | "MUTE" | "UNMUTE"
 }
 
 fn parse_user(word: Str) -> UserId { UserId.of(word) else fail Rejection.bad }
@@ -115,6 +120,11 @@ pub fn topic_word(topic: Topic) -> Text {
     :pitching => "PITCHING"
     :player(jersey) => "{jersey}"
   }
+}
+
+fn parse_kind(word: Str) -> RoutineKind {
+  kind = NewsKind.from_name(word) else fail Rejection.bad
+  RoutineKind.of(kind) else fail Rejection.bad
 }
 
 fn parse_pitch_limit(limit_word: Str, warn_at_word: Str) -> PitchLimit {

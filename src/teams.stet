@@ -6,6 +6,7 @@ import server/store
 import ./accounts { Caller }
 import ./membership { Membership, Role, Topic }
 import ./names { Jersey, PlayerName, TeamId, UserId }
+import ./news { RoutineKind }
 import ./rejection { Rejection }
 
 data Team {}
@@ -143,7 +144,7 @@ pub fn Teams.members(self, caller: Caller, team: TeamId) -> List<(UserId, Role)>
     .filter_map(((id, membership)) => membership.role.map(role => (id.0, role)))
 }
 
-// ## Following
+// ## Following and muting
 
 // This includes the teams that the person is no longer approved for.
 pub fn Teams.memberships_of(self, user: UserId) -> List<(TeamId, Membership)> {
@@ -172,4 +173,14 @@ pub fn Teams.unfollow(edit self, user: UserId, team: TeamId, topic: Topic, now: 
   claim @changes_only(old self, user, team, now)
 
   _ = @memberships.update((user, team), membership => membership.unfollow(topic, now))
+}
+
+pub fn Teams.mute(edit self, user: UserId, team: TeamId, kind: RoutineKind, now: Int) {
+  var membership = @membership(user, team)
+  membership.mute(kind, now)
+  @memberships.put((user, team), membership)
+}
+
+pub fn Teams.unmute(edit self, user: UserId, team: TeamId, kind: RoutineKind, now: Int) {
+  _ = @memberships.update((user, team), membership => membership.unmute(kind, now))
 }

@@ -7,8 +7,8 @@ spec fn is_off_limits(state: State, user: UserId, command: Command) -> Bool {
     :set_date(_, _) | :set_rest(_, _) => true
     :add_player(team, _, _) | :rename_player(team, _, _) | :set_role(team, _, _) =>
       state.teams.membership(user, team).role != :coach
-    :follow(team, _) => not state.teams.is_approved(user, team)
-    :unfollow(_, _) => false
+    :follow(team, _) | :mute(team, _) => not state.teams.is_approved(user, team)
+    :unfollow(_, _) | :unmute(_, _) => false
     :add_play(game, _) | :fix_plays(game, _) => state.games.scheduled(game)?.scorekeeper != user
   }
 }

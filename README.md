@@ -70,13 +70,14 @@ to 32 lower-case letters, digits and hyphens.
 | | `RENAME team jersey name` | Mends a name, in old notices too. Follows stay, and nothing is sent |
 | | `APPROVE team user`, `REVOKE team user`, `MEMBERS team` | |
 | Someone approved | `FOLLOW team topic`, `UNFOLLOW team topic` | A topic is a jersey, `LEAD` or `PITCHING` |
+| | `MUTE team kind`, `UNMUTE team kind` | Stops or resumes one kind of notice about a team |
 | | `ROSTER team`, `SHOW game` | The league may too, and a scorekeeper may `SHOW` |
 | | `ARMS team 2027-04-05` | Lists the roster, with each child's pitches that day and any rest that's owed. The league may too |
 | The scorekeeper | `PLAY game n codes…` | Adds play n, counting from 1 |
 | | `FIX game n codes… ; n codes…` | Replaces one or more plays. With no codes, it erases one |
 | | `PLAYS game` | The league may too |
 | Any account | `LISTEN`, `LISTEN n` | Replies with the latest number, and sends your feed from the start, or after number n |
-| | `FOLLOWS`, `PING` | |
+| | `FOLLOWS`, `MUTES`, `PING` | |
 
 If the reply to `ACCOUNT` is lost, get a token with `TOKEN`. First make sure that the name wasn't
 already someone else's, since whoever is given the new token has that account.
@@ -104,6 +105,16 @@ pitchers. `LEAD` gives `lead` and `final`.
 `LISTEN` and the gaps in a feed tell any account how many there have been. They name no team or
 child. But by comparing that count before and after a play, a scorekeeper can work out that a pitcher
 is owed rest, or has pitched in another game that day.
+
+### Mutes
+After `MUTE owls on_deck`, no new `NOTICE` or `AMEND` of that kind about the Owls goes into your feed,
+whatever you follow now or later. What's already in your feed stays, and **is still retracted if it
+turns out to be false.** Any kind can be muted but `near_limit`, `at_limit` and `needs_rest`, which
+get `ERR bad`. You can start 1,000 mutes on each team.
+
+`UNMUTE` brings back nothing that was skipped, and gets `OK` even with nothing to end. `MUTES` has a
+line such as `owls on_deck` for each mute, in alphabetical order. A mute belongs to the account, and
+lasts until its `UNMUTE`, or a `REVOKE` on that team.
 
 ### Days and rest
 Dated games go in order of date, time and then name, whenever they're scored. **All of a game's

@@ -61,6 +61,10 @@ pub fn Membership.topics(self) -> List<Topic> {
   @follows.filter(follow => follow.is_open()).map(follow => follow.topic)
 }
 
+pub fn Membership.muted_kinds(self) -> List<RoutineKind> {
+  @mutes.filter(mute => mute.is_open()).map(mute => mute.kind)
+}
+
 // Whether the notice with this number was, or will be, addressed to this person.
 pub fn Membership.is_addressed(self, number: Int, news: News) -> Bool {
   @follows.any(follow => follow.covers(number, news))

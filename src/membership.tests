@@ -121,6 +121,43 @@ test "a revocation ends a mute, and what was skipped isn't even withheld" {
   expect league.news("gran") == "NOTICE g owls lead (bottom 1) owls are tied 1-1"
 }
 
+test "MUTES lists the sender's own mutes, by team and then kind" {
+  var league = League.new()
+  for team in ["owls-b", "zu", "owls2"] {
+    for line in ["TEAM {team}", "APPROVE {team} gran"] { league.ok("league", line) }
+    league.ok("gran", "MUTE {team} at_bat")
+  }
+
+  for kind in routine_words.reversed() + routine_words { league.ok("gran", "MUTE owls {kind}") }
+  lines = routine_words.map(kind => "owls {kind}") + ["owls-b at_bat", "owls2 at_bat", "zu at_bat"]
+  expect league.send("gran", "MUTES") == "OK 12\n{lines.join("\n")}"
+  expect league.send("gran", "FOLLOWS") == "OK 0"
+  expect league.send(each("kim", "sam"), "MUTES") == "OK 0"
+  expect league.send("gran", "MUTES owls") == "ERR args"
+  expect league.send("league", "MUTES") == "ERR denied"
+}
+
+test "a mute is ended only by its own UNMUTE, or by a REVOKE on its team" {
+  var league = League.new()
+  league.ok("league", "APPROVE foxes gran")
+  for line in ["FOLLOW owls 1", "MUTE owls out", "MUTE foxes out"] { league.ok("gran", line) }
+  for (user, line) in [
+    ("gran", "UNFOLLOW owls 1"),
+    ("gran", "UNMUTE owls lead"),
+    ("kim", "UNMUTE owls out"),
+    ("league", "COACH owls gran"),
+    ("league", "APPROVE owls gran"),
+    ("league", "REVOKE owls kim"),
+  ] {
+    league.ok(user, line)
+  }
+
+  expect league.send("gran", "MUTES") == "OK 2\nfoxes out\nowls out"
+  (user, line) = each(("gran", "UNMUTE owls out"), ("league", "REVOKE owls gran"))
+  league.ok(user, line)
+  expect league.send("gran", "MUTES") == "OK 1\nfoxes out"
+}
+
 test "a MUTE or an UNMUTE is told why it's rejected" {
   var league = League.new()
   verb = each("MUTE", "UNMUTE")

@@ -16,6 +16,7 @@ pub type Query =
   | arms(team: TeamId, day: Day)
   | members(team: TeamId)
   | follows
+  | mutes
   | plays(game: GameId)
   | show(game: GameId)
 
@@ -57,6 +58,7 @@ pub fn parse(line: [u8]) -> Request {
     ["ARMS", team, day] => :query(:arms(parse_team(team), parse_day(day)))
     ["MEMBERS", team] => :query(:members(parse_team(team)))
     ["FOLLOWS"] => :query(:follows)
+    ["MUTES"] => :query(:mutes)
     ["PLAYS", game] => :query(:plays(parse_game(game)))
     ["SHOW", game] => :query(:show(parse_game(game)))
     ["ACCOUNT", user] => :command(:add_account(parse_user(user)))
@@ -95,7 +97,7 @@ pub fn parse(line: [u8]) -> Request {
 fn is_command(word: Str) -> Bool {
   word is "PING" | "ROSTER" | "MEMBERS" | "ACCOUNT" | "TEAM" | "PLAYER" | "COACH" | "APPROVE"
     | "REVOKE" | "FOLLOW" | "UNFOLLOW" | "FOLLOWS" | "GAME" | "SCORER" | "PLAY" | "PLAYS" | "SHOW"
-    | "LISTEN" | "FIX" | "TOKEN" | "RENAME" | "DATE" | "ARMS" | "REST" | "MUTE" | "UNMUTE"
+    | "LISTEN" | "FIX" | "TOKEN" | "RENAME" | "DATE" | "ARMS" | "REST" | "MUTE" | "UNMUTE" | "MUTES"
 }
 
 fn parse_user(word: Str) -> UserId { UserId.of(word) else fail Rejection.bad }

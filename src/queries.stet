@@ -20,6 +20,7 @@ pub fn run(state: State, caller: Caller, query: Query) -> Text {
     :members(team) =>
       listing(state.teams.members(caller, team).map(((user, role)) => "{user} {role.name}"))
     :follows => listing(follows(state, caller.user()))
+    :mutes => listing(mutes(state, caller.user()))
     :plays(game) => listing(
       state.games.plays(caller, game).map(play => Text("{play.number} {play.codes}".trim_end()))
     )
@@ -29,7 +30,7 @@ pub fn run(state: State, caller: Caller, query: Query) -> Text {
 
 spec fn is_off_limits(state: State, user: UserId, query: Query) -> Bool {
   match query {
-    :ping | :follows => false
+    :ping | :follows | :mutes => false
     :roster(team) | :arms(team, _) => not state.teams.is_approved(user, team)
     :members(team) => state.teams.membership(user, team).role != :coach
     :plays(game) => state.games.scheduled(game)?.scorekeeper != user
@@ -60,6 +61,13 @@ fn follows(state: State, user: UserId) -> List<Text> {
   state.teams.memberships_of(user).flat_map(((team, membership)) => {
     membership.topics().map(topic => "{team} {protocol.topic_word(topic)}")
   })
+}
+
+// A space sorts before all that a team's name can hold, so this is by team and then by kind.
+fn mutes(state: State, user: UserId) -> List<Text> {
+  state.teams.memberships_of(user)
+    .flat_map(((team, membership)) => membership.muted_kinds().map(kind => "{team} {kind.name}"))
+    .sorted()
 }
 
 fn listing(lines: [Text]) -> Text {

@@ -4,7 +4,7 @@ import ./helpers { League }
 
 // Every kind of request, about each of the things that exist in either league, or in neither.
 fn every_request() -> List<Text> {
-  var lines: List<Text> = ["PING", "FOLLOWS"]
+  var lines: List<Text> = ["PING", "FOLLOWS", "MUTES"]
   for user in ["kim", "pat", "nobody"] { lines.append(["ACCOUNT {user}", "TOKEN {user}"]) }
   for team in ["owls", "foxes", "bats"] {
     lines.append(["TEAM {team}", "ROSTER {team}", "MEMBERS {team}", "ARMS {team} 2027-04-03"])
@@ -14,6 +14,7 @@ fn every_request() -> List<Text> {
       lines.append(["FOLLOW {team} {topic}", "UNFOLLOW {team} {topic}"])
     }
 
+    lines.append(["MUTE {team} batted", "MUTES", "UNMUTE {team} batted"])
     for jersey in [1, 12] {
       lines.append(["RENAME {team} {jersey} Bo", "PLAYER {team} {jersey} Al"])
     }

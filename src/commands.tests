@@ -128,11 +128,16 @@ const words: List<Text> = [
 // In both games, 1 and 9 are the starting pitchers, and 7 and 9 may be pinch runners.
 const topics: List<Text> = ["1", "2", "7", "9", "LEAD", "PITCHING"]
 
+const kinds: List<Text> = [
+  "due_up", "on_deck", "at_bat", "batted", "scored", "out", "pitching", "lead", "final",
+]
+
 // The Owls are away in game g, and at home in game h.
 type Match = g | h
 type Club = owls | foxes
 type Word = Int where 0 <= it < 18
 type TopicIndex = Int where 0 <= it < 6
+type KindIndex = Int where 0 <= it < 9
 
 // New codes for the play that's `back` from the last.
 data Fix { back: Int, word: Word } where 0 <= back <= 3
@@ -143,6 +148,8 @@ type Step =
   | fix(Match, Fixes)
   | follow(Club, TopicIndex)
   | unfollow(Club, TopicIndex)
+  | mute(Club, KindIndex)
+  | unmute(Club, KindIndex)
   | revoke(Club)
   | approve(Club)
 
@@ -178,6 +185,9 @@ fn follows_for(notice: Str) -> List<Text> {
   }
 }
 
+// The mute that stops this notice, as a team and a kind.
+fn mute_for(notice: Str) -> Text { notice.words().list()[1..3].join(" ") }
+
 // A league, beside a plain account of what it should hold.
 type Season {
   start: League,
@@ -186,6 +196,7 @@ type Season {
   truths: [List<Text>; 2] = [[], []],
   approved: Set<Club> = Set.of(Club.all),
   followed: Set<Text> = Set(),
+  muted: Set<Text> = Set(),
   kim: Reader = Reader {},
   gran: Reader = Reader {},
 }
@@ -246,10 +257,21 @@ fn Season.take_step(edit self, step: Step) {
       @league.ok("gran", "UNFOLLOW {follow}")
       @followed.swap_remove(follow)
     }
+    :mute(club, kind) => {
+      mute = "{club.name} {kinds[kind]}"
+      expect (@league.send("gran", "MUTE {mute}") == "OK") == @approved.has(club)
+      if @approved.has(club) { @muted.add(mute) }
+    }
+    :unmute(club, kind) => {
+      mute = "{club.name} {kinds[kind]}"
+      @league.ok("gran", "UNMUTE {mute}")
+      @muted.swap_remove(mute)
+    }
     :revoke(club) => {
       @league.ok("kim", "REVOKE {club.name} gran")
       @approved.swap_remove(club)
       @followed.retain(follow => not follow.starts_with(club.name))
+      @muted.retain(mute => not mute.starts_with(club.name))
     }
     :approve(club) => {
       @league.ok("kim", "APPROVE {club.name} gran")
@@ -267,9 +289,12 @@ fn Season.check(edit self) {
   truth = @truths[0] + @truths[1]
   news = @kim.catch_up(@league, "kim")
   expect @kim.beliefs.values().sorted() == truth.sorted()
-  expect @gran.catch_up(@league, "gran")
-    == news.filter(it => @followed.has_any(Set.of(follows_for(it))))
+  expect @gran.catch_up(@league, "gran") == news.filter(
+    it => @followed.has_any(Set.of(follows_for(it))) and not @muted.has(mute_for(it))
+  )
   expect @gran.beliefs.values().all(belief => truth.has(belief))
+  expect @league.send("gran", "MUTES").lines()[1..].map(line => Text(line))
+    == @muted.keys().sorted()
 
   // A device of Gran's that has been offline all along ends up with the same notices.
   var offline = Reader {}
@@ -296,6 +321,25 @@ const warm_up: List<Step> = [
 test "nobody is left believing anything false, and followers miss nothing" (steps: List<Step>) {
   var season = Season.new()
   for step in warm_up + steps {
+    season.take_step(step)
+    season.check()
+  }
+}
+
+// Gran mutes hits and runs after she's been told of some, so any correction that comes next may be
+// about a notice that she got, or one that she skipped.
+const quiet_spell: List<Step> = [
+  :follow(:owls, 1),
+  :mute(:owls, 3),
+  :mute(:owls, 4),
+  :fix(:g, [Fix { back: 0, word: 3 }]),
+  :play(:g, 4),
+  :unmute(:owls, 4),
+]
+
+test "the same holds for someone who has muted what they follow" (steps: List<Step>) {
+  var season = Season.new()
+  for step in warm_up + quiet_spell + steps {
     season.take_step(step)
     season.check()
   }

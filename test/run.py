@@ -88,6 +88,28 @@ def add_fan(league, name, topics):
     return token, fan
 
 
+def add_fussy_fan(league, topics):
+    """Pop uses up his follows and his mutes, and ends with these topics and on_deck muted."""
+    token = league.ok("ACCOUNT pop")
+    league.ok("APPROVE owls pop")
+    pop = Client(token)
+    for verb in ["FOLLOW", "UNFOLLOW"] * (1000 - len(topics)):
+        pop.ok(f"{verb} owls PITCHING")
+    for topic in topics:
+        pop.ok(f"FOLLOW owls {topic}")
+    for verb in ["MUTE", "UNMUTE"] * 999 + ["MUTE"]:
+        pop.ok(f"{verb} owls on_deck")
+    assert pop.ask("MUTE owls at_bat") == "ERR full"
+    return token
+
+
+def longest_muted_feed(pop_token, gran_token):
+    assert Client(pop_token).listing("MUTES") == ["owls on_deck"]
+    everything = poll(gran_token, 0)
+    wanted = [line for line in everything if " owls on_deck " not in line]
+    assert len(wanted) < len(everything) and poll(pop_token, 0) == wanted
+
+
 def game_with_a_crowd(league, sam):
     league.ok("GAME small owls foxes sam 85 75")
     fans = [add_fan(league, f"fan{n}", ["LEAD"])[1] for n in range(CROWD)]
@@ -207,6 +229,7 @@ def main():
         # Gran follows everything and reads none of it, which mustn't hold up the scorekeeper.
         league.ok("GAME big owls foxes sam 85 75")
         gran_token, _stalled = add_fan(league, "gran", [*JERSEYS, "LEAD"])
+        pop_token = add_fussy_fan(league, [*JERSEYS, "LEAD"])
         timed("the largest game", lambda: largest_game(sam))
         timed("the largest corrections", lambda: largest_corrections(sam))
 
@@ -230,6 +253,7 @@ def main():
             lines = poll(gran_token, gran.heard[seen - 1].split(" ")[1])
             assert lines == gran.heard[seen:], f"{len(lines)} lines came, of {waiting}"
         assert sum(line.endswith("owls win 1993-0\n") for line in poll(gran_token, 0)) == 5
+        timed("the longest feed, with 1,000 mutes", lambda: longest_muted_feed(pop_token, gran_token))
 
         league, sam = Client(LEAGUE_TOKEN), Client(sam_token)
         timed("a long season", lambda: long_season(league, sam))

@@ -12,6 +12,7 @@ import ./games { Fixture, Games }
 import ./journal { Cause, Journal }
 import ./membership { Topic }
 import ./names { GameId, Jersey, TeamId, UserId }
+import ./news { News, NewsKind }
 import ./notices { Notice }
 import ./protocol { Command }
 import ./state { State }
@@ -129,6 +130,25 @@ pub fn run(edit state: State, caller: Caller, command: Command, now: Moment) -> 
     }
   }
 
+  // **Mutes.** A mute starts only when an approved person asks for it, and ends only when they ask
+  // or lose their approval.
+  claim if succeeds {
+    every user: UserId {
+      every team: TeamId {
+        every kind: NewsKind {
+          state.teams.membership(user, team).is_muting(kind)
+            == mutes_after(old state, caller, command, user, team, kind)
+        }
+      }
+    }
+  }
+
+  // Neither a MUTE nor an UNMUTE makes any difference, now or later, to what anyone else is sent,
+  // or to what its sender is sent of another kind or about another team.
+  claim if caller is :person(user, _) and command is :mute(team, kind) | :unmute(team, kind) {
+    addresses_the_same_but(old state.teams, state.teams, user, team, kind)
+  }
+
   // State.rules relies on this.
   claim if succeeds and old state.is_valid() {
     state.is_valid() and state.journal.continues(old state.journal)
@@ -226,7 +246,7 @@ pub fn run(edit state: State, caller: Caller, command: Command, now: Moment) -> 
 
   claim if succeeds and old state.is_valid() { feed.keeps_the_past(old state, state) }
 
-  // A new notice goes to just those who were following its topic.
+  // A new notice goes to just those who were following its topic and hadn't muted its kind.
   claim if succeeds and old state.is_valid() { feed.goes_to_followers(old state, state) }
 
   match command {

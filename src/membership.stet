@@ -83,9 +83,10 @@ pub spec fn keeps_the_past(before: Membership, after: Membership, now: Int) -> B
   }
 }
 
-// No follow starts or ends at an entry that's still to come.
+// No follow or mute starts or ends at an entry that's still to come.
 pub spec fn Membership.is_as_of(self, now: Int) -> Bool {
   @follows.all(follow => follow.after <= now and (follow.through else now) <= now)
+    and @mutes.all(mute => mute.after <= now and (mute.through else now) <= now)
 }
 
 pub spec fn same_follows_but(before: Membership, after: Membership, topic: Topic) -> Bool {
@@ -94,10 +95,20 @@ pub spec fn same_follows_but(before: Membership, after: Membership, topic: Topic
   }
 }
 
+pub spec fn same_mutes_but(before: Membership, after: Membership, kind: NewsKind) -> Bool {
+  every other: NewsKind {
+    other == kind or after.is_muting(other) == before.is_muting(other)
+  }
+}
+
 pub fn Membership.set_role(edit self, role: Role?, now: Int) {
   claim @role == role
   claim every topic: Topic {
     @is_following(topic) == (role is not none and old @is_following(topic))
+  }
+
+  claim every kind: NewsKind {
+    @is_muting(kind) == (role is not none and old @is_muting(kind))
   }
 
   claim keeps_the_past(old self, self, now)
@@ -115,7 +126,7 @@ pub fn Membership.follow(edit self, topic: Topic, now: Int) {
   claim succeeds
     == (old @is_approved() and (old @is_following(topic) or old @follows.size < max_follows))
   claim if succeeds { @is_following(topic) }
-  claim @role == old @role and same_follows_but(old self, self, topic)
+  claim @role == old @role and @mutes == old @mutes and same_follows_but(old self, self, topic)
   claim keeps_the_past(old self, self, now)
   claim if old @is_as_of(now) { @is_as_of(now) }
 
@@ -127,7 +138,7 @@ pub fn Membership.follow(edit self, topic: Topic, now: Int) {
 
 pub fn Membership.unfollow(edit self, topic: Topic, now: Int) {
   claim not @is_following(topic)
-  claim @role == old @role and same_follows_but(old self, self, topic)
+  claim @role == old @role and @mutes == old @mutes and same_follows_but(old self, self, topic)
   claim keeps_the_past(old self, self, now)
   claim if old @is_as_of(now) { @is_as_of(now) }
 
@@ -141,6 +152,13 @@ pub fn Membership.is_following(self, topic: Topic) -> Bool {
 fn Follow.ended(self, now: Int) -> Follow { Follow { ..self, through: @through else now } }
 
 pub fn Membership.mute(edit self, kind: RoutineKind, now: Int) {
+  claim succeeds == (old @is_approved() and (old @is_muting(kind) or old @mutes.size < max_mutes))
+  claim if succeeds { @is_muting(kind) }
+  claim if old @is_muting(kind) { self == old self }
+  claim @role == old @role and @follows == old @follows and same_mutes_but(old self, self, kind)
+  claim keeps_the_past(old self, self, now)
+  claim if old @is_as_of(now) { @is_as_of(now) }
+
   if not @is_approved() { fail Rejection.denied }
   if @is_muting(kind) { return }
   if @mutes.size >= max_mutes { fail Rejection.full }
@@ -148,6 +166,11 @@ pub fn Membership.mute(edit self, kind: RoutineKind, now: Int) {
 }
 
 pub fn Membership.unmute(edit self, kind: RoutineKind, now: Int) {
+  claim not @is_muting(kind)
+  claim @role == old @role and @follows == old @follows and same_mutes_but(old self, self, kind)
+  claim keeps_the_past(old self, self, now)
+  claim if old @is_as_of(now) { @is_as_of(now) }
+
   @mutes = @mutes.map(mute => if mute.kind == kind { mute.ended(now) } else { mute })
 }
 
@@ -162,7 +185,8 @@ fn Mute.ended(self, now: Int) -> Mute { Mute { ..self, through: @through else no
 pub type Delivery = nothing | number_only | in_full
 
 pub fn Membership.delivery(self, number: Int, entry: Entry) -> Delivery {
-  // A notice goes to those who were following its topic when it was made, and to nobody else.
+  // A notice goes to those who were following its topic when it was made and hadn't muted its
+  // kind, and to nobody else.
   claim if entry.kind is not :retraction(_) {
     (result is not :nothing) == @is_addressed(number, entry.notice.news)
   }
@@ -176,7 +200,8 @@ pub fn Membership.delivery(self, number: Int, entry: Entry) -> Delivery {
 }
 
 // **Later notices.** A notice that's still to come is addressed to just those who follow its topic
-// now. So none is addressed to someone whose approval has been taken back.
+// now and haven't muted its kind. So none is addressed to someone whose approval has been taken
+// back.
 pub proof fn later_notices_go_to_followers(
   membership: Membership,
   now: Int,
@@ -189,17 +214,18 @@ pub proof fn later_notices_go_to_followers(
   claim if membership.role is none { not membership.is_addressed(number, news) }
 }
 
+// An alert about a pitcher's arm is wanted whatever has been muted.
 pub spec fn Membership.wants(self, news: News) -> Bool {
   match news {
     :player(jersey, :near_limit(_, _) | :at_limit(_) | :needs_rest(_)) =>
       @is_following(:player(jersey)) or @is_following(:pitching)
-    :player(jersey, _) => @is_following(:player(jersey))
-    :lead(_, _) | :final(_, _) => @is_following(:lead)
+    :player(jersey, _) => @is_following(:player(jersey)) and not @is_muting(news.kind())
+    :lead(_, _) | :final(_, _) => @is_following(:lead) and not @is_muting(news.kind())
   }
 }
 
 // **Retractions.** A retraction goes to exactly the people whom its notice went to, whatever they
-// have followed or unfollowed since, and whether or not they're still approved.
+// have followed, unfollowed or muted since, and whether or not they're still approved.
 pub proof fn retraction_follows_notice(
   then: Membership,
   later: Membership,

@@ -176,11 +176,15 @@ pub fn Teams.unfollow(edit self, user: UserId, team: TeamId, topic: Topic, now: 
 }
 
 pub fn Teams.mute(edit self, user: UserId, team: TeamId, kind: RoutineKind, now: Int) {
+  claim if succeeds { @changes_only(old self, user, team, now) }
+
   var membership = @membership(user, team)
   membership.mute(kind, now)
   @memberships.put((user, team), membership)
 }
 
 pub fn Teams.unmute(edit self, user: UserId, team: TeamId, kind: RoutineKind, now: Int) {
+  claim @changes_only(old self, user, team, now)
+
   _ = @memberships.update((user, team), membership => membership.unmute(kind, now))
 }

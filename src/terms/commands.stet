@@ -64,6 +64,51 @@ spec fn follows_after(
   membership.is_following(topic) and command != :set_role(team, user, none)
 }
 
+// Whether someone has a kind muted once this command has been accepted.
+spec fn mutes_after(
+  before: State,
+  caller: Caller,
+  command: Command,
+  user: UserId,
+  team: TeamId,
+  kind: NewsKind,
+) -> Bool {
+  membership = before.teams.membership(user, team)
+  if caller is :person(id, _) and id == user {
+    if command is :mute(asked_team, asked_kind) and asked_team == team and asked_kind == kind {
+      return membership.role is not none
+    }
+
+    if command is :unmute(asked_team, asked_kind) and asked_team == team and asked_kind == kind {
+      return false
+    }
+  }
+
+  membership.is_muting(kind) and command != :set_role(team, user, none)
+}
+
+// Whether every notice, past or still to come, is addressed to the same people as before, apart
+// from one person's of one kind about one team.
+spec fn addresses_the_same_but(
+  before: Teams,
+  after: Teams,
+  user: UserId,
+  team: TeamId,
+  kind: NewsKind,
+) -> Bool {
+  every reader: UserId {
+    every about: TeamId {
+      every number: Int {
+        every news: News {
+          (reader == user and about == team and news.kind() == kind)
+            or after.membership(reader, about).is_addressed(number, news)
+              == before.membership(reader, about).is_addressed(number, news)
+        }
+      }
+    }
+  }
+}
+
 spec fn scored_game(command: Command) -> GameId? {
   match command {
     :add_play(game, _) | :fix_plays(game, _) => game

@@ -216,14 +216,23 @@ A `PLAY` or a `FIX` that would leave an impossible game gets `ERR illegal play c
   that a child brings. Any other game is either treated the same way or left alone. That those which
   are left alone were still right, and so that the order of requests never matters, is only tested.
 - Everyone who was sent a notice that the replay no longer gives has a retraction with that notice's
-  number in their feed, even if they've since unfollowed or lost their approval. Nobody else has, and
-  a notice that's still true isn't retracted.
-- A new notice goes to just those who follow its topic then. No command changes the journal's
-  earlier entries, or whose feeds they're in.
+  number in their feed, even if they've since unfollowed, muted its kind or lost their approval.
+  Nobody else has, and a notice that's still true isn't retracted.
+- A new notice goes to just those who follow its topic then and haven't muted its kind. No command
+  changes the journal's earlier entries, or whose feeds they're in.
 - A feed's pages come in order, and skip and repeat nothing.
 - These take the replay as the truth. That it applies each saved code in turn, which other events it
   gives, their words, and whether one is an `AMEND` are only tested. So is that a notice keeps to its
   own turn when a child bats or runs twice in a half.
+
+**Mutes**
+- A mute starts only when an approved person sends `MUTE` for that team and kind, and ends only when
+  they send `UNMUTE` or are revoked. Each of the three takes effect if it's accepted.
+- A `MUTE` or an `UNMUTE` makes no difference to anyone else's feed, to another kind or team in the
+  sender's, or to the lines that are already there.
+- An alert about a pitcher's arm goes to its followers whatever they've muted.
+- Which of the other kinds a notice is, that `MUTE` and `UNMUTE` are accepted when they should be,
+  and the lines of `MUTES` are only tested.
 
 **Approvals and privacy**
 - Whatever the command, a role changes only when the league or one of the team's coaches sets it,
@@ -231,9 +240,10 @@ A `PLAY` or a `FIX` that would leave an impossible game gets `ERR illegal play c
 - A follow starts only when an approved person asks for it, and ends only when they ask or are
   revoked. No later notice goes to someone who has been revoked.
 - Someone who isn't approved for a team gets only numbers in their feed about it.
-- Someone with no part in a team or a game gets `ERR denied` for any request about it but `UNFOLLOW`,
-  whatever it holds and whether or not it exists. `ROSTER` gives no other team's children, and `SHOW`
-  lists a team's players only for those approved for it, the scorekeeper and the league.
+- Someone with no part in a team or a game gets `ERR denied` for any request about it but `UNFOLLOW`
+  and `UNMUTE`, whatever it holds and whether or not it exists. `ROSTER` gives no other team's
+  children, and `SHOW` lists a team's players only for those approved for it, the scorekeeper and the
+  league.
 - That nothing else in a reply depends on another team's children is only tested, by sending every
   kind of request to two leagues that differ in a secret. So is that a scorekeeper's replies don't
   depend on other games. Timing isn't compared, and the feed's numbers do show how many notices
@@ -249,11 +259,12 @@ journal is never rewritten.
 
 The rest is only tested: parsing, sign-in, the limit on a token's connections, that a connection
 passes on the right caller and sends each page, that a rejected request changes nothing, and that
-confirmed plays survive crashes and disk faults. One test makes random plays, corrections, follows
-and revocations in two games, and compares what each family is left believing with games that were
-scored right the first time. Another scores, corrects and moves four games in any order, and compares
-the alerts and `ARMS` with a slow model of the whole season. test/run.py runs 300 listeners and the
-largest game through the built server, and checks that a `PLAY` is no slower among 1,000 games.
+confirmed plays and mutes survive crashes and disk faults. One test makes random plays, corrections,
+follows, mutes and revocations in two games, and compares what each family is left believing with
+games that were scored right the first time. Another scores, corrects and moves four games in any
+order, and compares the alerts and `ARMS` with a slow model of the whole season. test/run.py runs 300
+listeners, the largest game and 1,000 mutes through the built server, and checks that a `PLAY` is no
+slower among 1,000 games.
 
 ## The layout of src/
 - **Baseball:** codes, running, offense, batting_order, pitching and game, which gives news.

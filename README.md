@@ -162,6 +162,10 @@ A `PLAY` or a `FIX` that would leave an impossible game gets `ERR illegal play c
 (src/mistake.stet explains the reasons). If that names a later play, mend both in one `FIX`.
 
 ## What's proved
+The broker works out a game by replaying its saved codes. The rules for batters and pitches are proved
+for each code, and those for corrections take the replay as the truth. That a replay applies each
+saved code in turn, with the limit and the warning number that `GAME` gave, is only tested.
+
 **Accounts**
 - Once someone has an account, only the league's `TOKEN` for their name changes the token that's
   saved for it. That `LOGIN` finds the account by that token is only tested.
@@ -190,16 +194,16 @@ A `PLAY` or a `FIX` that would leave an impossible game gets `ERR illegal play c
   notice about that pitcher. That `AP=` and `HP=` change the right team's pitcher is only tested.
 
 **Days and rest**
-- After a `PLAY`, a `FIX` or a `DATE`, a dated game's pitches are filed once, under its date and each
-  team's own name, and an undated game's nowhere. No command changes what's filed for another game.
-- A child's total for a day is the sum of what's filed for it, and they bring to a game just the
-  pitches of that day's earlier games.
+- After a `PLAY`, a `FIX` or a `DATE`, a dated game's pitches count once, on its date and for the team
+  that threw them. An undated game's count toward no day. No command changes another game's count.
+- A child's total for a day is the sum of their pitches in that day's games. They start each game
+  with just the pitches of that day's earlier ones.
 - A day earns the most days off of any step that its total reaches. A child is resting just when an
   earlier day's rest hasn't ended, and is back on the latest day that any of them gives.
-- In a replay, whoever is pitching for either team has been put in, and everyone who was put in owing
-  rest, or at the warning number or the limit, has a notice that says so.
-- Only the league can send `DATE` or `REST`. That it's accepted and saved as it was sent, the reading
-  and writing of dates, the half that an alert is marked with and the lines of `ARMS` are only tested.
+- In a dated game, a child who is put in to pitch while owed rest, or already at the warning number
+  or the limit, has a notice that says so, without waiting for a pitch.
+- Only the league can send `DATE` or `REST`. That each is saved as it was sent, the reading and
+  writing of dates, and the half that an alert is marked with are only tested.
 
 **Plays**
 - Only a game's scorekeeper can add or fix a play, and only the league can change who that is.
@@ -208,22 +212,23 @@ A `PLAY` or a `FIX` that would leave an impossible game gets `ERR illegal play c
   are never refused as codes, unless that batter is on base. Which other codes are refused is only
   tested.
 - An accepted `PLAY` or `FIX` writes just its own plays, as they were sent. A `PLAY` whose number is
-  in use changes no play, and nor does any other command.
+  in use changes no play. Nothing but `PLAY` and `FIX` changes one.
 
 **Corrections**
-- After an accepted `PLAY`, `FIX` or `DATE`, the game's standing notices are just those that its
-  replay gives. So are those of every started game to which a request changes the pitches or the rest
-  that a child brings. Any other game is either treated the same way or left alone. That those which
-  are left alone were still right, and so that the order of requests never matters, is only tested.
+- After an accepted `PLAY`, `FIX` or `DATE`, the game's standing notices (those not retracted) are
+  just those that its replay gives. That none is sent twice is only tested.
+- The same goes for any other started game, when a request changes the pitches or the rest that a
+  child starts it with. That the remaining games need no correction, and so that the order of
+  requests never matters, is only tested.
 - Everyone who was sent a notice that the replay no longer gives has a retraction with that notice's
   number in their feed, even if they've since unfollowed, muted its kind or lost their approval.
   Nobody else has, and a notice that's still true isn't retracted.
 - A new notice goes to just those who follow its topic then and haven't muted its kind. No command
-  changes the journal's earlier entries, or whose feeds they're in.
-- A feed's pages come in order, and skip and repeat nothing.
-- These take the replay as the truth. That it applies each saved code in turn, which other events it
-  gives, their words, and whether one is an `AMEND` are only tested. So is that a notice keeps to its
-  own turn when a child bats or runs twice in a half.
+  changes an earlier notice or retraction, or whose feeds it's in.
+- A feed is read in order, and skips and repeats no number that belongs in it.
+- Apart from the alerts about a pitcher's arm, which notices a play gives, and about which child, is
+  only tested. So are every notice's words, whether it's an `AMEND`, and that it keeps to its own turn
+  when a child bats or runs twice in a half.
 
 **Mutes**
 - A mute starts only when an approved person sends `MUTE` for that team and kind, and ends only when
@@ -231,8 +236,7 @@ A `PLAY` or a `FIX` that would leave an impossible game gets `ERR illegal play c
 - A `MUTE` or an `UNMUTE` makes no difference to anyone else's feed, to another kind or team in the
   sender's, or to the lines that are already there.
 - An alert about a pitcher's arm goes to its followers whatever they've muted.
-- Which of the other kinds a notice is, that `MUTE` and `UNMUTE` are accepted when they should be,
-  and the lines of `MUTES` are only tested.
+- Which kind each of the other notices counts as is only tested.
 
 **Approvals and privacy**
 - Whatever the command, a role changes only when the league or one of the team's coaches sets it,
@@ -250,15 +254,20 @@ A `PLAY` or a `FIX` that would leave an impossible game gets `ERR illegal play c
   the whole league has had (see "The feed").
 
 **Where the proofs stop.** They start from a parsed request and a known caller, and end at the
-changed data, the reply or the page. It's proved that every write goes through one function, and
-that the journal stays consistent from an empty data folder on. They take the store's word for what
-its tables do, and say nothing of a request that panics.
+changed data, the reply or the feed's lines. It's proved that every write goes through one function,
+and that the journal, which is the record of all notices and retractions, stays consistent from an
+empty data folder on. The proofs take it on trust that data from an older version is consistent, and
+that the store's tables work. They say nothing of a request that panics.
+
+The rules above say when `ACCOUNT`, `TOKEN`, `PLAYER`, `RENAME`, `PLAY` and `FIX` are accepted. That
+other requests, such as `REVOKE`, `FOLLOW` and `MUTE`, are accepted when they should be is only tested.
+So is that `SHOW`, `ARMS`, `MUTES` and the other listings print the right lines.
 
 Two rules are also checked on every write: a notice is never dropped without a retraction, and the
 journal is never rewritten.
 
 The rest is only tested: parsing, sign-in, the limit on a token's connections, that a connection
-passes on the right caller and sends each page, that a rejected request changes nothing, and that
+passes on the right caller and sends their feed, that a rejected request changes nothing, and that
 confirmed plays and mutes survive crashes and disk faults. One test makes random plays, corrections,
 follows, mutes and revocations in two games, and compares what each family is left believing with
 games that were scored right the first time. Another scores, corrects and moves four games in any

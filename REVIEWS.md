@@ -65,3 +65,70 @@ All of it ran against the built server, over real sockets.
 - **Size:** 200 teams and 2,000 games, with 523,800 notices, took 70 MB and restarted in 0.6 s. One
   account that follows all 200 teams' `PITCHING` took 22 s to read its 11,800 lines from the start,
   without holding up other requests.
+
+## 2027-01-09, a second look
+One small bug, in how heads-ups are numbered. The bug above is still open.
+
+### Bug: after a late arrival, a heads-up names the wrong turn
+With jerseys 1 to 9 on both rosters, and Gran following the Owls' 2:
+
+    GAME a owls foxes sam 85 75
+    PLAY a 1 AWAY=1,2,3,4 HOME=1,2,3,4 AP=1 HP=1 START
+    PLAY a 2 B
+    PLAY a 3 AWAY=1,9,2,3,4
+    PLAY a 4 GO
+    PLAY a 5 1B
+    PLAY a 6 HR
+
+#9 arrives during #1's turn, and goes in ahead of #2, who was on deck. #2 bats just once.
+
+**The right answer** has no `time 2`. NOTES.md says that it means the batter's second turn of that
+half, and that "heads-ups are counted in the same way".
+
+**The program** calls one turn the second, and then the first:
+
+    NOTICE 2 <time> a owls on_deck (top 1) #2 … is on deck
+    NOTICE 8 <time> a owls on_deck (top 1, time 2) #2 … is on deck
+    NOTICE 10 <time> a owls at_bat (top 1) #2 … is up to bat
+    NOTICE 12 <time> a owls batted (top 1) #2 … hits a home run
+
+- It stays one too high for the rest of the half, so #2's second turn is announced as `time 3`.
+- It also happens when #9 joins the bottom of the order during the last batter's turn.
+- If Sam sends `FIX a 2 AWAY=1,9,2,3,4 ; 3 B` after play 4, to say that #9 came before the first pitch,
+  Gran gets only `RETRACT 9 8 … is on deck`. That's the notice that was true, and #2 is on deck as she
+  reads it. Number 2, sent when it was really #9, stands.
+
+### For the owner to decide
+None of these breaks a written rule, but each could hurt someone.
+1. **A mistyped pitch limit can't be mended.** After `GAME b foxes owls sam 850 75`, sending it again
+   with 85 gets `ERR exists`, and no request changes or removes a game. `SHOW` doesn't give the limit,
+   so the first sign was "has thrown 75 of 850 pitches", and 90 pitches brought no `at_limit`. Scoring
+   it again under a new name and the same date made `ARMS` say 180, since the first game still counts
+   until its plays are erased.
+2. **A coach can undo the league's `REVOKE`.** After the league's `REVOKE owls gran`, the coach's
+   `APPROVE owls gran` gets `OK`, and Gran reads the roster again. So the league can't bar someone
+   from a child, and the coach isn't told that it tried. `REVOKE` with the wrong team also gets `OK`.
+3. **A child who goes back in after reaching the limit brings no alert.** With a limit of 4,
+   `HP=2 START F F F F HP=3 F` sends `at_limit`. A later `HP=2 F F F` sends nothing, so the family last
+   heard of 4 pitches and the child has thrown 7. Being put into the day's next game does bring one.
+4. **A batter who leaves with no substitute hands on their count.** With `1,2,3,4` and #1 up,
+   `S S AWAY=2,3,4 S` tells #2's family that #2 "strikes out", on one pitch. Some leagues want that,
+   but neither README.md nor NOTES.md says it.
+
+### What was tried
+All of it ran against the built server, over real sockets, and went where the first review didn't.
+- **Any lineup, with pinch runners:** 600 random games, with 50,186 plays and 13,594 fixes. Nothing
+  panicked, `SHOW`'s turns, outs and runs matched the notices, and each corrected game left the same
+  notices as one scored right the first time. Every `batted` had an `at_bat` before it, though 88 of
+  20,440 had a different `time`. Who should be up after a reordering wasn't checked again.
+- **A busy Saturday:** 4,000 listeners and 20 games at once. The slowest `PLAY` took 0.24 s. After a
+  restart they all read their feeds again in 0.9 s, and got the same lines.
+- **No room:** a limit on file size, and one on memory. The write got `BYE down`, and no confirmed play
+  was lost. Once the file could grow again, writes went on without a restart.
+- **Slow clients:** a 7.8 MB feed read slowly, 90 listeners who read nothing, silence before and after
+  sign-in, CRLF, and closing after half a line. A connection whose token was replaced stays open while
+  it sends only malformed lines, but can do nothing.
+- **Older data:** from before dates, it opened with the same feed. So did the first version's, but
+  there a saved game with a run past a stranded runner, which is now refused, gives `ERR illegal` to
+  `SHOW` and `DATE`. And the first `DATE` retracts a pinch runner's run, and sends it again.
+- **Text:** names in other scripts and with invisible characters, and 59,049 ways to write a time.

@@ -2,7 +2,9 @@
 import ./accounts { Caller }
 import ./commands
 import ./feed { Page }
+import ./games { Play, PlayNumber }
 import ./mistake { IllegalPlay }
+import ./names { GameId }
 import ./protocol
 import ./queries
 import ./rejection { Rejection }
@@ -63,6 +65,12 @@ pub fn League.now(self) -> Int { @state.journal.last_number() }
 pub fn League.join(edit self, user: Str) {
   reply = @send("league", "ACCOUNT {user}")
   @callers[user] = @state.accounts.sign_in(reply.trim_prefix("OK ")) else panic("no account")
+}
+
+// Leaves the game as if an older version had been sent these codes, and had read them as this one
+// read the play that they replace. Its notices and its pitch counts stay as they are.
+pub fn League.saved_as(edit self, game: GameId, number: PlayNumber, codes: Text) {
+  @state.games.fix_play(@callers["sam"], game, Play { number, codes })
 }
 
 // Handles a request as talk.stet does. A rejected request's draft is discarded.

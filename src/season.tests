@@ -42,6 +42,8 @@ type Book {
   plays: List<List<Text>> = [[], [], [], []],
   dates: Map<Match, (Int, Int)> = Map(),
   rest: Map<Text, List<(Int, Int)>> = Map(),
+  // The alerts of a game whose last play has become illegal.
+  stuck: Map<Match, List<Text>> = Map(),
 }
 
 // A child is put in to pitch, or throws a pitch.
@@ -106,6 +108,8 @@ fn Book.back(self, team: Str, jersey: Int, today: Int) -> Text? {
 fn may(day: Int) -> Text { "2027-05-{day.zero_pad(2)}" }
 
 fn Book.alerts(self, game: Match) -> List<Text> {
+  if @stuck.get(game) is some(standing) { return standing }
+
   var alerts = List<Text>(), totals = Map<(Text, Int), Int>()
   for Act { team, jersey, half, is_pitch } in @acts(game) {
     (start, child) = ("{game.name} {team}", "({half}) #{jersey} Kid")
@@ -158,8 +162,27 @@ fn Season.new() -> Season {
   Season { league }
 }
 
+// Nobody is ever on base in these games, so a steal is illegal.
+fn Season.outlaw_last_play(edit self, game: Match) {
+  plays = @book.plays[Int(game)]
+  @league.saved_as(game.name, plays.size, "{plays[plays.size - 1]} 1-2")
+  @book.stuck[game] = @book.alerts(game)
+}
+
+fn Season.expect_stuck(edit self, game: Match, user: Str, line: Str) {
+  expect @league.send(user, line) == "ERR illegal {@book.plays[Int(game)].size} 1-2 no_runner"
+}
+
 fn Season.take_step(edit self, step: Step) {
   match step {
+    :play(game, word) if @book.stuck.has(game) => {
+      number = @book.plays[Int(game)].size + 1
+      @expect_stuck(game, "sam", "PLAY {game.name} {number} {words[word]}")
+    }
+    :fix(game, back, _) if @book.stuck.has(game) and back > 0 =>
+      @expect_stuck(game, "sam", "FIX {game.name} 1 {opening}")
+    :date(game, day, hour) if @book.stuck.has(game) =>
+      @expect_stuck(game, "league", "DATE {game.name} {may(days[day])} {hour}:00")
     :play(game, word) => {
       edit plays = @book.plays[Int(game)]
       plays.push(if plays.all(it => it == "") { "{opening} {words[word]}" } else { words[word] })
@@ -171,12 +194,14 @@ fn Season.take_step(edit self, step: Step) {
       at = max(plays.size - 1 - back, first)
       plays[at] = if at == first { "{opening} {words[word]}" } else { words[word] }
       @league.ok("sam", "FIX {game.name} {at + 1} {plays[at]}")
+      @book.stuck.swap_remove(game)
     }
     :erase(game) => {
       count = @book.plays[Int(game)].size
       if count == 0 { return }
       @book.plays[Int(game)] = List.filled(count, Text(""))
       @league.ok("sam", "FIX {game.name} {List.filled_by(count, at => "{at + 1}").join(" ; ")}")
+      @book.stuck.swap_remove(game)
     }
     :date(game, day, hour) => {
       @book.dates[game] = (days[day], hour)
@@ -235,6 +260,25 @@ test "in any order, what stands is what a season entered right the first time wo
 ) {
   var season = Season.new()
   for step in warm_up + steps {
+    season.take_step(step)
+    season.check_notices(step)
+  }
+
+  season.check_arms()
+}
+
+test "the same holds around a game with an illegal saved play, whose alerts and pitches stand" (
+  stuck: Match,
+  steps: List<Step>,
+) {
+  var season = Season.new()
+  for step in warm_up + [Step.play(stuck, 1)] {
+    season.take_step(step)
+    season.check_notices(step)
+  }
+
+  season.outlaw_last_play(stuck)
+  for step in steps {
     season.take_step(step)
     season.check_notices(step)
   }

@@ -20,7 +20,8 @@
 9. Every pitch in a dated game counts once, toward that child's total for that day and no other.
 10. If my child is put in to pitch while owed rest, I'm told without waiting for a pitch.
 11. In whatever order games are scored, corrected and moved, the notices that stand are those of a
-    season entered right the first time.
+    season entered right the first time. A game from an older version catches up when a request
+    next changes it, or if a saved play has become illegal, at the `FIX` that mends it.
 12. My mutes change nobody else's feed, and no other kind or team in mine.
 13. Nothing but my own `MUTE` mutes anything for me.
 

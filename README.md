@@ -161,6 +161,11 @@ There are no ghost runners, so a team needs four players to bat with the bases l
 A `PLAY` or a `FIX` that would leave an impossible game gets `ERR illegal play code reason`
 (src/mistake.stet explains the reasons). If that names a later play, mend both in one `FIX`.
 
+### Games from an older version
+A saved game is read by today's rules, and its differences go out with the next request that changes
+it. If a saved play has become illegal, that game's `SHOW`, `PLAY` and `DATE` get `ERR illegal` until a
+`FIX` mends it. Meanwhile its notices and pitch counts stand, and requests about other games work.
+
 ## What's proved
 The broker works out a game by replaying its saved codes. The rules for batters and pitches are proved
 for each code, and those for corrections take the replay as the truth. That a replay applies each
@@ -218,8 +223,8 @@ saved code in turn, with the limit and the warning number that `GAME` gave, is o
 - After an accepted `PLAY`, `FIX` or `DATE`, the game's standing notices (those not retracted) are
   just those that its replay gives. That none is sent twice is only tested.
 - The same goes for any other started game, when a request changes the pitches or the rest that a
-  child starts it with. That the remaining games need no correction, and so that the order of
-  requests never matters, is only tested.
+  child starts it with. If that game can't be replayed, its notices stand as they were. That the
+  remaining games need no correction, and so that the order of requests never matters, is only tested.
 - Everyone who was sent a notice that the replay no longer gives has a retraction with that notice's
   number in their feed, even if they've since unfollowed, muted its kind or lost their approval.
   Nobody else has, and a notice that's still true isn't retracted.

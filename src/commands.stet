@@ -11,10 +11,12 @@ import ./game { Game }
 import ./games { Fixture, Games }
 import ./journal { Cause, Journal }
 import ./membership { Topic }
+import ./mistake { IllegalPlay }
 import ./names { GameId, Jersey, TeamId, UserId }
 import ./news { News, NewsKind }
 import ./notices { Notice }
 import ./protocol { Command }
+import ./rejection { Rejection }
 import ./state { State }
 import ./teams { Teams }
 
@@ -197,10 +199,11 @@ pub fn run(edit state: State, caller: Caller, command: Command, now: Moment) -> 
   }
 
   // **Other games.** Each whose pitchers' workloads have changed is brought into line with its
-  // replay too, as is one that's moved. Any other game is either that or left alone.
+  // replay too, as is one that's moved, unless it has no replay. Any other game is either that or
+  // left alone.
   claim if succeeds and old state.is_valid() { has_amended(old state, state, scored_game(command)) }
   claim if succeeds and old state.is_valid() and command is :set_date(game, _) {
-    is_settled(old state.journal, state, game)
+    is_amended(old state.journal, state, game)
   }
 
   // Scoring an undated game makes no difference to any other.
@@ -359,7 +362,7 @@ fn move_game(edit state: State, caller: Caller, id: GameId, date: GameTime, now:
   }
 
   claim if succeeds and old state.is_valid() {
-    has_amended(old state, state, none) and is_settled(old state.journal, state, id)
+    has_amended(old state, state, none) and is_amended(old state.journal, state, id)
   }
 
   claim if succeeds and old state.is_valid() {
@@ -440,25 +443,28 @@ fn amend(edit state: State, slots: [Slot], now: Moment, cause: Cause) {
       amends_just(old state.journal, state, in_order[..done])
     }
 
-    amend_game(edit state, slot.game, now, cause)
+    amend_game(edit state, slot.game, now, cause) catch e {
+      match e {
+        IllegalPlay(_) => {}  // It was saved under older rules, and waits for a FIX.
+        Rejection(_) => panic("a dated game exists, and is within its quota of codes")
+      }
+    }
   }
 }
 
+// If this fails, the game's notices stand as they were.
 fn amend_game(edit state: State, id: GameId, now: Moment, cause: Cause) {
   claim identical(state, State { ..old state, journal: state.journal })
-  claim if old state.journal.is_valid() {
+  claim succeeds == (true_notices(state.games, state.teams, state.arms, id) returns _)
+  claim if fails { identical(state, old state) }
+  claim if succeeds and old state.journal.is_valid() {
     state.journal.is_valid()
       and state.journal.continues(old state.journal)
       and is_settled(old state.journal, state, id)
       and changes_only(old state.journal, state.journal, id)
   }
 
-  truth = {
-    game = state.games.replay_in_season(id, state.teams, state.arms)
-    notices.of_game(id, state.games.fixture(id), game)
-  } catch _ {
-    panic("a dated game's saved plays are legal")
-  }
-
+  game = state.games.replay_in_season(id, state.teams, state.arms)
+  truth = notices.of_game(id, state.games.fixture(id), game)
   state.journal.publish(id, truth, now, cause, _ => true)
 }

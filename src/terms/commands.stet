@@ -173,6 +173,15 @@ spec fn is_settled(before: Journal, after: State, id: GameId) -> Bool {
     and after.journal.settles(before, id, truth)
 }
 
+// A game that can't be replayed, since a saved play has become illegal, keeps the notices it had.
+spec fn is_amended(before: Journal, after: State, id: GameId) -> Bool {
+  if true_notices(after.games, after.teams, after.arms, id) returns _ {
+    is_settled(before, after, id)
+  } else {
+    after.journal.leaves_alone(before, id)
+  }
+}
+
 spec fn changes_only(before: Journal, after: Journal, id: GameId) -> Bool {
   every other: GameId { other == id or after.leaves_alone(before, other) }
 }
@@ -180,14 +189,14 @@ spec fn changes_only(before: Journal, after: Journal, id: GameId) -> Bool {
 spec fn amends_just(before: Journal, after: State, slots: [Slot]) -> Bool {
   every id: GameId {
     if slots.any(slot => slot.game == id) {
-      is_settled(before, after, id)
+      is_amended(before, after, id)
     } else {
       after.journal.leaves_alone(before, id)
     }
   }
 }
 
-// Every game but the one being scored is settled or left alone, and it's settled if its workloads
+// Every game but the one being scored is settled or left alone, and it's amended if its workloads
 // changed.
 spec fn has_amended(before: State, after: State, scored: GameId?) -> Bool {
   (every id: GameId {
@@ -198,7 +207,7 @@ spec fn has_amended(before: State, after: State, scored: GameId?) -> Bool {
     and every team: TeamId {
       every slot: Slot {
         if is_unsettled(before.arms, after.arms, team, slot) {
-          slot.game != scored and is_settled(before.journal, after, slot.game)
+          slot.game != scored and is_amended(before.journal, after, slot.game)
         }
       }
     }

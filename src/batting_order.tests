@@ -47,3 +47,33 @@ test "a substitute bats when the player that they replaced would have" (
   expect one_round(before.changed_to(players))
     == one_round(before).filter_map(slot => holder(slot, fates))
 }
+
+// Every list that begins so, and goes on with any of these players in any order.
+fn arrangements(start: List<Jersey>, players: [Jersey]) -> List<List<Jersey>> {
+  [start] + players
+    .filter(jersey => not start.has(jersey))
+    .flat_map(jersey => arrangements(start + [jersey], players))
+}
+
+test "however a lineup is rewritten, no child who stays is skipped for another who was in it" {
+  before = BattingOrder { players: [3, 1, 4, 0, 2], due_up: each(0..5) }
+  for players in arrangements([], [0, 1, 2, 3, 4, 10, 11]) {
+    batter = before.changed_to(Lineup.of(players) else continue).batter()
+    if before.players.has(batter) {
+      expect (players, some(batter))
+        == (players, one_round(before).first_where(jersey => players.has(jersey)))
+    }
+  }
+}
+
+test "when the batter goes and any two who stay change places, the first newcomer is up" {
+  before = BattingOrder { players: [0, 1, 2, 3, 4], due_up: each(0..5) }
+  for players in arrangements([], [0, 1, 2, 3, 4, 10, 11]) {
+    newcomer = players.first_where(jersey => jersey >= 10) else continue
+    if players.has(before.batter()) or players.filter(jersey => jersey < 10).is_sorted() {
+      continue
+    }
+
+    expect (players, before.changed_to(players).batter()) == (players, newcomer)
+  }
+}

@@ -53,9 +53,7 @@
   number, and is read with today's name and wording.
 - A game ends only at `END`, so a league can have any number of innings, a time limit or a mercy
   rule. Runners still on base then are left on base.
-- A lineup has 2 to 30 players. When it changes, whoever was due up still is. If they've gone, it's
-  their substitute, or else the next in the order. Where several neighbors go and fewer come, the
-  newcomers are taken to replace the first of them.
+- A lineup has 2 to 30 players.
 - A batter whose turn is cut short by the end of a half leads off the next one, with a new count.
 - A batter who is still on base can't be pitched to until a pinch runner replaces them. There are no
   ghost runners.

@@ -156,6 +156,14 @@ Every code from `B` to `FO` is one pitch. Join moves to a pitch or to each other
 both, as in `1B/3-H/2-H/BX`. That goes for a home run too: with two out, `HR/1X` reads "hits a home
 run, but the run doesn't count", and `HR/1X/B-H` counts it.
 
+When a lineup changes, whoever was due up still is, wherever they're now written. If they've gone:
+- and those who stay keep their order, their substitute is up, or else the next in the order. Where
+  several neighbors go and fewer come, the newcomers are taken to replace the first of them.
+- and those who stay are written in a different order, the first newcomer on the line is up. With no
+  newcomer, it's the next child of the old order who's still there.
+
+**Make one change at a time,** as in `AWAY=1,9,3,4 AWAY=9,3,4`, so that the broker needn't guess.
+
 There are no ghost runners, so a team needs four players to bat with the bases loaded.
 
 A `PLAY` or a `FIX` that would leave an impossible game gets `ERR illegal play code reason`

@@ -23,14 +23,24 @@ pub fn BattingOrder.changed_to(self, players: Lineup) -> BattingOrder {
   // The batter doesn't lose their turn because someone else came or went.
   claim if players.has(@batter()) { result.batter() == @batter() }
 
-  BattingOrder {
-    players,
-    due_up: players.find(@batter()) else (@slots_done(players) % players.size),
-  }
+  BattingOrder { players, due_up: players.find(@batter()) else @successor_slot(players) }
 }
 
-// How many slots of a new lineup have had their turn in this round. The old number won't do, since
-// players may have come or gone ahead of the batter.
+// Who is up in a new lineup that the batter has left.
+fn BattingOrder.successor_slot(self, players: Lineup) -> Int {
+  keeps_order =
+    players.filter(jersey => @players.has(jersey)) == @players.filter(jersey => players.has(jersey))
+  if keeps_order { return @slots_done(players) % players.size }
+
+  // Once the order changes, a newcomer's place doesn't show whom they replace.
+  if players.find_where(jersey => not @players.has(jersey)) is some(newcomer) { return newcomer }
+
+  round = @players[@due_up..] + @players[..@due_up]
+  round.filter_map(jersey => players.find(jersey)).first() else panic("those who aren't new stay")
+}
+
+// How many slots of a new lineup in the same order have had their turn in this round. The old
+// number won't do, since players may have come or gone ahead of the batter.
 fn BattingOrder.slots_done(self, players: Lineup) -> Int {
   var done = 0
   for jersey in @players[..@due_up] {

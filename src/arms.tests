@@ -170,6 +170,16 @@ test "a pitcher who is put in near the limit or at it gets one alert, before any
   expect league.news("gran", before) == alert
 }
 
+test "a pitcher who comes back after reaching the limit is announced again, before any pitch" {
+  var league = watched_league()
+  league.ok("league", "GAME g foxes owls sam 4 3")
+  league.play("AWAY=4,5 HOME=4,5 AP=1 HP=7 START F F F F HP=3 F")
+  before = league.now()
+  league.play("HP=7")
+  expect league.news("gran", before)
+    == "NOTICE g owls at_limit (top 1, time 2) #7 Owl7 has reached the limit of 4 pitches"
+}
+
 test "a resting pitcher is announced once, at START or when they're brought in, on either side" {
   var league = watched_league()
   league.ok("kim", "FOLLOW owls 2")

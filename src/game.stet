@@ -165,6 +165,19 @@ pub fn Game.apply(edit self, code: Code) {
     opening_alerts_last(old self, self)
   }
 
+  // **Tired arms.** Whatever the code, and however often it has been said before, a child who takes
+  // the mound with the limit already reached gets a new event that says so, in this half.
+  claim if succeeds {
+    every side: Side {
+      if on_the_mound(self, side) is some(jersey)
+          and on_the_mound(old self, side) != jersey
+          and has_reached_limit(old self, side, jersey) {
+        news: News = :player(jersey, :at_limit(@pitch_limit.limit))
+        @history[(old @history).size..].has(Event { side, half: @half, news })
+      }
+    }
+  }
+
   claim if succeeds {
     every side: Side {
       identical(@team(side).staff.workloads, (old self).team(side).staff.workloads)

@@ -15,7 +15,16 @@ const teams: List<Text> = ["owls", "foxes", "bats"]
 const opening = "AWAY=4,5 HOME=4,5 AP=1 HP=1 START"
 
 const words: List<Text> = [
-  "F", "F F F", "SIDE F F", "HP=2", "AP=2 F", "HP=1 AP=1", "HP=2 F F F F", "SIDE AP=2 F F F",
+  "F",
+  "F F F",
+  "SIDE F F",
+  "HP=2",
+  "AP=2 F",
+  "HP=1 AP=1",
+  "HP=2 F F F F",
+  "SIDE AP=2 F F F",
+  "HP=2 HP=1 AP=2 AP=1",
+  "F F F F F F HP=2 HP=1",
 ]
 
 // Days in May 2027, which are 0, 1, 2, 14 and 15 apart.
@@ -23,7 +32,7 @@ const days: List<Int> = [1, 1, 2, 3, 15, 16]
 const rest_rules: List<List<(Int, Int)>> = [[], [(1, 1)], [(2, 1), (4, 2), (7, 14)], [(3, 14)]]
 
 type TeamIndex = Int where 0 <= it < 3
-type Word = Int where 0 <= it < 8
+type Word = Int where 0 <= it < 10
 type DayIndex = Int where 0 <= it < 6
 type Hour = Int where 10 <= it <= 11
 type RuleIndex = Int where 0 <= it < 4
@@ -62,8 +71,9 @@ fn Book.acts(self, game: Match) -> List<Act> {
       "F" => sides = [1 - halves % 2]
       "AP=1" | "AP=2" | "HP=1" | "HP=2" => {
         side = if word.starts_with("A") { 0 } else { 1 }
-        pitchers[side] = if word.ends_with("1") { 1 } else { 2 }
-        if has_started { sides = [side] }
+        jersey = if word.ends_with("1") { 1 } else { 2 }
+        if has_started and pitchers[side] != jersey { sides = [side] }
+        pitchers[side] = jersey
       }
       else => {}
     }
@@ -110,13 +120,13 @@ fn may(day: Int) -> Text { "2027-05-{day.zero_pad(2)}" }
 fn Book.alerts(self, game: Match) -> List<Text> {
   if @stuck.get(game) is some(standing) { return standing }
 
-  var alerts = List<Text>(), totals = Map<(Text, Int), Int>()
+  var alerts = List<Text>(), totals = Map<(Text, Int), Int>(), times = Map<Text, Int>()
   for Act { team, jersey, half, is_pitch } in @acts(game) {
     (start, child) = ("{game.name} {team}", "({half}) #{jersey} Kid")
     if is_pitch {
       totals[(team, jersey)] += 1
-    } else if totals.has((team, jersey)) {
-      continue
+    } else if totals.get((team, jersey)) is some(so_far) {
+      if so_far < game.limit { continue }
     } else if @dates.get(game) is some((today, now)) {
       totals[(team, jersey)] = @thrown(team, jersey, (day, hour, other) => {
         day == today and (hour, other.name) < (now, game.name)
@@ -131,7 +141,12 @@ fn Book.alerts(self, game: Match) -> List<Text> {
 
     total = totals[(team, jersey)]
     if total == game.limit or (total > game.limit and not is_pitch) {
-      alerts.push("{start} at_limit {child} has reached the limit of {game.limit} pitches")
+      times.increment("{start} {child}")
+      time = times["{start} {child}"]
+      when = if time == 1 { half } else { "{half}, time {time}" }
+      alerts.push(
+        "{start} at_limit ({when}) #{jersey} Kid has reached the limit of {game.limit} pitches"
+      )
     } else if total == game.warn_at or (total > game.warn_at and not is_pitch) {
       alerts.push("{start} near_limit {child} has thrown {total} of {game.limit} pitches")
     }

@@ -56,6 +56,15 @@ spec fn is_pitch_by(game: Game, code: Code, side: Side, jersey: Jersey) -> Bool 
   code is :pitch(_, _) and side != game.half.batting and game.team(side).staff.pitcher == jersey
 }
 
+spec fn on_the_mound(game: Game, side: Side) -> Jersey? {
+  if game.phase is :pregame { none } else { game.team(side).staff.pitcher }
+}
+
+spec fn has_reached_limit(game: Game, side: Side, jersey: Jersey) -> Bool {
+  staff = game.team(side).staff
+  (staff.workloads.earlier.get(jersey) else 0) + staff.thrown_by(jersey) >= game.pitch_limit.limit
+}
+
 // Once play has begun, each team's pitcher has been put in. Everyone who has been put in owing
 // rest, or already at the warning number or the limit, has had an event that says so.
 pub spec fn Game.has_opening_alerts(self) -> Bool {

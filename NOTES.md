@@ -24,6 +24,8 @@
     next changes it, or if a saved play has become illegal, at the `FIX` that mends it.
 12. My mutes change nobody else's feed, and no other kind or team in mine.
 13. Nothing but my own `MUTE` mutes anything for me.
+14. If my child is put in to pitch with the limit already reached, I'm told without waiting for a
+    pitch.
 
 ## Other rules
 - A follow starts from that moment. It brings no earlier notice, but does bring a later `AMEND`.

@@ -134,6 +134,11 @@ A pitcher is put in at `START`, or by a later `AP=` or `HP=`. The first time in 
 followers get `needs_rest` if they're resting, and `at_limit` or else `near_limit` if the day's
 earlier games already reach that number. These stand even if the child never throws.
 
+**Each time a child who has reached the limit is brought back, `at_limit` is sent again at once,** in
+any game. A dated one goes by the day's total so far. It's marked with the half in progress, and a
+half's second is `time 2`. Naming the pitcher who's already in sends nothing, and `near_limit` and
+`needs_rest` aren't repeated.
+
 A `PLAY`, `FIX`, `DATE` or `REST` can change what's true in other games. What has become false there
 is retracted, and what's newly true is an `AMEND`. It's all saved with the request, or none of it is.
 

@@ -166,8 +166,14 @@ test "a pitcher who is put in near the limit or at it gets one alert, before any
   var league = watched_league()
   league.host("am", "2027-04-03 10:00", "F ".repeat(earlier))
   before = league.now()
-  league.host("pm", "2027-04-03 14:00", "HP=2 F HP=1 HP=1 END")
+  league.host("pm", "2027-04-03 14:00", "HP=1 HP=2 F")
   expect league.news("gran", before) == alert
+
+  // Only the limit is repeated when they come back.
+  taken_out = league.now()
+  league.ok("sam", "PLAY pm 3 HP=1 HP=1 END")
+  expect league.news("gran", taken_out)
+    == if earlier >= 10 { alert.replace("top 1", "top 1, time 2") } else { "" }
 }
 
 test "a pitcher who comes back after reaching the limit is announced again, before any pitch" {

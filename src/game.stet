@@ -178,6 +178,11 @@ pub fn Game.apply(edit self, code: Code) {
     }
   }
 
+  // Naming the pitcher who's already in is no news.
+  claim if code is :pitcher(side, jersey) and (old self).team(side).staff.pitcher == jersey {
+    @history == old @history
+  }
+
   claim if succeeds {
     every side: Side {
       identical(@team(side).staff.workloads, (old self).team(side).staff.workloads)
@@ -199,6 +204,7 @@ pub fn Game.apply(edit self, code: Code) {
     :pitcher(side, jersey) => {
       edit team = @team_to_edit(side)
       team.check_on_roster(jersey)
+      if team.staff.pitcher == jersey { return }
       team.staff.bring_in(jersey)
       if @phase is :playing { @put_pitcher_in(side) }
     }

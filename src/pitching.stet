@@ -19,13 +19,6 @@ pub fn PitchLimit.alert(self, thrown: Int) -> Deed? {
   none
 }
 
-// The alert for a pitcher who is put in, with this many pitches from the day's earlier games.
-fn PitchLimit.opening_alert(self, earlier: Int) -> Deed? {
-  if earlier >= @limit { return :at_limit(@limit) }
-  if earlier >= @warn_at { return :near_limit(earlier, @limit) }
-  none
-}
-
 // What a team's children bring to a game from other games. They bring nothing to an undated one.
 pub data Workloads {
   earlier: Map<Jersey, Int> = Map(),  // their pitches in that day's earlier games
@@ -40,6 +33,7 @@ pub type Staff {
   pub readonly totals: Map<Jersey, Int> = Map(),
   pub readonly put_in: Set<Jersey> = Set(),
 }
+  claim every _, thrown in @totals { thrown >= 0 }
 
 pub fn Staff.new(workloads: Workloads) -> Staff { Staff { workloads } }
 
@@ -56,36 +50,40 @@ pub fn Staff.bring_in(edit self, jersey: Jersey) {
   @pitcher = jersey
 }
 
-// Notes that the pitcher is in a game that has started. The first time for each, this returns what
-// their followers should know before they throw.
+// Notes that the pitcher has come into a game that has started, and returns what their followers
+// should know before they throw.
 pub fn Staff.take_the_mound(edit self, limit: PitchLimit) -> List<News> {
   claim identical(self, Staff { ..old self, put_in: @put_in })
   claim every jersey: Jersey {
     @put_in.has(jersey) == ((old @put_in).has(jersey) or @pitcher == jersey)
   }
 
-  // It gives just the alerts that the workload calls for.
+  // It gives just the alerts that the workload calls for the first time, and the limit every time.
   claim every jersey: Jersey {
     every deed: Deed {
+      is_first = not (old @put_in).has(jersey)
+      is_spent = @workloads.thrown_earlier(jersey) + @thrown_by(jersey) >= limit.limit
       result.has(:player(jersey, deed))
         == (@pitcher == jersey
-          and not (old @put_in).has(jersey)
-          and is_called_for(@workloads, limit, jersey, deed))
+          and ((is_first and is_called_for(@workloads, limit, jersey, deed))
+            or (is_spent and deed == :at_limit(limit.limit))))
     }
   }
 
   jersey = @pitcher else panic("a game doesn't start without pitchers")
-  if not @put_in.add(jersey) { return [] }
-
   var alerts = List<News>()
-  if @workloads.resting.get(jersey) is some(back) {
-    alerts.push(:player(jersey, :needs_rest(back)))
+  if @put_in.add(jersey) {
+    if @workloads.resting.get(jersey) is some(back) {
+      alerts.push(:player(jersey, :needs_rest(back)))
+    }
+
+    earlier = @workloads.thrown_earlier(jersey)
+    if limit.warn_at <= earlier < limit.limit {
+      alerts.push(:player(jersey, :near_limit(earlier, limit.limit)))
+    }
   }
 
-  if limit.opening_alert(@workloads.thrown_earlier(jersey)) is some(alert) {
-    alerts.push(:player(jersey, alert))
-  }
-
+  if @day_total(jersey) >= limit.limit { alerts.push(:player(jersey, :at_limit(limit.limit))) }
   alerts
 }
 

@@ -97,6 +97,14 @@ test "a notice from before a mute stays in the feed, and is retracted if it was 
     """
 }
 
+test "someone who has muted batted still hears of a batter's own run, and goes on believing it" {
+  var league = League.at_first_pitch()
+  for line in ["MUTE owls batted", "FOLLOW owls 1"] { league.ok("gran", line) }
+  league.play(each("HR", "1B/B-H", "3B 1B"))
+  league.ok("sam", "FIX g 2 HR 1B")
+  expect league.news("gran") == "NOTICE g owls scored (top 1) #1 Owl1 scores"
+}
+
 test "ending a mute brings back neither what was skipped nor its retraction" {
   var league = League.at_first_pitch()
   for line in ["MUTE owls batted", "FOLLOW owls 1"] { league.ok("gran", line) }

@@ -109,6 +109,14 @@ pub fn Game.apply(edit self, code: Code) {
       and after.runs == old @at_bat().runs + runs_scored(old self, code)
   }
 
+  // **Runs.** Each that counts makes one `scored` event, and nothing else makes one.
+  claim if succeeds {
+    every side: Side {
+      runs_told(@history, side) - runs_told(old @history, side)
+        == @team(side).offense.runs - (old self).team(side).offense.runs
+    }
+  }
+
   // A half ends just at its third out or at SIDE, and only that or END leaves anyone on base.
   claim if succeeds {
     (@half != old @half) == (code is :end_half or old @outs + outs_made(old self, code) == 3)

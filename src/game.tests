@@ -182,7 +182,7 @@ test "whatever is scored, the game stays a legal one, and its events add up" (
     deeds = List.filled_by(20, n => Jersey(n)).flat_map(jersey => game.deeds(side, jersey))
     offense = game.team(side).offense
     expect offense.turns == deeds.count(deed => deed is :batted(_, _))
-    expect offense.runs == deeds.count(deed => deed is :scored | :batted(_, :home))
+    expect offense.runs == deeds.count(deed => deed is :scored)
     expect offense.outs == deeds.count(deed => deed is :out_on_bases | :batted(_, :out))
     for jersey, thrown in game.team(side).staff.totals {
       expect game.deeds(side, jersey).count(deed => deed is :near_limit(_, _))

@@ -47,10 +47,29 @@ test "a play's sentences tell of just the runs and outs that counted, and of no 
     told = notices.of_game("g", games.fixture("g"), game)
       .filter(notice => not known.has(notice))
       .map(notice => describe(notice, teams))
-    runs_told = told.count(it => it.ends_with(" scores") or it.ends_with(" hits a home run"))
+    runs_told = told.filter(it => it.starts_with("g owls scored "))
     outs_told = told.count(it => it.ends_with(" out") or it.ends_with(" out on the bases"))
-    expect (play, runs_told) == (play, game.away.offense.runs)
+    expect (play, runs_told.size) == (play, game.away.offense.runs)
     expect (play, outs + outs_told) == (play, game.away.offense.outs)
+
+    // The children bat in the order of their numbers, so the lowest is the lead runner. A run is
+    // told of nobody who is out or still on base, and of the batter just if their own sentence says
+    // so.
+    var scorers = List<Text>()
+    for jersey in outs + 1..=outs + occupied.size + 1 {
+      run = "g owls scored (top 1) #{jersey} Owl{jersey} scores"
+      own = told.filter(it => it.contains(" #{jersey} ") and it != run)
+      is_out = own.any(it => it.ends_with(" out") or it.ends_with(" out on the bases"))
+      is_home = own.any(it => it.ends_with(" scores") or it.ends_with(" hits a home run"))
+      is_on_base = game.away.offense.is_on_base(jersey)
+      if jersey > outs + occupied.size {
+        if is_home { scorers.push(run) }
+      } else if not is_out and not is_on_base and scorers.size < game.away.offense.runs {
+        scorers.push(run)
+      }
+    }
+
+    expect (play, runs_told) == (play, scorers)
 
     for at, base in ["first", "second", "third"] {
       if told.any(it => it.contains(base)) { expect play.contains("/B-{at + 1}") }

@@ -40,6 +40,10 @@ spec fn runs_scored(game: Game, code: Code) -> Int {
   }
 }
 
+spec fn runs_told(events: [Event], side: Side) -> Int {
+  events.count(event => event.side == side and event.news is :player(_, :scored))
+}
+
 // Whether the history has the alert, if any, that the last pitch of this half called for.
 spec fn has_alerts(game: Game, half: Half) -> Bool {
   side = half.batting.other()

@@ -26,6 +26,7 @@
 13. Nothing but my own `MUTE` mutes anything for me.
 14. If my child is put in to pitch with the limit already reached, I'm told without waiting for a
     pitch.
+15. Every run that counts has exactly one `scored` notice, about the child who scored it.
 
 ## Other rules
 - A follow starts from that moment. It brings no earlier notice, but does bring a later `AMEND`.

@@ -46,9 +46,11 @@ Gran reads:
     NOTICE 2 <time> sat owls on_deck (top 1) #7 Mia is on deck
     NOTICE 6 <time> sat owls at_bat (top 1) #7 Mia is up to bat
     NOTICE 8 <time> sat owls batted (top 1) #7 Mia hits a home run
-    NOTICE 12 <time> sat owls on_deck (top 1, time 2) #7 Mia is on deck
-    RETRACT 13 8 <time> sat owls batted (top 1) #7 Mia hits a home run
-    AMEND 16 <time> sat owls batted (top 1) #7 Mia doubles
+    NOTICE 9 <time> sat owls scored (top 1) #7 Mia scores
+    NOTICE 13 <time> sat owls on_deck (top 1, time 2) #7 Mia is on deck
+    RETRACT 14 8 <time> sat owls batted (top 1) #7 Mia hits a home run
+    RETRACT 15 9 <time> sat owls scored (top 1) #7 Mia scores
+    AMEND 18 <time> sat owls batted (top 1) #7 Mia doubles
 
 ## The protocol
 A request is one line of words, and the first is `LOGIN token`. The reply is `OK …` or `ERR word`
@@ -97,9 +99,17 @@ the connection ends.
 | `RETRACT n m time game team kind sentence` | Number m was false |
 | `WITHHELD n`, `RETRACT n m` | The same, about a team that you're no longer approved for |
 
-A jersey gives the kinds `due_up`, `on_deck`, `at_bat`, `batted`, `scored`, `out`, `pitching`,
-`near_limit`, `at_limit` and `needs_rest`. `PITCHING` gives the last three for all of a team's
-pitchers. `LEAD` gives `lead` and `final`.
+| Topic | Kind | Covers |
+|-|-|-|
+| A jersey | `due_up` | The child's team is in the field, and they lead off its next half |
+| | `on_deck`, `at_bat` | They bat next, or now |
+| | `batted` | How their turn ended, even in an out or a run, as in "strikes out" or "singles, and is out on the bases" |
+| | `scored` | Every run of theirs that counts, as a runner or on their own play. It comes after those of the runners ahead |
+| | `out` | They're put out as a runner. A batter's own out is only in `batted` |
+| | `pitching` | Their first pitch of a game |
+| A jersey, or `PITCHING` for the whole team | `near_limit`, `at_limit` | A pitcher has reached the warning number, or the limit |
+| | `needs_rest` | A pitcher is put in while owed rest |
+| `LEAD` | `lead`, `final` | The lead changes, or the game ends |
 
 **The numbers are a limit on privacy.** They count the whole league's notices, so the reply to
 `LISTEN` and the gaps in a feed tell any account how many there have been. They name no team or

@@ -37,7 +37,8 @@ test "each way that a turn can end has its own words" {
   var league = League.at_first_pitch()
   league.ok("gran", "FOLLOW owls 1")
   league.play(codes)
-  expect league.news("gran") == "NOTICE g owls batted (top 1) #1 Owl1 {sentence}"
+  run = if codes == "3B/B-H" { "\nNOTICE g owls scored (top 1) #1 Owl1 scores" } else { "" }
+  expect league.news("gran") == "NOTICE g owls batted (top 1) #1 Owl1 {sentence}{run}"
 }
 
 test "a home run's batter who is left on base by the third out is told that it doesn't count" {
@@ -59,6 +60,7 @@ test "a notice says which of a half's turns it's about, and whose" {
       .join("\n")
     == """
       NOTICE g owls batted (top 1) #9 Owl9 hits a home run
+      NOTICE g owls scored (top 1) #9 Owl9 scores
       NOTICE g owls batted (top 1, time 2) #9 Owl9 triples
       NOTICE g owls out (top 1, time 2) #9 Owl9 is out on the bases
       NOTICE g owls scored (top 1, time 2) #9 Owl9 scores, running for #2

@@ -370,26 +370,25 @@ fn Game.event(self, side: Side, news: News, turn: Turn? = none) -> Event {
 
 fn Game.record(edit self, side: Side, news: News) { @history.push(@event(side, news)) }
 
+// The batter's turn is told first, and then the runs and the outs, from the lead runner back.
 fn Game.record_trips(edit self, batter: Batter?, trips: [Trip]) {
-  var deeds = List<(Trip, Deed)>()
-  for trip in trips {
-    if trip.from == 0 and batter?.outcome is some(outcome) {
-      deeds.insert(0, (trip, :batted(outcome, trip.to)))
-    } else if runner_deed(trip) is some(deed) {
-      deeds.push((trip, deed))
-    }
+  if batter is some(Batter { turn, outcome }) {
+    trip = trips.last() else panic("the batter's trip comes last")
+    @history.push(@event(@half.batting, :player(trip.jersey, :batted(outcome, trip.to)), turn))
   }
 
-  @history.append(
-    deeds.map(((trip, deed)) => @event(@half.batting, :player(trip.jersey, deed), trip.turn))
-  )
+  for trip in trips {
+    if runner_deed(trip) is some(deed) {
+      @history.push(@event(@half.batting, :player(trip.jersey, deed), trip.turn))
+    }
+  }
 }
 
 fn runner_deed(trip: Trip) -> Deed? {
   match trip.to {
-    :out => :out_on_bases
+    :out if trip.from > 0 => :out_on_bases  // A batter's own out is part of `batted`.
     :home => :scored
-    :base(_) => none
+    :out | :base(_) => none
   }
 }
 

@@ -384,9 +384,11 @@ fn example_feed(name: Str) -> Text {
     NOTICE 2 sat owls on_deck (top 1) #7 {name} is on deck
     NOTICE 6 sat owls at_bat (top 1) #7 {name} is up to bat
     NOTICE 8 sat owls batted (top 1) #7 {name} hits a home run
-    NOTICE 12 sat owls on_deck (top 1, time 2) #7 {name} is on deck
-    RETRACT 13 8 sat owls batted (top 1) #7 {name} hits a home run
-    AMEND 16 sat owls batted (top 1) #7 {name} doubles
+    NOTICE 9 sat owls scored (top 1) #7 {name} scores
+    NOTICE 13 sat owls on_deck (top 1, time 2) #7 {name} is on deck
+    RETRACT 14 8 sat owls batted (top 1) #7 {name} hits a home run
+    RETRACT 15 9 sat owls scored (top 1) #7 {name} scores
+    AMEND 18 sat owls batted (top 1) #7 {name} doubles
     """
 }
 
@@ -408,7 +410,7 @@ test "through new accounts, tokens, players and names, nobody is taken for someo
     expect send("thief", "LOGIN {tokens.gran}") == "BYE bad_token"
     log_in("phone", new_token)
     expect send("phone", "FOLLOWS") == "OK 1\nowls 7"
-    expect timeless(send("phone", "LISTEN")) == "OK 16\n{example_feed("Mia")}"
+    expect timeless(send("phone", "LISTEN")) == "OK 18\n{example_feed("Mia")}"
 
     refused("league", "TOKEN zed", "no_account")
     _ = join("zed")
@@ -437,7 +439,7 @@ test "through new accounts, tokens, players and names, nobody is taken for someo
     // She mends a name.
     ok("kim", "RENAME owls 7 Mia Lopez")
     expect receive("phone") == ""
-    expect timeless(send("phone", "LISTEN")) == "OK 16\n{example_feed("Mia Lopez")}"
+    expect timeless(send("phone", "LISTEN")) == "OK 18\n{example_feed("Mia Lopez")}"
     refused("kim", "PLAYER owls 7 Mia", "exists")
 
     // A home run doesn't count, and then does.
@@ -445,12 +447,15 @@ test "through new accounts, tokens, players and names, nobody is taken for someo
     ok("sam", "PLAY sun 1 AWAY=3,7 HOME=4,9 AP=3 HP=9 START")
     for line in ["PLAY sun 2 GO GO 1B", "PLAY sun 3 HR/1X"] { ok("sam", line) }
     home_run = "sun owls batted (top 1, time 2) #7 Mia Lopez hits a home run"
-    expect receive("phone").lines().has("NOTICE 30 {home_run}, but the run doesn't count")
+    expect receive("phone").lines().has("NOTICE 32 {home_run}, but the run doesn't count")
     expect send("sam", "SHOW sun").lines().has("away owls turns 4 out 3 on_base 0 scored 0 left 1")
 
     ok("sam", "FIX sun 3 HR/1X/B-H")
-    expect receive("phone")
-      == "RETRACT 35 30 {home_run}, but the run doesn't count\nAMEND 36 {home_run}"
+    expect receive("phone") == """
+      RETRACT 37 32 {home_run}, but the run doesn't count
+      AMEND 38 {home_run}
+      AMEND 39 sun owls scored (top 1, time 2) #7 Mia Lopez scores
+      """
     expect send("sam", "SHOW sun").lines().has("away owls turns 4 out 3 on_base 0 scored 1 left 0")
 
     // It all outlasts a restart.
@@ -663,7 +668,7 @@ test "Gran mutes what she doesn't want, and Pop still gets it all" {
     _ = join("pop")
     for line in ["APPROVE owls pop", "GAME sun owls foxes sam 85 75"] { ok("league", line) }
     ok("pop", "FOLLOW owls 7")
-    expect send("pop", "LISTEN") == "OK 16"
+    expect send("pop", "LISTEN") == "OK 18"
     for play in ["1 AWAY=3,7,5,8 HOME=4,9 AP=3 HP=9 START", "2 GO", "3 1B"] {
       ok("sam", "PLAY sun {play}")
     }

@@ -68,6 +68,21 @@ test "a notice says which of a half's turns it's about, and whose" {
       """
 }
 
+test "a late arrival doesn't make a child's first turn their second" {
+  var league = League.scheduled()
+  league.ok("gran", "FOLLOW owls 7")
+  league.play("AWAY=1,7,3,4 HOME=4,5 AP=1 HP=9 START B AWAY=1,9,7,3,4 GO")
+  expect league.news("gran") == "NOTICE g owls on_deck (top 1) #7 Owl7 is on deck"
+}
+
+test "when a team bats around, its leadoff batter is on deck for their second turn" {
+  var league = League.at_first_pitch()
+  league.play("HR")
+  league.ok("gran", "FOLLOW owls 1")
+  league.play("HR HR HR HR")
+  expect league.news("gran") == "NOTICE g owls on_deck (top 1, time 2) #1 Owl1 is on deck"
+}
+
 test "each side hears the lead from its own point of view" {
   var league = League.at_first_pitch()
   league.ok("gran", "FOLLOW owls LEAD")

@@ -27,6 +27,7 @@
 14. If my child is put in to pitch with the limit already reached, I'm told without waiting for a
     pitch.
 15. Every run that counts has exactly one `scored` notice, about the child who scored it.
+16. A heads-up has the same `time` as the turn that it announces.
 
 ## Other rules
 - A follow starts from that moment. It brings no earlier notice, but does bring a later `AMEND`.
@@ -51,7 +52,7 @@
 - A notice of what a batter or a runner did is about one turn: the batter's first of that half, or
   with `time 2`, their second. A pinch runner's says whose turn it was. So if a correction gives a
   child's first turn to someone else, their second becomes their first, and it's `time 2` that's
-  retracted. Heads-ups are counted in the same way.
+  retracted.
 - A notice is retracted when what happened changes, and not when only its words do. It keeps its
   number, and is read with today's name and wording.
 - A game ends only at `END`, so a league can have any number of innings, a time limit or a mercy

@@ -111,6 +111,11 @@ the connection ends.
 | | `needs_rest` | A pitcher is put in while owed rest |
 | `LEAD` | `lead`, `final` | The lead changes, or the game ends |
 
+`on_deck` and `at_bat` have the number of the turn that they announce, which is one more than the
+child has finished in that half, as in `(top 1, time 2)`. **One that still stands isn't sent again for
+the same turn, even after a lineup change.** So if a late arrival goes in ahead of a child who was on
+deck for a pitch, the family next hears when the child is up to bat.
+
 **The numbers are a limit on privacy.** They count the whole league's notices, so the reply to
 `LISTEN` and the gaps in a feed tell any account how many there have been. They name no team or
 child. But by comparing that count before and after a play, a scorekeeper can work out that a pitcher

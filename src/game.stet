@@ -29,8 +29,8 @@ fn Half.next(self) -> Half {
   }
 }
 
-// News for one side. Only the final score has no half, and only what a batter or a runner did has
-// a turn.
+// News for one side. Only the final score has no half. What a batter or a runner did has a turn, as
+// does the news that a child is on deck or at bat.
 pub data Event { side: Side, half: Half?, news: News, turn: Turn? = none }
 
 pub data Team {
@@ -59,7 +59,7 @@ pub type Game {
   pub readonly strikes: Strikes = 0,
   turns_in_half: Map<Jersey, Int> = Map(),
   history: List<Event> = [],
-  confirmed: List<Event> = [],  // The heads-ups in `history` that needn't be given again yet.
+  confirmed: List<Event> = [],  // The heads-ups in `history` whose turns may still be to come.
 }
 
 pub fn Game.new(
@@ -278,9 +278,8 @@ fn Game.throw(edit self, pitch: Pitch, moves: [Move]) {
 
   @charge_pitch(side.other())
   outcome = @count_pitch(pitch) else return @run_bases(none, moves)
-  @end_turn()
-  @turns_in_half.increment(jersey)
-  turn = Turn { batter: jersey, number: @turns_in_half[jersey] }
+  turn = @coming_turn(jersey)
+  @end_turn(turn)
   @run_bases(Batter { turn, outcome }, moves)
 }
 
@@ -303,9 +302,14 @@ fn Game.count_pitch(edit self, pitch: Pitch) -> Outcome? {
   none
 }
 
-fn Game.end_turn(edit self) {
+fn Game.coming_turn(self, jersey: Jersey) -> Turn {
+  Turn { batter: jersey, number: (@turns_in_half.get(jersey) else 0) + 1 }
+}
+
+fn Game.end_turn(edit self, turn: Turn) {
   if edit @team_to_edit(@half.batting).order is some(order) { order.next_turn() }
-  @confirmed.retain(event => event.news is :player(_, :due_up))
+  @turns_in_half[turn.batter] = turn.number
+  @confirmed.retain(event => event.turn != turn)
   @balls = 0
   @strikes = 0
 }
@@ -347,9 +351,10 @@ pub fn Game.events(self) -> List<Event> {
 pub fn Game.heads_ups(self) -> List<Event> {
   if @phase is not :playing { return [] }
   (batting, fielding) = (@half.batting, @half.batting.other())
+  order = @team(batting).batting_order()
   [
-    @event(batting, :player(@team(batting).batting_order().batter(), :at_bat)),
-    @event(batting, :player(@team(batting).batting_order().on_deck(), :on_deck)),
+    @event(batting, :player(order.batter(), :at_bat), @coming_turn(order.batter())),
+    @event(batting, :player(order.on_deck(), :on_deck), @coming_turn(order.on_deck())),
     @event(fielding, :player(@team(fielding).batting_order().batter(), :due_up)),
   ]
 }

@@ -5,8 +5,8 @@ import ./names { GameId, Jersey, TeamId }
 import ./news { News }
 
 // A notice doesn't say which play it came from, so it stays true when a correction only moves it
-// to another. What a batter or a runner did is tied to its turn, so that it isn't taken for the
-// same news from another turn when a correction changes one of them.
+// to another. News about a turn is tied to that turn, so that it isn't taken for the same news from
+// another when a correction changes one of them.
 pub data Notice {
   game: GameId,
   team: TeamId,

@@ -1,14 +1,12 @@
 # Notes
 
 ## Open questions about the spec
-- **Should a mute hold back a retraction too?** A mute is to stop every new line of its kind, but by
-  rule 2, someone who was sent a notice is told if it was false. Rule 2 wins, so a notice from before
-  the mute is still retracted during it. The `AMEND` that would take its place is skipped.
+None.
 
 ## Rules that must always hold
 1. Every batter who has finished a turn is counted once: as out, on base, scored or left on base.
 2. If a notice that I was sent turns out to be false, I'm told, even if I've since stopped following
-   or muted its kind.
+   or muted its kind. A mute never holds back a retraction.
 3. Only people approved for my child's team can follow my child, or be told anything about them.
 4. Every pitch counts against the child who threw it, and the warning comes before the limit.
 5. Only a game's scorekeeper can change it, and a play that's sent twice counts once.
@@ -32,7 +30,8 @@
 ## Other rules
 - A follow starts from that moment. It brings no earlier notice, but does bring a later `AMEND`.
 - A mute goes by when a line is made, and not by when its play happened. So a correction after
-  `UNMUTE` can bring an `AMEND` about a play from during the mute.
+  `UNMUTE` can bring an `AMEND` about a play from during the mute. During a mute, a correction
+  brings the retraction but not the `AMEND` that takes its place.
 - Taking back an approval ends the person's follows and mutes, and approving them again doesn't
   restore those. A change between family and coach keeps them.
 - Someone who is no longer approved still gets a retraction, with its numbers and no words.
@@ -64,11 +63,12 @@
 - No run counts when there are two out and the batter strikes out, grounds out or flies out. On any
   other third out, the scorekeeper judges, even on what looks like a force, as in `FC/3-H/1X`.
 - Each game has one pitch limit, with no age bands. In a dated game it applies to the child's total
-  for the day, and in an undated one to that game's pitches alone.
+  for the day, and in an undated one to that game's pitches alone. A `LIMIT` changes no other game's,
+  even on the same day.
 - A child who is put in with the limit already reached gets `at_limit` and no warning in that game,
   since a warning would come too late.
-- The day in `needs_rest` and the total in `near_limit` are facts and not just words, so a notice is
-  retracted when its own changes.
+- The day in `needs_rest`, the total in `near_limit` and the limit in either alert are facts and not
+  just words, so a notice is retracted when its own changes.
 - `needs_rest` comes before a limit notice for the same child. When a request changes several games,
   they're sent one game at a time, in the order that they're played.
 - A date is written as `2027-04-03` and a time as `09:00`, with no time zone. `ARMS` takes the same
@@ -83,7 +83,7 @@
   past 2,000 gets `ERR bad`.
 - What a `PLAY` or a `FIX` sends counts toward its own game's 100,000, whichever game it's about. So
   one scorekeeper can't use up another's quota, or be refused because another game is full. What a
-  `DATE` or a `REST` sends counts toward none.
+  `DATE`, a `LIMIT` or a `REST` sends counts toward none.
 - A quota may refuse a `FIX` too, and the notices that it would have retracted then stand.
 - A connection has 30 seconds to sign in, and may then be silent for two hours, or forever if it
   listens.

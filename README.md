@@ -73,7 +73,7 @@ to 32 lower-case letters, digits and hyphens.
 | | `APPROVE team user`, `REVOKE team user`, `MEMBERS team` | |
 | Someone approved | `FOLLOW team topic`, `UNFOLLOW team topic` | A topic is a jersey, `LEAD` or `PITCHING` |
 | | `MUTE team kind`, `UNMUTE team kind` | Stops or resumes one kind of notice about a team |
-| | `ROSTER team`, `SHOW game` | The league may too, and a scorekeeper may `SHOW` |
+| | `ROSTER team`, `SHOW game` | The league may too, and a scorekeeper may `SHOW`. That ends with `limit 85 warn 75`, before any `date` line |
 | | `ARMS team 2027-04-05` | Lists the roster, with each child's pitches that day and any rest that's owed. The league may too |
 | The scorekeeper | `PLAY game n codes…` | Adds play n, counting from 1 |
 | | `FIX game n codes… ; n codes…` | Replaces one or more plays. With no codes, it erases one |

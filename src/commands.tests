@@ -65,7 +65,8 @@ test "a missed pitching change moves the pitches, and withdraws the warning" {
   league.ok("sam", "FIX g 3 HP=8 F F F F")
   expect league.news("uncle").lines().last()
     == "RETRACT g foxes near_limit (top 1) #9 Fox9 has thrown 8 of 10 pitches"
-  expect league.send("sam", "SHOW g").ends_with("foxes 9 thrown 4\npitches foxes 8 thrown 4")
+  expect league.send("sam", "SHOW g")
+    .ends_with("foxes 9 thrown 4\npitches foxes 8 thrown 4\nlimit 10 warn 8")
 }
 
 test "a correction that breaks a later play is refused, unless it mends that one too" {

@@ -11,12 +11,19 @@ test "the scoreboard shows each caller the players that they may see" {
     """
   owls = "batter owls 4\nrunner owls 2 base 2"
   foxes = "pitcher foxes 9\npitches foxes 9 thrown 6"
-  expect league.send("gran", "SHOW g") == "OK 6\n{totals}\n{owls}"
-  expect league.send("uncle", "SHOW g") == "OK 6\n{totals}\n{foxes}"
-  expect league.send(each("sam", "league"), "SHOW g") == "OK 8\n{totals}\n{owls}\n{foxes}"
+  limit = "limit 10 warn 8"
+  expect league.send("gran", "SHOW g") == "OK 7\n{totals}\n{owls}\n{limit}"
+  expect league.send("uncle", "SHOW g") == "OK 7\n{totals}\n{foxes}\n{limit}"
+  expect league.send(each("sam", "league"), "SHOW g") == "OK 9\n{totals}\n{owls}\n{foxes}\n{limit}"
 
   league.join("eve")
   expect league.send("eve", "SHOW g") == "ERR denied"
+}
+
+test "the scoreboard gives the pitch limit before the game and after it too" {
+  var league = League.scheduled()
+  if each(false, true) { league.play("{helpers.opening} END") }
+  expect league.send("gran", "SHOW g").ends_with("left 0\nlimit 10 warn 8")
 }
 
 test "a stranger can't tell whether a game exists" {
@@ -59,7 +66,7 @@ test "a game's date ends its scoreboard, and the league can move even a finished
   undated = league.send("gran", "SHOW g").lines()[1..].join("\n")
   for date in ["2027-04-03 10:00", "2000-01-01 00:00", "2099-12-31 23:59", "2028-02-29 09:05"] {
     league.ok("league", "DATE g {date}")
-    expect league.send("gran", "SHOW g") == "OK 5\n{undated}\ndate {date}"
+    expect league.send("gran", "SHOW g") == "OK 6\n{undated}\ndate {date}"
   }
 
   league.ok("league", "SCORER g kim")

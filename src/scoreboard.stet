@@ -24,6 +24,7 @@ pub fn lines(state: State, caller: Caller, id: GameId) -> List<Text> {
   var board: List<Text> = [status(game), "plays {state.games.play_count(id)}"]
   for side in Side.all { board.push(totals(game, side, fixture.team(side))) }
   for side in visible { board.append(players(game, side, fixture.team(side))) }
+  board.push("limit {fixture.pitch_limit.limit} warn {fixture.pitch_limit.warn_at}")
   if fixture.date is some(date) { board.push("date {date.text()}") }
   board
 }

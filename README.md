@@ -67,6 +67,7 @@ to 32 lower-case letters, digits and hyphens.
 | | `GAME game away home scorekeeper limit warn_at` | Schedules a game, with its pitch limit |
 | | `SCORER game user` | Changes its scorekeeper |
 | | `DATE game 2027-04-03 10:00` | Says when it's played, or moves it. `SHOW` then ends with `date 2027-04-03 10:00` |
+| | `LIMIT game limit warn_at` | Replaces both numbers for the whole game, even a finished one |
 | | `REST team 21:1 36:2 …`, `REST team NONE` | Replaces or clears a team's rest steps |
 | A coach, or the league | `PLAYER team jersey name` | Adds a player. A jersey that's in use gets `ERR exists`, unless the name is the same |
 | | `RENAME team jersey name` | Mends a name, in old notices too. Follows stay, and nothing is sent |
@@ -156,6 +157,7 @@ half's second is `time 2`. Naming the pitcher who's already in sends nothing, an
 
 A `PLAY`, `FIX`, `DATE` or `REST` can change what's true in other games. What has become false there
 is retracted, and what's newly true is an `AMEND`. It's all saved with the request, or none of it is.
+A `LIMIT` corrects its own game in the same way, and an alert that names the old limit is false.
 
 ### Play codes
 | Code | Means |
@@ -191,8 +193,9 @@ A `PLAY` or a `FIX` that would leave an impossible game gets `ERR illegal play c
 
 ### Games from an older version
 A saved game is read by today's rules, and its differences go out with the next request that changes
-it. If a saved play has become illegal, that game's `SHOW`, `PLAY` and `DATE` get `ERR illegal` until a
-`FIX` mends it. Meanwhile its notices and pitch counts stand, and requests about other games work.
+it. If a saved play has become illegal, that game's `SHOW`, `PLAY`, `DATE` and `LIMIT` get
+`ERR illegal` until a `FIX` mends it. Meanwhile its notices and pitch counts stand, and requests about
+other games work.
 
 ## What's proved
 The broker works out a game by replaying its saved codes. The rules for batters and pitches are proved

@@ -283,3 +283,18 @@ test "a warning keeps its number when it only moves from a pitch to before the f
   expect league.news("gran", before)
     == "NOTICE am owls near_limit (top 1) #1 Owl1 has thrown 8 of 10 pitches"
 }
+
+test "a new limit corrects a game's alerts, dated or not, even once it's over" {
+  var league = watched_league()
+  league.ok("league", "GAME g foxes owls sam 850 4")
+  if each(false, true) { league.ok("league", "DATE g 2027-04-03 10:00") }
+  league.play("AWAY=4,5 HOME=4,5 AP=1 HP=1 START F F F F F SIDE SIDE F F END")
+  before = league.now()
+  for _ in 0..2 { league.ok("league", "LIMIT g 6 4") }
+  expect league.news("gran", before) == """
+    RETRACT g owls near_limit (top 1) #1 Owl1 has thrown 4 of 850 pitches
+    AMEND g owls near_limit (top 1) #1 Owl1 has thrown 4 of 6 pitches
+    AMEND g owls at_limit (top 2) #1 Owl1 has reached the limit of 6 pitches
+    """
+  expect league.send("gran", "SHOW g").lines().has("limit 6 warn 4")
+}

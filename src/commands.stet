@@ -280,6 +280,10 @@ pub fn run(edit state: State, caller: Caller, command: Command, now: Moment) -> 
       state.accounts.check_exists(scorekeeper)
     }
     :set_date(game, date) => move_game(edit state, caller, game, date, now)
+    :set_limit(game, pitch_limit) => {
+      state.games.set_limit(caller, game, pitch_limit)
+      amend_game(edit state, game, now, :league)
+    }
     :set_rest(team, steps) => {
       state.arms.set_rest(caller, team, steps)
       state.teams.check_exists(team)

@@ -80,6 +80,11 @@ pub fn Games.set_date(edit self, caller: Caller, id: GameId, date: GameTime) -> 
   was
 }
 
+pub fn Games.set_limit(edit self, caller: Caller, id: GameId, pitch_limit: PitchLimit) {
+  if caller is not :league { fail Rejection.denied }
+  @fixtures.put(id, Fixture { ..@fixture(id), pitch_limit })
+}
+
 // ## Plays
 
 pub fn Games.play_count(self, id: GameId) -> Int { @lines.count_under(id) }

@@ -108,6 +108,12 @@ test "a request about a game is told why it's rejected" {
     ("kim", "DATE h 2027-04-03 10:00", "denied"),
     ("league", "DATE h 2027-04-03 10:00", "no_game"),
     ("league", "DATE g 2027-04-03", "args"),
+    ("sam", "LIMIT g 6 4", "denied"),
+    ("kim", "LIMIT h 6 4", "denied"),
+    ("league", "LIMIT h 6 4", "no_game"),
+    ("league", "LIMIT g 6 6", "bad"),
+    ("league", "LIMIT g 6 0", "bad"),
+    ("league", "LIMIT g 6", "args"),
     ("kim", "PLAY g 2 B", "denied"),
     ("league", "PLAY g 2 B", "denied"),
     ("sam", "PLAY h 1 B", "denied"),

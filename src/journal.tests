@@ -40,8 +40,11 @@ test "an entry counts toward the quota of the game that was being scored, and th
   expect league.state.journal.quota_used("sat") == 4
 
   for line in ["PLAY sat 3 F", "FIX sat 3"] { league.ok("sam", line) }
-  for line in ["REST owls 1:1", "DATE sun 2027-04-05 10:00"] { league.ok("league", line) }
-  expect league.now() == before + 4
+  for line in ["REST owls 1:1", "DATE sun 2027-04-05 10:00", "LIMIT sat 2 1"] {
+    league.ok("league", line)
+  }
+
+  expect league.now() == before + 5
   expect league.state.journal.quota_used("sat") == 6
   expect league.state.journal.quota_used("sun") == 4
 }

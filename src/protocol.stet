@@ -34,6 +34,7 @@ pub type Command =
   | schedule(game: GameId, fixture: Fixture)
   | hand_over(game: GameId, scorekeeper: UserId)
   | set_date(game: GameId, date: GameTime)
+  | set_limit(game: GameId, pitch_limit: PitchLimit)
   | set_rest(team: TeamId, steps: Steps)
   | add_play(game: GameId, play: Play)
   | fix_plays(game: GameId, plays: Fixes)
@@ -84,6 +85,8 @@ pub fn parse(line: [u8]) -> Request {
     ["SCORER", game, user] => :command(:hand_over(parse_game(game), parse_user(user)))
     ["DATE", game, day, minute] =>
       :command(:set_date(parse_game(game), parse_game_time(day, minute)))
+    ["LIMIT", game, limit, warn_at] =>
+      :command(:set_limit(parse_game(game), parse_pitch_limit(limit, warn_at)))
     ["REST", team, "NONE"] => :command(:set_rest(parse_team(team), []))
     ["REST", team, _, ..] => :command(:set_rest(parse_team(team), parse_steps(words[2..])))
     ["PLAY", game, number, _, ..] =>
@@ -98,6 +101,7 @@ fn is_command(word: Str) -> Bool {
   word is "PING" | "ROSTER" | "MEMBERS" | "ACCOUNT" | "TEAM" | "PLAYER" | "COACH" | "APPROVE"
     | "REVOKE" | "FOLLOW" | "UNFOLLOW" | "FOLLOWS" | "GAME" | "SCORER" | "PLAY" | "PLAYS" | "SHOW"
     | "LISTEN" | "FIX" | "TOKEN" | "RENAME" | "DATE" | "ARMS" | "REST" | "MUTE" | "UNMUTE" | "MUTES"
+    | "LIMIT"
 }
 
 fn parse_user(word: Str) -> UserId { UserId.of(word) else fail Rejection.bad }

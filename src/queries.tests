@@ -21,7 +21,7 @@ fn every_request() -> List<Text> {
   }
 
   for game in ["g", "h"] {
-    lines.append(["SHOW {game}", "PLAYS {game}", "SCORER {game} pat"])
+    lines.append(["SHOW {game}", "PLAYS {game}", "SCORER {game} pat", "LIMIT {game} 3 2"])
     lines.append(["GAME {game} owls bats sam 85 75", "DATE {game} 2027-04-03 10:00"])
     for number in [1, 2, 99] {
       lines.append(["PLAY {game} {number} AP=12", "FIX {game} {number} AP=12"])

@@ -31,11 +31,15 @@ const words: List<Text> = [
 const days: List<Int> = [1, 1, 2, 3, 15, 16]
 const rest_rules: List<List<(Int, Int)>> = [[], [(1, 1)], [(2, 1), (4, 2), (7, 14)], [(3, 14)]]
 
+// Each is a limit and its warning number.
+const limits: List<(Int, Int)> = [(2, 1), (6, 4), (6, 2), (9, 4)]
+
 type TeamIndex = Int where 0 <= it < 3
 type Word = Int where 0 <= it < 10
 type DayIndex = Int where 0 <= it < 6
 type Hour = Int where 10 <= it <= 11
 type RuleIndex = Int where 0 <= it < 4
+type LimitIndex = Int where 0 <= it < 4
 type Back = Int where 0 <= it <= 2
 
 type Step =
@@ -44,6 +48,7 @@ type Step =
   | erase(Match)            // This erases every play, so that the game hasn't started.
   | date(Match, DayIndex, Hour)
   | rest(TeamIndex, RuleIndex)
+  | limit(Match, LimitIndex)
 
 // ## The model
 
@@ -51,6 +56,7 @@ type Book {
   plays: List<List<Text>> = [[], [], [], []],
   dates: Map<Match, (Int, Int)> = Map(),
   rest: Map<Text, List<(Int, Int)>> = Map(),
+  limits: Map<Match, (Int, Int)> = Map(),
   // The alerts of a game whose last play has become illegal.
   stuck: Map<Match, List<Text>> = Map(),
 }
@@ -120,13 +126,14 @@ fn may(day: Int) -> Text { "2027-05-{day.zero_pad(2)}" }
 fn Book.alerts(self, game: Match) -> List<Text> {
   if @stuck.get(game) is some(standing) { return standing }
 
+  (limit, warn_at) = @limits.get(game) else (game.limit, game.warn_at)
   var alerts = List<Text>(), totals = Map<(Text, Int), Int>(), times = Map<Text, Int>()
   for Act { team, jersey, half, is_pitch } in @acts(game) {
     (start, child) = ("{game.name} {team}", "({half}) #{jersey} Kid")
     if is_pitch {
       totals[(team, jersey)] += 1
     } else if totals.get((team, jersey)) is some(so_far) {
-      if so_far < game.limit { continue }
+      if so_far < limit { continue }
     } else if @dates.get(game) is some((today, now)) {
       totals[(team, jersey)] = @thrown(team, jersey, (day, hour, other) => {
         day == today and (hour, other.name) < (now, game.name)
@@ -140,15 +147,15 @@ fn Book.alerts(self, game: Match) -> List<Text> {
     }
 
     total = totals[(team, jersey)]
-    if total == game.limit or (total > game.limit and not is_pitch) {
+    if total == limit or (total > limit and not is_pitch) {
       times.increment("{start} {child}")
       time = times["{start} {child}"]
       when = if time == 1 { half } else { "{half}, time {time}" }
       alerts.push(
-        "{start} at_limit ({when}) #{jersey} Kid has reached the limit of {game.limit} pitches"
+        "{start} at_limit ({when}) #{jersey} Kid has reached the limit of {limit} pitches"
       )
-    } else if total == game.warn_at or (total > game.warn_at and not is_pitch) {
-      alerts.push("{start} near_limit {child} has thrown {total} of {game.limit} pitches")
+    } else if total == warn_at or (total > warn_at and not is_pitch) {
+      alerts.push("{start} near_limit {child} has thrown {total} of {limit} pitches")
     }
   }
 
@@ -198,6 +205,8 @@ fn Season.take_step(edit self, step: Step) {
       @expect_stuck(game, "sam", "FIX {game.name} 1 {opening}")
     :date(game, day, hour) if @book.stuck.has(game) =>
       @expect_stuck(game, "league", "DATE {game.name} {may(days[day])} {hour}:00")
+    :limit(game, _) if @book.stuck.has(game) =>
+      @expect_stuck(game, "league", "LIMIT {game.name} 2 1")
     :play(game, word) => {
       edit plays = @book.plays[Int(game)]
       plays.push(if plays.all(it => it == "") { "{opening} {words[word]}" } else { words[word] })
@@ -221,6 +230,10 @@ fn Season.take_step(edit self, step: Step) {
     :date(game, day, hour) => {
       @book.dates[game] = (days[day], hour)
       @league.ok("league", "DATE {game.name} {may(days[day])} {hour}:00")
+    }
+    :limit(game, at) => {
+      @book.limits[game] = limits[at]
+      @league.ok("league", "LIMIT {game.name} {limits[at].0} {limits[at].1}")
     }
     :rest(team, rule) => {
       @book.rest[teams[team]] = rest_rules[rule]

@@ -4,7 +4,7 @@ part of commands
 spec fn is_off_limits(state: State, user: UserId, command: Command) -> Bool {
   match command {
     :add_account(_) | :replace_token(_) | :add_team(_) | :schedule(_, _) | :hand_over(_, _) => true
-    :set_date(_, _) | :set_rest(_, _) => true
+    :set_date(_, _) | :set_limit(_, _) | :set_rest(_, _) => true
     :add_player(team, _, _) | :rename_player(team, _, _) | :set_role(team, _, _) =>
       state.teams.membership(user, team).role != :coach
     :follow(team, _) | :mute(team, _) => not state.teams.is_approved(user, team)

@@ -73,6 +73,8 @@ None.
   they're sent one game at a time, in the order that they're played.
 - A date is written as `2027-04-03` and a time as `09:00`, with no time zone. `ARMS` takes the same
   dates as `DATE`. Anything else, or an eleventh rest step, gets `ERR bad`.
+- A game from an older version also catches up at a `PLAY` that's sent again, at its team's `REST` if
+  it's dated, and at a request about another game that may bear on its pitchers.
 - A game can be moved, but its date can't be taken away.
 - A pitch past the limit is recorded, not refused. An intentional walk is scored as its balls. There's
   no code to start an extra inning with a runner on base.

@@ -193,9 +193,11 @@ A `PLAY` or a `FIX` that would leave an impossible game gets `ERR illegal play c
 
 ### Games from an older version
 A saved game is read by today's rules, and its differences go out with the next request that changes
-it. If a saved play has become illegal, that game's `SHOW`, `PLAY`, `DATE` and `LIMIT` get
-`ERR illegal` until a `FIX` mends it. Meanwhile its notices and pitch counts stand, and requests about
-other games work.
+it. What's newly true of its earlier plays is an `AMEND`, even with a `PLAY`.
+
+If a saved play has become illegal, that game's `SHOW`, `PLAY`, `DATE` and `LIMIT` get `ERR illegal`
+until a `FIX` mends it. Meanwhile its notices and pitch counts stand, and requests about other games
+work.
 
 ## What's proved
 The broker works out a game by replaying its saved codes. The rules for batters and pitches are proved

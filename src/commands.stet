@@ -290,8 +290,9 @@ pub fn run(edit state: State, caller: Caller, command: Command, now: Moment) -> 
       amend(edit state, state.arms.slots(team), now, :league)
     }
     :add_play(game, play) => {
+      is_new_play = play.number > state.games.play_count(game)
       state.games.add_play(caller, game, play)
-      publish(edit state, game, now, is_correction: false)
+      publish(edit state, game, now, is_new_play)
     }
     :fix_plays(game, plays) => {
       for done, play in plays {
@@ -301,7 +302,7 @@ pub fn run(edit state: State, caller: Caller, command: Command, now: Moment) -> 
         state.games.fix_play(caller, game, play)
       }
 
-      publish(edit state, game, now, is_correction: true)
+      publish(edit state, game, now, is_new_play: false)
     }
   }
 
@@ -309,7 +310,7 @@ pub fn run(edit state: State, caller: Caller, command: Command, now: Moment) -> 
 }
 
 // Replays a game whose plays have changed, and sends the differences, in it and in later games.
-fn publish(edit state: State, id: GameId, now: Moment, is_correction: Bool) {
+fn publish(edit state: State, id: GameId, now: Moment, is_new_play: Bool) {
   // No other game can be the reason for a refusal.
   claim if fails {
     Games.replay_in_season(id: id) failed _ or Journal.check_quota(game: id) failed _
@@ -347,9 +348,11 @@ fn publish(edit state: State, id: GameId, now: Moment, is_correction: Bool) {
   fixture = state.games.fixture(id)
   truth = notices.of_game(id, fixture, game)
 
-  // A correction mustn't make it sound as if a turn from innings ago were about to happen.
-  current = notices.heads_ups(fixture, game, truth)
-  state.journal.publish(id, truth, now, :own_game, it => is_correction and not current.has(it))
+  // A turn from innings ago mustn't sound as if it were happening now, whether it comes to light by
+  // a correction or because the game was saved under older rules.
+  var current = Set.of(notices.heads_ups(fixture, game, truth))
+  if is_new_play { current.extend(truth[game.earlier_events..]) }
+  state.journal.publish(id, truth, now, :own_game, it => not current.has(it))
 
   unsettled = count_pitches(edit state.arms, state.games, id, game)
   amend(edit state, unsettled, now, :other_game(id))

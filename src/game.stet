@@ -60,6 +60,7 @@ pub type Game {
   turns_in_half: Map<Jersey, Int> = Map(),
   history: List<Event> = [],
   confirmed: List<Event> = [],  // The heads-ups in `history` whose turns may still be to come.
+  pub readonly earlier_events: Size = 0,  // How many in `history` came before the latest play.
 }
 
 pub fn Game.new(
@@ -88,6 +89,9 @@ pub fn Game.pitches(self, side: Side) -> Map<Jersey, Int>? {
 fn Game.team_to_edit(edit self, side: Side) -> edit Team {
   if side is :away { @away } else { @home }
 }
+
+// The codes that follow are another line of the scorebook.
+pub fn Game.begin_play(edit self) { @earlier_events = @history.size }
 
 // If this fails, discard the game, since it may have been partly changed.
 pub fn Game.apply(edit self, code: Code) {

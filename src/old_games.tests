@@ -38,3 +38,43 @@ test "a pinch runner who is now the one who singled is refused until a FIX, and 
     AMEND y owls batted (top 1) #3 Owl3 singles
     """
 }
+
+// Gran was told of a triple in the first inning, which now reads as a home run.
+fn with_old_home_run() -> League {
+  var league = League.at_first_pitch()
+  for jersey in [1, 2] { league.ok("gran", "FOLLOW owls {jersey}") }
+  league.play("3B SIDE SIDE")
+  league.saved_as("g", 2, "HR SIDE SIDE")
+  league
+}
+
+const differences = """
+  RETRACT g owls batted (top 1) #1 Owl1 triples
+  AMEND g owls batted (top 1) #1 Owl1 hits a home run
+  AMEND g owls scored (top 1) #1 Owl1 scores
+  """
+
+test "a saved game's differences go out once, with the next request that changes it" {
+  var league = with_old_home_run()
+  before = league.now()
+  expect league.send("gran", "SHOW g").contains("scored 1")
+  expect league.now() == before
+
+  (user, line) = each(
+    ("sam", "PLAY g 3 B"),
+    ("sam", "PLAY g 2 HR SIDE SIDE"),
+    ("sam", "FIX g 2 B HR SIDE SIDE"),
+    ("league", "DATE g 2027-04-03 10:00"),
+    ("league", "LIMIT g 85 75"),
+  )
+  for _ in 0..2 { league.ok(user, line) }
+  expect league.news("gran", before) == differences
+}
+
+test "beside a saved game's differences, only the new play is told as having just happened" {
+  var league = with_old_home_run()
+  before = league.now()
+  league.play("2B")
+  expect league.news("gran", before)
+    == "{differences}\nNOTICE g owls batted (top 2) #2 Owl2 doubles"
+}

@@ -774,3 +774,198 @@ test "whatever fails, a mute that got OK holds, and the feed agrees with MUTES" 
     expect was_saved or (was_dropped and reply != "OK")
   })
 }
+
+// ## Batters, runs and tired arms
+
+// README.md's example, with both rosters filled with jerseys 1 to 9.
+fn with_full_rosters(scenario: fn(Tokens)) {
+  with_example(tokens => {
+    for jersey in [1, 2, 4, 5, 6, 8, 9] { ok("league", "PLAYER owls {jersey} Kid") }
+    for jersey in [1, 2, 3, 5, 6, 7, 8] { ok("league", "PLAYER foxes {jersey} Kid") }
+    scenario(tokens)
+  })
+}
+
+// The request is accepted, and Gran is sent just these lines.
+fn sends(connection: Str, request: Str, lines: [Text]) {
+  ok(connection, request)
+  expect (request, heard()) == (request, copy lines)
+}
+
+const mia_pitches = "AWAY=1,2,3,4 HOME=1,2,3,4 AP=1 HP=7 START"
+
+fn reached(game: Str, when: Str, limit: Int) -> Text {
+  "{game} owls at_limit ({when}) #7 Mia has reached the limit of {limit} pitches"
+}
+
+fn warned(game: Str, thrown: Int, limit: Int) -> Text {
+  "{game} owls near_limit (top 1) #7 Mia has thrown {thrown} of {limit} pitches"
+}
+
+test "however Sam rewrites the lineup, SHOW has the right batter" {
+  with_full_rosters(_ => {
+    ok("league", "GAME a owls foxes sam 85 75")
+    for play in ["1 AWAY=1,2,3,4 HOME=1,2,3,4 AP=1 HP=1 START", "2 GO", "3 AWAY=3,4,1"] {
+      ok("sam", "PLAY a {play}")
+    }
+
+    board = send("sam", "SHOW a")
+    expect board.lines().has("batter owls 3") and board.ends_with("\nlimit 85 warn 75")
+    for (codes, batter) in [
+      ("AWAY=9,3,4,1", 9),
+      ("AWAY=1,9,4,3", 9),
+      ("AWAY=3,4,1,9,8", 9),
+      ("AWAY=1,2,3,4,5 GO AWAY=1,4,2,5", 4),
+      ("AWAY=9,3,4", 3),
+      ("AWAY=1,3,4,9", 3),
+      ("AWAY=1,3,4,2", 2),
+    ] {
+      sends("sam", "FIX a 3 {codes}", [])
+      expect send("sam", "SHOW a").lines().has("batter owls {batter}")
+    }
+  })
+}
+
+test "Gran is told each time that Mia comes back past the limit" {
+  with_full_rosters(_ => {
+    ok("league", "GAME b foxes owls sam 4 3")
+    ok("sam", "PLAY b 1 {mia_pitches}")
+    alerts = ["top 1", "top 1, time 2", "top 2"][..].map(when => reached("b", when, 4))
+    sends("sam", "PLAY b 2 F F F F", [
+      "NOTICE {pitching("b")}",
+      "NOTICE {warned("b", 3, 4)}",
+      "NOTICE {alerts[0]}",
+    ])
+    sends("sam", "PLAY b 3 HP=7 HP=3 F", [])
+    sends("sam", "PLAY b 4 HP=7", ["NOTICE {alerts[1]}"])
+    sends("sam", "PLAY b 5 F HP=3 SIDE SIDE HP=7", ["NOTICE {alerts[2]}"])
+    sends("sam", "FIX b 2 F F", alerts.map(alert => "RETRACT {alert}"))
+  })
+}
+
+test "the league mends the limits of a doubleheader, one game at a time" {
+  with_full_rosters(tokens => {
+    ok("league", "GAME c foxes owls sam 60 4")
+    ok("sam", "PLAY c 1 {mia_pitches}")
+    mistyped = warned("c", 4, 60)
+    sends("sam", "PLAY c 2 F F F F F F F END", ["NOTICE {pitching("c")}", "NOTICE {mistyped}"])
+    expect send("sam", "SHOW c").ends_with("\nlimit 60 warn 4")
+    sends("league", "LIMIT c 6 4", [
+      "RETRACT {mistyped}",
+      "AMEND {warned("c", 4, 6)}",
+      "AMEND {reached("c", "top 1", 6)}",
+    ])
+    sends("league", "LIMIT c 6 4", [])
+    for numbers in ["6 6", "6 0"] { refused("league", "LIMIT c {numbers}", "bad") }
+    refused("league", "LIMIT c 6", "args")
+    refused("league", "LIMIT zzz 6 4", "no_game")
+    for game in ["c", "zzz"] { refused("sam", "LIMIT {game} 6 4", "denied") }
+
+    // Mia pitches again in the afternoon.
+    for line in [
+      "DATE c 2027-04-03 10:00",
+      "GAME d foxes owls sam 10 8",
+      "DATE d 2027-04-03 14:00",
+    ] {
+      ok("league", line)
+    }
+
+    ok("sam", "PLAY d 1 {mia_pitches}")
+    alerts = [warned("d", 8, 10), reached("d", "top 1", 10), reached("d", "top 1, time 2", 10)]
+    sends("sam", "PLAY d 2 F", ["NOTICE {pitching("d")}", "NOTICE {alerts[0]}"])
+    sends("sam", "PLAY d 3 HP=3 HP=7", [])
+    sends("sam", "PLAY d 4 F F", ["NOTICE {alerts[1]}"])
+    sends("sam", "PLAY d 5 HP=3 HP=7", ["NOTICE {alerts[2]}"])
+    sends("league", "LIMIT d 85 75", alerts[..].map(alert => "RETRACT {alert}"))
+
+    power_loss()
+    start([])
+    log_in("later", tokens.sam)
+    expect send("later", "SHOW d").ends_with("\nlimit 85 warn 75\ndate 2027-04-03 14:00")
+  })
+}
+
+test "Gran knows of each of Mia's runs, however it's scored and whatever else she mutes" {
+  with_full_rosters(_ => {
+    ok("league", "GAME e owls foxes sam 85 75")
+    for play in ["1 AWAY=7,2,3,4 HOME=1,2,3,4 AP=1 HP=1 START", "2 3B", "3 1B"] {
+      ok("sam", "PLAY e {play}")
+    }
+
+    (triple, run) = ("e owls batted (top 1) #7 Mia triples", "e owls scored (top 1) #7 Mia scores")
+    expect heard()
+      == ["NOTICE e owls at_bat (top 1) #7 Mia is up to bat", "NOTICE {triple}", "NOTICE {run}"]
+    ok("gran", "MUTE owls batted")
+    sends("sam", "FIX e 2 HR", ["RETRACT {triple}"])
+    sends("sam", "FIX e 2 GO", ["RETRACT {run}"])
+    sends("sam", "FIX e 2 1B/B-H", ["AMEND {run}"])
+    ok("gran", "UNMUTE owls batted")
+
+    // The order comes round again.
+    again = "(top 1, time 2) #7 Mia"
+    sends("sam", "PLAY e 4 HR", ["NOTICE e owls on_deck {again} is on deck"])
+    sends("sam", "PLAY e 5 GO", ["NOTICE e owls at_bat {again} is up to bat"])
+    sends("sam", "PLAY e 6 GO", ["NOTICE e owls batted {again} grounds out"])
+    sends("sam", "FIX e 6 HR", [
+      "RETRACT e owls batted {again} grounds out",
+      "AMEND e owls batted {again} hits a home run",
+      "AMEND e owls scored {again} scores",
+    ])
+  })
+}
+
+test "Gran hears once that Mia is on deck for each turn, whenever a late arrival came" {
+  with_full_rosters(_ => {
+    ok("league", "GAME f owls foxes sam 85 75")
+    sends("sam", "PLAY f 1 AWAY=1,7,3,4 HOME=1,2,3,4 AP=1 HP=1 START", [
+      "NOTICE f owls on_deck (top 1) #7 Mia is on deck",
+    ])
+    for play in ["2 B", "3 AWAY=1,9,7,3,4", "4 GO"] { sends("sam", "PLAY f {play}", []) }
+    sends("sam", "FIX f 2 AWAY=1,9,7,3,4 ; 3 B", [])
+    sends("sam", "PLAY f 5 1B", ["NOTICE f owls at_bat (top 1) #7 Mia is up to bat"])
+    sends("sam", "PLAY f 6 GO", ["NOTICE f owls batted (top 1) #7 Mia grounds out"])
+    sends("sam", "PLAY f 7 HR HR HR", ["NOTICE f owls on_deck (top 1, time 2) #7 Mia is on deck"])
+  })
+}
+
+// Mia has thrown five in a game whose limit was mistyped, and Gran has had no alert.
+fn with_mistyped_limit(scenario: fn(Tokens)) {
+  with_example(tokens => {
+    ok("league", "GAME b foxes owls sam 850 75")
+    sends("sam", "PLAY b 1 {lineups} HP=7 START F F F F F", ["NOTICE {pitching("b")}"])
+    scenario(tokens)
+  })
+}
+
+test "whatever fails, a limit is saved with its alerts or not at all" {
+  with_mistyped_limit(tokens => {
+    reply = simulate(() => send("league", "LIMIT b 5 4"))
+
+    wait(10s)  // A slow disk may still be saving it.
+    log_in("later", tokens.gran)
+    board = send("later", "SHOW b")
+    feed = send("later", "LISTEN")
+    was_saved = board.ends_with("limit 5 warn 4") and feed.ends_with(reached("b", "top 1", 5))
+    was_dropped = board.ends_with("limit 850 warn 75") and feed.ends_with(pitching("b"))
+    expect was_saved or (was_dropped and reply != "OK")
+  })
+}
+
+test "a limit that races with a pitch and a date gives each alert once" {
+  with_mistyped_limit(_ => {
+    log_in("office", league_token)
+    replies = simulate(only: [], () => {
+      tasks.all(
+        () => send("sam", "PLAY b 2 F"),
+        () => send("league", "LIMIT b 6 4"),
+        () => send("office", "DATE b 2027-04-03 10:00"),
+      )
+    })
+
+    expect replies == ("OK", "OK", "OK")
+    [warning, stop] = heard() else panic("Gran gets two lines")
+    expect warning == "AMEND {warned("b", 4, 6)}"
+    expect stop == "AMEND {reached("b", "top 1", 6)}" or stop == "NOTICE {reached("b", "top 1", 6)}"
+    expect send("sam", "SHOW b").ends_with("\nlimit 6 warn 4\ndate 2027-04-03 10:00")
+  })
+}

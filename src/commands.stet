@@ -15,6 +15,7 @@ import ./mistake { IllegalPlay }
 import ./names { GameId, Jersey, TeamId, UserId }
 import ./news { News, NewsKind }
 import ./notices { Notice }
+import ./pitching { PitchLimit }
 import ./protocol { Command }
 import ./rejection { Rejection }
 import ./state { State }
@@ -103,8 +104,30 @@ pub fn run(edit state: State, caller: Caller, command: Command, now: Moment) -> 
     }
   }
 
-  // Only the league can make someone a game's scorekeeper, or change its date.
+  // Only the league can make someone a game's scorekeeper, or change its date or its limit.
   claim if caller is not :league { state.games.has_same_schedule((old state).games) }
+
+  // **Limits.** A game's two numbers change only at its LIMIT, and are then those that were sent.
+  claim if succeeds {
+    if command is :set_limit(game, pitch_limit) {
+      state.games.has_new_limit((old state).games, game, pitch_limit)
+    } else {
+      state.games.keeps_limits((old state).games)
+    }
+  }
+
+  // The league's LIMIT is accepted for any game that can be replayed, so no quota stops it.
+  claim if caller is :league and command is :set_limit(game, _) {
+    succeeds
+      or (old state).games.scheduled(game) is none
+      or Games.replay_in_season(id: game) failed _
+  }
+
+  // It brings that game into line with its replay, and no other game's notices change.
+  claim if succeeds and old state.is_valid() and command is :set_limit(game, _) {
+    is_settled(old state.journal, state, game)
+      and changes_only(old state.journal, state.journal, game)
+  }
 
   // **Privacy.** An outsider gets the same refusal whatever a team or a game holds, and whether or
   // not it exists.
@@ -154,6 +177,8 @@ pub fn run(edit state: State, caller: Caller, command: Command, now: Moment) -> 
   // State.rules relies on this.
   claim if succeeds and old state.is_valid() {
     state.is_valid() and state.journal.continues(old state.journal)
+  } by {
+    cases command
   }
 
   // **Notices.** After a PLAY or a FIX, the notices that stand are just those that the replay
@@ -241,9 +266,9 @@ pub fn run(edit state: State, caller: Caller, command: Command, now: Moment) -> 
 
   claim if counted_game(command) is none { state.arms.has_same_pitches(old state.arms) }
 
-  // Only those three and REST add to the journal, and none puts an old entry in a feed or takes one
-  // out.
-  claim if counted_game(command) is none and command is not :set_rest(_, _) {
+  // Only those three, LIMIT and REST add to the journal, and none puts an old entry in a feed or
+  // takes one out.
+  claim if counted_game(command) is none and command is not :set_limit(_, _) | :set_rest(_, _) {
     identical(state.journal, old state.journal)
   }
 
@@ -280,10 +305,7 @@ pub fn run(edit state: State, caller: Caller, command: Command, now: Moment) -> 
       state.accounts.check_exists(scorekeeper)
     }
     :set_date(game, date) => move_game(edit state, caller, game, date, now)
-    :set_limit(game, pitch_limit) => {
-      state.games.set_limit(caller, game, pitch_limit)
-      amend_game(edit state, game, now, :league)
-    }
+    :set_limit(game, pitch_limit) => change_limit(edit state, caller, game, pitch_limit, now)
     :set_rest(team, steps) => {
       state.arms.set_rest(caller, team, steps)
       state.teams.check_exists(team)
@@ -363,7 +385,7 @@ fn publish(edit state: State, id: GameId, now: Moment, is_new_play: Bool) {
 fn move_game(edit state: State, caller: Caller, id: GameId, date: GameTime, now: Moment) {
   claim if caller is not :league { fails :denied and identical(state, old state) }
   claim identical(state.accounts, old state.accounts) and identical(state.teams, old state.teams)
-  claim state.games.has_same_plays(old state.games)
+  claim state.games.has_same_plays(old state.games) and state.games.keeps_limits(old state.games)
   claim if succeeds and old state.is_valid() {
     state.is_valid() and state.journal.continues(old state.journal)
   }
@@ -390,6 +412,28 @@ fn move_game(edit state: State, caller: Caller, id: GameId, date: GameTime, now:
   unsettled = left + joined + [date.slot(id)]
   prove if old state.is_valid() { lists_unsettled(unsettled, old state.arms, state.arms) }
   amend(edit state, unsettled, now, :league)
+}
+
+// A limit has no bearing on any other game, or on who threw what.
+fn change_limit(edit state: State, caller: Caller, id: GameId, limit: PitchLimit, now: Moment) {
+  claim if caller is not :league { fails :denied and identical(state, old state) }
+  claim if caller is :league and old state.games.scheduled(id) is not none {
+    succeeds or Games.replay_in_season(id: id) failed _
+  }
+
+  claim identical(state, State { ..old state, games: state.games, journal: state.journal })
+  claim state.games.has_same_plays(old state.games)
+  claim if succeeds { state.games.has_new_limit(old state.games, id, limit) }
+  claim if succeeds and old state.is_valid() {
+    state.is_valid() and state.journal.continues(old state.journal)
+  }
+
+  claim if succeeds and old state.is_valid() {
+    is_settled(old state.journal, state, id) and changes_only(old state.journal, state.journal, id)
+  }
+
+  state.games.set_limit(caller, id, limit)
+  amend_game(edit state, id, now, :league)
 }
 
 // This and `uncount_pitches` return the other games that they may make a difference to.
@@ -463,7 +507,10 @@ fn amend(edit state: State, slots: [Slot], now: Moment, cause: Cause) {
 fn amend_game(edit state: State, id: GameId, now: Moment, cause: Cause) {
   claim identical(state, State { ..old state, journal: state.journal })
   claim succeeds == (true_notices(state.games, state.teams, state.arms, id) returns _)
-  claim if fails { identical(state, old state) }
+  claim if fails {
+    identical(state, old state) and Games.replay_in_season(id: id) failed _
+  }
+
   claim if succeeds and old state.journal.is_valid() {
     state.journal.is_valid()
       and state.journal.continues(old state.journal)

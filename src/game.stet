@@ -49,7 +49,7 @@ fn Team.check_on_roster(self, jersey: Jersey) {
 }
 
 pub type Game {
-  pitch_limit: PitchLimit,
+  pub readonly pitch_limit: PitchLimit,
   pub readonly away: Team,
   pub readonly home: Team,
   pub readonly phase: Phase = :pregame,
@@ -174,7 +174,17 @@ pub fn Game.apply(edit self, code: Code) {
   // **Before the first pitch.** No code puts a pitcher in without the alerts that their workload
   // calls for, and none changes a workload.
   claim if succeeds and old @has_opening_alerts() { @has_opening_alerts() } by {
-    opening_alerts_last(old self, self)
+    if code is :pitcher(_, _) | :start_game {
+      prove has_alerted(self, :away)
+      prove has_alerted(self, :home)
+      prove @phase is :pregame or is_put_in(@away.staff)
+      prove @phase is :pregame or is_put_in(@home.staff)
+    } else {
+      prove has_same_pitchers(old @away.staff, @away.staff)
+      prove has_same_pitchers(old @home.staff, @home.staff)
+      prove (old @history).is_prefix_of(@history)
+      opening_alerts_last(old self, self)
+    }
   }
 
   // **Tired arms.** Whatever the code, and however often it has been said before, a child who takes
@@ -184,8 +194,7 @@ pub fn Game.apply(edit self, code: Code) {
       if on_the_mound(self, side) is some(jersey)
           and on_the_mound(old self, side) != jersey
           and has_reached_limit(old self, side, jersey) {
-        news: News = :player(jersey, :at_limit(@pitch_limit.limit))
-        @history[(old @history).size..].has(Event { side, half: @half, news })
+        adds_at_limit(old self, self, side, jersey)
       }
     }
   }
@@ -244,6 +253,8 @@ pub fn Game.apply(edit self, code: Code) {
       @team_to_edit(@half.batting).offense.leave_runners()
       @phase = :final
       for side in Side.all {
+        invariant adds_no_runs(old @history, @history)
+
         (ours, theirs) = @score_for(side)
         @history.push(Event { side, half: none, news: :final(ours, theirs) })
       }
@@ -264,6 +275,17 @@ fn Game.check_phase(self, code: Code) {
 fn is_ready(team: Team) -> Bool { team.order is not none and team.staff.pitcher is not none }
 
 fn Game.put_pitcher_in(edit self, side: Side) {
+  claim adds_no_runs(old @history, @history)
+  claim is_put_in(@team(side).staff)
+  claim identical(@team(side.other()), (old self).team(side.other()))
+  claim every either: Side {
+    not has_alerted(old self, either) or has_alerted(self, either)
+  }
+
+  claim if @team(side).staff.pitcher is some(jersey) and has_reached_limit(old self, side, jersey) {
+    adds_at_limit(old self, self, side, jersey)
+  }
+
   pitch_limit = @pitch_limit
   alerts = @team_to_edit(side).staff.take_the_mound(pitch_limit)
   events = alerts.map(news => @event(side, news))
@@ -274,7 +296,7 @@ fn Game.put_pitcher_in(edit self, side: Side) {
 }
 
 fn Game.throw(edit self, pitch: Pitch, moves: [Move]) {
-  proved require running.are_in_order(@at_bat().runners)
+  proved require @is_sound() and @phase is :playing
 
   side = @half.batting
   jersey = @team(side).batting_order().batter()
@@ -288,6 +310,8 @@ fn Game.throw(edit self, pitch: Pitch, moves: [Move]) {
 }
 
 fn Game.charge_pitch(edit self, side: Side) {
+  claim adds_no_runs(old @history, @history)
+
   jersey = @team_to_edit(side).staff.charge_pitch()
   if @team(side).staff.thrown_by(jersey) == 1 { @record(side, :player(jersey, :pitching)) }
   day_total = @team(side).staff.day_total(jersey)
@@ -319,7 +343,14 @@ fn Game.end_turn(edit self, turn: Turn) {
 }
 
 fn Game.run_bases(edit self, batter: Batter?, moves: [Move]) {
-  proved require running.are_in_order(@at_bat().runners)
+  proved require @is_sound() and @phase is :playing
+
+  claim if moves.is_empty() { succeeds }
+  claim if succeeds {
+    @is_sound() and plays_out(old self, self, batter?.outcome, moves)
+  }
+
+  claim identical(@away.staff, old @away.staff) and identical(@home.staff, old @home.staff)
 
   outs = @outs
   leader_before = @leader()
@@ -368,6 +399,8 @@ fn Game.unconfirmed_heads_ups(self) -> List<Event> {
 }
 
 fn Game.confirm_heads_ups(edit self) {
+  claim adds_no_runs(old @history, @history)
+
   events = @unconfirmed_heads_ups()
   @history.extend(events)
   @confirmed.extend(events)
@@ -381,12 +414,25 @@ fn Game.record(edit self, side: Side, news: News) { @history.push(@event(side, n
 
 // The batter's turn is told first, and then the runs and the outs, from the lead runner back.
 fn Game.record_trips(edit self, batter: Batter?, trips: [Trip]) {
+  claim adds_runs(old @history, @history, @half.batting, trips.count(trip => trip.to is :home))
+
+  // Each run is told of the child who came home, for the turn that put them on base.
+  claim every trip in trips { trip.to is not :home or @history.has(run_event(@half, trip)) }
+
   if batter is some(Batter { turn, outcome }) {
     trip = trips.last() else panic("the batter's trip comes last")
     @history.push(@event(@half.batting, :player(trip.jersey, :batted(outcome, trip.to)), turn))
   }
 
-  for trip in trips {
+  for done, trip in trips {
+    invariant adds_runs(
+      old @history,
+      @history,
+      @half.batting,
+      trips[..done].count(it => it.to is :home),
+    )
+    invariant every it in trips[..done] { it.to is not :home or @history.has(run_event(@half, it)) }
+
     if runner_deed(trip) is some(deed) {
       @history.push(@event(@half.batting, :player(trip.jersey, deed), trip.turn))
     }
@@ -402,7 +448,11 @@ fn runner_deed(trip: Trip) -> Deed? {
 }
 
 fn Game.record_lead(edit self) {
+  claim adds_no_runs(old @history, @history)
+
   for side in Side.all {
+    invariant adds_no_runs(old @history, @history)
+
     (ours, theirs) = @score_for(side)
     @record(side, :lead(ours, theirs))
   }

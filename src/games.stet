@@ -81,6 +81,10 @@ pub fn Games.set_date(edit self, caller: Caller, id: GameId, date: GameTime) -> 
 }
 
 pub fn Games.set_limit(edit self, caller: Caller, id: GameId, pitch_limit: PitchLimit) {
+  claim every team: TeamId {
+    every slot: Slot { @is_playing(team, slot) == (old self).is_playing(team, slot) }
+  }
+
   if caller is not :league { fail Rejection.denied }
   @fixtures.put(id, Fixture { ..@fixture(id), pitch_limit })
 }
@@ -139,6 +143,7 @@ pub fn Games.replay(
   home: Workloads = Workloads {},
 ) -> Game {
   claim if succeeds { result.is_sound() and result.has_opening_alerts() }
+  claim if succeeds { @scheduled(id)?.pitch_limit == result.pitch_limit }
   claim if succeeds {
     identical(result.away.staff.workloads, away) and identical(result.home.staff.workloads, home)
   }

@@ -40,9 +40,43 @@ spec fn runs_scored(game: Game, code: Code) -> Int {
   }
 }
 
+// Whether the team at bat has gained just what a turn's end, if any, and these moves stand for.
+spec fn plays_out(before: Game, after: Game, outcome: Outcome?, moves: [Move]) -> Bool {
+  side = before.half.batting
+  (was, now) = (before.at_bat(), after.team(side).offense)
+  outs = running.outs_made(was.runners, outcome, moves)
+  runs = running.runs_scored(was.runners, outcome, moves, before.outs)
+  now.turns == was.turns + (if outcome is none { 0 } else { 1 })
+    and now.outs == was.outs + outs
+    and now.runs == was.runs + runs
+    and adds_runs(before.history, after.history, side, runs)
+    and after.team(side.other()).offense == before.team(side.other()).offense
+    and if before.outs + outs == 3 {
+      after.outs == 0 and after.half.batting != side
+    } else {
+      after.outs == before.outs + outs
+        and after.half == before.half
+        and now.left_on_base == was.left_on_base
+    }
+}
+
+spec fn run_event(half: Half, trip: Trip) -> Event {
+  Event { side: half.batting, half, news: :player(trip.jersey, :scored), turn: trip.turn }
+}
+
 spec fn runs_told(events: [Event], side: Side) -> Int {
   events.count(event => event.side == side and event.news is :player(_, :scored))
 }
+
+// Whether `after` is `before` and more events, which tell of so many runs for one side and of no
+// other.
+spec fn adds_runs(before: [Event], after: [Event], side: Side, runs: Int) -> Bool {
+  before.is_prefix_of(after)
+    and runs_told(after, side) == runs_told(before, side) + runs
+    and runs_told(after, side.other()) == runs_told(before, side.other())
+}
+
+spec fn adds_no_runs(before: [Event], after: [Event]) -> Bool { adds_runs(before, after, :away, 0) }
 
 // Whether the history has the alert, if any, that the last pitch of this half called for.
 spec fn has_alerts(game: Game, half: Half) -> Bool {
@@ -69,20 +103,35 @@ spec fn has_reached_limit(game: Game, side: Side, jersey: Jersey) -> Bool {
   (staff.workloads.earlier.get(jersey) else 0) + staff.thrown_by(jersey) >= game.pitch_limit.limit
 }
 
+// Whether an event since `before` says that this pitcher is at the limit, in the half in progress.
+spec fn adds_at_limit(before: Game, after: Game, side: Side, jersey: Jersey) -> Bool {
+  news: News = :player(jersey, :at_limit(after.pitch_limit.limit))
+  any at in before.history.size..after.history.size {
+    after.history[at] == Event { side, half: after.half, news }
+  }
+}
+
 // Once play has begun, each team's pitcher has been put in. Everyone who has been put in owing
 // rest, or already at the warning number or the limit, has had an event that says so.
 pub spec fn Game.has_opening_alerts(self) -> Bool {
   every side: Side {
-    staff = @team(side).staff
-    (@phase is :pregame or (staff.pitcher is some(pitcher) and staff.put_in.has(pitcher)))
-      and every jersey: Jersey {
-        every deed: Deed {
-          if staff.put_in.has(jersey)
-              and pitching.is_called_for(staff.workloads, @pitch_limit, jersey, deed) {
-            @history.any(event => event.side == side and event.news == :player(jersey, deed))
-          }
-        }
+    (@phase is :pregame or is_put_in(@team(side).staff)) and has_alerted(self, side)
+  }
+}
+
+spec fn is_put_in(staff: Staff) -> Bool {
+  staff.pitcher is some(pitcher) and staff.put_in.has(pitcher)
+}
+
+spec fn has_alerted(game: Game, side: Side) -> Bool {
+  staff = game.team(side).staff
+  every jersey: Jersey {
+    every deed: Deed {
+      if staff.put_in.has(jersey)
+          and pitching.is_called_for(staff.workloads, game.pitch_limit, jersey, deed) {
+        game.history.any(event => event.side == side and event.news == :player(jersey, deed))
       }
+    }
   }
 }
 

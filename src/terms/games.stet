@@ -43,6 +43,19 @@ pub spec fn Games.has_same_schedule(self, before: Games) -> Bool {
   identical(@fixtures, before.fixtures)
 }
 
+pub spec fn Games.keeps_limits(self, before: Games) -> Bool {
+  every id: GameId {
+    if before.scheduled(id) is some(was) { @scheduled(id)?.pitch_limit == was.pitch_limit }
+  }
+}
+
+// Whether this is `before` with one game's limit replaced, and the rest of the schedule as it was.
+pub spec fn Games.has_new_limit(self, before: Games, id: GameId, pitch_limit: PitchLimit) -> Bool {
+  before.scheduled(id) is some(was)
+    and @scheduled(id) == Fixture { ..was, pitch_limit }
+    and every other: GameId { other == id or @scheduled(other) == before.scheduled(other) }
+}
+
 spec fn last_written(plays: [Play], number: PlayNumber) -> Text? {
   last = plays.last() else return none
   if last.number == number { last.codes } else { last_written(plays[..plays.size - 1], number) }

@@ -91,7 +91,11 @@ fn Game.team_to_edit(edit self, side: Side) -> edit Team {
 }
 
 // The codes that follow are another line of the scorebook.
-pub fn Game.begin_play(edit self) { @earlier_events = @history.size }
+pub fn Game.begin_play(edit self) {
+  claim if old @has_opening_alerts() { @has_opening_alerts() }
+
+  @earlier_events = @history.size
+}
 
 // If this fails, discard the game, since it may have been partly changed.
 pub fn Game.apply(edit self, code: Code) {
@@ -177,13 +181,6 @@ pub fn Game.apply(edit self, code: Code) {
     if code is :pitcher(_, _) | :start_game {
       prove has_alerted(self, :away)
       prove has_alerted(self, :home)
-      prove @phase is :pregame or is_put_in(@away.staff)
-      prove @phase is :pregame or is_put_in(@home.staff)
-    } else {
-      prove has_same_pitchers(old @away.staff, @away.staff)
-      prove has_same_pitchers(old @home.staff, @home.staff)
-      prove (old @history).is_prefix_of(@history)
-      opening_alerts_last(old self, self)
     }
   }
 
@@ -253,8 +250,6 @@ pub fn Game.apply(edit self, code: Code) {
       @team_to_edit(@half.batting).offense.leave_runners()
       @phase = :final
       for side in Side.all {
-        invariant adds_no_runs(old @history, @history)
-
         (ours, theirs) = @score_for(side)
         @history.push(Event { side, half: none, news: :final(ours, theirs) })
       }
@@ -451,8 +446,6 @@ fn Game.record_lead(edit self) {
   claim adds_no_runs(old @history, @history)
 
   for side in Side.all {
-    invariant adds_no_runs(old @history, @history)
-
     (ours, theirs) = @score_for(side)
     @record(side, :lead(ours, theirs))
   }

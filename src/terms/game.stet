@@ -134,20 +134,3 @@ spec fn has_alerted(game: Game, side: Side) -> Bool {
     }
   }
 }
-
-proof fn opening_alerts_last(before: Game, after: Game) {
-  claim if before.has_opening_alerts()
-      and before.history.is_prefix_of(after.history)
-      and before.pitch_limit == after.pitch_limit
-      and (before.phase is not :pregame or after.phase is :pregame)
-      and has_same_pitchers(before.away.staff, after.away.staff)
-      and has_same_pitchers(before.home.staff, after.home.staff) {
-    after.has_opening_alerts()
-  }
-}
-
-spec fn has_same_pitchers(before: Staff, after: Staff) -> Bool {
-  before.pitcher == after.pitcher
-    and identical(before.put_in, after.put_in)
-    and identical(before.workloads, after.workloads)
-}

@@ -191,6 +191,29 @@ def largest_knock_on(league, sam):
     for day in ["2027-01-16", "2027-01-01"]:
         league.ok(f"DATE first {day} 10:00")
     league.ok("REST rams 1:13")
+    league.ok(f"LIMIT first {2**63 - 1} 1")
+    assert league.listing("SHOW first")[-2] == f"limit {2**63 - 1} warn 1"
+
+
+def most_alerts_and_runs(league, sam):
+    """One game is all pitching changes past the limit, and another all home runs."""
+    for game in ["arms", "runs"]:
+        league.ok(f"GAME {game} foxes owls sam 850 75")
+    token, _fan = add_fan(league, "nan", ["PITCHING"])
+    league.ok("APPROVE foxes nan")
+    Client(token).ok("FOLLOW foxes 1")
+
+    sam.ok(f"PLAY arms 1 {OPENING} F F HP=2 F F" + " HP=1 HP=2" * 995)
+    league.ok("LIMIT arms 2 1")
+    lines = poll(token, 0)
+    assert sum(line.startswith("AMEND") and " at_limit " in line for line in lines) == 2 * 996
+    assert " at_limit (top 1, time 996) #2 " in lines[-1], lines[-1]
+    league.ok("LIMIT arms 850 75")
+    assert sum(line.startswith("RETRACT") for line in poll(token, 0)) == 2 * 997
+
+    sam.ok("PLAY runs 1 AWAY=1,2 HOME=1,2 AP=1 HP=1 START" + " HR" * 1995)
+    runs = [line for line in poll(token, 0) if " runs foxes scored " in line]
+    assert len(runs) == 998 and "(top 1, time 998)" in runs[-1], runs[-1]
 
 
 def poll(token, after):
@@ -258,6 +281,7 @@ def main():
         league, sam = Client(LEAGUE_TOKEN), Client(sam_token)
         timed("a long season", lambda: long_season(league, sam))
         timed("the largest changes to other games", lambda: largest_knock_on(league, sam))
+        timed("the most alerts and runs", lambda: most_alerts_and_runs(league, sam))
 
         server.terminate()
         assert server.wait(10) == 0, "the server didn't stop cleanly"

@@ -1,7 +1,11 @@
 # Notes
 
 ## Open questions about the spec
-None.
+- **Should the league be told which saved games are behind?** A game from an older version catches up
+  only when a request changes it, and one with an illegal play only at its `FIX`. So for such a game,
+  what rules 2, 10, 11 and 14 to 16 promise waits until then, and a finished one may wait for good.
+  Nothing lists these games. For now, sending a game's `LIMIT` with the numbers that it has brings it
+  up to date, or names the illegal play.
 
 ## Rules that must always hold
 1. Every batter who has finished a turn is counted once: as out, on base, scored or left on base.
@@ -18,8 +22,7 @@ None.
 9. Every pitch in a dated game counts once, toward that child's total for that day and no other.
 10. If my child is put in to pitch while owed rest, I'm told without waiting for a pitch.
 11. In whatever order games are scored, corrected and moved, the notices that stand are those of a
-    season entered right the first time. A game from an older version catches up when a request
-    next changes it, or if a saved play has become illegal, at the `FIX` that mends it.
+    season entered right the first time.
 12. My mutes change nobody else's feed, and no other kind or team in mine.
 13. Nothing but my own `MUTE` mutes anything for me.
 14. If my child is put in to pitch with the limit already reached, I'm told without waiting for a

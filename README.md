@@ -201,8 +201,9 @@ work.
 
 ## What's proved
 The broker works out a game by replaying its saved codes. The rules for batters and pitches are proved
-for each code, and those for corrections take the replay as the truth. That a replay applies each
-saved code in turn, with the limit and the warning number that `GAME` gave, is only tested.
+for each code, and those for corrections take the replay as the truth. It's proved that a replay uses
+the game's saved limit and warning number. That it applies each saved code in turn, and that `GAME`
+saves the numbers that it's sent, are only tested.
 
 **Accounts**
 - Once someone has an account, only the league's `TOKEN` for their name changes the token that's
@@ -224,12 +225,20 @@ saved code in turn, with the limit and the warning number that `GAME` gave, is o
   at `SIDE`, and only that or `END` leaves anyone on base.
 - Only the team at bat has runners, never two on one base, and none once the game is over.
 - A run never counts while a runner ahead of it is still on base, even on a third out.
-- Which base a runner stops on, whose turn is next and the count of balls and strikes are only tested.
+- Each run that counts makes one `scored` notice for its team, and no code makes one without a run.
+  That it names the right child and turn, and comes after those of the runners ahead, is only tested.
+- Which base a runner stops on, whose turn is next, the number of a heads-up and the count of balls
+  and strikes are only tested.
 
 **Pitches**
 - A pitch that's accepted adds one to the total of the fielding team's pitcher, and no code changes
   any other total. The pitch that takes the day's total to the warning number or the limit makes a
   notice about that pitcher. That `AP=` and `HP=` change the right team's pitcher is only tested.
+- Each time a child takes the mound with the limit already reached, that makes another `at_limit`,
+  marked with the half in progress. Naming the pitcher who's in makes no alert. That a half's second
+  is numbered `time 2`, and so is sent as a line of its own, is only tested.
+- A game's limit and warning number change only at the league's `LIMIT` for it, and are then those that
+  were sent. That's accepted for any game that can be replayed, and changes no other game's notices.
 
 **Days and rest**
 - After a `PLAY`, a `FIX` or a `DATE`, a dated game's pitches count once, on its date and for the team
@@ -241,7 +250,8 @@ saved code in turn, with the limit and the warning number that `GAME` gave, is o
 - In a dated game, a child who is put in to pitch while owed rest, or already at the warning number
   or the limit, has a notice that says so, without waiting for a pitch.
 - Only the league can send `DATE` or `REST`. That each is saved as it was sent, the reading and
-  writing of dates, and the half that an alert is marked with are only tested.
+  writing of dates, and the half that `needs_rest` or an opening `near_limit` is marked with are only
+  tested.
 
 **Plays**
 - Only a game's scorekeeper can add or fix a play, and only the league can change who that is.
@@ -253,8 +263,8 @@ saved code in turn, with the limit and the warning number that `GAME` gave, is o
   in use changes no play. Nothing but `PLAY` and `FIX` changes one.
 
 **Corrections**
-- After an accepted `PLAY`, `FIX` or `DATE`, the game's standing notices (those not retracted) are
-  just those that its replay gives. That none is sent twice is only tested.
+- After an accepted `PLAY`, `FIX`, `DATE` or `LIMIT`, the game's standing notices (those not
+  retracted) are just those that its replay gives. That none is sent twice is only tested.
 - The same goes for any other started game, when a request changes the pitches or the rest that a
   child starts it with. If that game can't be replayed, its notices stand as they were. That the
   remaining games need no correction, and so that the order of requests never matters, is only tested.
@@ -297,9 +307,9 @@ and that the journal, which is the record of all notices and retractions, stays 
 empty data folder on. The proofs take it on trust that data from an older version is consistent, and
 that the store's tables work. They say nothing of a request that panics.
 
-The rules above say when `ACCOUNT`, `TOKEN`, `PLAYER`, `RENAME`, `PLAY` and `FIX` are accepted. That
-other requests, such as `REVOKE`, `FOLLOW` and `MUTE`, are accepted when they should be is only tested.
-So is that `SHOW`, `ARMS`, `MUTES` and the other listings print the right lines.
+The rules above say when `ACCOUNT`, `TOKEN`, `PLAYER`, `RENAME`, `PLAY`, `FIX` and `LIMIT` are
+accepted. That other requests, such as `REVOKE`, `FOLLOW` and `MUTE`, are accepted when they should
+be is only tested. So is that `SHOW`, `ARMS`, `MUTES` and the other listings print the right lines.
 
 Two rules are also checked on every write: a notice is never dropped without a retraction, and the
 journal is never rewritten.
@@ -308,10 +318,11 @@ The rest is only tested: parsing, sign-in, the limit on a token's connections, t
 passes on the right caller and sends their feed, that a rejected request changes nothing, and that
 confirmed plays and mutes survive crashes and disk faults. One test makes random plays, corrections,
 follows, mutes and revocations in two games, and compares what each family is left believing with
-games that were scored right the first time. Another scores, corrects and moves four games in any
-order, and compares the alerts and `ARMS` with a slow model of the whole season. test/run.py runs 300
-listeners, the largest game and 1,000 mutes through the built server, and checks that a `PLAY` is no
-slower among 1,000 games.
+games that were scored right the first time. Another scores, corrects and moves four games and changes
+their limits in any order, even with an illegal saved play in one, and compares the alerts and `ARMS`
+with a slow model of the whole season. Others try every rewriting of a five-child lineup, and check
+the heads-ups of random games. test/run.py runs 300 listeners, the largest game and 1,000 mutes
+through the built server, and checks that a `PLAY` is no slower among 1,000 games.
 
 ## The layout of src/
 - **Baseball:** codes, running, offense, batting_order, pitching and game, which gives news.

@@ -199,6 +199,9 @@ If a saved play has become illegal, that game's `SHOW`, `PLAY`, `DATE` and `LIMI
 until a `FIX` mends it. Meanwhile its notices and pitch counts stand, and requests about other games
 work.
 
+Nothing lists the saved games that are behind, so a finished one may stay behind for good. **A `LIMIT`
+with a game's own numbers brings it up to date, or names the illegal play.**
+
 ## What's proved
 The broker works out a game by replaying its saved codes. The rules for batters and pitches are proved
 for each code, and those for corrections take the replay as the truth. It's proved that a replay uses

@@ -85,6 +85,8 @@ to 32 lower-case letters, digits and hyphens.
 If the reply to `ACCOUNT` is lost, get a token with `TOKEN`. First make sure that the name wasn't
 already someone else's, since whoever is given the new token has that account.
 
+**A coach can approve someone whom the league revoked,** so a `REVOKE` doesn't bar anyone from a team.
+
 A jersey is one child's for the season. Enter a child who inherits a shirt under an unused number,
 such as 107, since a `RENAME` would give them the first child's followers and notices.
 
@@ -185,6 +187,12 @@ When a lineup changes, whoever was due up still is, wherever they're now written
   newcomer, it's the next child of the old order who's still there.
 
 **Make one change at a time,** as in `AWAY=1,9,3,4 AWAY=9,3,4`, so that the broker needn't guess.
+
+When a batter leaves during their turn, the count passes to whoever is up. So with #7 at bat,
+`S S AWAY=2,3,4 S` tells #2's family that #2 strikes out.
+
+Moving the batter who is due up to the bottom of the order takes two lineups, since they'd still be up
+after one. Take them out and then add them, as in `AWAY=1,3,4 AWAY=1,3,4,7`.
 
 There are no ghost runners, so a team needs four players to bat with the bases loaded.
 

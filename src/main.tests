@@ -1,6 +1,8 @@
 // These tests run the real main on a simulated network, disk and clock.
 import tasks
 import server/scenarios { checkpoint, close, power_loss, send_sigterm, start, wait, write_bytes }
+import ./scenes/clients { heard, join, log_in, ok, receive, refused, send, sends }
+import ./scenes/mia { at_limit, near_limit, needs_rest, pitching }
 
 with scenarios
 
@@ -16,20 +18,6 @@ fn with_server(scenario: fn()) {
       scenario()
     },
   )
-}
-
-// Sends a request on the named connection, which stays open, and returns what arrives.
-fn send(connection: Str, request: Str) -> Text {
-  write_bytes(connection, "{request}\n", 10s).bytes().utf8_lossy().trim_end()
-}
-
-fn log_in(connection: Str, token: Str) { expect send(connection, "LOGIN {token}") == "OK" }
-
-// Makes an account, signs it in on a connection of the same name, and returns its token.
-fn join(user: Str) -> Text {
-  token: Text = send("league", "ACCOUNT {user}").trim_prefix("OK ")
-  log_in(user, token)
-  token
 }
 
 test "a connection that doesn't begin with a good LOGIN is closed, and runs no command" {
@@ -153,19 +141,6 @@ test "a new token lets someone in, however many connections a thief holds with t
 
 // ## Listening
 
-fn ok(connection: Str, request: Str) { expect send(connection, request) == "OK" }
-
-// Leaves out each line's time.
-fn timeless(lines: Str) -> Text {
-  lines.lines()
-    .map(line => line.words().filter(word => not word.ends_with("Z")).join(" "))
-    .join("\n")
-}
-
-fn receive(connection: Str) -> Text {
-  timeless(write_bytes(connection, "", 1s).bytes().utf8_lossy())
-}
-
 data Tokens { sam: Text, gran: Text }
 
 // Sam has started a game, and Gran follows the Owls' third batter. The journal has three entries.
@@ -222,8 +197,8 @@ test "notices wait for someone who is offline, even through a power failure" {
 
     log_in("later", tokens.gran)
     expect send("later", "LISTEN 11") == "ERR gap"
-    expect timeless(send("later", "LISTEN")) == "OK 10\n{on_deck}\n{at_bat}"
-    expect timeless(send("later", "LISTEN 7")) == "OK 10\n{at_bat}"
+    expect send("later", "LISTEN") == "OK 10\n{on_deck}\n{at_bat}"
+    expect send("later", "LISTEN 7") == "OK 10\n{at_bat}"
   })
 }
 
@@ -251,7 +226,7 @@ test "an account keeps its roles, follows, feed and games when its token is repl
     ok("new-sam", "PLAY g 3 GO")
     expect send("new-gran", "MEMBERS foxes") == "OK 1\ngran coach"
     expect send("new-gran", "FOLLOWS") == "OK 1\nowls 3"
-    expect timeless(send("new-gran", "LISTEN")) == "OK 10\n{on_deck}\n{at_bat}"
+    expect send("new-gran", "LISTEN") == "OK 10\n{on_deck}\n{at_bat}"
   })
 }
 
@@ -307,7 +282,7 @@ test "whatever fails, a correction is saved with its retractions or not at all, 
     log_in("sam-again", tokens.sam)
     log_in("gran-again", tokens.gran)
     plays = send("sam-again", "PLAYS g")
-    heard = timeless(send("gran-again", "LISTEN"))
+    heard = send("gran-again", "LISTEN")
     retraction = "RETRACT 10 7 g owls on_deck (top 1) #3 Mia is on deck"
     was_saved = plays.ends_with("\n2 B") and heard == "OK 10\n{on_deck}\n{retraction}"
     was_dropped = plays.ends_with("\n2 GO") and heard == "OK 7\n{on_deck}"
@@ -325,7 +300,7 @@ test "whatever fails, a play that's sent again counts once, and its notice comes
     expect send("sam-again", "PLAYS g").ends_with("START\n2 GO")
 
     log_in("gran-again", tokens.gran)
-    expect timeless(send("gran-again", "LISTEN")) == "OK 7\n{on_deck}"
+    expect send("gran-again", "LISTEN") == "OK 7\n{on_deck}"
   })
 }
 
@@ -348,7 +323,7 @@ test "a correction that races with an unfollow and a revocation still reaches a 
     expect replies == ("OK", "OK", "OK")
     expect receive("gran") is "RETRACT 10 7"
       | "RETRACT 10 7 g owls on_deck (top 1) #3 Mia is on deck"
-    expect timeless(send("phone", "LISTEN")) == "OK 10\nWITHHELD 7\nRETRACT 10 7"
+    expect send("phone", "LISTEN") == "OK 10\nWITHHELD 7\nRETRACT 10 7"
   })
 }
 
@@ -392,10 +367,6 @@ fn example_feed(name: Str) -> Text {
     """
 }
 
-fn refused(connection: Str, request: Str, reason: Str) {
-  expect (request, send(connection, request)) == (request, "ERR {reason}")
-}
-
 test "through new accounts, tokens, players and names, nobody is taken for someone else" {
   with_example(tokens => {
     // A second gran is refused.
@@ -410,7 +381,7 @@ test "through new accounts, tokens, players and names, nobody is taken for someo
     expect send("thief", "LOGIN {tokens.gran}") == "BYE bad_token"
     log_in("phone", new_token)
     expect send("phone", "FOLLOWS") == "OK 1\nowls 7"
-    expect timeless(send("phone", "LISTEN")) == "OK 18\n{example_feed("Mia")}"
+    expect send("phone", "LISTEN") == "OK 18\n{example_feed("Mia")}"
 
     refused("league", "TOKEN zed", "no_account")
     _ = join("zed")
@@ -439,7 +410,7 @@ test "through new accounts, tokens, players and names, nobody is taken for someo
     // She mends a name.
     ok("kim", "RENAME owls 7 Mia Lopez")
     expect receive("phone") == ""
-    expect timeless(send("phone", "LISTEN")) == "OK 18\n{example_feed("Mia Lopez")}"
+    expect send("phone", "LISTEN") == "OK 18\n{example_feed("Mia Lopez")}"
     refused("kim", "PLAYER owls 7 Mia", "exists")
 
     // A home run doesn't count, and then does.
@@ -471,32 +442,8 @@ test "through new accounts, tokens, players and names, nobody is taken for someo
 
 // ## A weekend of pitching
 
-// What Gran has been sent, without the numbers and times.
-fn heard(connection: Str = "gran") -> List<Text> { numberless(receive(connection)) }
-
-fn numberless(lines: Str) -> List<Text> {
-  lines.lines().map(line => {
-    words = line.words().list()
-    "{words[0]} {words[if words[0] == "RETRACT" { 3 } else { 2 }..].join(" ")}"
-  })
-}
-
 fn mia_on(day: Str, connection: Str = "gran") -> Text {
   send(connection, "ARMS owls {day}").lines()[2]
-}
-
-fn pitching(game: Str) -> Text { "{game} owls pitching (top 1) #7 Mia is pitching" }
-
-fn near_limit(game: Str, thrown: Int) -> Text {
-  "{game} owls near_limit (top 1) #7 Mia has thrown {thrown} of 10 pitches"
-}
-
-fn at_limit(game: Str) -> Text {
-  "{game} owls at_limit (top 1) #7 Mia has reached the limit of 10 pitches"
-}
-
-fn needs_rest(back: Str) -> Text {
-  "mon owls needs_rest (top 1) #7 Mia needs rest, and can't pitch until {back}"
 }
 
 fn schedule_weekend() {
@@ -529,9 +476,9 @@ test "through a doubleheader, corrections and moves, Gran knows when Mia can pit
     for play in ["1 {lineups} HP=7 START", "2 F F F F F F", "3 END"] { ok("sam", "PLAY am {play}") }
     expect heard() == ["NOTICE {pitching("am")}"]
     for play in ["1 {lineups} HP=7 START", "2 F F"] { ok("sam", "PLAY pm {play}") }
-    expect heard() == ["NOTICE {pitching("pm")}", "NOTICE {near_limit("pm", 8)}"]
+    expect heard() == ["NOTICE {pitching("pm")}", "NOTICE {near_limit("pm", 8, 10)}"]
     ok("sam", "PLAY pm 3 F F")
-    expect heard() == ["NOTICE {at_limit("pm")}"]
+    expect heard() == ["NOTICE {at_limit("pm", 10)}"]
     expect send("sam", "SHOW pm").lines().has("pitches owls 7 thrown 4")
 
     expect send("gran", "ARMS owls 2027-04-03")
@@ -547,27 +494,28 @@ test "through a doubleheader, corrections and moves, Gran knows when Mia can pit
 
     // She's put in on Monday.
     for play in ["1 {lineups} HP=3 START", "2 HP=7"] { ok("sam", "PLAY mon {play}") }
-    expect heard() == ["NOTICE {needs_rest("2027-04-07")}"]
+    expect heard() == ["NOTICE {needs_rest("mon", "2027-04-07")}"]
     ok("sam", "PLAY mon 3 HP=3 HP=7 HP=3")
     expect heard() == []
 
     // She threw one fewer in the morning.
     ok("sam", "FIX am 2 F F F F F")
-    expect heard() == ["RETRACT {at_limit("pm")}", "RETRACT {needs_rest("2027-04-07")}"]
+    expect heard() == ["RETRACT {at_limit("pm", 10)}", "RETRACT {needs_rest("mon", "2027-04-07")}"]
 
     // The league changes the steps, and moves Monday's game.
     ok("league", "REST owls 5:2")
-    expect heard() == ["AMEND {needs_rest("2027-04-06")}"]
+    expect heard() == ["AMEND {needs_rest("mon", "2027-04-06")}"]
     ok("league", "DATE mon 2027-04-03 18:00")
-    expect heard() == ["RETRACT {needs_rest("2027-04-06")}", "AMEND {near_limit("mon", 9)}"]
+    expect heard()
+      == ["RETRACT {needs_rest("mon", "2027-04-06")}", "AMEND {near_limit("mon", 9, 10)}"]
     ok("sam", "PLAY mon 4 HP=7 F")
-    expect heard() == ["NOTICE {pitching("mon")}", "NOTICE {at_limit("mon")}"]
+    expect heard() == ["NOTICE {pitching("mon")}", "NOTICE {at_limit("mon", 10)}"]
 
     // The other two change places, and then tie.
     ok("league", "DATE pm 2027-04-03 09:00")
-    expect heard() == ["RETRACT {near_limit("pm", 8)}", "AMEND {near_limit("am", 8)}"]
+    expect heard() == ["RETRACT {near_limit("pm", 8, 10)}", "AMEND {near_limit("am", 8, 10)}"]
     ok("league", "DATE pm 2027-04-03 10:00")
-    expect heard() == ["RETRACT {near_limit("am", 8)}", "AMEND {near_limit("pm", 8)}"]
+    expect heard() == ["RETRACT {near_limit("am", 8, 10)}", "AMEND {near_limit("pm", 8, 10)}"]
 
     // It all outlasts a restart, and retractions outlast a follow.
     last: Text = send("sam", "LISTEN").trim_prefix("OK ")
@@ -580,9 +528,9 @@ test "through a doubleheader, corrections and moves, Gran knows when Mia can pit
     ok("later", "UNFOLLOW owls 7")
     ok("office", "DATE am 2027-03-01 10:00")
     expect heard("later") == [
-      "RETRACT {near_limit("pm", 8)}",
-      "RETRACT {near_limit("mon", 9)}",
-      "RETRACT {at_limit("mon")}",
+      "RETRACT {near_limit("pm", 8, 10)}",
+      "RETRACT {near_limit("mon", 9, 10)}",
+      "RETRACT {at_limit("mon", 10)}",
     ]
     ok("office", "REST owls NONE")
     expect mia_on("2027-04-05", "later") == "7 thrown 0 rested Mia"
@@ -596,7 +544,7 @@ fn with_tired_mia(scenario: fn(Tokens)) {
     ok("sam", "PLAY am 1 {lineups} HP=7 START F F F F F")
     ok("sam", "PLAY am 2 F F F F F")
     ok("sam", "PLAY mon 1 {lineups} HP=7 START")
-    expect heard().last() == "NOTICE {needs_rest("2027-04-07")}"
+    expect heard().last() == "NOTICE {needs_rest("mon", "2027-04-07")}"
     scenario(tokens)
   })
 }
@@ -615,7 +563,7 @@ test "whatever fails, a change is saved with what it does to other games or not 
     mia = mia_on("2027-04-05", "later")
     was_retracted = send("later", "LISTEN")
       .lines()
-      .any(it => it.starts_with("RETRACT") and it.ends_with(needs_rest("2027-04-07")))
+      .any(it => it.starts_with("RETRACT") and it.ends_with(needs_rest("mon", "2027-04-07")))
     was_saved = mia == "7 thrown 0 rested Mia" and was_retracted
     was_dropped = mia == "7 thrown 0 back 2027-04-07 Mia" and not was_retracted
     expect was_saved or (was_dropped and reply != "OK")
@@ -635,8 +583,8 @@ test "a play, a move and new steps that race leave the same notice standing" {
 
     expect replies == ("OK", "OK", "OK")
     lines = heard()
-    expect lines.first() == "RETRACT {needs_rest("2027-04-07")}"
-    expect lines.last() == "AMEND {needs_rest("2027-04-10")}"
+    expect lines.first() == "RETRACT {needs_rest("mon", "2027-04-07")}"
+    expect lines.last() == "AMEND {needs_rest("mon", "2027-04-10")}"
     expect lines.count(line => line.starts_with("RETRACT")) * 2 == lines.size
     log_in("phone", tokens.gran)
     expect mia_on("2027-04-05", "phone") == "7 thrown 0 back 2027-04-10 Mia"
@@ -645,16 +593,10 @@ test "a play, a move and new steps that race leave the same notice standing" {
 
 // ## Mutes
 
-// Expects Gran to have been sent just these lines, and adds them to all that she's had.
-fn expect_gran_gets(edit had: Text, lines: [Text]) {
-  received = receive("gran")
-  expect numberless(received) == lines
-  had.add("\n{received}")
-}
-
 test "Gran mutes what she doesn't want, and Pop still gets it all" {
   with_example(tokens => {
-    var had = example_feed("Mia")
+    log_in("phone", tokens.gran)
+    expect send("phone", "LISTEN 18") == "OK 18"
     for kind in ["on_deck", "on_deck", "at_bat"] { ok("gran", "MUTE owls {kind}") }
     expect send("gran", "MUTES") == "OK 2\nowls at_bat\nowls on_deck"
     expect send("gran", "FOLLOWS") == "OK 1\nowls 7"
@@ -679,40 +621,41 @@ test "Gran mutes what she doesn't want, and Pop still gets it all" {
       "NOTICE sun owls at_bat (top 1) #7 Mia is up to bat",
       "NOTICE {single}",
     ]
-    expect_gran_gets(edit had, ["NOTICE {single}"])
+    expect heard() == ["NOTICE {single}"]
 
     // It was a double.
     ok("sam", "FIX sun 3 2B")
     correction: List<Text> = ["RETRACT {single}", "AMEND sun owls batted (top 1) #7 Mia doubles"]
     expect heard("pop") == correction
-    expect_gran_gets(edit had, correction)
+    expect heard() == correction
 
     // A run is called and taken back while runs are muted.
     run = "sun owls scored (top 1) #7 Mia scores"
     ok("gran", "MUTE owls scored")
     for line in ["PLAY sun 4 HR", "FIX sun 4 1B"] { ok("sam", line) }
     expect heard("pop") == ["NOTICE {run}", "RETRACT {run}"]
-    expect_gran_gets(edit had, [])
+    expect heard() == []
 
     // She scores once they aren't.
     ok("gran", "UNMUTE owls scored")
-    expect_gran_gets(edit had, [])
+    expect heard() == []
     ok("sam", "PLAY sun 5 1B")
-    expect_gran_gets(edit had, ["NOTICE {run}"])
+    expect heard() == ["NOTICE {run}"]
     expect heard("pop")
       == ["NOTICE {run}", "NOTICE sun owls on_deck (top 1, time 2) #7 Mia is on deck"]
 
     // A mute covers a follow that starts later.
     for line in ["MUTE owls lead", "FOLLOW owls LEAD"] { ok("gran", line) }
     ok("sam", "PLAY sun 6 SIDE HR END")
-    expect_gran_gets(edit had, ["NOTICE sun owls final (game over) owls tie 1-1"])
+    expect heard() == ["NOTICE sun owls final (game over) owls tie 1-1"]
 
     // It all outlasts a restart, but not a revocation.
+    had = "{example_feed("Mia")}\n{receive("phone")}"
     power_loss()
     start([])
     log_in("later", tokens.gran)
     expect send("later", "MUTES") == "OK 3\nowls at_bat\nowls lead\nowls on_deck"
-    expect timeless(send("later", "LISTEN")).lines()[1..] == had.lines().filter(line => line != "")
+    expect send("later", "LISTEN").lines()[1..] == had.lines()
 
     log_in("office", league_token)
     for verb in ["REVOKE", "APPROVE"] { ok("office", "{verb} owls gran") }
@@ -730,7 +673,7 @@ test "a mute holds on all of an account's connections, and with a new token" {
 
     log_in("tablet", send("league", "TOKEN gran").trim_prefix("OK "))
     expect send("tablet", "MUTES") == "OK 1\nowls on_deck"
-    expect timeless(send("tablet", "LISTEN")) == "OK 10\n{at_bat}"
+    expect send("tablet", "LISTEN") == "OK 10\n{at_bat}"
   })
 }
 
@@ -746,7 +689,7 @@ test "a notice that races with a mute is in the feed for good and is retracted, 
     ok("sam", "FIX g 2 B")
     live = receive("gran")
     expect live == "" or live == "{on_deck}\nRETRACT 10 7 g owls on_deck (top 1) #3 Mia is on deck"
-    expect timeless(send("phone", "LISTEN")) == "OK 10\n{live}".trim_end()
+    expect send("phone", "LISTEN") == "OK 10\n{live}".trim_end()
   })
 }
 
@@ -768,7 +711,7 @@ test "whatever fails, a mute that got OK holds, and the feed agrees with MUTES" 
     log_in("sam-again", tokens.sam)
     log_in("later", tokens.gran)
     ok("sam-again", "PLAY g 2 GO")
-    seen = (send("later", "MUTES"), timeless(send("later", "LISTEN")))
+    seen = (send("later", "MUTES"), send("later", "LISTEN"))
     was_saved = seen == ("OK 1\nowls on_deck", "OK 7")
     was_dropped = seen == ("OK 0", "OK 7\n{on_deck}")
     expect was_saved or (was_dropped and reply != "OK")
@@ -786,21 +729,7 @@ fn with_full_rosters(scenario: fn(Tokens)) {
   })
 }
 
-// The request is accepted, and Gran is sent just these lines.
-fn sends(connection: Str, request: Str, lines: [Text]) {
-  ok(connection, request)
-  expect (request, heard()) == (request, copy lines)
-}
-
 const mia_pitches = "AWAY=1,2,3,4 HOME=1,2,3,4 AP=1 HP=7 START"
-
-fn reached(game: Str, when: Str, limit: Int) -> Text {
-  "{game} owls at_limit ({when}) #7 Mia has reached the limit of {limit} pitches"
-}
-
-fn warned(game: Str, thrown: Int, limit: Int) -> Text {
-  "{game} owls near_limit (top 1) #7 Mia has thrown {thrown} of {limit} pitches"
-}
 
 test "however Sam rewrites the lineup, SHOW has the right batter" {
   with_full_rosters(_ => {
@@ -830,10 +759,10 @@ test "Gran is told each time that Mia comes back past the limit" {
   with_full_rosters(_ => {
     ok("league", "GAME b foxes owls sam 4 3")
     ok("sam", "PLAY b 1 {mia_pitches}")
-    alerts = ["top 1", "top 1, time 2", "top 2"][..].map(when => reached("b", when, 4))
+    alerts = ["top 1", "top 1, time 2", "top 2"][..].map(when => at_limit("b", 4, when))
     sends("sam", "PLAY b 2 F F F F", [
       "NOTICE {pitching("b")}",
-      "NOTICE {warned("b", 3, 4)}",
+      "NOTICE {near_limit("b", 3, 4)}",
       "NOTICE {alerts[0]}",
     ])
     sends("sam", "PLAY b 3 HP=7 HP=3 F", [])
@@ -847,13 +776,13 @@ test "the league mends the limits of a doubleheader, one game at a time" {
   with_full_rosters(tokens => {
     ok("league", "GAME c foxes owls sam 60 4")
     ok("sam", "PLAY c 1 {mia_pitches}")
-    mistyped = warned("c", 4, 60)
+    mistyped = near_limit("c", 4, 60)
     sends("sam", "PLAY c 2 F F F F F F F END", ["NOTICE {pitching("c")}", "NOTICE {mistyped}"])
     expect send("sam", "SHOW c").ends_with("\nlimit 60 warn 4")
     sends("league", "LIMIT c 6 4", [
       "RETRACT {mistyped}",
-      "AMEND {warned("c", 4, 6)}",
-      "AMEND {reached("c", "top 1", 6)}",
+      "AMEND {near_limit("c", 4, 6)}",
+      "AMEND {at_limit("c", 6)}",
     ])
     sends("league", "LIMIT c 6 4", [])
     for numbers in ["6 6", "6 0"] { refused("league", "LIMIT c {numbers}", "bad") }
@@ -871,7 +800,7 @@ test "the league mends the limits of a doubleheader, one game at a time" {
     }
 
     ok("sam", "PLAY d 1 {mia_pitches}")
-    alerts = [warned("d", 8, 10), reached("d", "top 1", 10), reached("d", "top 1, time 2", 10)]
+    alerts = [near_limit("d", 8, 10), at_limit("d", 10), at_limit("d", 10, "top 1, time 2")]
     sends("sam", "PLAY d 2 F", ["NOTICE {pitching("d")}", "NOTICE {alerts[0]}"])
     sends("sam", "PLAY d 3 HP=3 HP=7", [])
     sends("sam", "PLAY d 4 F F", ["NOTICE {alerts[1]}"])
@@ -945,7 +874,7 @@ test "whatever fails, a limit is saved with its alerts or not at all" {
     log_in("later", tokens.gran)
     board = send("later", "SHOW b")
     feed = send("later", "LISTEN")
-    was_saved = board.ends_with("limit 5 warn 4") and feed.ends_with(reached("b", "top 1", 5))
+    was_saved = board.ends_with("limit 5 warn 4") and feed.ends_with(at_limit("b", 5))
     was_dropped = board.ends_with("limit 850 warn 75") and feed.ends_with(pitching("b"))
     expect was_saved or (was_dropped and reply != "OK")
   })
@@ -964,8 +893,8 @@ test "a limit that races with a pitch and a date gives each alert once" {
 
     expect replies == ("OK", "OK", "OK")
     [warning, stop] = heard() else panic("Gran gets two lines")
-    expect warning == "AMEND {warned("b", 4, 6)}"
-    expect stop == "AMEND {reached("b", "top 1", 6)}" or stop == "NOTICE {reached("b", "top 1", 6)}"
+    expect warning == "AMEND {near_limit("b", 4, 6)}"
+    expect stop == "AMEND {at_limit("b", 6)}" or stop == "NOTICE {at_limit("b", 6)}"
     expect send("sam", "SHOW b").ends_with("\nlimit 6 warn 4\ndate 2027-04-03 10:00")
   })
 }

@@ -9,10 +9,15 @@ pub fn receive(connection: Str) -> Text { exchange(connection, "", 1s) }
 
 // No test depends on a feed line's time, so this leaves it out.
 fn exchange(connection: Str, text: Str, patience: Duration) -> Text {
-  write_bytes(connection, text, patience).bytes().utf8_lossy().lines().map(line => {
-    if line.words().first() is not some("NOTICE" | "AMEND" | "RETRACT") { return Text(line) }
-    line.words().filter(word => not word.ends_with("Z")).join(" ")
-  }).join("\n")
+  write_bytes(connection, text, patience)
+    .bytes()
+    .utf8_lossy()
+    .lines()
+    .map(line => {
+      if line.words().first() is not some("NOTICE" | "AMEND" | "RETRACT") { return Text(line) }
+      line.words().filter(word => not word.ends_with("Z")).join(" ")
+    })
+    .join("\n")
 }
 
 // The feed's new lines, without their numbers.

@@ -1,0 +1,73 @@
+// Who is up, the heads-ups that say so, and the runs that they score.
+import server/scenarios
+import ./clients { heard, ok, send, sends }
+import ./leagues { with_full_rosters }
+
+with scenarios
+
+test "however Sam rewrites the lineup, SHOW has the right batter" {
+  with_full_rosters(_ => {
+    ok("league", "GAME a owls foxes sam 85 75")
+    for play in ["1 AWAY=1,2,3,4 HOME=1,2,3,4 AP=1 HP=1 START", "2 GO", "3 AWAY=3,4,1"] {
+      ok("sam", "PLAY a {play}")
+    }
+
+    board = send("sam", "SHOW a")
+    expect board.lines().has("batter owls 3") and board.ends_with("\nlimit 85 warn 75")
+    for (codes, batter) in [
+      ("AWAY=9,3,4,1", 9),
+      ("AWAY=1,9,4,3", 9),
+      ("AWAY=3,4,1,9,8", 9),
+      ("AWAY=1,2,3,4,5 GO AWAY=1,4,2,5", 4),
+      ("AWAY=9,3,4", 3),
+      ("AWAY=1,3,4,9", 3),
+      ("AWAY=1,3,4,2", 2),
+    ] {
+      sends("sam", "FIX a 3 {codes}", [])
+      expect send("sam", "SHOW a").lines().has("batter owls {batter}")
+    }
+  })
+}
+
+test "Gran hears once that Mia is on deck for each turn, whenever a late arrival came" {
+  with_full_rosters(_ => {
+    ok("league", "GAME f owls foxes sam 85 75")
+    sends("sam", "PLAY f 1 AWAY=1,7,3,4 HOME=1,2,3,4 AP=1 HP=1 START", [
+      "NOTICE f owls on_deck (top 1) #7 Mia is on deck",
+    ])
+    for play in ["2 B", "3 AWAY=1,9,7,3,4", "4 GO"] { sends("sam", "PLAY f {play}", []) }
+    sends("sam", "FIX f 2 AWAY=1,9,7,3,4 ; 3 B", [])
+    sends("sam", "PLAY f 5 1B", ["NOTICE f owls at_bat (top 1) #7 Mia is up to bat"])
+    sends("sam", "PLAY f 6 GO", ["NOTICE f owls batted (top 1) #7 Mia grounds out"])
+    sends("sam", "PLAY f 7 HR HR HR", ["NOTICE f owls on_deck (top 1, time 2) #7 Mia is on deck"])
+  })
+}
+
+test "Gran knows of each of Mia's runs, however it's scored and whatever else she mutes" {
+  with_full_rosters(_ => {
+    ok("league", "GAME e owls foxes sam 85 75")
+    for play in ["1 AWAY=7,2,3,4 HOME=1,2,3,4 AP=1 HP=1 START", "2 3B", "3 1B"] {
+      ok("sam", "PLAY e {play}")
+    }
+
+    (triple, run) = ("e owls batted (top 1) #7 Mia triples", "e owls scored (top 1) #7 Mia scores")
+    expect heard()
+      == ["NOTICE e owls at_bat (top 1) #7 Mia is up to bat", "NOTICE {triple}", "NOTICE {run}"]
+    ok("gran", "MUTE owls batted")
+    sends("sam", "FIX e 2 HR", ["RETRACT {triple}"])
+    sends("sam", "FIX e 2 GO", ["RETRACT {run}"])
+    sends("sam", "FIX e 2 1B/B-H", ["AMEND {run}"])
+    ok("gran", "UNMUTE owls batted")
+
+    // The order comes round again.
+    again = "(top 1, time 2) #7 Mia"
+    sends("sam", "PLAY e 4 HR", ["NOTICE e owls on_deck {again} is on deck"])
+    sends("sam", "PLAY e 5 GO", ["NOTICE e owls at_bat {again} is up to bat"])
+    sends("sam", "PLAY e 6 GO", ["NOTICE e owls batted {again} grounds out"])
+    sends("sam", "FIX e 6 HR", [
+      "RETRACT e owls batted {again} grounds out",
+      "AMEND e owls batted {again} hits a home run",
+      "AMEND e owls scored {again} scores",
+    ])
+  })
+}

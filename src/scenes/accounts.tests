@@ -80,14 +80,21 @@ test "an account keeps its roles, follows, feed and games when its token is repl
   })
 }
 
-test "through new accounts, tokens, players and names, nobody is taken for someone else" {
+test "a second account of the same name is refused, even after a power failure" {
   with_example(tokens => {
-    // A second gran is refused.
     refused("league", "ACCOUNT gran", "exists")
     ok("gran", "PING")
     log_in("tablet", tokens.gran)
 
-    // The first one gets a new token.
+    power_loss()
+    start([])
+    log_in("office", league_token)
+    refused("office", "ACCOUNT gran", "exists")
+  })
+}
+
+test "a listener who gets a new token is signed out, and reads the same feed with the new one" {
+  with_example(tokens => {
     new_token: Text = send("league", "TOKEN gran").trim_prefix("OK ")
     expect new_token != tokens.gran
     expect receive("gran") == "BYE signed_out"
@@ -95,60 +102,26 @@ test "through new accounts, tokens, players and names, nobody is taken for someo
     log_in("phone", new_token)
     expect send("phone", "FOLLOWS") == "OK 1\nowls 7"
     expect send("phone", "LISTEN") == "OK 18\n{example_feed("Mia")}"
+  })
+}
 
+test "after a power failure, a new token still signs in and the old one doesn't" {
+  with_example(tokens => {
+    new_token: Text = send("league", "TOKEN gran").trim_prefix("OK ")
+    power_loss()
+    start([])
+    log_in("later", new_token)
+    expect send("thief", "LOGIN {tokens.gran}") == "BYE bad_token"
+  })
+}
+
+test "only the league replaces a token, and that makes no account" {
+  with_example(_ => {
     refused("league", "TOKEN zed", "no_account")
     _ = join("zed")
     refused("league", "TOKEN", "args")
     for line in ["TOKEN sam", "TOKEN gran", "TOKEN nobody", "ACCOUNT gran"] {
       refused("sam", line, "denied")
     }
-
-    // A coach mistypes a jersey.
-    _ = join("kim")
-    ok("league", "COACH owls kim")
-    for name in ["Zoe", "mia"] { refused("kim", "PLAYER owls 7 {name}", "exists") }
-    for line in ["PLAYER owls 7 Mia", "PLAYER owls 17 Zoe"] { ok("kim", line) }
-    ok("league", "PLAYER foxes 7 Zoe")
-    expect send("kim", "ROSTER owls") == "OK 3\n3 Ana\n7 Mia\n17 Zoe"
-
-    refused("kim", "RENAME owls 8 Al", "no_player")
-    refused("kim", "RENAME owls 7", "args")
-    for player in ["foxes 4", "foxes 5", "cats 4"] {
-      refused("kim", "RENAME {player} Al", "denied")
-    }
-
-    refused("phone", "RENAME owls 7 Al", "denied")
-    refused("league", "RENAME cats 4 Al", "no_team")
-
-    // She mends a name.
-    ok("kim", "RENAME owls 7 Mia Lopez")
-    expect receive("phone") == ""
-    expect send("phone", "LISTEN") == "OK 18\n{example_feed("Mia Lopez")}"
-    refused("kim", "PLAYER owls 7 Mia", "exists")
-
-    // A home run doesn't count, and then does.
-    ok("league", "GAME sun owls foxes sam 85 75")
-    ok("sam", "PLAY sun 1 AWAY=3,7 HOME=4,9 AP=3 HP=9 START")
-    for line in ["PLAY sun 2 GO GO 1B", "PLAY sun 3 HR/1X"] { ok("sam", line) }
-    home_run = "sun owls batted (top 1, time 2) #7 Mia Lopez hits a home run"
-    expect receive("phone").lines().has("NOTICE 32 {home_run}, but the run doesn't count")
-    expect send("sam", "SHOW sun").lines().has("away owls turns 4 out 3 on_base 0 scored 0 left 1")
-
-    ok("sam", "FIX sun 3 HR/1X/B-H")
-    expect receive("phone") == """
-      RETRACT 37 32 {home_run}, but the run doesn't count
-      AMEND 38 {home_run}
-      AMEND 39 sun owls scored (top 1, time 2) #7 Mia Lopez scores
-      """
-    expect send("sam", "SHOW sun").lines().has("away owls turns 4 out 3 on_base 0 scored 1 left 0")
-
-    // It all outlasts a restart.
-    power_loss()
-    start([])
-    log_in("later", new_token)
-    expect send("thief-again", "LOGIN {tokens.gran}") == "BYE bad_token"
-    log_in("office", league_token)
-    refused("office", "ACCOUNT gran", "exists")
-    expect send("later", "ROSTER owls") == "OK 3\n3 Ana\n7 Mia Lopez\n17 Zoe"
   })
 }

@@ -1,7 +1,7 @@
 // Who is up, the heads-ups that say so, and the runs that they score.
 import server/scenarios
-import ./clients { heard, ok, send, sends }
-import ./leagues { with_full_rosters }
+import ./clients { heard, ok, receive, send, sends }
+import ./leagues { with_example, with_full_rosters }
 
 with scenarios
 
@@ -69,5 +69,24 @@ test "Gran knows of each of Mia's runs, however it's scored and whatever else sh
       "AMEND e owls batted {again} hits a home run",
       "AMEND e owls scored {again} scores",
     ])
+  })
+}
+
+test "a home run on the third out counts only once its run is written" {
+  with_example(_ => {
+    ok("league", "GAME sun owls foxes sam 85 75")
+    ok("sam", "PLAY sun 1 AWAY=3,7 HOME=4,9 AP=3 HP=9 START")
+    for line in ["PLAY sun 2 GO GO 1B", "PLAY sun 3 HR/1X"] { ok("sam", line) }
+    home_run = "sun owls batted (top 1, time 2) #7 Mia hits a home run"
+    expect receive("gran").lines().has("NOTICE 32 {home_run}, but the run doesn't count")
+    expect send("sam", "SHOW sun").lines().has("away owls turns 4 out 3 on_base 0 scored 0 left 1")
+
+    ok("sam", "FIX sun 3 HR/1X/B-H")
+    expect receive("gran") == """
+      RETRACT 37 32 {home_run}, but the run doesn't count
+      AMEND 38 {home_run}
+      AMEND 39 sun owls scored (top 1, time 2) #7 Mia scores
+      """
+    expect send("sam", "SHOW sun").lines().has("away owls turns 4 out 3 on_base 0 scored 1 left 0")
   })
 }

@@ -1,10 +1,60 @@
 // Who is on a team, and who is approved for it.
 import tasks
-import server/scenarios
-import ./clients { ok, receive, send }
-import ./leagues { with_game }
+import server/scenarios { power_loss, start }
+import ./clients { join, log_in, ok, receive, refused, send, sends }
+import ./leagues { Tokens, example_feed, with_example, with_game }
 
 with scenarios
+
+// README.md's example, where Kim coaches the Owls.
+fn with_coach(scenario: fn(Tokens)) {
+  with_example(tokens => {
+    _ = join("kim")
+    ok("league", "COACH owls kim")
+    scenario(tokens)
+  })
+}
+
+test "a jersey that's in use on a team can't be given to another child" {
+  with_coach(_ => {
+    for name in ["Zoe", "mia"] { refused("kim", "PLAYER owls 7 {name}", "exists") }
+    for line in ["PLAYER owls 7 Mia", "PLAYER owls 17 Zoe"] { ok("kim", line) }
+    ok("league", "PLAYER foxes 7 Zoe")
+    expect send("kim", "ROSTER owls") == "OK 3\n3 Ana\n7 Mia\n17 Zoe"
+  })
+}
+
+test "only a team's coach or the league renames a child, and only one who is on its roster" {
+  with_coach(_ => {
+    refused("kim", "RENAME owls 8 Al", "no_player")
+    refused("kim", "RENAME owls 7", "args")
+    for player in ["foxes 4", "foxes 5", "cats 4"] {
+      refused("kim", "RENAME {player} Al", "denied")
+    }
+
+    refused("gran", "RENAME owls 7 Al", "denied")
+    refused("league", "RENAME cats 4 Al", "no_team")
+  })
+}
+
+test "a mended name sends nothing, and replaces the old one in old notices and new" {
+  with_coach(_ => {
+    sends("kim", "RENAME owls 7 Mia Lopez", [])
+    expect send("gran", "LISTEN") == "OK 18\n{example_feed("Mia Lopez")}"
+    refused("kim", "PLAYER owls 7 Mia", "exists")
+    sends("sam", "PLAY sat 4 2-H", ["NOTICE sat owls scored (top 1) #7 Mia Lopez scores"])
+  })
+}
+
+test "a new player and a mended name outlast a power failure" {
+  with_coach(tokens => {
+    for line in ["PLAYER owls 17 Zoe", "RENAME owls 7 Mia Lopez"] { ok("kim", line) }
+    power_loss()
+    start([])
+    log_in("later", tokens.gran)
+    expect send("later", "ROSTER owls") == "OK 3\n3 Ana\n7 Mia Lopez\n17 Zoe"
+  })
+}
 
 test "when two children are given the same jersey at once, the one who got OK has it" {
   with_game(_ => {

@@ -2,25 +2,35 @@
 import tasks
 import server/scenarios { power_loss, start, wait }
 import /src/main { league_token }
-import ./clients { heard, join, log_in, ok, receive, refused, send }
-import ./leagues { example_feed, mia_at_bat, mia_on_deck, with_example, with_game }
+import ./clients { heard, join, log_in, ok, receive, refused, send, sends }
+import ./leagues {
+  Tokens, example_feed, mia_at_bat, mia_on_deck, with_example, with_full_rosters, with_game,
+}
 
 with scenarios
 
-test "Gran mutes what she doesn't want, and Pop still gets it all" {
-  with_example(tokens => {
-    log_in("phone", tokens.gran)
-    expect send("phone", "LISTEN 18") == "OK 18"
+test "MUTES lists each mute once, and a mute ends no follow" {
+  with_example(_ => {
     for kind in ["on_deck", "on_deck", "at_bat"] { ok("gran", "MUTE owls {kind}") }
     expect send("gran", "MUTES") == "OK 2\nowls at_bat\nowls on_deck"
     expect send("gran", "FOLLOWS") == "OK 1\nowls 7"
+  })
+}
+
+test "a MUTE needs a routine kind and an approval, and an UNMUTE needs no approval" {
+  with_example(_ => {
     for line in ["MUTE owls needs_rest", "UNMUTE owls homers"] { refused("gran", line, "bad") }
     refused("gran", "MUTE owls", "args")
     for team in ["foxes", "cats"] { refused("gran", "MUTE {team} at_bat", "denied") }
     ok("gran", "UNMUTE foxes at_bat")
+  })
+}
 
-    // Mia comes up and singles.
-    for line in ["PLAYER owls 5 Zoe", "PLAYER owls 8 Lou"] { ok("league", line) }
+// Gran and Pop both follow Mia and are listening, and Gran has muted on_deck and at_bat. Mia has
+// just come up and singled, and neither has read of it yet.
+fn with_single(scenario: fn(Tokens)) {
+  with_full_rosters(tokens => {
+    for kind in ["on_deck", "at_bat"] { ok("gran", "MUTE owls {kind}") }
     _ = join("pop")
     for line in ["APPROVE owls pop", "GAME sun owls foxes sam 85 75"] { ok("league", line) }
     ok("pop", "FOLLOW owls 7")
@@ -29,42 +39,79 @@ test "Gran mutes what she doesn't want, and Pop still gets it all" {
       ok("sam", "PLAY sun {play}")
     }
 
-    single = "sun owls batted (top 1) #7 Mia singles"
+    scenario(tokens)
+  })
+}
+
+const single = "sun owls batted (top 1) #7 Mia singles"
+const run = "sun owls scored (top 1) #7 Mia scores"
+
+fn skip_what_was_sent() {
+  for listener in ["gran", "pop"] { _ = heard(listener) }
+}
+
+test "Gran isn't sent the kinds that she has muted, and Pop still is" {
+  with_single(_ => {
+    expect heard() == ["NOTICE {single}"]
     expect heard("pop") == [
       "NOTICE sun owls on_deck (top 1) #7 Mia is on deck",
       "NOTICE sun owls at_bat (top 1) #7 Mia is up to bat",
       "NOTICE {single}",
     ]
-    expect heard() == ["NOTICE {single}"]
+  })
+}
 
-    // It was a double.
-    ok("sam", "FIX sun 3 2B")
+test "a mute makes no difference to the correction of another kind" {
+  with_single(_ => {
+    skip_what_was_sent()
     correction: List<Text> = ["RETRACT {single}", "AMEND sun owls batted (top 1) #7 Mia doubles"]
+    sends("sam", "FIX sun 3 2B", correction)
     expect heard("pop") == correction
-    expect heard() == correction
+  })
+}
 
-    // A run is called and taken back while runs are muted.
-    run = "sun owls scored (top 1) #7 Mia scores"
+test "a muted notice's retraction is skipped too, and UNMUTE brings only what comes after it" {
+  with_single(_ => {
+    ok("sam", "FIX sun 3 2B")
+    skip_what_was_sent()
     ok("gran", "MUTE owls scored")
-    for line in ["PLAY sun 4 HR", "FIX sun 4 1B"] { ok("sam", line) }
+    for line in ["PLAY sun 4 HR", "FIX sun 4 1B"] { sends("sam", line, []) }
     expect heard("pop") == ["NOTICE {run}", "RETRACT {run}"]
-    expect heard() == []
 
-    // She scores once they aren't.
-    ok("gran", "UNMUTE owls scored")
-    expect heard() == []
-    ok("sam", "PLAY sun 5 1B")
-    expect heard() == ["NOTICE {run}"]
+    sends("gran", "UNMUTE owls scored", [])
+    sends("sam", "PLAY sun 5 1B", ["NOTICE {run}"])
     expect heard("pop")
       == ["NOTICE {run}", "NOTICE sun owls on_deck (top 1, time 2) #7 Mia is on deck"]
+  })
+}
 
-    // A mute covers a follow that starts later.
+test "a mute covers a follow that starts later" {
+  with_single(_ => {
+    ok("sam", "PLAY sun 4 1-H")
+    skip_what_was_sent()
     for line in ["MUTE owls lead", "FOLLOW owls LEAD"] { ok("gran", line) }
-    ok("sam", "PLAY sun 6 SIDE HR END")
-    expect heard() == ["NOTICE sun owls final (game over) owls tie 1-1"]
+    sends("sam", "PLAY sun 5 SIDE HR END", ["NOTICE sun owls final (game over) owls tie 1-1"])
+  })
+}
 
-    // It all outlasts a restart, but not a revocation.
-    had = "{example_feed("Mia")}\n{receive("phone")}"
+test "mutes, and the feed that they left, outlast a power failure but not a revocation" {
+  with_single(tokens => {
+    log_in("phone", tokens.gran)
+    for (connection, line) in [
+      ("sam", "FIX sun 3 2B"),
+      ("phone", "MUTE owls scored"),
+      ("sam", "PLAY sun 4 HR"),
+      ("sam", "FIX sun 4 1B"),
+      ("phone", "UNMUTE owls scored"),
+      ("sam", "PLAY sun 5 1B"),
+      ("phone", "MUTE owls lead"),
+      ("phone", "FOLLOW owls LEAD"),
+      ("sam", "PLAY sun 6 SIDE HR END"),
+    ] {
+      ok(connection, line)
+    }
+
+    had = "{example_feed("Mia")}\n{receive("gran")}"
     power_loss()
     start([])
     log_in("later", tokens.gran)

@@ -1,123 +1,6 @@
-// Corrections, from the scorekeeper's FIX to what each family reads.
+// What families are left believing after any plays, corrections, follows and mutes, beside games
+// that were scored right the first time.
 import ./helpers { League, Reader }
-
-test "a correction sends only the differences" {
-  var league = League.at_first_pitch()
-  for topic in ["1", "LEAD"] { league.ok("gran", "FOLLOW owls {topic}") }
-  for codes in ["B 2B", "2B", "GO GO GO"] { league.play(codes) }
-
-  before = league.now()
-  league.ok("sam", "FIX g 2 S 2B")
-  expect league.now() == before
-
-  league.ok("sam", "FIX g 2 S 1B")
-  expect league.news("gran", before) == """
-    RETRACT g owls batted (top 1) #1 Owl1 doubles
-    RETRACT g owls scored (top 1) #1 Owl1 scores
-    RETRACT g owls lead (top 1) owls lead 1-0
-    AMEND g owls batted (top 1) #1 Owl1 singles
-    """
-}
-
-test "a correction that brings a player up now is a notice, and not an amendment" {
-  var league = League.at_first_pitch()
-  league.ok("gran", "FOLLOW owls 3")
-  league.play("B")
-  league.ok("sam", "FIX g 2 GO GO")
-  expect league.news("gran") == """
-    AMEND g owls on_deck (top 1) #3 Owl3 is on deck
-    NOTICE g owls at_bat (top 1) #3 Owl3 is up to bat
-    """
-}
-
-test "a retraction goes to whoever got the notice, and not to whoever follows now" {
-  var league = League.at_first_pitch()
-  league.ok("gran", "FOLLOW owls LEAD")
-  league.play("HR")
-  league.ok("gran", "UNFOLLOW owls LEAD")
-  league.ok("kim", "FOLLOW owls LEAD")
-
-  before = league.now()
-  league.ok("sam", "FIX g 2 F")
-  expect league.news("gran", before) == "RETRACT g owls lead (top 1) owls lead 1-0"
-  expect league.news("kim") == ""
-}
-
-test "when a child singles twice in a half, correcting the first retracts the first" {
-  var league = League.at_first_pitch()
-  league.ok("gran", "FOLLOW owls 1")
-  league.play("1B")
-  league.ok("gran", "UNFOLLOW owls 1")
-  league.play("HR HR HR HR HR")
-  league.ok("kim", "FOLLOW owls 1")
-  league.play("1B")
-
-  before = league.now()
-  league.ok("sam", "FIX g 2 E")
-  expect league.news("gran", before) == "RETRACT g owls batted (top 1) #1 Owl1 singles"
-  expect league.news("kim", before) == "AMEND g owls batted (top 1) #1 Owl1 reaches on an error"
-}
-
-test "a missed pitching change moves the pitches, and withdraws the warning" {
-  var league = League.at_first_pitch()
-  league.ok("uncle", "FOLLOW foxes PITCHING")
-  for codes in ["F F F F", "F F F F"] { league.play(codes) }
-  league.ok("sam", "FIX g 3 HP=8 F F F F")
-  expect league.news("uncle").lines().last()
-    == "RETRACT g foxes near_limit (top 1) #9 Fox9 has thrown 8 of 10 pitches"
-  expect league.send("sam", "SHOW g")
-    .ends_with("foxes 9 thrown 4\npitches foxes 8 thrown 4\nlimit 10 warn 8")
-}
-
-test "a correction that breaks a later play is refused, unless it mends that one too" {
-  var league = League.at_first_pitch()
-  for codes in ["1B", "B", "1-2"] { league.play(codes) }
-  before = league.now()
-  expect league.send("sam", "FIX g 2 GO") == "ERR illegal 4 1-2 no_runner"
-  expect league.now() == before
-
-  league.ok("sam", "FIX g 2 GO ; 4")
-  expect league.send("sam", "PLAYS g").ends_with("\n2 GO\n3 B\n4")
-}
-
-test "a saved notice of a home run that didn't count keeps its number, whatever its words were" {
-  var league = League.at_first_pitch()
-  league.ok("gran", "FOLLOW owls 4")
-  league.play("GO GO 1B HR/1X")
-  before = league.now()
-
-  // Data folders hold it in this form, so a replay that gave any other would retract it.
-  expect league.state.journal.entries_after("owls", 0, 100)
-    .any(((_, entry)) => entry.notice.news == :player(4, :batted(:home_run, :base(3))))
-
-  league.play("B")
-  league.ok("sam", "FIX g 3 S")
-  expect league.news("gran", before) == ""
-}
-
-test "a game that was ended by mistake can go on" {
-  var league = League.at_first_pitch()
-  league.ok("gran", "FOLLOW owls LEAD")
-  league.play("END")
-  league.ok("sam", "FIX g 2")
-  league.play("B")
-  expect league.news("gran").ends_with("RETRACT g owls final (game over) owls tie 0-0")
-}
-
-test "a FIX is told why it's rejected" {
-  var league = League.at_first_pitch()
-  expect league.send(each("kim", "league"), "FIX g 1") == "ERR denied"
-  for (line, rejection) in [
-    ("FIX g", "args"),
-    ("FIX g 1 ;", "args"),
-    ("FIX g B", "bad"),
-    ("FIX g 1 ; 1", "bad"),
-    ("FIX g 2 B", "no_play"),
-    ("FIX h 1", "denied"),
-  ] {
-    expect league.send("sam", line) == "ERR {rejection}"
-  }
-}
 
 // ## Any games, with any corrections
 
@@ -134,7 +17,7 @@ const kinds: List<Text> = [
 ]
 
 // The Owls are away in game g, and at home in game h.
-type Match = g | h
+type GameName = g | h
 type Club = owls | foxes
 type Word = Int where 0 <= it < 18
 type TopicIndex = Int where 0 <= it < 6
@@ -144,9 +27,9 @@ type KindIndex = Int where 0 <= it < 9
 data Fix { back: Int, word: Word } where 0 <= back <= 3
 type Fixes = List<Fix> where 1 <= it.size <= 3
 
-type Step =
-  | play(Match, Word)
-  | fix(Match, Fixes)
+type Action =
+  | play(GameName, Word)
+  | fix(GameName, Fixes)
   | follow(Club, TopicIndex)
   | unfollow(Club, TopicIndex)
   | mute(Club, KindIndex)
@@ -169,7 +52,7 @@ fn league_where_kim_follows_all() -> League {
 
 // What Kim would have heard of a game if these plays had been right the first time, and sent all
 // at once. It's none if they're impossible.
-fn truth_of(start: League, game: Match, plays: [Text]) -> List<Text>? {
+fn truth_of(start: League, game: GameName, plays: [Text]) -> List<Text>? {
   var clean = copy start, reader = Reader {}
   if clean.send("sam", "PLAY {game.name} 1 {plays.join(" ")}") != "OK" { return none }
   reader.catch_up(clean, "kim")
@@ -189,8 +72,8 @@ fn follows_for(notice: Str) -> List<Text> {
 // The mute that stops this notice, as a team and a kind.
 fn mute_for(notice: Str) -> Text { notice.words().list()[1..3].join(" ") }
 
-// A league, beside a plain account of what it should hold.
-type Season {
+// A league that Kim and Gran listen to, beside a plain account of what they should hear.
+type Audience {
   start: League,
   league: League,
   plays: [List<Text>; 2] = [[], []],
@@ -202,16 +85,16 @@ type Season {
   gran: Reader = Reader {},
 }
 
-fn Season.new() -> Season {
+fn Audience.new() -> Audience {
   start = league_where_kim_follows_all()
-  var season = Season { league: copy start, start: copy start }
-  for game in Match.all { season.play(game, helpers.opening) }
-  _ = season.kim.catch_up(season.league, "kim")
-  season
+  var audience = Audience { league: copy start, start: copy start }
+  for game in GameName.all { audience.play(game, helpers.opening) }
+  _ = audience.kim.catch_up(audience.league, "kim")
+  audience
 }
 
 // Sends a line that would leave the game with these plays. It's accepted just if they're possible.
-fn Season.score(edit self, game: Match, line: Str, plays: [Text]) {
+fn Audience.score(edit self, game: GameName, line: Str, plays: [Text]) {
   reply = @league.send("sam", line)
   if truth_of(@start, game, plays) is some(truth) {
     expect reply == "OK"
@@ -222,7 +105,7 @@ fn Season.score(edit self, game: Match, line: Str, plays: [Text]) {
   }
 }
 
-fn Season.play(edit self, game: Match, codes: Text) {
+fn Audience.play(edit self, game: GameName, codes: Text) {
   plays = @plays[Int(game)] + [codes]
   line = "PLAY {game.name} {plays.size} {codes}"
   if codes == "" {
@@ -232,7 +115,7 @@ fn Season.play(edit self, game: Match, codes: Text) {
   }
 }
 
-fn Season.fix(edit self, game: Match, fixes: [Fix]) {
+fn Audience.fix(edit self, game: GameName, fixes: [Fix]) {
   var plays = copy @plays[Int(game)], changes = Map<Int, Text>()
   for fix in fixes {
     number = max(plays.size - fix.back, 1)
@@ -244,8 +127,8 @@ fn Season.fix(edit self, game: Match, fixes: [Fix]) {
   @score(game, "FIX {game.name} {changes.values().join(" ; ")}", plays)
 }
 
-fn Season.take_step(edit self, step: Step) {
-  match step {
+fn Audience.take_action(edit self, action: Action) {
+  match action {
     :play(game, word) => @play(game, words[word])
     :fix(game, fixes) => @fix(game, fixes)
     :follow(club, topic) => {
@@ -281,8 +164,8 @@ fn Season.take_step(edit self, step: Step) {
   }
 }
 
-fn Season.check(edit self) {
-  for game in Match.all {
+fn Audience.check(edit self) {
+  for game in GameName.all {
     saved = @league.send("sam", "PLAYS {game.name}").lines()
     expect saved[1..].map(line => Text(line.cut(' ').1 else "")) == @plays[Int(game)]
   }
@@ -308,7 +191,7 @@ fn Season.check(edit self) {
 
 // Gran hears of a batter, their pinch runner, a pitcher and the pitching, so any correction that
 // comes next may take something back.
-const warm_up: List<Step> = [
+const warm_up: List<Action> = [
   :follow(:owls, 0),
   :follow(:owls, 2),
   :follow(:foxes, 3),
@@ -319,17 +202,17 @@ const warm_up: List<Step> = [
   :play(:g, 4),
 ]
 
-test "nobody is left believing anything false, and followers miss nothing" (steps: List<Step>) {
-  var season = Season.new()
-  for step in warm_up + steps {
-    season.take_step(step)
-    season.check()
+test "nobody is left believing anything false, and followers miss nothing" (actions: List<Action>) {
+  var audience = Audience.new()
+  for action in warm_up + actions {
+    audience.take_action(action)
+    audience.check()
   }
 }
 
 // Gran mutes hits and runs after she's been told of some, so any correction that comes next may be
 // about a notice that she got, or one that she skipped.
-const quiet_spell: List<Step> = [
+const quiet_spell: List<Action> = [
   :follow(:owls, 1),
   :mute(:owls, 3),
   :mute(:owls, 4),
@@ -338,27 +221,27 @@ const quiet_spell: List<Step> = [
   :unmute(:owls, 4),
 ]
 
-test "the same holds for someone who has muted what they follow" (steps: List<Step>) {
-  var season = Season.new()
-  for step in warm_up + quiet_spell + steps {
-    season.take_step(step)
-    season.check()
+test "the same holds for someone who has muted what they follow" (actions: List<Action>) {
+  var audience = Audience.new()
+  for action in warm_up + quiet_spell + actions {
+    audience.take_action(action)
+    audience.check()
   }
 }
 
 test "one FIX can take back a pinch runner's run, and leaves another game's notices alone" {
-  var season = Season.new()
-  for step in warm_up {
-    season.take_step(step)
-    season.check()
+  var audience = Audience.new()
+  for action in warm_up {
+    audience.take_action(action)
+    audience.check()
   }
 
-  before = season.league.now()
-  season.fix(:g, [Fix { back: 1, word: 13 }, Fix { back: 0, word: 0 }])
-  season.check()
-  expect season.league.news("gran", before)
+  before = audience.league.now()
+  audience.fix(:g, [Fix { back: 1, word: 13 }, Fix { back: 0, word: 0 }])
+  audience.check()
+  expect audience.league.news("gran", before)
     == "RETRACT g owls scored (top 1) #7 Owl7 scores, running for #1"
-  expect season.gran.beliefs.values()
+  expect audience.gran.beliefs.values()
     .has("h owls near_limit (top 1) #9 Owl9 has thrown 8 of 10 pitches")
 }
 

@@ -1,7 +1,71 @@
-// Every way that a turn can end, read as a family would read it.
 import ./game { Game }
 import ./helpers { League }
 import ./state { State }
+
+test "each way that a turn can end has its own words" {
+  (codes, sentence) = each(
+    ("3B", "triples"),
+    ("B B B B", "walks"),
+    ("HBP", "is hit by a pitch"),
+    ("E", "reaches on an error"),
+    ("FC", "reaches on a fielder's choice"),
+    ("GO", "grounds out"),
+    ("FO", "flies out"),
+    ("2B/BX", "doubles, and is out on the bases"),
+    ("3B/B-H", "triples, and scores"),
+    ("E/B-3", "reaches on an error, and gets to third"),
+  )
+
+  var league = League.at_first_pitch()
+  league.ok("gran", "FOLLOW owls 1")
+  league.play(codes)
+  run = if codes == "3B/B-H" { "\nNOTICE g owls scored (top 1) #1 Owl1 scores" } else { "" }
+  expect league.news("gran") == "NOTICE g owls batted (top 1) #1 Owl1 {sentence}{run}"
+}
+
+test "a home run's batter who is left on base by the third out is told that it doesn't count" {
+  var league = League.at_first_pitch()
+  league.play("GO GO 1B")
+  league.ok("gran", "FOLLOW owls 4")
+  league.play("HR/1X")
+  expect league.news("gran")
+    == "NOTICE g owls batted (top 1) #4 Owl4 hits a home run, but the run doesn't count"
+}
+
+test "a notice says which of a half's turns it's about, and whose" {
+  var league = League.at_first_pitch()
+  league.ok("gran", "FOLLOW owls 9")
+  league.play("AWAY=9,2 HR 1B 1-H 3B 3X 2B R2=9 2-H SIDE SIDE GO")
+  expect league.news("gran")
+      .lines()
+      .filter(line => line.words().get(3) is some("batted" | "scored" | "out"))
+      .join("\n")
+    == """
+      NOTICE g owls batted (top 1) #9 Owl9 hits a home run
+      NOTICE g owls scored (top 1) #9 Owl9 scores
+      NOTICE g owls batted (top 1, time 2) #9 Owl9 triples
+      NOTICE g owls out (top 1, time 2) #9 Owl9 is out on the bases
+      NOTICE g owls scored (top 1, time 2) #9 Owl9 scores, running for #2
+      NOTICE g owls batted (top 2) #9 Owl9 grounds out
+      """
+}
+
+test "each side hears the lead from its own point of view" {
+  var league = League.at_first_pitch()
+  league.ok("gran", "FOLLOW owls LEAD")
+  league.ok("uncle", "FOLLOW foxes LEAD")
+  league.play("HR SIDE HR HR END")
+  expect league.news("gran") == """
+    NOTICE g owls lead (top 1) owls lead 1-0
+    NOTICE g owls lead (bottom 1) owls are tied 1-1
+    NOTICE g owls lead (bottom 1) owls trail 1-2
+    NOTICE g owls final (game over) owls lose 1-2
+    """
+  expect league.news("uncle")
+    .ends_with("foxes lead 2-1\nNOTICE g foxes final (game over) foxes win 2-1")
+}
+
+// ## Every way that a turn can end, read as a family would read it
 
 const endings: List<Text> = [
   "1B", "2B", "3B", "HR", "HBP", "E", "FC", "GO", "FO", "B B B B", "S S S",

@@ -1,5 +1,5 @@
-// Privacy. Each test runs two leagues that differ only in a secret, sends both the same requests,
-// and expects the same replies and the same feeds.
+// What an outsider can find out. Most of these tests run two leagues that differ only in a secret,
+// send both the same requests, and expect the same replies and the same feeds.
 import ./helpers { League }
 
 // Every kind of request, about each of the things that exist in either league, or in neither.
@@ -124,6 +124,15 @@ test "a scorekeeper can't tell the children's names" {
 }
 
 // ## Whether they play at all
+
+test "a stranger can't tell whether a game exists" {
+  var league = League.at_first_pitch()
+  league.join("eve")
+  game = each("g", "h")
+  for line in ["SHOW {game}", "PLAYS {game}", "PLAY {game} 2 B", "FIX {game} 1"] {
+    expect league.send("eve", line) == "ERR denied"
+  }
+}
 
 // The feeds are compared without their numbers, which count the whole league's notices.
 test "nobody outside two teams can tell that they played, or that one of them exists" {

@@ -1,7 +1,29 @@
-// The heads-ups of any game, beside a plain account of the turns that they announce.
-import ./news { Deed }
-import ./pitching { PitchLimit }
+// Heads-ups, and the turns that they announce.
 import ./codes
+import ./game { Game }
+import ./games { Fixture }
+import ./helpers { League }
+import ./names { Jersey }
+import ./news { Deed }
+import ./notices { Notice }
+import ./pitching { PitchLimit }
+
+test "a late arrival doesn't make a child's first turn their second" {
+  var league = League.scheduled()
+  league.ok("gran", "FOLLOW owls 7")
+  league.play("AWAY=1,7,3,4 HOME=4,5 AP=1 HP=9 START B AWAY=1,9,7,3,4 GO")
+  expect league.news("gran") == "NOTICE g owls on_deck (top 1) #7 Owl7 is on deck"
+}
+
+test "when a team bats around, its leadoff batter is on deck for their second turn" {
+  var league = League.at_first_pitch()
+  league.play("HR")
+  league.ok("gran", "FOLLOW owls 1")
+  league.play("HR HR HR HR")
+  expect league.news("gran") == "NOTICE g owls on_deck (top 1, time 2) #1 Owl1 is on deck"
+}
+
+// ## Any game, beside a plain account of its turns
 
 const words: List<Text> = [
   "B", "HR", "HR HR", "1B", "1-H", "GO", "R1=9", "SIDE", "SIDE SIDE", "END", "AWAY=1,2,3",
@@ -53,7 +75,7 @@ test "whatever the lineups, each heads-up is given once, with the number of the 
     if code is :pitch(_, _) | :running(_) { lasting.extend(turns_ahead(game)) }
     game = next
 
-    told = of_game("g", fixture, game)
+    told = notices.of_game("g", fixture, game)
     expect Set.of(told).size == told.size
     expect Set.of(told.filter(it => it.news is :player(_, :on_deck | :at_bat)))
       == lasting.union(Set.of(turns_ahead(game)))

@@ -70,21 +70,6 @@ test "when the batter goes as others come or go, nobody is skipped and nobody ba
   expect after("HR HR HR HR AWAY=2,3,4,6").batter() == 6
 }
 
-test "when the batter goes and the rest are reordered, a newcomer is up, or else the next who stays" {
-  (codes, batter) = each(
-    ("AWAY=3,4,1", 3),
-    ("AWAY=9,3,4,1", 9),
-    ("AWAY=1,9,4,3", 9),
-    ("AWAY=3,4,1,9,8", 9),
-    ("AWAY=1,2,3,4,5 GO AWAY=1,4,2,5", 4),
-    // In these, the order holds or the batter stays.
-    ("AWAY=9,3,4", 3),
-    ("AWAY=1,3,4,9", 3),
-    ("AWAY=1,3,4,2", 2),
-  )
-  expect after("AWAY=1,2,3,4 GO {codes}").batter() == batter
-}
-
 test "a pinch runner takes the runner's place" {
   game = after("2B R2=15 1B")
   expect game.away.offense.runners.map(runner => (runner.jersey, runner.base)) == [(15, 3), (2, 1)]

@@ -5,7 +5,7 @@ import ./leagues { with_example, with_full_rosters }
 
 with scenarios
 
-test "however Sam rewrites the lineup, SHOW has the right batter" {
+test "when the batter goes and the rest are reordered, a newcomer is up, or else the next who stays" {
   with_full_rosters(_ => {
     ok("league", "GAME a owls foxes sam 85 75")
     for play in ["1 AWAY=1,2,3,4 HOME=1,2,3,4 AP=1 HP=1 START", "2 GO", "3 AWAY=3,4,1"] {
@@ -19,6 +19,7 @@ test "however Sam rewrites the lineup, SHOW has the right batter" {
       ("AWAY=1,9,4,3", 9),
       ("AWAY=3,4,1,9,8", 9),
       ("AWAY=1,2,3,4,5 GO AWAY=1,4,2,5", 4),
+      // In these, the order holds or the batter stays.
       ("AWAY=9,3,4", 3),
       ("AWAY=1,3,4,9", 3),
       ("AWAY=1,3,4,2", 2),

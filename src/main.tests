@@ -2,7 +2,7 @@
 // network, disk and clock.
 import tasks
 import server/scenarios { checkpoint, close, send_sigterm, wait, write_bytes }
-import ./scenes/clients { join, log_in, send }
+import ./scenes/clients { join, log_in, refused, send }
 
 with scenarios
 
@@ -35,6 +35,15 @@ test "a mistyped request is told why, and a line that's too long ends the connec
     expect send("league", "ACCOUNT") == "ERR args"
     expect send("league", "ACCOUNT Gran") == "ERR bad"
     expect send("league", "x".repeat(16_385)) == "BYE too_long"
+  })
+}
+
+test "a line that isn't a request is unknown, and its sender stays signed in" {
+  with_server(() => {
+    _ = join("gran")
+    for line in ["ping", "", "LOGIN x"] { refused("gran", line, "unknown") }
+    for line in ["FOLLOW", "PING 1 2"] { refused("gran", line, "args") }
+    expect send("gran", "FOLLOWS") == "OK 0"
   })
 }
 

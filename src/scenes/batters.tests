@@ -30,12 +30,65 @@ test "when the batter goes and the rest are reordered, a newcomer is up, or else
   })
 }
 
+// Starts a game at the Foxes with this order for the Owls. Gran is sent just this heads-up.
+fn start_with(game: Str, order: Str, heads_up: Str) {
+  ok("league", "GAME {game} owls foxes sam 85 75")
+  sends("sam", "PLAY {game} 1 AWAY={order} HOME=1,2,3,4 AP=1 HP=1 START", [
+    "NOTICE {game} {heads_up}",
+  ])
+}
+
+const on_deck = "owls on_deck (top 1) #7 Mia is on deck"
+const at_bat = "owls at_bat (top 1) #7 Mia is up to bat"
+
+test "when a batter leaves during their turn, the count passes to whoever is up" {
+  with_full_rosters(_ => {
+    start_with("a", "1,7,3,4", on_deck)
+    sends("sam", "PLAY a 2 S S AWAY=7,3,4 S", [
+      "NOTICE a {at_bat}",
+      "NOTICE a owls batted (top 1) #7 Mia strikes out",
+    ])
+    expect send("sam", "SHOW a").lines().has("batter owls 3")
+  })
+}
+
+test "two lineups move the batter who is due up to the bottom of the order" {
+  with_full_rosters(_ => {
+    start_with("b", "1,7,3,4", on_deck)
+    sends("sam", "PLAY b 2 GO", ["NOTICE b {at_bat}"])
+    sends("sam", "PLAY b 3 AWAY=1,3,4 AWAY=1,3,4,7", ["RETRACT b {at_bat}"])
+    expect send("sam", "SHOW b").lines().has("batter owls 3")
+    sends("sam", "PLAY b 4 HR", [])
+    sends("sam", "PLAY b 5 HR", ["NOTICE b {at_bat}"])
+  })
+}
+
+test "a heads-up that a FIX makes true now is a notice, even if a pitch has followed it" {
+  with_full_rosters(_ => {
+    start_with("c", "7,2", at_bat)
+    sends("sam", "PLAY c 2 B", [])
+    sends("sam", "FIX c 2 HR HR B", [
+      "AMEND c owls batted (top 1) #7 Mia hits a home run",
+      "AMEND c owls scored (top 1) #7 Mia scores",
+      "AMEND c owls on_deck (top 1, time 2) #7 Mia is on deck",
+      "NOTICE c owls at_bat (top 1, time 2) #7 Mia is up to bat",
+    ])
+  })
+}
+
+test "a child is due up once in a half, even if they leave the lineup and come back" {
+  with_full_rosters(_ => {
+    ok("league", "GAME d foxes owls sam 85 75")
+    sends("sam", "PLAY d 1 AWAY=1,2,3,4 HOME=7,2,3,4 AP=1 HP=1 START", [
+      "NOTICE d owls due_up (top 1) #7 Mia is due to lead off after this half",
+    ])
+    sends("sam", "PLAY d 2 B HOME=9,2,3,4 B HOME=7,2,3,4 B", [])
+  })
+}
+
 test "Gran hears once that Mia is on deck for each turn, whenever a late arrival came" {
   with_full_rosters(_ => {
-    ok("league", "GAME f owls foxes sam 85 75")
-    sends("sam", "PLAY f 1 AWAY=1,7,3,4 HOME=1,2,3,4 AP=1 HP=1 START", [
-      "NOTICE f owls on_deck (top 1) #7 Mia is on deck",
-    ])
+    start_with("f", "1,7,3,4", on_deck)
     for play in ["2 B", "3 AWAY=1,9,7,3,4", "4 GO"] { sends("sam", "PLAY f {play}", []) }
     sends("sam", "FIX f 2 AWAY=1,9,7,3,4 ; 3 B", [])
     sends("sam", "PLAY f 5 1B", ["NOTICE f owls at_bat (top 1) #7 Mia is up to bat"])

@@ -4,7 +4,7 @@ import server/scenarios { power_loss, start, wait }
 import /src/main { league_token }
 import ./clients { heard, log_in, ok, refused, send, sends }
 import ./leagues { Tokens, mia_pitches, with_example, with_full_rosters }
-import ./mia { at_limit, near_limit, pitching }
+import ./mia { at_limit, near_limit, needs_rest, pitching }
 
 with scenarios
 
@@ -64,6 +64,40 @@ test "the league mends the limits of a doubleheader, one game at a time" {
     start([])
     log_in("later", tokens.sam)
     expect send("later", "SHOW d").ends_with("\nlimit 85 warn 75\ndate 2027-04-03 14:00")
+  })
+}
+
+test "a pitcher's alerts come in order, and a new limit replaces those that it makes false" {
+  with_full_rosters(_ => {
+    ok("league", "REST owls 2:1")
+    for (game, date) in [("e", "02 10:00"), ("f", "03 10:00"), ("g", "03 14:00")] {
+      ok("league", "GAME {game} foxes owls sam 3 2")
+      ok("league", "DATE {game} 2027-04-{date}")
+    }
+
+    sends("sam", "PLAY e 1 {mia_pitches} F F", [
+      "NOTICE {pitching("e")}",
+      "NOTICE {near_limit("e", 2, 3)}",
+    ])
+    sends("sam", "PLAY f 1 {mia_pitches} F F F", [
+      "NOTICE {needs_rest("f", "2027-04-04")}",
+      "NOTICE {pitching("f")}",
+      "NOTICE {near_limit("f", 2, 3)}",
+      "NOTICE {at_limit("f", 3)}",
+    ])
+
+    (put_in, brought_back) = (at_limit("g", 3), at_limit("g", 3, "top 1, time 2"))
+    sends("sam", "PLAY g 1 {mia_pitches} HP=3 HP=7 F", [
+      "NOTICE {needs_rest("g", "2027-04-04")}",
+      "NOTICE {put_in}",
+      "NOTICE {brought_back}",
+      "NOTICE {pitching("g")}",
+    ])
+    sends("league", "LIMIT g 5 3", [
+      "RETRACT {put_in}",
+      "RETRACT {brought_back}",
+      "AMEND {near_limit("g", 3, 5)}",
+    ])
   })
 }
 

@@ -1,6 +1,6 @@
 // Muting one kind of notice.
 import tasks
-import server/scenarios { power_loss, start, wait }
+import server/scenarios { close, power_loss, send_sigterm, start, wait }
 import /src/main { league_token }
 import ./clients { heard, join, log_in, ok, receive, refused, send, sends }
 import ./leagues {
@@ -121,6 +121,30 @@ test "mutes, and the feed that they left, outlast a power failure but not a revo
     log_in("office", league_token)
     for verb in ["REVOKE", "APPROVE"] { ok("office", "{verb} owls gran") }
     expect send("later", "MUTES") == "OK 0"
+  })
+}
+
+test "follows and mutes that have ended still decide who gets a retraction after a restart" {
+  with_full_rosters(tokens => {
+    ok("league", "GAME h owls foxes sam 85 75")
+    sends("sam", "PLAY h 1 AWAY=7,2,3,4 HOME=1,2,3,4 AP=1 HP=1 START", [
+      "NOTICE h owls at_bat (top 1) #7 Mia is up to bat",
+    ])
+    ok("gran", "MUTE owls batted")
+    sends("sam", "PLAY h 2 3B", [])
+    ok("gran", "UNMUTE owls batted")
+    sends("sam", "PLAY h 3 1B", ["NOTICE h owls scored (top 1) #7 Mia scores"])
+    for line in ["UNFOLLOW owls 7", "MUTE owls scored"] { ok("gran", line) }
+    feed = send("gran", "LISTEN")
+
+    close("gran")
+    send_sigterm()
+    start([])
+    log_in("gran", tokens.gran)
+    log_in("sam-again", tokens.sam)
+    expect send("gran", "LISTEN") == feed
+    expect send("gran", "MUTES") == "OK 1\nowls scored"
+    sends("sam-again", "FIX h 2 GO", ["RETRACT h owls scored (top 1) #7 Mia scores"])
   })
 }
 

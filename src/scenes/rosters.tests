@@ -2,7 +2,7 @@
 import tasks
 import server/scenarios { power_loss, start }
 import ./clients { join, log_in, ok, receive, refused, send, sends }
-import ./leagues { Tokens, example_feed, with_example, with_game }
+import ./leagues { Tokens, example_feed, with_example, with_full_rosters, with_game }
 
 with scenarios
 
@@ -79,6 +79,16 @@ test "a listener stops hearing when their approval or their token is taken back"
 
     _ = send("league", "TOKEN gran")
     expect receive("gran") == "BYE signed_out"
+  })
+}
+
+test "a coach can approve someone whom the league revoked, whose follows stay ended" {
+  with_full_rosters(_ => {
+    _ = join("kim")
+    for line in ["COACH owls kim", "REVOKE owls gran"] { ok("league", line) }
+    ok("kim", "APPROVE owls gran")
+    expect send("gran", "ROSTER owls").starts_with("OK 9\n")
+    expect send("gran", "FOLLOWS") == "OK 0"
   })
 }
 

@@ -1,3 +1,5 @@
+import bytes
+import codec
 import ./helpers { League, opening }
 
 test "only an approved person can follow, and they stop when that's taken back" {
@@ -204,4 +206,26 @@ test "someone who has started 1,000 mutes on a team can still do all but start a
   league.ok("kim", "MUTE owls out")
   for verb in ["REVOKE", "APPROVE"] { league.ok("kim", "{verb} owls gran") }
   expect league.send("gran", "MUTE owls lead") == "ERR full"
+}
+
+// ## Saved data
+
+// Data folders hold rows like this one.
+const saved_row =
+  "83e63d398f0999c03456a203f535a766506b0c03c199ef07e004c067eea203f535503ba76608c0d6dc05e0c082fa0c"
+
+test "follows and mutes are saved and read as they always were" {
+  var membership = Membership.new()
+  membership.set_role(:family, 0)
+  membership.follow(:player(7), 3)
+  membership.follow(:lead, 4)
+  membership.mute(:batted, 5)
+  membership.unmute(:batted, 8)
+  membership.unfollow(:player(7), 12)
+  membership.mute(:scored, 12)
+
+  var row = List<u8>()
+  bytes.write_row(membership, edit row)
+  expect codec.hex(row) == saved_row
+  expect bytes.read_row<Membership>(row) == membership
 }

@@ -1,0 +1,210 @@
+// Keeps the journal true as a season changes. Each change replays the games that it bears on, and
+// sends the differences.
+part terms/corrections
+
+import ./accounts { Caller }
+import ./arms { Arms }
+import ./calendar { GameTime, Slot }
+import ./codes { Side }
+import ./game { Game }
+import ./games { Fixture, Games }
+import ./journal { Cause, Journal }
+import ./mistake { IllegalPlay }
+import ./names { GameId, TeamId }
+import ./notices { Notice }
+import ./pitching { PitchLimit }
+import ./rejection { Rejection }
+import ./state { State }
+import ./teams { Teams }
+
+// Replays a game whose plays have changed, and sends the differences, in it and in later games.
+pub fn publish(edit state: State, id: GameId, now: Moment, is_new_play: Bool) {
+  // No other game can be the reason for a refusal.
+  claim if fails {
+    Games.replay_in_season(id: id) failed _ or Journal.check_quota(game: id) failed _
+  }
+
+  claim identical(state, State { ..old state, arms: state.arms, journal: state.journal })
+  claim if succeeds and old state.is_valid() {
+    state.is_valid() and state.journal.continues(old state.journal)
+  }
+
+  claim if succeeds and old state.is_valid() {
+    state.journal.settles(
+      old state.journal,
+      id,
+      true_notices(state.games, state.teams, old state.arms, id),
+    )
+  }
+
+  claim if succeeds and old state.is_valid() {
+    counts_only(old state.arms, state.arms, id)
+      and is_counted(
+        state.games,
+        state.arms,
+        id,
+        state.games.replay_in_season(id, state.teams, old state.arms),
+      )
+  }
+
+  claim if succeeds and old state.is_valid() { has_amended(old state, state, id) }
+  claim if succeeds and old state.is_valid() and state.games.scheduled(id)?.date is none {
+    changes_only(old state.journal, state.journal, id)
+  }
+
+  game = state.games.replay_in_season(id, state.teams, state.arms)
+  fixture = state.games.fixture(id)
+  truth = notices.of_game(id, fixture, game)
+
+  // A turn from innings ago mustn't sound as if it were happening now, whether it comes to light by
+  // a correction or because the game was saved under older rules.
+  var current = Set.of(notices.heads_ups(fixture, game, truth))
+  if is_new_play { current.extend(truth[game.earlier_events..]) }
+  state.journal.publish(id, truth, now, :own_game, it => not current.has(it))
+
+  unsettled = count_pitches(edit state.arms, state.games, id, game)
+  amend(edit state, unsettled, now, :other_game(id))
+  state.journal.check_quota(id)
+}
+
+// Gives a game its date, takes its pitches there, and sends the differences.
+pub fn move_game(edit state: State, caller: Caller, id: GameId, date: GameTime, now: Moment) {
+  claim if caller is not :league { fails :denied and identical(state, old state) }
+  claim identical(state.accounts, old state.accounts) and identical(state.teams, old state.teams)
+  claim state.games.has_same_plays(old state.games) and state.games.keeps_limits(old state.games)
+  claim if succeeds and old state.is_valid() {
+    state.is_valid() and state.journal.continues(old state.journal)
+  }
+
+  claim if succeeds and old state.is_valid() {
+    has_amended(old state, state, none) and is_amended(old state.journal, state, id)
+  }
+
+  claim if succeeds and old state.is_valid() {
+    counts_only(old state.arms, state.arms, id)
+      and is_counted(
+        state.games,
+        state.arms,
+        id,
+        state.games.replay_in_season(id, state.teams, old state.arms),
+      )
+  }
+
+  was = state.games.set_date(caller, id, date)
+  game = state.games.replay_in_season(id, state.teams, state.arms)
+  left = uncount_pitches(edit state.arms, id, was)
+  prove if old state.is_valid() { state.games.accounts_for(state.arms) }
+  joined = count_pitches(edit state.arms, state.games, id, game)
+  unsettled = left + joined + [date.slot(id)]
+  prove if old state.is_valid() { lists_unsettled(unsettled, old state.arms, state.arms) }
+  amend(edit state, unsettled, now, :league)
+}
+
+// A limit has no bearing on any other game, or on who threw what.
+pub fn change_limit(edit state: State, caller: Caller, id: GameId, limit: PitchLimit, now: Moment) {
+  claim if caller is not :league { fails :denied and identical(state, old state) }
+  claim if caller is :league and old state.games.scheduled(id) is not none {
+    succeeds or Games.replay_in_season(id: id) failed _
+  }
+
+  claim identical(state, State { ..old state, games: state.games, journal: state.journal })
+  claim state.games.has_same_plays(old state.games)
+  claim if succeeds { state.games.has_new_limit(old state.games, id, limit) }
+  claim if succeeds and old state.is_valid() {
+    state.is_valid() and state.journal.continues(old state.journal)
+  }
+
+  claim if succeeds and old state.is_valid() {
+    is_settled(old state.journal, state, id) and changes_only(old state.journal, state.journal, id)
+  }
+
+  state.games.set_limit(caller, id, limit)
+  amend_game(edit state, id, now, :league)
+}
+
+// This and `uncount_pitches` return the other games that they may make a difference to.
+fn count_pitches(edit arms: Arms, games: Games, id: GameId, game: Game) -> List<Slot> {
+  claim succeeds == (games.scheduled(id) is not none)
+  claim if succeeds and games.scheduled(id)?.date is none { result.is_empty() }
+  claim if succeeds and games.accounts_for(old arms) {
+    games.accounts_for(arms)
+      and is_counted(games, arms, id, game)
+      and counts_only(old arms, arms, id)
+  }
+
+  claim if succeeds and games.accounts_for(old arms) {
+    lists_unsettled(result, old arms, arms) and result.all(slot => slot.game != id)
+  }
+
+  fixture = games.fixture(id)
+  slot = fixture.slot(id) else return []
+  arms.record(fixture.away, slot, game.pitches(:away))
+    + arms.record(fixture.home, slot, game.pitches(:home))
+}
+
+fn uncount_pitches(edit arms: Arms, id: GameId, fixture: Fixture) -> List<Slot> {
+  claim counts_only(old arms, arms, id) and lists_unsettled(result, old arms, arms)
+  claim if old arms.is_valid() { arms.is_valid() }
+  claim every team: TeamId {
+    every slot: Slot {
+      if fixture.slot(id) == slot and (team == fixture.away or team == fixture.home) {
+        arms.thrown_in(team, slot) is none
+      } else {
+        identical(arms.thrown_in(team, slot), (old arms).thrown_in(team, slot))
+      }
+    }
+  }
+
+  slot = fixture.slot(id) else return []
+  arms.record(fixture.away, slot, none) + arms.record(fixture.home, slot, none)
+}
+
+// Sends the differences for games whose plays are the same, but whose workloads may not be. No
+// game's pitches depend on another's, so this never has to go further.
+pub fn amend(edit state: State, slots: [Slot], now: Moment, cause: Cause) {
+  claim identical(state, State { ..old state, journal: state.journal })
+  claim if old state.journal.is_valid() {
+    state.journal.is_valid() and state.journal.continues(old state.journal)
+  }
+
+  claim if old state.journal.is_valid() { amends_just(old state.journal, state, slots) }
+
+  var in_order = slots.sorted()
+  in_order.dedup()
+  for done, slot in in_order {
+    invariant if old state.journal.is_valid() {
+      state.journal.is_valid() and state.journal.continues(old state.journal)
+    }
+
+    invariant if old state.journal.is_valid() {
+      amends_just(old state.journal, state, in_order[..done])
+    }
+
+    amend_game(edit state, slot.game, now, cause) catch e {
+      match e {
+        IllegalPlay(_) => {}  // It was saved under older rules, and waits for a FIX.
+        Rejection(_) => panic("a dated game exists, and is within its quota of codes")
+      }
+    }
+  }
+}
+
+// If this fails, the game's notices stand as they were.
+fn amend_game(edit state: State, id: GameId, now: Moment, cause: Cause) {
+  claim identical(state, State { ..old state, journal: state.journal })
+  claim succeeds == (true_notices(state.games, state.teams, state.arms, id) returns _)
+  claim if fails {
+    identical(state, old state) and Games.replay_in_season(id: id) failed _
+  }
+
+  claim if succeeds and old state.journal.is_valid() {
+    state.journal.is_valid()
+      and state.journal.continues(old state.journal)
+      and is_settled(old state.journal, state, id)
+      and changes_only(old state.journal, state.journal, id)
+  }
+
+  game = state.games.replay_in_season(id, state.teams, state.arms)
+  truth = notices.of_game(id, state.games.fixture(id), game)
+  state.journal.publish(id, truth, now, cause, _ => true)
+}

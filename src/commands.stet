@@ -4,7 +4,8 @@ part terms/commands
 import sha256
 import ./accounts { Caller }
 import ./corrections {
-  changes_only, counts_only, has_amended, is_amended, is_counted, is_settled, true_notices,
+  corrects_affected_games, is_counted, leaves_other_counts_alone, leaves_other_games_alone,
+  matches_replay, matches_replay_if_any, true_notices,
 }
 import ./feed
 import ./games { Games }
@@ -124,8 +125,8 @@ pub fn run(edit state: State, caller: Caller, command: Command, now: Moment) -> 
 
   // It brings that game into line with its replay, and no other game's notices change.
   claim if succeeds and old state.is_valid() and command is :set_limit(game, _) {
-    is_settled(old state.journal, state, game)
-      and changes_only(old state.journal, state.journal, game)
+    matches_replay(old state.journal, state, game)
+      and leaves_other_games_alone(old state.journal, state.journal, game)
   }
 
   // **Privacy.** An outsider gets the same refusal whatever a team or a game holds, and whether or
@@ -225,15 +226,18 @@ pub fn run(edit state: State, caller: Caller, command: Command, now: Moment) -> 
   // **Other games.** Each whose pitchers' workloads have changed is brought into line with its
   // replay too, as is one that's moved, unless it has no replay. Any other game is either that or
   // left alone.
-  claim if succeeds and old state.is_valid() { has_amended(old state, state, scored_game(command)) }
+  claim if succeeds and old state.is_valid() {
+    corrects_affected_games(old state, state, scored_game(command))
+  }
+
   claim if succeeds and old state.is_valid() and command is :set_date(game, _) {
-    is_amended(old state.journal, state, game)
+    matches_replay_if_any(old state.journal, state, game)
   }
 
   // Scoring an undated game makes no difference to any other.
   claim if succeeds and old state.is_valid() and scored_game(command) is some(game) {
     state.games.scheduled(game)?.date is not none
-      or changes_only(old state.journal, state.journal, game)
+      or leaves_other_games_alone(old state.journal, state.journal, game)
   }
 
   // Whatever the command and the game, a notice that stops standing is retracted for all who got
@@ -254,7 +258,7 @@ pub fn run(edit state: State, caller: Caller, command: Command, now: Moment) -> 
   // **The day's pitches.** After a PLAY, a FIX or a DATE, that game's pitches count on its date and
   // on no other. No command changes any other game's.
   claim if succeeds and old state.is_valid() and counted_game(command) is some(game) {
-    counts_only(old state.arms, state.arms, game)
+    leaves_other_counts_alone(old state.arms, state.arms, game)
       and is_counted(
         state.games,
         state.arms,
@@ -265,12 +269,10 @@ pub fn run(edit state: State, caller: Caller, command: Command, now: Moment) -> 
 
   claim if counted_game(command) is none { state.arms.has_same_pitches(old state.arms) }
 
-  // Only those three, LIMIT and REST add to the journal, and none puts an old entry in a feed or
-  // takes one out.
-  claim if counted_game(command) is none and command is not :set_limit(_, _) | :set_rest(_, _) {
-    identical(state.journal, old state.journal)
-  }
+  // **The journal.** Only a command that changes a season adds to it.
+  claim if not changes_season(command) { identical(state.journal, old state.journal) }
 
+  // No command puts an old entry in a feed, or takes one out.
   claim if succeeds and old state.is_valid() { feed.keeps_the_past(old state, state) }
 
   // A new notice goes to just those who were following its topic and hadn't muted its kind.

@@ -38,7 +38,7 @@ pub fn publish(edit state: State, id: GameId, now: Moment, is_new_play: Bool) {
   }
 
   claim if succeeds and old state.is_valid() {
-    counts_only(old state.arms, state.arms, id)
+    leaves_other_counts_alone(old state.arms, state.arms, id)
       and is_counted(
         state.games,
         state.arms,
@@ -47,9 +47,9 @@ pub fn publish(edit state: State, id: GameId, now: Moment, is_new_play: Bool) {
       )
   }
 
-  claim if succeeds and old state.is_valid() { has_amended(old state, state, id) }
+  claim if succeeds and old state.is_valid() { corrects_affected_games(old state, state, id) }
   claim if succeeds and old state.is_valid() and state.games.scheduled(id)?.date is none {
-    changes_only(old state.journal, state.journal, id)
+    leaves_other_games_alone(old state.journal, state.journal, id)
   }
 
   game = state.games.replay_in_season(id, state.teams, state.arms)
@@ -77,11 +77,12 @@ pub fn move_game(edit state: State, caller: Caller, id: GameId, date: GameTime, 
   }
 
   claim if succeeds and old state.is_valid() {
-    has_amended(old state, state, none) and is_amended(old state.journal, state, id)
+    corrects_affected_games(old state, state, none)
+      and matches_replay_if_any(old state.journal, state, id)
   }
 
   claim if succeeds and old state.is_valid() {
-    counts_only(old state.arms, state.arms, id)
+    leaves_other_counts_alone(old state.arms, state.arms, id)
       and is_counted(
         state.games,
         state.arms,
@@ -96,7 +97,7 @@ pub fn move_game(edit state: State, caller: Caller, id: GameId, date: GameTime, 
   prove if old state.is_valid() { state.games.accounts_for(state.arms) }
   joined = count_pitches(edit state.arms, state.games, id, game)
   unsettled = left + joined + [date.slot(id)]
-  prove if old state.is_valid() { lists_unsettled(unsettled, old state.arms, state.arms) }
+  prove if old state.is_valid() { lists_affected_games(unsettled, old state.arms, state.arms) }
   amend(edit state, unsettled, now, :league)
 }
 
@@ -115,7 +116,8 @@ pub fn change_limit(edit state: State, caller: Caller, id: GameId, limit: PitchL
   }
 
   claim if succeeds and old state.is_valid() {
-    is_settled(old state.journal, state, id) and changes_only(old state.journal, state.journal, id)
+    matches_replay(old state.journal, state, id)
+      and leaves_other_games_alone(old state.journal, state.journal, id)
   }
 
   state.games.set_limit(caller, id, limit)
@@ -129,11 +131,11 @@ fn count_pitches(edit arms: Arms, games: Games, id: GameId, game: Game) -> List<
   claim if succeeds and games.accounts_for(old arms) {
     games.accounts_for(arms)
       and is_counted(games, arms, id, game)
-      and counts_only(old arms, arms, id)
+      and leaves_other_counts_alone(old arms, arms, id)
   }
 
   claim if succeeds and games.accounts_for(old arms) {
-    lists_unsettled(result, old arms, arms) and result.all(slot => slot.game != id)
+    lists_affected_games(result, old arms, arms) and result.all(slot => slot.game != id)
   }
 
   fixture = games.fixture(id)
@@ -143,7 +145,8 @@ fn count_pitches(edit arms: Arms, games: Games, id: GameId, game: Game) -> List<
 }
 
 fn uncount_pitches(edit arms: Arms, id: GameId, fixture: Fixture) -> List<Slot> {
-  claim counts_only(old arms, arms, id) and lists_unsettled(result, old arms, arms)
+  claim leaves_other_counts_alone(old arms, arms, id)
+    and lists_affected_games(result, old arms, arms)
   claim if old arms.is_valid() { arms.is_valid() }
   claim every team: TeamId {
     every slot: Slot {
@@ -167,7 +170,7 @@ pub fn amend(edit state: State, slots: [Slot], now: Moment, cause: Cause) {
     state.journal.is_valid() and state.journal.continues(old state.journal)
   }
 
-  claim if old state.journal.is_valid() { amends_just(old state.journal, state, slots) }
+  claim if old state.journal.is_valid() { corrects_listed_games(old state.journal, state, slots) }
 
   var in_order = slots.sorted()
   in_order.dedup()
@@ -177,7 +180,7 @@ pub fn amend(edit state: State, slots: [Slot], now: Moment, cause: Cause) {
     }
 
     invariant if old state.journal.is_valid() {
-      amends_just(old state.journal, state, in_order[..done])
+      corrects_listed_games(old state.journal, state, in_order[..done])
     }
 
     amend_game(edit state, slot.game, now, cause) catch e {
@@ -200,8 +203,8 @@ fn amend_game(edit state: State, id: GameId, now: Moment, cause: Cause) {
   claim if succeeds and old state.journal.is_valid() {
     state.journal.is_valid()
       and state.journal.continues(old state.journal)
-      and is_settled(old state.journal, state, id)
-      and changes_only(old state.journal, state.journal, id)
+      and matches_replay(old state.journal, state, id)
+      and leaves_other_games_alone(old state.journal, state.journal, id)
   }
 
   game = state.games.replay_in_season(id, state.teams, state.arms)

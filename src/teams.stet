@@ -126,7 +126,7 @@ pub fn Teams.set_role(
   now: Int,
 ) {
   claim succeeds == (old self).may_set_role(caller, team, user, role)
-  claim if succeeds { @changes_only(old self, user, team, now) }
+  claim if succeeds { @changes_one_membership(old self, user, team, now) }
 
   @check_manages(caller, team)
   var membership = @membership(user, team)
@@ -161,7 +161,7 @@ pub fn Teams.memberships_of(self, user: UserId) -> List<(TeamId, Membership)> {
 }
 
 pub fn Teams.follow(edit self, user: UserId, team: TeamId, topic: Topic, now: Int) {
-  claim if succeeds { @changes_only(old self, user, team, now) }
+  claim if succeeds { @changes_one_membership(old self, user, team, now) }
 
   var membership = @membership(user, team)
   membership.follow(topic, now)
@@ -170,13 +170,13 @@ pub fn Teams.follow(edit self, user: UserId, team: TeamId, topic: Topic, now: In
 }
 
 pub fn Teams.unfollow(edit self, user: UserId, team: TeamId, topic: Topic, now: Int) {
-  claim @changes_only(old self, user, team, now)
+  claim @changes_one_membership(old self, user, team, now)
 
   _ = @memberships.update((user, team), membership => membership.unfollow(topic, now))
 }
 
 pub fn Teams.mute(edit self, user: UserId, team: TeamId, kind: RoutineKind, now: Int) {
-  claim if succeeds { @changes_only(old self, user, team, now) }
+  claim if succeeds { @changes_one_membership(old self, user, team, now) }
 
   var membership = @membership(user, team)
   membership.mute(kind, now)
@@ -184,7 +184,7 @@ pub fn Teams.mute(edit self, user: UserId, team: TeamId, kind: RoutineKind, now:
 }
 
 pub fn Teams.unmute(edit self, user: UserId, team: TeamId, kind: RoutineKind, now: Int) {
-  claim @changes_only(old self, user, team, now)
+  claim @changes_one_membership(old self, user, team, now)
 
   _ = @memberships.update((user, team), membership => membership.unmute(kind, now))
 }

@@ -119,3 +119,11 @@ spec fn scored_game(command: Command) -> GameId? {
 spec fn counted_game(command: Command) -> GameId? {
   if command is :set_date(game, _) { game } else { scored_game(command) }
 }
+
+spec fn changes_season(command: Command) -> Bool {
+  command is :add_play(_, _)
+    | :fix_plays(_, _)
+    | :set_date(_, _)
+    | :set_limit(_, _)
+    | :set_rest(_, _)
+}

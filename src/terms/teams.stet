@@ -28,7 +28,13 @@ pub spec fn Teams.has_same_members(self, before: Teams) -> Bool {
 }
 
 // Whether this differs from `before` only in what one person is to one team from `now` on.
-pub spec fn Teams.changes_only(self, before: Teams, user: UserId, team: TeamId, now: Int) -> Bool {
+pub spec fn Teams.changes_one_membership(
+  self,
+  before: Teams,
+  user: UserId,
+  team: TeamId,
+  now: Int,
+) -> Bool {
   membership.keeps_the_past(before.membership(user, team), @membership(user, team), now)
     and (not before.membership(user, team).is_as_of(now) or @membership(user, team).is_as_of(now))
     and every other_user: UserId {

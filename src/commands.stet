@@ -314,9 +314,8 @@ pub fn run(edit state: State, caller: Caller, command: Command, now: Moment) -> 
       corrections.amend(edit state, state.arms.slots(team), now, :league)
     }
     :add_play(game, play) => {
-      is_new_play = play.number > state.games.play_count(game)
-      state.games.add_play(caller, game, play)
-      corrections.publish(edit state, game, now, is_new_play)
+      written = state.games.add_play(caller, game, play)
+      corrections.publish(edit state, game, written, now)
     }
     :fix_plays(game, plays) => {
       for done, play in plays {
@@ -326,7 +325,7 @@ pub fn run(edit state: State, caller: Caller, command: Command, now: Moment) -> 
         state.games.fix_play(caller, game, play)
       }
 
-      corrections.publish(edit state, game, now, is_new_play: false)
+      corrections.publish(edit state, game, :old_plays, now)
     }
   }
 

@@ -7,7 +7,7 @@ import ./arms { Arms }
 import ./calendar { GameTime, Slot }
 import ./codes { Side }
 import ./game { Game }
-import ./games { Fixture, Games }
+import ./games { Fixture, Games, Written }
 import ./journal { Cause, Journal }
 import ./mistake { IllegalPlay }
 import ./names { GameId, TeamId }
@@ -18,7 +18,7 @@ import ./state { State }
 import ./teams { Teams }
 
 // Replays a game whose plays have changed, and sends the differences, in it and in later games.
-pub fn publish(edit state: State, id: GameId, now: Moment, is_new_play: Bool) {
+pub fn publish(edit state: State, id: GameId, written: Written, now: Moment) {
   // No other game can be the reason for a refusal.
   claim if fails {
     Games.replay_in_season(id: id) failed _ or Journal.check_quota(game: id) failed _
@@ -55,11 +55,7 @@ pub fn publish(edit state: State, id: GameId, now: Moment, is_new_play: Bool) {
   game = state.games.replay_in_season(id, state.teams, state.arms)
   fixture = state.games.fixture(id)
   truth = notices.of_game(id, fixture, game)
-
-  // A turn from innings ago mustn't sound as if it were happening now, whether it comes to light by
-  // a correction or because the game was saved under older rules.
-  var current = Set.of(notices.heads_ups(fixture, game, truth))
-  if is_new_play { current.extend(truth[game.earlier_events..]) }
+  current = notices.current(id, fixture, game, truth, written)
   state.journal.publish(id, truth, now, :own_game, it => not current.has(it))
 
   unsettled = count_pitches(edit state.arms, state.games, id, game)

@@ -60,7 +60,7 @@ pub type Game {
   turns_in_half: Map<Jersey, Int> = Map(),
   history: List<Event> = [],
   confirmed: List<Event> = [],  // The heads-ups in `history` whose turns may still be to come.
-  pub readonly earlier_events: Size = 0,  // How many in `history` came before the latest play.
+  pub readonly latest_play_start: Size = 0,  // Where the latest play's events begin in `history`.
 }
 
 pub fn Game.new(
@@ -94,7 +94,7 @@ fn Game.team_to_edit(edit self, side: Side) -> edit Team {
 pub fn Game.begin_play(edit self) {
   claim if old @has_opening_alerts() { @has_opening_alerts() }
 
-  @earlier_events = @history.size
+  @latest_play_start = @history.size
 }
 
 // If this fails, discard the game, since it may have been partly changed.

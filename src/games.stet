@@ -40,6 +40,10 @@ pub fn Fixture.is_kept_by(self, caller: Caller) -> Bool {
   caller is :person(user, _) and user == @scorekeeper
 }
 
+// What a request has written in one game's scorebook. A FIX writes old plays, and so does a PLAY
+// that's sent again.
+pub type Written = new_play | old_plays | nothing
+
 data Line { codes: Text }
 
 pub type Games {
@@ -108,7 +112,7 @@ fn Games.all_plays(self, id: GameId) -> List<Play> {
 
 // The scorekeeper numbers each play, so one that's sent again after a lost reply is recognized.
 // Follow this with `replay`, which finds out whether the play was legal.
-pub fn Games.add_play(edit self, caller: Caller, id: GameId, play: Play) {
+pub fn Games.add_play(edit self, caller: Caller, id: GameId, play: Play) -> Written {
   claim succeeds == (old self).may_add(caller, id, play)
   claim if succeeds { @is_after(old self, id, [play]) }
   claim if (old @lines).has((id, play.number)) { identical(self, old self) }
@@ -116,11 +120,12 @@ pub fn Games.add_play(edit self, caller: Caller, id: GameId, play: Play) {
   if not @fixture_for(caller, id).is_kept_by(caller) { fail Rejection.denied }
   if @lines.get((id, play.number)) is some(line) {
     if line.codes != play.codes { fail Rejection.taken }
-    return
+    return :old_plays
   }
 
   if play.number != @play_count(id) + 1 { fail Rejection.gap }
   @lines.insert((id, play.number), Line { codes: play.codes })
+  :new_play
 }
 
 // Plays keep their numbers, so one with no codes stands for a play that never happened. Follow this

@@ -80,6 +80,12 @@ test "whatever the lineups, each heads-up is given once, with the number of the 
     expect Set.of(told.filter(it => it.news is :player(_, :on_deck | :at_bat)))
       == lasting.union(Set.of(turns_ahead(game)))
 
+    // After a FIX, just the heads-ups of this moment are current, under the notices that they have.
+    current = notices.current("g", fixture, game, told, :old_plays)
+    expect current.size == game.heads_ups().size
+    expect Set.of(told).has_all(current) and current.has_all(Set.of(turns_ahead(game)))
+    expect told.all(it => it.news is not :player(_, :due_up) or it.occurrence == 1)
+
     for at, notice in told {
       :player(jersey, :batted(_, _)) = notice.news else continue
       expect told[..at].has(Notice { ..notice, news: :player(jersey, :at_bat) })

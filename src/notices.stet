@@ -1,6 +1,6 @@
 // A notice is one statement about a game. It's true for as long as replaying the game gives it.
 import ./game { Event, Game, Half }
-import ./games { Fixture }
+import ./games { Fixture, Written }
 import ./names { GameId, Jersey, TeamId }
 import ./news { News }
 
@@ -17,29 +17,38 @@ pub data Notice {
 }
 
 pub fn of_game(id: GameId, fixture: Fixture, game: Game) -> List<Notice> {
-  // Each event becomes one notice, for the team that it's about.
-  claim result.size == game.events().size
-  claim every at, event in game.events() { result[at].states(id, fixture, event) }
+  claim lines_up(result, id, fixture, game)
 
   var seen = Map<Event, Int>(), notices = List<Notice>()
   for event in game.events() {
     seen.increment(event)
-    notices.push(Notice {
-      game: id,
-      team: fixture.team(event.side),
-      half: event.half,
-      news: event.news,
-      occurrence: event.turn?.number else seen[event],
-      running_for: replaced_batter(event),
-    })
+    notices.push(of_event(id, fixture, event, times_seen: seen[event]))
   }
 
   notices
 }
 
+fn of_event(id: GameId, fixture: Fixture, event: Event, times_seen: Int) -> Notice {
+  Notice {
+    game: id,
+    team: fixture.team(event.side),
+    half: event.half,
+    news: event.news,
+    occurrence: event.turn?.number else times_seen,
+    running_for: replaced_batter(event),
+  }
+}
+
 fn replaced_batter(event: Event) -> Jersey? {
   batter = try event.turn?.batter
   if event.news is :player(jersey, _) and jersey != batter { batter } else { none }
+}
+
+// Whether there's one notice for each of the game's events, in their order, and for the team that
+// it's about.
+pub spec fn lines_up(notices: [Notice], id: GameId, fixture: Fixture, game: Game) -> Bool {
+  notices.size == game.events().size
+    and every at, event in game.events() { notices[at].states(id, fixture, event) }
 }
 
 spec fn Notice.states(self, id: GameId, fixture: Fixture, event: Event) -> Bool {
@@ -49,15 +58,35 @@ spec fn Notice.states(self, id: GameId, fixture: Fixture, event: Event) -> Bool 
     and @team == if event.side is :away { fixture.away } else { fixture.home }
 }
 
-// Those of a game's notices that say who is about to bat now.
-pub fn heads_ups(fixture: Fixture, game: Game, all: [Notice]) -> List<Notice> {
-  game.heads_ups().map(event => {
-    team = fixture.team(event.side)
-    all.last_where(
-      notice => notice.team == team and notice.half == event.half and notice.news == event.news
-    ) else panic("every heads-up is an event")
-  })
+// ## NOTICE or AMEND
+
+// Those of a game's notices that are a NOTICE if they go out now. Any other is an AMEND, so that a
+// turn from innings ago doesn't sound as if it were happening, whether it comes to light by a
+// correction or because the game was saved under older rules.
+pub fn current(
+  id: GameId,
+  fixture: Fixture,
+  game: Game,
+  truth: [Notice],
+  written: Written,
+) -> Set<Notice> {
+  // An event's position is its notice's too.
+  proved require lines_up(truth, id, fixture, game)
+
+  match written {
+    :new_play => Set.of(heads_ups(id, fixture, game) + truth[game.latest_play_start..])
+    :old_plays => Set.of(heads_ups(id, fixture, game))
+    :nothing => Set()
+  }
 }
+
+// Who is about to bat is current however long ago it became true. No heads-up is an event twice,
+// since `on_deck` and `at_bat` have their turn, and a child is `due_up` once in a half.
+fn heads_ups(id: GameId, fixture: Fixture, game: Game) -> List<Notice> {
+  game.heads_ups().map(event => of_event(id, fixture, event, times_seen: 1))
+}
+
+// ## Differences
 
 // A notice that has gone out, and its number in the journal.
 pub data Posted { number: Int, notice: Notice }

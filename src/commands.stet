@@ -81,7 +81,7 @@ pub fn run(edit state: State, caller: Caller, command: Command, now: Moment) -> 
   // long, and so is a fix of plays that exist. Nobody else's is.
   claim if command is :add_play(game, play) {
     if (old state).games.may_add(caller, game, play) {
-      succeeds or corrections.publish failed _
+      succeeds or corrections.score_game failed _
     } else {
       fails
     }
@@ -89,7 +89,7 @@ pub fn run(edit state: State, caller: Caller, command: Command, now: Moment) -> 
 
   claim if command is :fix_plays(game, plays) {
     if (old state).games.may_fix(caller, game, plays) {
-      succeeds or corrections.publish failed _
+      succeeds or corrections.score_game failed _
     } else {
       fails
     }
@@ -308,14 +308,10 @@ pub fn run(edit state: State, caller: Caller, command: Command, now: Moment) -> 
     :set_date(game, date) => corrections.move_game(edit state, caller, game, date, now)
     :set_limit(game, pitch_limit) =>
       corrections.change_limit(edit state, caller, game, pitch_limit, now)
-    :set_rest(team, steps) => {
-      state.arms.set_rest(caller, team, steps)
-      state.teams.check_exists(team)
-      corrections.amend(edit state, state.arms.slots(team), now, :league)
-    }
+    :set_rest(team, steps) => corrections.change_rest(edit state, caller, team, steps, now)
     :add_play(game, play) => {
       written = state.games.add_play(caller, game, play)
-      corrections.publish(edit state, game, written, now)
+      corrections.score_game(edit state, game, written, now)
     }
     :fix_plays(game, plays) => {
       for done, play in plays {
@@ -325,7 +321,7 @@ pub fn run(edit state: State, caller: Caller, command: Command, now: Moment) -> 
         state.games.fix_play(caller, game, play)
       }
 
-      corrections.publish(edit state, game, :old_plays, now)
+      corrections.score_game(edit state, game, :old_plays, now)
     }
   }
 

@@ -14,11 +14,12 @@ import ./names { GameId, TeamId }
 import ./notices { Notice }
 import ./pitching { PitchLimit }
 import ./rejection { Rejection }
+import ./rest { Steps }
 import ./state { State }
 import ./teams { Teams }
 
 // Replays a game whose plays have changed, and sends the differences, in it and in later games.
-pub fn publish(edit state: State, id: GameId, written: Written, now: Moment) {
+pub fn score_game(edit state: State, id: GameId, written: Written, now: Moment) {
   // No other game can be the reason for a refusal.
   claim if fails {
     Games.replay_in_season(id: id) failed _ or Journal.check_quota(game: id) failed _
@@ -52,14 +53,9 @@ pub fn publish(edit state: State, id: GameId, written: Written, now: Moment) {
     leaves_other_games_alone(old state.journal, state.journal, id)
   }
 
-  game = state.games.replay_in_season(id, state.teams, state.arms)
-  fixture = state.games.fixture(id)
-  truth = notices.of_game(id, fixture, game)
-  current = notices.current(id, fixture, game, truth, written)
-  state.journal.publish(id, truth, now, :own_game, it => not current.has(it))
-
-  unsettled = count_pitches(edit state.arms, state.games, id, game)
-  amend(edit state, unsettled, now, :other_game(id))
+  game = correct_game(edit state, id, written, now, :own_game)
+  affected = count_pitches(edit state.arms, state.games, id, game)
+  amend_games(edit state, affected, now, :other_game(id))
   state.journal.check_quota(id)
 }
 
@@ -92,9 +88,9 @@ pub fn move_game(edit state: State, caller: Caller, id: GameId, date: GameTime, 
   left = uncount_pitches(edit state.arms, id, was)
   prove if old state.is_valid() { state.games.accounts_for(state.arms) }
   joined = count_pitches(edit state.arms, state.games, id, game)
-  unsettled = left + joined + [date.slot(id)]
-  prove if old state.is_valid() { lists_affected_games(unsettled, old state.arms, state.arms) }
-  amend(edit state, unsettled, now, :league)
+  affected = left + joined + [date.slot(id)]
+  prove if old state.is_valid() { lists_affected_games(affected, old state.arms, state.arms) }
+  amend_games(edit state, affected, now, :league)
 }
 
 // A limit has no bearing on any other game, or on who threw what.
@@ -117,7 +113,14 @@ pub fn change_limit(edit state: State, caller: Caller, id: GameId, limit: PitchL
   }
 
   state.games.set_limit(caller, id, limit)
-  amend_game(edit state, id, now, :league)
+  _ = correct_game(edit state, id, :nothing, now, :league)
+}
+
+// New steps may bear on any game that the team has started.
+pub fn change_rest(edit state: State, caller: Caller, team: TeamId, steps: Steps, now: Moment) {
+  state.arms.set_rest(caller, team, steps)
+  state.teams.check_exists(team)
+  amend_games(edit state, state.arms.slots(team), now, :league)
 }
 
 // This and `uncount_pitches` return the other games that they may make a difference to.
@@ -160,7 +163,7 @@ fn uncount_pitches(edit arms: Arms, id: GameId, fixture: Fixture) -> List<Slot> 
 
 // Sends the differences for games whose plays are the same, but whose workloads may not be. No
 // game's pitches depend on another's, so this never has to go further.
-pub fn amend(edit state: State, slots: [Slot], now: Moment, cause: Cause) {
+fn amend_games(edit state: State, slots: [Slot], now: Moment, cause: Cause) {
   claim identical(state, State { ..old state, journal: state.journal })
   claim if old state.journal.is_valid() {
     state.journal.is_valid() and state.journal.continues(old state.journal)
@@ -179,7 +182,7 @@ pub fn amend(edit state: State, slots: [Slot], now: Moment, cause: Cause) {
       corrects_listed_games(old state.journal, state, in_order[..done])
     }
 
-    amend_game(edit state, slot.game, now, cause) catch e {
+    _ = correct_game(edit state, slot.game, :nothing, now, cause) catch e {
       match e {
         IllegalPlay(_) => {}  // It was saved under older rules, and waits for a FIX.
         Rejection(_) => panic("a dated game exists, and is within its quota of codes")
@@ -188,12 +191,23 @@ pub fn amend(edit state: State, slots: [Slot], now: Moment, cause: Cause) {
   }
 }
 
-// If this fails, the game's notices stand as they were.
-fn amend_game(edit state: State, id: GameId, now: Moment, cause: Cause) {
+// Replays one game, sends the differences, and returns the replay. If this fails, the game's
+// notices stand as they were.
+fn correct_game(
+  edit state: State,
+  id: GameId,
+  written: Written,
+  now: Moment,
+  cause: Cause,
+) -> Game {
   claim identical(state, State { ..old state, journal: state.journal })
   claim succeeds == (true_notices(state.games, state.teams, state.arms, id) returns _)
   claim if fails {
     identical(state, old state) and Games.replay_in_season(id: id) failed _
+  }
+
+  claim if succeeds {
+    identical(result, state.games.replay_in_season(id, state.teams, state.arms))
   }
 
   claim if succeeds and old state.journal.is_valid() {
@@ -204,6 +218,9 @@ fn amend_game(edit state: State, id: GameId, now: Moment, cause: Cause) {
   }
 
   game = state.games.replay_in_season(id, state.teams, state.arms)
-  truth = notices.of_game(id, state.games.fixture(id), game)
-  state.journal.publish(id, truth, now, cause, _ => true)
+  fixture = state.games.fixture(id)
+  truth = notices.of_game(id, fixture, game)
+  current = notices.current(id, fixture, game, truth, written)
+  state.journal.publish(id, truth, now, cause, notice => not current.has(notice))
+  game
 }

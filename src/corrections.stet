@@ -54,7 +54,7 @@ pub fn score_game(edit state: State, id: GameId, written: Written, now: Moment) 
   }
 
   game = correct_game(edit state, id, written, now, :own_game)
-  affected = count_pitches(edit state.arms, state.games, id, game)
+  affected = file_pitches(edit state.arms, id, state.games.fixture(id), game)
   amend_games(edit state, affected, now, :other_game(id))
   state.journal.check_quota(id)
 }
@@ -85,9 +85,9 @@ pub fn move_game(edit state: State, caller: Caller, id: GameId, date: GameTime, 
 
   was = state.games.set_date(caller, id, date)
   game = state.games.replay_in_season(id, state.teams, state.arms)
-  left = uncount_pitches(edit state.arms, id, was)
+  left = file_pitches(edit state.arms, id, was, none)
   prove if old state.is_valid() { state.games.accounts_for(state.arms) }
-  joined = count_pitches(edit state.arms, state.games, id, game)
+  joined = file_pitches(edit state.arms, id, state.games.fixture(id), game)
   affected = left + joined + [date.slot(id)]
   prove if old state.is_valid() { lists_affected_games(affected, old state.arms, state.arms) }
   amend_games(edit state, affected, now, :league)
@@ -123,42 +123,36 @@ pub fn change_rest(edit state: State, caller: Caller, team: TeamId, steps: Steps
   amend_games(edit state, state.arms.slots(team), now, :league)
 }
 
-// This and `uncount_pitches` return the other games that they may make a difference to.
-fn count_pitches(edit arms: Arms, games: Games, id: GameId, game: Game) -> List<Slot> {
-  claim succeeds == (games.scheduled(id) is not none)
-  claim if succeeds and games.scheduled(id)?.date is none { result.is_empty() }
-  claim if succeeds and games.accounts_for(old arms) {
-    games.accounts_for(arms)
-      and is_counted(games, arms, id, game)
-      and leaves_other_counts_alone(old arms, arms, id)
-  }
-
-  claim if succeeds and games.accounts_for(old arms) {
-    lists_affected_games(result, old arms, arms) and result.all(slot => slot.game != id)
-  }
-
-  fixture = games.fixture(id)
-  slot = fixture.slot(id) else return []
-  arms.record(fixture.away, slot, game.pitches(:away))
-    + arms.record(fixture.home, slot, game.pitches(:home))
-}
-
-fn uncount_pitches(edit arms: Arms, id: GameId, fixture: Fixture) -> List<Slot> {
+// Files a game's pitches under this fixture's date, or with none, takes them from there. Returns
+// the other games that this may make a difference to.
+fn file_pitches(edit arms: Arms, id: GameId, fixture: Fixture, game: read Game?) -> List<Slot> {
   claim leaves_other_counts_alone(old arms, arms, id)
     and lists_affected_games(result, old arms, arms)
   claim if old arms.is_valid() { arms.is_valid() }
   claim every team: TeamId {
     every slot: Slot {
       if fixture.slot(id) == slot and (team == fixture.away or team == fixture.home) {
-        arms.thrown_in(team, slot) is none
+        side: Side = if team == fixture.away { :away } else { :home }
+        arms.thrown_in(team, slot) == game?.pitches(side)
       } else {
         identical(arms.thrown_in(team, slot), (old arms).thrown_in(team, slot))
       }
     }
   }
 
+  // It names only the two teams' later games.
+  claim if fixture.date is none { result.is_empty() }
+  claim if old arms.is_valid() and fixture.slot(id) is some(slot) {
+    every later in result {
+      slot < later
+        and (arms.thrown_in(fixture.away, later) is not none
+          or arms.thrown_in(fixture.home, later) is not none)
+    }
+  }
+
   slot = fixture.slot(id) else return []
-  arms.record(fixture.away, slot, none) + arms.record(fixture.home, slot, none)
+  arms.record(fixture.away, slot, game?.pitches(:away))
+    + arms.record(fixture.home, slot, game?.pitches(:home))
 }
 
 // Sends the differences for games whose plays are the same, but whose workloads may not be. No

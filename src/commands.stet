@@ -5,7 +5,7 @@ import sha256
 import ./accounts { Caller }
 import ./corrections {
   corrects_affected_games, is_counted, leaves_other_counts_alone, leaves_other_games_alone,
-  matches_replay, matches_replay_if_any, true_notices,
+  matches_replay, true_notices,
 }
 import ./feed
 import ./games { Games }
@@ -224,14 +224,14 @@ pub fn run(edit state: State, caller: Caller, command: Command, now: Moment) -> 
   }
 
   // **Other games.** Each whose pitchers' workloads have changed is brought into line with its
-  // replay too, as is one that's moved, unless it has no replay. Any other game is either that or
-  // left alone.
+  // replay too, unless it has none. Any other game is either that or left alone.
   claim if succeeds and old state.is_valid() {
     corrects_affected_games(old state, state, scored_game(command))
   }
 
+  // A game that's moved always is, since a DATE is refused if its own game has no replay.
   claim if succeeds and old state.is_valid() and command is :set_date(game, _) {
-    matches_replay_if_any(old state.journal, state, game)
+    matches_replay(old state.journal, state, game)
   }
 
   // Scoring an undated game makes no difference to any other.

@@ -55,7 +55,18 @@ pub fn score_game(edit state: State, id: GameId, written: Written, now: Moment) 
 
   game = correct_game(edit state, id, written, now, :own_game)
   affected = file_pitches(edit state.arms, id, state.games.fixture(id), game)
+  prove if old state.is_valid() { affected.all(slot => slot.game != id) }
   amend_games(edit state, affected, now, :other_game(id))
+  prove if old state.is_valid() {
+    every other: GameId {
+      if affected.any(slot => slot.game == other) {
+        matches_replay_if_any(old state.journal, state, other)
+      } else {
+        other == id or state.journal.leaves_alone(old state.journal, other)
+      }
+    }
+  }
+
   state.journal.check_quota(id)
 }
 
@@ -69,8 +80,7 @@ pub fn move_game(edit state: State, caller: Caller, id: GameId, date: GameTime, 
   }
 
   claim if succeeds and old state.is_valid() {
-    corrects_affected_games(old state, state, none)
-      and matches_replay_if_any(old state.journal, state, id)
+    corrects_affected_games(old state, state, none) and matches_replay(old state.journal, state, id)
   }
 
   claim if succeeds and old state.is_valid() {
@@ -90,7 +100,7 @@ pub fn move_game(edit state: State, caller: Caller, id: GameId, date: GameTime, 
   joined = file_pitches(edit state.arms, id, state.games.fixture(id), game)
   affected = left + joined + [date.slot(id)]
   prove if old state.is_valid() { lists_affected_games(affected, old state.arms, state.arms) }
-  amend_games(edit state, affected, now, :league)
+  amend_games(edit state, affected, now, :league, moved: id)
 }
 
 // A limit has no bearing on any other game, or on who threw what.
@@ -156,14 +166,20 @@ fn file_pitches(edit arms: Arms, id: GameId, fixture: Fixture, game: read Game?)
 }
 
 // Sends the differences for games whose plays are the same, but whose workloads may not be. No
-// game's pitches depend on another's, so this never has to go further.
-fn amend_games(edit state: State, slots: [Slot], now: Moment, cause: Cause) {
+// game's pitches depend on another's, so this never has to go further. It passes over a game that
+// has no replay, unless that's the one being moved.
+fn amend_games(edit state: State, slots: [Slot], now: Moment, cause: Cause, moved: GameId? = none) {
+  claim if moved is none { succeeds }
   claim identical(state, State { ..old state, journal: state.journal })
   claim if old state.journal.is_valid() {
     state.journal.is_valid() and state.journal.continues(old state.journal)
   }
 
-  claim if old state.journal.is_valid() { corrects_listed_games(old state.journal, state, slots) }
+  claim if succeeds and old state.journal.is_valid() {
+    corrects_listed_games(old state.journal, state, slots) and every slot in slots {
+      slot.game != moved or matches_replay(old state.journal, state, slot.game)
+    }
+  }
 
   var in_order = slots.sorted()
   in_order.dedup()
@@ -174,10 +190,14 @@ fn amend_games(edit state: State, slots: [Slot], now: Moment, cause: Cause) {
 
     invariant if old state.journal.is_valid() {
       corrects_listed_games(old state.journal, state, in_order[..done])
+        and every it in in_order[..done] {
+          it.game != moved or matches_replay(old state.journal, state, it.game)
+        }
     }
 
     _ = correct_game(edit state, slot.game, :nothing, now, cause) catch e {
       match e {
+        IllegalPlay(play) if slot.game == moved => fail play
         IllegalPlay(_) => {}  // It was saved under older rules, and waits for a FIX.
         Rejection(_) => panic("a dated game exists, and is within its quota of codes")
       }

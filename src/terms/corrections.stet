@@ -59,7 +59,7 @@ pub spec fn matches_replay(before: Journal, after: State, id: GameId) -> Bool {
 }
 
 // A game that can't be replayed, since a saved play has become illegal, keeps the notices it had.
-pub spec fn matches_replay_if_any(before: Journal, after: State, id: GameId) -> Bool {
+spec fn matches_replay_if_any(before: Journal, after: State, id: GameId) -> Bool {
   if true_notices(after.games, after.teams, after.arms, id) returns _ {
     matches_replay(before, after, id)
   } else {

@@ -8,7 +8,7 @@ import ./mistake { Mistake }
 import ./names { Jersey }
 import ./news { Deed, News }
 import ./offense { Offense }
-import ./pitching { PitchLimit, Staff, Workloads }
+import ./pitching { is_put_in, PitchLimit, Staff, Workloads }
 import ./running { Batter, Trip, Turn }
 
 pub type Phase = pregame | playing | final
@@ -305,12 +305,15 @@ fn Game.throw(edit self, pitch: Pitch, moves: [Move]) {
 }
 
 fn Game.charge_pitch(edit self, side: Side) {
+  proved require is_put_in(@team(side).staff)
+
   claim adds_no_runs(old @history, @history)
 
   jersey = @team_to_edit(side).staff.charge_pitch()
   if @team(side).staff.thrown_by(jersey) == 1 { @record(side, :player(jersey, :pitching)) }
-  day_total = @team(side).staff.day_total(jersey)
-  if @pitch_limit.alert(day_total) is some(alert) { @record(side, :player(jersey, alert)) }
+  if @team(side).staff.alert_after_pitch(jersey, @pitch_limit) is some(alert) {
+    @record(side, :player(jersey, alert))
+  }
 }
 
 // Adds a pitch to the count, and returns how the turn ends, if it does.

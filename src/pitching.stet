@@ -6,16 +6,10 @@ import ./news { Deed, News }
 // it.
 pub data PitchLimit { warn_at: Int, limit: Int } where 1 <= warn_at < limit
 
-// A pitch past the limit isn't refused, since the broker only records what happened.
-pub fn PitchLimit.alert(self, thrown: Int) -> Deed? {
-  claim (result is some(:near_limit(_, _))) == (thrown == @warn_at)
-  claim (result is some(:at_limit(_))) == (thrown == @limit)
-
-  // A warning never comes too late to take the pitcher out.
-  claim if result is some(:near_limit(_, _)) { thrown < @limit }
-
-  if thrown == @warn_at { return :near_limit(thrown, @limit) }
-  if thrown == @limit { return :at_limit(@limit) }
+// What there is to say of a pitcher who has this total for the day. Staff decides when it's said.
+fn PitchLimit.alert(self, total: Int) -> Deed? {
+  if total >= @limit { return :at_limit(@limit) }
+  if total >= @warn_at { return :near_limit(total, @limit) }
   none
 }
 
@@ -35,11 +29,14 @@ pub type Staff {
 }
   claim every _, thrown in @totals { thrown >= 0 }
 
+  // Nobody throws before they're put in.
+  claim every jersey, _ in @totals { @put_in.has(jersey) }
+
 pub fn Staff.new(workloads: Workloads) -> Staff { Staff { workloads } }
 
 pub fn Staff.thrown_by(self, jersey: Jersey) -> Int { @totals.get(jersey) else 0 }
 
-pub fn Staff.day_total(self, jersey: Jersey) -> Int {
+fn Staff.day_total(self, jersey: Jersey) -> Int {
   @workloads.thrown_earlier(jersey) + @thrown_by(jersey)
 }
 
@@ -71,24 +68,24 @@ pub fn Staff.take_the_mound(edit self, limit: PitchLimit) -> List<News> {
   }
 
   jersey = @pitcher else panic("a game doesn't start without pitchers")
+  is_first = @put_in.add(jersey)
   var alerts = List<News>()
-  if @put_in.add(jersey) {
-    if @workloads.resting.get(jersey) is some(back) {
-      alerts.push(:player(jersey, :needs_rest(back)))
-    }
-
-    earlier = @workloads.thrown_earlier(jersey)
-    if limit.warn_at <= earlier < limit.limit {
-      alerts.push(:player(jersey, :near_limit(earlier, limit.limit)))
-    }
+  if is_first and @workloads.resting.get(jersey) is some(back) {
+    alerts.push(:player(jersey, :needs_rest(back)))
   }
 
-  if @day_total(jersey) >= limit.limit { alerts.push(:player(jersey, :at_limit(limit.limit))) }
+  if limit.alert(@day_total(jersey)) is some(alert) and (is_first or alert is :at_limit(_)) {
+    alerts.push(:player(jersey, alert))
+  }
+
   alerts
 }
 
-// Counts one pitch, and returns who threw it.
+// Counts one pitch, and returns who threw it. A pitch past the limit isn't refused, since the
+// broker only records what happened.
 pub fn Staff.charge_pitch(edit self) -> Jersey {
+  proved require is_put_in(self)
+
   claim result == old @pitcher and @pitcher == old @pitcher
   claim @totals.get(result) == ((old @totals).get(result) else 0) + 1
   claim every other: Jersey {
@@ -98,6 +95,22 @@ pub fn Staff.charge_pitch(edit self) -> Jersey {
   jersey = @pitcher else panic("a game doesn't start without pitchers")
   @totals[jersey] = @thrown_by(jersey) + 1
   jersey
+}
+
+// Only the pitch that takes the day's total to one of the two numbers makes an alert.
+pub fn Staff.alert_after_pitch(self, jersey: Jersey, limit: PitchLimit) -> Deed? {
+  claim (result is some(:near_limit(_, _))) == (@day_total(jersey) == limit.warn_at)
+  claim (result is some(:at_limit(_))) == (@day_total(jersey) == limit.limit)
+
+  // A warning never comes too late to take the pitcher out.
+  claim if result is some(:near_limit(_, _)) { @day_total(jersey) < limit.limit }
+
+  total = @day_total(jersey)
+  if total == limit.warn_at or total == limit.limit { limit.alert(total) } else { none }
+}
+
+pub spec fn is_put_in(staff: Staff) -> Bool {
+  staff.pitcher is some(pitcher) and staff.put_in.has(pitcher)
 }
 
 // Whether this is an alert that's owed when this pitcher is first put in.

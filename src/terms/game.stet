@@ -3,14 +3,16 @@ part of game
 
 // **The bases.** Only the team at bat has anyone on base, only while the game is being played, and
 // never two on one base. A half never goes on after its third out, and play never starts without
-// lineups and pitchers.
+// lineups, and pitchers who have been put in.
 pub spec fn Game.is_sound(self) -> Bool {
   @team(@half.batting.other()).offense.runners.is_empty()
     and (@phase is :playing or @at_bat().runners.is_empty())
     and running.are_in_order(@at_bat().runners)
     and 0 <= @outs <= 2
-    and (@phase is :pregame or (is_ready(@away) and is_ready(@home)))
+    and (@phase is :pregame or (has_taken_the_field(@away) and has_taken_the_field(@home)))
 }
+
+spec fn has_taken_the_field(team: Team) -> Bool { is_ready(team) and is_put_in(team.staff) }
 
 spec fn Game.at_bat(self) -> Offense { @team(@half.batting).offense }
 
@@ -117,10 +119,6 @@ pub spec fn Game.has_opening_alerts(self) -> Bool {
   every side: Side {
     (@phase is :pregame or is_put_in(@team(side).staff)) and has_alerted(self, side)
   }
-}
-
-spec fn is_put_in(staff: Staff) -> Bool {
-  staff.pitcher is some(pitcher) and staff.put_in.has(pitcher)
 }
 
 spec fn has_alerted(game: Game, side: Side) -> Bool {

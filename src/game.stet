@@ -92,7 +92,7 @@ fn Game.team_to_edit(edit self, side: Side) -> edit Team {
 
 // The codes that follow are another line of the scorebook.
 pub fn Game.begin_play(edit self) {
-  claim if old @has_opening_alerts() { @has_opening_alerts() }
+  claim identical(self, Game { ..old self, latest_play_start: @latest_play_start })
 
   @latest_play_start = @history.size
 }
@@ -173,14 +173,15 @@ pub fn Game.apply(edit self, code: Code) {
   // **Alerts.** The pitch that takes the day's total to the warning number or the limit makes an
   // event for that pitcher, and no later code takes an event out of the history.
   claim if succeeds { (old @history).is_prefix_of(@history) }
-  claim if succeeds and code is :pitch(_, _) { has_alerts(self, old @half) }
+  claim if succeeds and code is :pitch(_, _) { has_told_of_last_pitch(self, old @half) }
 
   // **Before the first pitch.** No code puts a pitcher in without the alerts that their workload
   // calls for, and none changes a workload.
-  claim if succeeds and old @has_opening_alerts() { @has_opening_alerts() } by {
-    if code is :pitcher(_, _) | :start_game {
-      prove has_alerted(self, :away)
-      prove has_alerted(self, :home)
+  claim if succeeds and old @has_workload_alerts(:away) { @has_workload_alerts(:away) }
+  claim if succeeds and old @has_workload_alerts(:home) { @has_workload_alerts(:home) }
+  claim if succeeds {
+    every side: Side {
+      identical(@team(side).staff.workloads, (old self).team(side).staff.workloads)
     }
   }
 
@@ -201,12 +202,6 @@ pub fn Game.apply(edit self, code: Code) {
     @history == old @history
   }
 
-  claim if succeeds {
-    every side: Side {
-      identical(@team(side).staff.workloads, (old self).team(side).staff.workloads)
-    }
-  }
-
   @check_phase(code)
   match code {
     :lineup(side, players) => {
@@ -223,8 +218,8 @@ pub fn Game.apply(edit self, code: Code) {
       edit team = @team_to_edit(side)
       team.check_on_roster(jersey)
       if team.staff.pitcher == jersey { return }
-      team.staff.bring_in(jersey)
-      if @phase is :playing { @put_pitcher_in(side) }
+      team.staff.name_pitcher(jersey)
+      if @phase is :playing { @announce_pitcher(side) }
     }
     :pinch_runner(base, jersey) => {
       edit team = @team_to_edit(@half.batting)
@@ -234,8 +229,8 @@ pub fn Game.apply(edit self, code: Code) {
     :start_game => {
       if not is_ready(@away) or not is_ready(@home) { fail Mistake.not_ready }
       @phase = :playing
-      @put_pitcher_in(:away)
-      @put_pitcher_in(:home)
+      @announce_pitcher(:away)
+      @announce_pitcher(:home)
     }
     :pitch(pitch, moves) => {
       @confirm_heads_ups()
@@ -269,12 +264,13 @@ fn Game.check_phase(self, code: Code) {
 
 fn is_ready(team: Team) -> Bool { team.order is not none and team.staff.pitcher is not none }
 
-fn Game.put_pitcher_in(edit self, side: Side) {
+// Sends the side's named pitcher to the mound, and records the alerts that this calls for.
+fn Game.announce_pitcher(edit self, side: Side) {
   claim adds_no_runs(old @history, @history)
   claim is_put_in(@team(side).staff)
   claim identical(@team(side.other()), (old self).team(side.other()))
   claim every either: Side {
-    not has_alerted(old self, either) or has_alerted(self, either)
+    not (old self).has_workload_alerts(either) or @has_workload_alerts(either)
   }
 
   claim if @team(side).staff.pitcher is some(jersey) and has_reached_limit(old self, side, jersey) {

@@ -147,7 +147,11 @@ pub fn Games.replay(
   away: Workloads = Workloads {},
   home: Workloads = Workloads {},
 ) -> Game {
-  claim if succeeds { result.is_sound() and result.has_opening_alerts() }
+  claim if succeeds { result.is_sound() }
+  claim if succeeds {
+    result.has_workload_alerts(:away) and result.has_workload_alerts(:home)
+  }
+
   claim if succeeds { @scheduled(id)?.pitch_limit == result.pitch_limit }
   claim if succeeds {
     identical(result.away.staff.workloads, away) and identical(result.home.staff.workloads, home)

@@ -40,7 +40,8 @@ fn Staff.day_total(self, jersey: Jersey) -> Int {
   @workloads.thrown_earlier(jersey) + @thrown_by(jersey)
 }
 
-pub fn Staff.bring_in(edit self, jersey: Jersey) {
+// Before the game starts, a child can be named and replaced without ever taking the mound.
+pub fn Staff.name_pitcher(edit self, jersey: Jersey) {
   // A pitcher who comes back carries on from their earlier total.
   claim @pitcher == jersey and identical(@totals, old @totals)
 

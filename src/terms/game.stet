@@ -81,7 +81,7 @@ spec fn adds_runs(before: [Event], after: [Event], side: Side, runs: Int) -> Boo
 spec fn adds_no_runs(before: [Event], after: [Event]) -> Bool { adds_runs(before, after, :away, 0) }
 
 // Whether the history has the alert, if any, that the last pitch of this half called for.
-spec fn has_alerts(game: Game, half: Half) -> Bool {
+spec fn has_told_of_last_pitch(game: Game, half: Half) -> Bool {
   side = half.batting.other()
   jersey = game.team(side).staff.pitcher else return false
   staff = game.team(side).staff
@@ -113,21 +113,15 @@ spec fn adds_at_limit(before: Game, after: Game, side: Side, jersey: Jersey) -> 
   }
 }
 
-// Once play has begun, each team's pitcher has been put in. Everyone who has been put in owing
-// rest, or already at the warning number or the limit, has had an event that says so.
-pub spec fn Game.has_opening_alerts(self) -> Bool {
-  every side: Side {
-    (@phase is :pregame or is_put_in(@team(side).staff)) and has_alerted(self, side)
-  }
-}
-
-spec fn has_alerted(game: Game, side: Side) -> Bool {
-  staff = game.team(side).staff
+// Whether each of the side's pitchers who was put in owing rest, or already at the warning number
+// or the limit, has had an event that says so.
+pub spec fn Game.has_workload_alerts(self, side: Side) -> Bool {
+  staff = @team(side).staff
   every jersey: Jersey {
     every deed: Deed {
       if staff.put_in.has(jersey)
-          and pitching.is_called_for(staff.workloads, game.pitch_limit, jersey, deed) {
-        game.history.any(event => event.side == side and event.news == :player(jersey, deed))
+          and pitching.is_called_for(staff.workloads, @pitch_limit, jersey, deed) {
+        @history.any(event => event.side == side and event.news == :player(jersey, deed))
       }
     }
   }

@@ -18,7 +18,7 @@ fn Topic.includes(self, news: News) -> Bool {
   match self {
     :player(followed) => news is :player(jersey, _) and jersey == followed
     :lead => news is :lead(_, _) | :final(_, _)
-    :pitching => news is :player(_, :near_limit(_, _) | :at_limit(_) | :needs_rest(_))
+    :pitching => news.kind().is_alert()
   }
 }
 

@@ -34,8 +34,11 @@ pub type NewsKind =
   | lead
   | final
 
-// The kinds that can be muted, which are all but the alerts about a pitcher's arm.
-pub type RoutineKind = NewsKind where it is not :near_limit | :at_limit | :needs_rest
+// Whether it's one of the alerts about a pitcher's arm.
+pub fn NewsKind.is_alert(self) -> Bool { self is :near_limit | :at_limit | :needs_rest }
+
+// The kinds that can be muted.
+pub type RoutineKind = NewsKind where not it.is_alert()
 
 pub table News.kind(self) -> NewsKind {
   :player(_, :due_up)           => :due_up

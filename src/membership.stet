@@ -22,31 +22,34 @@ fn Topic.includes(self, news: News) -> Bool {
   }
 }
 
-// The stretch of the journal in which a topic was followed. It's kept after it ends, since it says
-// who has to hear if a notice from that stretch is retracted.
-data Follow { topic: Topic, after: Int, through: Int? = none }
+// The stretch of the journal in which a topic was followed, or a kind was muted. It's kept after it
+// ends, since it says who was sent a notice from that stretch, and so who gets its retraction.
+data Stretch<T> { subject: T, after: Int, through: Int? = none }
 
-fn Follow.is_open(self) -> Bool { @through is none }
+fn Stretch.is_open(self) -> Bool { @through is none }
 
-fn Follow.covers(self, number: Int, news: News) -> Bool {
-  @after < number and number <= (@through else number) and @topic.includes(news)
+fn Stretch.covers(self, number: Int) -> Bool {
+  @after < number and number <= (@through else number)
 }
 
-// The stretch of the journal in which a kind was muted. It's kept after it ends, so that what was
-// skipped stays out of the feed, and so do its retractions.
-data Mute { kind: RoutineKind, after: Int, through: Int? = none }
-
-fn Mute.is_open(self) -> Bool { @through is none }
-
-fn Mute.covers(self, number: Int, news: News) -> Bool {
-  @after < number and number <= (@through else number) and @kind == news.kind()
+fn Stretch.ended<T: Copy>(self, now: Int) -> Stretch<T> {
+  Stretch { ..self, through: @through else now }
 }
+
+spec fn Stretch.is_as_of(self, now: Int) -> Bool { @after <= now and (@through else now) <= now }
+
+// In a data folder, a follow's subject is named `topic`, and a mute's is named `kind`.
+trait Subject { const saved_name: Str }
+
+Topic is Subject { saved_name = "topic" }
+NewsKind is Subject { saved_name = "kind" }
+Stretch<T: Subject + store.Row> is store.Row { subject as T.saved_name }
 
 // The role is none for someone who isn't approved.
 pub type Membership {
   pub readonly role: Role? = none,
-  follows: List<Follow> = [],
-  mutes: List<Mute> = [],
+  follows: List<Stretch<Topic>> = [],
+  mutes: List<Stretch<RoutineKind>> = [],
 }
   // **Following.** Someone who isn't approved follows nothing.
   claim @role is not none or @follows.all(follow => follow.through is not none)
@@ -58,17 +61,17 @@ pub fn Membership.new() -> Membership { Membership {} }
 pub fn Membership.is_approved(self) -> Bool { @role is not none }
 
 pub fn Membership.topics(self) -> List<Topic> {
-  @follows.filter(follow => follow.is_open()).map(follow => follow.topic)
+  @follows.filter(follow => follow.is_open()).map(follow => follow.subject)
 }
 
 pub fn Membership.muted_kinds(self) -> List<RoutineKind> {
-  @mutes.filter(mute => mute.is_open()).map(mute => mute.kind)
+  @mutes.filter(mute => mute.is_open()).map(mute => mute.subject)
 }
 
 // Whether the notice with this number was, or will be, addressed to this person.
 pub fn Membership.is_addressed(self, number: Int, news: News) -> Bool {
-  @follows.any(follow => follow.covers(number, news))
-    and not @mutes.any(mute => mute.covers(number, news))
+  @follows.any(follow => follow.covers(number) and follow.subject.includes(news))
+    and not @mutes.any(mute => mute.covers(number) and mute.subject == news.kind())
 }
 
 // ## Changes
@@ -85,8 +88,7 @@ pub spec fn keeps_the_past(before: Membership, after: Membership, now: Int) -> B
 
 // No follow or mute starts or ends at an entry that's still to come.
 pub spec fn Membership.is_as_of(self, now: Int) -> Bool {
-  @follows.all(follow => follow.after <= now and (follow.through else now) <= now)
-    and @mutes.all(mute => mute.after <= now and (mute.through else now) <= now)
+  @follows.all(follow => follow.is_as_of(now)) and @mutes.all(mute => mute.is_as_of(now))
 }
 
 pub spec fn same_follows_but(before: Membership, after: Membership, topic: Topic) -> Bool {
@@ -133,7 +135,7 @@ pub fn Membership.follow(edit self, topic: Topic, now: Int) {
   if not @is_approved() { fail Rejection.denied }
   if @is_following(topic) { return }
   if @follows.size >= max_follows { fail Rejection.full }
-  @follows.push(Follow { topic, after: now })
+  @follows.push(Stretch { subject: topic, after: now })
 }
 
 pub fn Membership.unfollow(edit self, topic: Topic, now: Int) {
@@ -142,14 +144,13 @@ pub fn Membership.unfollow(edit self, topic: Topic, now: Int) {
   claim keeps_the_past(old self, self, now)
   claim if old @is_as_of(now) { @is_as_of(now) }
 
-  @follows = @follows.map(follow => if follow.topic == topic { follow.ended(now) } else { follow })
+  @follows =
+    @follows.map(follow => if follow.subject == topic { follow.ended(now) } else { follow })
 }
 
 pub fn Membership.is_following(self, topic: Topic) -> Bool {
-  @follows.any(follow => follow.is_open() and follow.topic == topic)
+  @follows.any(follow => follow.is_open() and follow.subject == topic)
 }
-
-fn Follow.ended(self, now: Int) -> Follow { Follow { ..self, through: @through else now } }
 
 pub fn Membership.mute(edit self, kind: RoutineKind, now: Int) {
   claim succeeds == (old @is_approved() and (old @is_muting(kind) or old @mutes.size < max_mutes))
@@ -162,7 +163,7 @@ pub fn Membership.mute(edit self, kind: RoutineKind, now: Int) {
   if not @is_approved() { fail Rejection.denied }
   if @is_muting(kind) { return }
   if @mutes.size >= max_mutes { fail Rejection.full }
-  @mutes.push(Mute { kind, after: now })
+  @mutes.push(Stretch { subject: kind, after: now })
 }
 
 pub fn Membership.unmute(edit self, kind: RoutineKind, now: Int) {
@@ -171,14 +172,12 @@ pub fn Membership.unmute(edit self, kind: RoutineKind, now: Int) {
   claim keeps_the_past(old self, self, now)
   claim if old @is_as_of(now) { @is_as_of(now) }
 
-  @mutes = @mutes.map(mute => if mute.kind == kind { mute.ended(now) } else { mute })
+  @mutes = @mutes.map(mute => if mute.subject == kind { mute.ended(now) } else { mute })
 }
 
 pub fn Membership.is_muting(self, kind: NewsKind) -> Bool {
-  @mutes.any(mute => mute.is_open() and mute.kind == kind)
+  @mutes.any(mute => mute.is_open() and mute.subject == kind)
 }
-
-fn Mute.ended(self, now: Int) -> Mute { Mute { ..self, through: @through else now } }
 
 // ## Delivery
 

@@ -48,60 +48,121 @@ pub fn parse_login(line: [u8]) -> Text? {
   token
 }
 
+// The verbs are in the order of README.md's table. Each checks its number of words before it reads
+// any.
 pub fn parse(line: [u8]) -> Request {
   text = line.utf8() else fail Rejection.bad
   words = text.words().list()
-  match words[..] {
-    ["LISTEN"] => :listen(0)
-    ["LISTEN", after] => :listen(parse_number(after))
-    ["PING"] => :query(:ping)
-    ["ROSTER", team] => :query(:roster(parse_team(team)))
-    ["ARMS", team, day] => :query(:arms(parse_team(team), parse_day(day)))
-    ["MEMBERS", team] => :query(:members(parse_team(team)))
-    ["FOLLOWS"] => :query(:follows)
-    ["MUTES"] => :query(:mutes)
-    ["PLAYS", game] => :query(:plays(parse_game(game)))
-    ["SHOW", game] => :query(:show(parse_game(game)))
-    ["ACCOUNT", user] => :command(:add_account(parse_user(user)))
-    ["TOKEN", user] => :command(:replace_token(parse_user(user)))
-    ["TEAM", team] => :command(:add_team(parse_team(team)))
-    ["PLAYER", team, jersey, _, ..] =>
-      :command(:add_player(parse_team(team), parse_jersey(jersey), parse_name(words[3..])))
-    ["RENAME", team, jersey, _, ..] =>
-      :command(:rename_player(parse_team(team), parse_jersey(jersey), parse_name(words[3..])))
-    ["COACH", team, user] => :command(:set_role(parse_team(team), parse_user(user), :coach))
-    ["APPROVE", team, user] => :command(:set_role(parse_team(team), parse_user(user), :family))
-    ["REVOKE", team, user] => :command(:set_role(parse_team(team), parse_user(user), none))
-    ["FOLLOW", team, topic] => :command(:follow(parse_team(team), parse_topic(topic)))
-    ["UNFOLLOW", team, topic] => :command(:unfollow(parse_team(team), parse_topic(topic)))
-    ["MUTE", team, kind] => :command(:mute(parse_team(team), parse_kind(kind)))
-    ["UNMUTE", team, kind] => :command(:unmute(parse_team(team), parse_kind(kind)))
-    ["GAME", game, away, home, scorekeeper, limit, warn_at] => :command(
-      :schedule(
-        parse_game(game),
-        parse_fixture(away, home, scorekeeper, parse_pitch_limit(limit, warn_at)),
-      )
-    )
-    ["SCORER", game, user] => :command(:hand_over(parse_game(game), parse_user(user)))
-    ["DATE", game, day, minute] =>
+  verb = words.first() else fail Rejection.unknown
+  args = words[1..]
+  match verb {
+    "ACCOUNT" => {
+      [user] = args else fail Rejection.args
+      :command(:add_account(parse_user(user)))
+    }
+    "TOKEN" => {
+      [user] = args else fail Rejection.args
+      :command(:replace_token(parse_user(user)))
+    }
+    "TEAM" => {
+      [team] = args else fail Rejection.args
+      :command(:add_team(parse_team(team)))
+    }
+    "COACH" => {
+      [team, user] = args else fail Rejection.args
+      :command(:set_role(parse_team(team), parse_user(user), :coach))
+    }
+    "GAME" => {
+      [game, away, home, scorekeeper, limit, warn_at] = args else fail Rejection.args
+      fixture = parse_fixture(away, home, scorekeeper, parse_pitch_limit(limit, warn_at))
+      :command(:schedule(parse_game(game), fixture))
+    }
+    "SCORER" => {
+      [game, user] = args else fail Rejection.args
+      :command(:hand_over(parse_game(game), parse_user(user)))
+    }
+    "DATE" => {
+      [game, day, minute] = args else fail Rejection.args
       :command(:set_date(parse_game(game), parse_game_time(day, minute)))
-    ["LIMIT", game, limit, warn_at] =>
+    }
+    "LIMIT" => {
+      [game, limit, warn_at] = args else fail Rejection.args
       :command(:set_limit(parse_game(game), parse_pitch_limit(limit, warn_at)))
-    ["REST", team, "NONE"] => :command(:set_rest(parse_team(team), []))
-    ["REST", team, _, ..] => :command(:set_rest(parse_team(team), parse_steps(words[2..])))
-    ["PLAY", game, number, _, ..] =>
-      :command(:add_play(parse_game(game), parse_play(number, words[3..])))
-    ["FIX", game, _, ..] => :command(:fix_plays(parse_game(game), parse_fixes(words[2..])))
-    [word, ..] if is_command(word) => fail Rejection.args
+    }
+    "REST" => {
+      [team, _, ..] = args else fail Rejection.args
+      :command(:set_rest(parse_team(team), parse_steps(args[1..])))
+    }
+    "PLAYER" => {
+      [team, jersey, _, ..] = args else fail Rejection.args
+      :command(:add_player(parse_team(team), parse_jersey(jersey), parse_name(args[2..])))
+    }
+    "RENAME" => {
+      [team, jersey, _, ..] = args else fail Rejection.args
+      :command(:rename_player(parse_team(team), parse_jersey(jersey), parse_name(args[2..])))
+    }
+    "APPROVE" => {
+      [team, user] = args else fail Rejection.args
+      :command(:set_role(parse_team(team), parse_user(user), :family))
+    }
+    "REVOKE" => {
+      [team, user] = args else fail Rejection.args
+      :command(:set_role(parse_team(team), parse_user(user), none))
+    }
+    "MEMBERS" => {
+      [team] = args else fail Rejection.args
+      :query(:members(parse_team(team)))
+    }
+    "FOLLOW" => {
+      [team, topic] = args else fail Rejection.args
+      :command(:follow(parse_team(team), parse_topic(topic)))
+    }
+    "UNFOLLOW" => {
+      [team, topic] = args else fail Rejection.args
+      :command(:unfollow(parse_team(team), parse_topic(topic)))
+    }
+    "MUTE" => {
+      [team, kind] = args else fail Rejection.args
+      :command(:mute(parse_team(team), parse_kind(kind)))
+    }
+    "UNMUTE" => {
+      [team, kind] = args else fail Rejection.args
+      :command(:unmute(parse_team(team), parse_kind(kind)))
+    }
+    "ROSTER" => {
+      [team] = args else fail Rejection.args
+      :query(:roster(parse_team(team)))
+    }
+    "SHOW" => {
+      [game] = args else fail Rejection.args
+      :query(:show(parse_game(game)))
+    }
+    "ARMS" => {
+      [team, day] = args else fail Rejection.args
+      :query(:arms(parse_team(team), parse_day(day)))
+    }
+    "PLAY" => {
+      [game, number, _, ..] = args else fail Rejection.args
+      :command(:add_play(parse_game(game), parse_play(number, args[2..])))
+    }
+    "FIX" => {
+      [game, _, ..] = args else fail Rejection.args
+      :command(:fix_plays(parse_game(game), parse_fixes(args[1..])))
+    }
+    "PLAYS" => {
+      [game] = args else fail Rejection.args
+      :query(:plays(parse_game(game)))
+    }
+    "LISTEN" => match args {
+      [] => :listen(0)
+      [after] => :listen(parse_number(after))
+      else => fail Rejection.args
+    }
+    "FOLLOWS" => if args.is_empty() { :query(:follows) } else { fail Rejection.args }
+    "MUTES" => if args.is_empty() { :query(:mutes) } else { fail Rejection.args }
+    "PING" => if args.is_empty() { :query(:ping) } else { fail Rejection.args }
     else => fail Rejection.unknown
   }
-}
-
-fn is_command(word: Str) -> Bool {
-  word is "PING" | "ROSTER" | "MEMBERS" | "ACCOUNT" | "TEAM" | "PLAYER" | "COACH" | "APPROVE"
-    | "REVOKE" | "FOLLOW" | "UNFOLLOW" | "FOLLOWS" | "GAME" | "SCORER" | "PLAY" | "PLAYS" | "SHOW"
-    | "LISTEN" | "FIX" | "TOKEN" | "RENAME" | "DATE" | "ARMS" | "REST" | "MUTE" | "UNMUTE" | "MUTES"
-    | "LIMIT"
 }
 
 fn parse_user(word: Str) -> UserId { UserId.of(word) else fail Rejection.bad }
@@ -154,6 +215,7 @@ fn parse_game_time(day: Str, minute: Str) -> GameTime {
 }
 
 fn parse_steps(words: [Str]) -> Steps {
+  if words is ["NONE"] { return [] }
   Steps.of(words.map(word => parse_step(word))) else fail Rejection.bad
 }
 

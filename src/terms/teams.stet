@@ -23,10 +23,6 @@ pub spec fn Teams.is_as_of(self, now: Int) -> Bool {
   }
 }
 
-pub spec fn Teams.has_same_members(self, before: Teams) -> Bool {
-  identical(@memberships, before.memberships)
-}
-
 // Whether this differs from `before` only in what one person is to one team from `now` on.
 pub spec fn Teams.changes_one_membership(
   self,

@@ -121,7 +121,8 @@ def game_with_a_crowd(league, sam):
         fan.socket.shutdown(socket.SHUT_RDWR)
 
 
-def largest_game(sam):
+def largest_game(league, sam):
+    league.ok("GAME big owls foxes sam 85 75")
     sam.ok(f"PLAY big 1 {OPENING}")
     sam.ok("PLAY big 2 SIDE")
     for number in range(3, 1996):
@@ -136,6 +137,34 @@ def largest_corrections(sam):
     # 16,000 entries, until the sixth would go over the game's 100,000.
     replies = [sam.ask(f"FIX big 2 {code}") for code in ["3B", "SIDE"] * 3]
     assert replies == ["OK"] * 5 + ["ERR full"], replies
+
+
+def read_largest_game(gran_token):
+    """Returns a listener who has read to the end of its corrections, and what they believe."""
+    gran = Client(gran_token)
+    gran.ok("LISTEN")
+    for _ in range(3):  # Three of the corrections gave the Owls the game.
+        beliefs = gran.read_feed_to("owls win 1993-0")
+    return gran, beliefs
+
+
+def largest_game_is_kept(sam, gran_token):
+    board = sam.listing("SHOW big")
+    assert board[2] == "away owls turns 1994 out 0 on_base 0 scored 1993 left 1", board
+
+    _, beliefs = read_largest_game(gran_token)
+    assert sum(belief.endswith(" triples") for belief in beliefs) == 1994
+    assert sum(" final " in belief for belief in beliefs) == 1
+
+
+def polls_match_a_listener(gran_token):
+    """From anywhere in the feed, a poll gets just what a listener does. A page is 200 entries."""
+    gran, _ = read_largest_game(gran_token)
+    for waiting in [0, 1, 199, 200, 201, 400, 401, len(gran.heard) - 1]:
+        seen = len(gran.heard) - waiting
+        lines = poll(gran_token, gran.heard[seen - 1].split(" ")[1])
+        assert lines == gran.heard[seen:], f"{len(lines)} lines came, of {waiting}"
+    assert sum(line.endswith("owls win 1993-0\n") for line in poll(gran_token, 0)) == 5
 
 
 def add_game(league, sam, name, team, day, codes):
@@ -250,35 +279,18 @@ def main():
         timed(f"a game with {CROWD} listeners", lambda: game_with_a_crowd(league, sam))
 
         # Gran follows everything and reads none of it, which mustn't hold up the scorekeeper.
-        league.ok("GAME big owls foxes sam 85 75")
         gran_token, _stalled = add_fan(league, "gran", [*JERSEYS, "LEAD"])
         pop_token = add_fussy_fan(league, [*JERSEYS, "LEAD"])
-        timed("the largest game", lambda: largest_game(sam))
+        timed("the largest game", lambda: largest_game(league, sam))
         timed("the largest corrections", lambda: largest_corrections(sam))
 
         server.kill()
         server.wait()
         server = start_server()
-        board = Client(sam_token).listing("SHOW big")
-        assert board[2] == "away owls turns 1994 out 0 on_base 0 scored 1993 left 1", board
-
-        gran = Client(gran_token)
-        gran.ok("LISTEN")
-        for _ in range(3):  # Three of the corrections gave the Owls the game.
-            beliefs = gran.read_feed_to("owls win 1993-0")
-        assert sum(belief.endswith(" triples") for belief in beliefs) == 1994
-        assert sum(" final " in belief for belief in beliefs) == 1
-
-
-        # From anywhere in the feed, a poll gets just what a listener does. A page is 200 entries.
-        for waiting in [0, 1, 199, 200, 201, 400, 401, len(gran.heard) - 1]:
-            seen = len(gran.heard) - waiting
-            lines = poll(gran_token, gran.heard[seen - 1].split(" ")[1])
-            assert lines == gran.heard[seen:], f"{len(lines)} lines came, of {waiting}"
-        assert sum(line.endswith("owls win 1993-0\n") for line in poll(gran_token, 0)) == 5
-        timed("the longest feed, with 1,000 mutes", lambda: longest_muted_feed(pop_token, gran_token))
-
         league, sam = Client(LEAGUE_TOKEN), Client(sam_token)
+        timed("the largest game after a kill", lambda: largest_game_is_kept(sam, gran_token))
+        timed("polls of the longest feed", lambda: polls_match_a_listener(gran_token))
+        timed("the longest feed, with 1,000 mutes", lambda: longest_muted_feed(pop_token, gran_token))
         timed("a long season", lambda: long_season(league, sam))
         timed("the largest changes to other games", lambda: largest_knock_on(league, sam))
         timed("the most alerts and runs", lambda: most_alerts_and_runs(league, sam))

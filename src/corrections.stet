@@ -128,6 +128,15 @@ pub fn change_limit(edit state: State, caller: Caller, id: GameId, limit: PitchL
 
 // New steps may bear on any game that the team has started.
 pub fn change_rest(edit state: State, caller: Caller, team: TeamId, steps: Steps, now: Moment) {
+  claim if caller is not :league { fails :denied and identical(state, old state) }
+  claim identical(state, State { ..old state, arms: state.arms, journal: state.journal })
+  claim state.arms.has_same_pitches(old state.arms)
+  claim if succeeds and old state.is_valid() {
+    state.is_valid() and state.journal.continues(old state.journal)
+  }
+
+  claim if succeeds and old state.is_valid() { corrects_affected_games(old state, state, none) }
+
   state.arms.set_rest(caller, team, steps)
   state.teams.check_exists(team)
   amend_games(edit state, state.arms.slots(team), now, :league)

@@ -1,47 +1,44 @@
 # Follow Your Young Ballplayer
-A broker for youth baseball. A scorekeeper sends lineups and short play codes over TCP. The broker
-keeps the count, the runners, the batting orders and the pitch totals, and tells each family about
-the players and situations that it follows. When an earlier play is corrected, it replays the game
-and sends the differences.
+This is a server for a youth baseball league, so that relatives who miss a game know when their player
+is about to bat. A scorekeeper sends it lineups and short play codes over TCP. From those, the broker
+keeps the count, the runners, the batting orders and the pitch totals, and tells each family about the
+children and situations that it follows. It also warns when a young pitcher nears the league's limit
+or is owed rest. When an earlier play is corrected, it replays the game and sends the differences.
 
-## Running it
+## Trying it
+Paste this into bash in the project's folder. It builds the server and starts it on a new data folder.
+The league sets up a game, and Gran follows Mia. Then Sam keeps score, and finds that Mia's home run
+was really a double.
 
-    stet release
-    LEAGUE_TOKENS=office:change-me-to-32-random-hex-digits out/main --listen 127.0.0.1:7070 --data data
+```bash
+stet build
+league=0123456789abcdef0123456789abcdef
+LEAGUE_TOKENS=office:$league tmp/main --listen 127.0.0.1:7070 --data "$(mktemp -d)" &
+sleep 1
 
-`LEAGUE_TOKENS` holds the league officials' `name:token` pairs, with commas between. The protocol is
-plain text, so put a TLS proxy in front of it before it leaves the machine.
+# Signs in with a token, sends each request, and prints the lines that come back.
+send() {
+  printf '%s\n' "LOGIN $1" "${@:2}" >&3
+  while read -r -t 1 line <&3; do echo "$line"; done
+} 3<>/dev/tcp/127.0.0.1/7070
 
-Open three connections, as with `nc 127.0.0.1 7070`. The league sets up a game with a limit of 85
-pitches and a warning at 75. Each `ACCOUNT` replies with that person's token.
+# The reply to ACCOUNT has that person's token.
+sam=$(send $league 'ACCOUNT sam' | sed -n 's/^OK //p')
+gran=$(send $league 'ACCOUNT gran' | sed -n 's/^OK //p')
 
-    LOGIN change-me-to-32-random-hex-digits
-    ACCOUNT sam
-    ACCOUNT gran
-    TEAM owls
-    PLAYER owls 3 Ana
-    PLAYER owls 7 Mia
-    TEAM foxes
-    PLAYER foxes 4 Ben
-    PLAYER foxes 9 Cy
-    APPROVE owls gran
-    GAME sat owls foxes sam 85 75
+# This game has a limit of 85 pitches, and a warning at 75.
+send $league 'TEAM owls' 'PLAYER owls 3 Ana' 'PLAYER owls 7 Mia' \
+  'TEAM foxes' 'PLAYER foxes 4 Ben' 'PLAYER foxes 9 Cy' \
+  'APPROVE owls gran' 'GAME sat owls foxes sam 85 75'
+send $gran 'FOLLOW owls 7'
+send $sam 'PLAY sat 1 AWAY=3,7 HOME=4,9 AP=3 HP=9 START' \
+  'PLAY sat 2 B S GO' 'PLAY sat 3 HR' 'FIX sat 3 2B'
+send $gran LISTEN
+kill $!
+```
 
-Gran follows Mia:
-
-    LOGIN <gran's token>
-    FOLLOW owls 7
-    LISTEN
-
-Sam keeps score, and then finds that Mia's home run was a double:
-
-    LOGIN <sam's token>
-    PLAY sat 1 AWAY=3,7 HOME=4,9 AP=3 HP=9 START
-    PLAY sat 2 B S GO
-    PLAY sat 3 HR
-    FIX sat 3 2B
-
-Gran reads:
+Each request gets `OK`, and then Gran reads these lines. If she had been listening during the game,
+each would have come as it happened.
 
     NOTICE 2 <time> sat owls on_deck (top 1) #7 Mia is on deck
     NOTICE 6 <time> sat owls at_bat (top 1) #7 Mia is up to bat
@@ -51,6 +48,11 @@ Gran reads:
     RETRACT 14 8 <time> sat owls batted (top 1) #7 Mia hits a home run
     RETRACT 15 9 <time> sat owls scored (top 1) #7 Mia scores
     AMEND 18 <time> sat owls batted (top 1) #7 Mia doubles
+
+For a real league, `stet release` writes the server to out/main. Give it a data folder that lasts, and
+put the officials' own `name:token` pairs in `LEAGUE_TOKENS`, with commas between. Make each token from
+32 random hex digits. The protocol is plain text, so put a TLS proxy in front of it before it leaves
+the machine.
 
 ## The protocol
 A request is one line of words, and the first is `LOGIN token`. The reply is `OK …` or `ERR word`
@@ -63,7 +65,7 @@ to 32 lower-case letters, digits and hyphens.
 |-|-|-|
 | The league | `ACCOUNT user` | Makes an account. A name that's in use gets `ERR exists` |
 | | `TOKEN user` | Replaces an account's token, and replies with the new one |
-| | `TEAM team`, `COACH team user` | |
+| | `TEAM team`, `COACH team user` | Makes a team, or makes someone its coach |
 | | `GAME game away home scorekeeper limit warn_at` | Schedules a game, with its pitch limit |
 | | `SCORER game user` | Changes its scorekeeper |
 | | `DATE game 2027-04-03 10:00` | Says when it's played, or moves it. `SHOW` then ends with `date 2027-04-03 10:00` |
@@ -71,16 +73,16 @@ to 32 lower-case letters, digits and hyphens.
 | | `REST team 21:1 36:2 …`, `REST team NONE` | Replaces or clears a team's rest steps |
 | A coach, or the league | `PLAYER team jersey name` | Adds a player. A jersey that's in use gets `ERR exists`, unless the name is the same |
 | | `RENAME team jersey name` | Mends a name, in old notices too. Follows stay, and nothing is sent |
-| | `APPROVE team user`, `REVOKE team user`, `MEMBERS team` | |
-| Someone approved | `FOLLOW team topic`, `UNFOLLOW team topic` | A topic is a jersey, `LEAD` or `PITCHING` |
+| | `APPROVE team user`, `REVOKE team user`, `MEMBERS team` | Approves someone for the team, takes that back, or lists who is approved |
+| Someone approved | `FOLLOW team topic`, `UNFOLLOW team topic` | Starts or stops following a topic, which is a jersey, `LEAD` or `PITCHING` |
 | | `MUTE team kind`, `UNMUTE team kind` | Stops or resumes one kind of notice about a team |
-| | `ROSTER team`, `SHOW game` | The league may too, and a scorekeeper may `SHOW`. That ends with `limit 85 warn 75`, before any `date` line |
+| | `ROSTER team`, `SHOW game` | Lists a team's children, or gives a game's scoreboard. The league may too, and a scorekeeper may `SHOW`. The scoreboard ends with `limit 85 warn 75`, before any `date` line |
 | | `ARMS team 2027-04-05` | Lists the roster, with each child's pitches that day and any rest that's owed. The league may too |
 | The scorekeeper | `PLAY game n codes…` | Adds play n, counting from 1 |
 | | `FIX game n codes… ; n codes…` | Replaces one or more plays. With no codes, it erases one |
-| | `PLAYS game` | The league may too |
+| | `PLAYS game` | Lists the game's plays. The league may too |
 | Any account | `LISTEN`, `LISTEN n` | Replies with the latest number, and sends your feed from the start, or after number n |
-| | `FOLLOWS`, `MUTES`, `PING` | |
+| | `FOLLOWS`, `MUTES`, `PING` | Lists your follows or your mutes, or just replies `OK` |
 
 If the reply to `ACCOUNT` is lost, get a token with `TOKEN`. First make sure that the name wasn't
 already someone else's, since whoever is given the new token has that account.

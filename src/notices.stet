@@ -21,20 +21,20 @@ pub fn of_game(id: GameId, fixture: Fixture, game: Game) -> List<Notice> {
 
   var seen = Map<Event, Int>(), notices = List<Notice>()
   for event in game.events() {
-    seen.increment(event)
-    notices.push(of_event(id, fixture, event, times_seen: seen[event]))
+    if event.turn is none { seen.increment(event) }
+    notices.push(of_event(id, fixture, event, event.turn?.number else seen[event]))
   }
 
   notices
 }
 
-fn of_event(id: GameId, fixture: Fixture, event: Event, times_seen: Int) -> Notice {
+fn of_event(id: GameId, fixture: Fixture, event: Event, occurrence: Int) -> Notice {
   Notice {
     game: id,
     team: fixture.team(event.side),
     half: event.half,
     news: event.news,
-    occurrence: event.turn?.number else times_seen,
+    occurrence,
     running_for: replaced_batter(event),
   }
 }
@@ -83,7 +83,7 @@ pub fn current(
 // Who is about to bat is current however long ago it became true. No heads-up is an event twice,
 // since `on_deck` and `at_bat` have their turn, and a child is `due_up` once in a half.
 fn heads_ups(id: GameId, fixture: Fixture, game: Game) -> List<Notice> {
-  game.heads_ups().map(event => of_event(id, fixture, event, times_seen: 1))
+  game.heads_ups().map(event => of_event(id, fixture, event, event.turn?.number else 1))
 }
 
 // ## Differences

@@ -173,8 +173,6 @@ pub fn Games.replay(
   )
   var code_count = 0
   for Play { number, codes: text } in @all_plays(id) {
-    invariant code_count == Game.apply.calls.size and code_count <= max_codes
-
     game.begin_play()
     for word in text.words() {
       invariant code_count == Game.apply.calls.size and code_count <= max_codes

@@ -37,8 +37,8 @@ send $gran LISTEN
 kill $!
 ```
 
-Each request gets `OK`, and then Gran reads these lines. If she had been listening during the game,
-each would have come as it happened.
+The server warns that its folder is new and has no backup, and each request gets `OK`. Then Gran reads
+these lines. If she had been listening during the game, each would have come as it happened.
 
     NOTICE 2 <time> sat owls on_deck (top 1) #7 Mia is on deck
     NOTICE 6 <time> sat owls at_bat (top 1) #7 Mia is up to bat
@@ -214,136 +214,85 @@ with a game's own numbers brings it up to date, or names the illegal play.**
 
 ## What's proved
 The broker works out a game by replaying its saved codes. The rules for batters and pitches are proved
-for each code, and those for corrections take the replay as the truth. It's proved that a replay uses
-the game's saved limit and warning number. That it applies each saved code in turn, and that `GAME`
-saves the numbers that it's sent, are only tested.
+for each code, and those for corrections take the replay as the truth.
 
-**Accounts**
-- Once someone has an account, only the league's `TOKEN` for their name changes the token that's
-  saved for it. That `LOGIN` finds the account by that token is only tested.
-- The league's `ACCOUNT` is accepted just when the name is free, and its `TOKEN` just when it isn't.
-  Each replies with the token that's now the account's. Anyone else gets `ERR denied` for both.
+- **Every batter is counted.** A team's finished turns equal its batters out, on base, scored and
+  left on base. Each code adds just the turns, outs and runs that it stands for, and each run that
+  counts makes one `scored` notice. Two runners never share a base, and no run counts while one
+  ahead is still on base.
+- **Every pitch is counted.** It goes to the fielding team's pitcher, and in a dated game it counts
+  once, on that date. A child's day total, and the rest that it earns, are as "Days and rest" says.
+- **A tired arm is announced.** The pitch that takes the day's total to the game's warning number or
+  limit makes a notice. So does first putting in a child who is owed rest or is already at either
+  number, and so does every return at the limit. Those two numbers change only at the league's
+  `LIMIT`.
+- **Only the scorekeeper writes plays,** and they're saved as they were sent. The next play, a
+  repeat and a fix of plays that exist are accepted unless a code is refused or a quota is passed,
+  and a repeat changes no play.
+- **Corrections reach everyone.** After an accepted `PLAY`, `FIX`, `DATE` or `LIMIT`, the game's
+  unretracted notices are just those that its replay gives. The same goes for any other started game
+  whose pitchers now bring other pitches or rest to it, unless it can't be replayed. A notice that's
+  still true isn't retracted, and a false one is retracted for just those who got it, even if
+  they've since unfollowed, muted it or been revoked.
+- **A feed has what was asked for.** A new notice goes to just those who follow its topic and
+  haven't muted its kind, and no mute stops an alert about an arm. A follow or a mute starts only
+  when an approved person asks, and ends only when they ask or are revoked. A mute changes nobody
+  else's feed. A feed is read in order with nothing skipped or repeated, and no command changes an
+  earlier entry or whose feeds it's in.
+- **Children are private.** Someone who isn't approved for a team gets only numbers in their feed
+  about it. Someone with no part in a team or a game gets `ERR denied` for any request about it but
+  `UNFOLLOW` and `UNMUTE`, whether or not it exists. `ROSTER` gives no other team's children, and
+  `SHOW` lists a team's players only for those approved for it, the scorekeeper and the league.
+- **Only the right people change things.** Only the league replaces a token, names or removes a
+  coach, changes a scorekeeper, or sends `DATE` or `REST`. Only it or a team's coach approves or
+  revokes someone, or renames a child. Nobody is ever taken off a roster.
 
-**Rosters**
-- Once a child is on a roster, they stay on it, and only a `RENAME` of that jersey, by the league or
-  that team's coach, changes their name.
-- From the league or that coach, `PLAYER` is accepted unless the jersey has another name, and
-  `RENAME` unless it has none. Either leaves the roster with the name that was sent. Tidying a name's
-  spaces, and that old notices show a mended name, are only tested.
-
-**Batters**
-- A team's finished turns always equal its batters out, on base, scored and left on base, and they go
-  up by one just when a turn ends.
-- Each code adds just the outs and the runs that it stands for. A half ends just at its third out or
-  at `SIDE`, and only that or `END` leaves anyone on base.
-- Only the team at bat has runners, never two on one base, and none once the game is over.
-- A run never counts while a runner ahead of it is still on base, even on a third out.
-- Each run that counts makes one `scored` notice for its team, and no code makes one without a run.
-  That it names the right child and turn, and comes after those of the runners ahead, is only tested.
-- Which base a runner stops on, whose turn is next, the number of a heads-up and the count of balls
-  and strikes are only tested.
-
-**Pitches**
-- A pitch that's accepted adds one to the total of the fielding team's pitcher, and no code changes
-  any other total. The pitch that takes the day's total to the warning number or the limit makes a
-  notice about that pitcher. That `AP=` and `HP=` change the right team's pitcher is only tested.
-- Each time a child takes the mound with the limit already reached, that makes another `at_limit`,
-  marked with the half in progress. Naming the pitcher who's in makes no alert. That a half's second
-  is numbered `time 2`, and so is sent as a line of its own, is only tested.
-- A game's limit and warning number change only at the league's `LIMIT` for it, and are then those that
-  were sent. That's accepted for any game that can be replayed, and changes no other game's notices.
-
-**Days and rest**
-- After a `PLAY`, a `FIX` or a `DATE`, a dated game's pitches count once, on its date and for the team
-  that threw them. An undated game's count toward no day. No command changes another game's count.
-- A child's total for a day is the sum of their pitches in that day's games. They start each game
-  with just the pitches of that day's earlier ones.
-- A day earns the most days off of any step that its total reaches. A child is resting just when an
-  earlier day's rest hasn't ended, and is back on the latest day that any of them gives.
-- In a dated game, a child who is put in to pitch while owed rest, or already at the warning number
-  or the limit, has a notice that says so, without waiting for a pitch.
-- Only the league can send `DATE` or `REST`. That each is saved as it was sent, the reading and
-  writing of dates, and the half that `needs_rest` or an opening `near_limit` is marked with are only
-  tested.
-
-**Plays**
-- Only a game's scorekeeper can add or fix a play, and only the league can change who that is.
-- The scorekeeper's next play, a play that's sent again and a fix of plays that exist are accepted,
-  unless a code is refused or a quota is passed. During play, `SIDE`, `END` and a pitch with no moves
-  are never refused as codes, unless that batter is on base. Which other codes are refused is only
-  tested.
-- An accepted `PLAY` or `FIX` writes just its own plays, as they were sent. A `PLAY` whose number is
-  in use changes no play. Nothing but `PLAY` and `FIX` changes one.
-
-**Corrections**
-- After an accepted `PLAY`, `FIX`, `DATE` or `LIMIT`, the game's standing notices (those not
-  retracted) are just those that its replay gives. That none is sent twice is only tested.
-- The same goes for any other started game, when a request changes the pitches or the rest that a
-  child starts it with. If that game can't be replayed, its notices stand as they were. That the
-  remaining games need no correction, and so that the order of requests never matters, is only tested.
-- Everyone who was sent a notice that the replay no longer gives has a retraction with that notice's
-  number in their feed, even if they've since unfollowed, muted its kind or lost their approval.
-  Nobody else has, and a notice that's still true isn't retracted.
-- A new notice goes to just those who follow its topic then and haven't muted its kind. No command
-  changes an earlier notice or retraction, or whose feeds it's in.
-- A feed is read in order, and skips and repeats no number that belongs in it.
-- Apart from the alerts about a pitcher's arm, which notices a play gives, and about which child, is
-  only tested. So are every notice's words, whether it's an `AMEND`, and that it keeps to its own turn
-  when a child bats or runs twice in a half.
-
-**Mutes**
-- A mute starts only when an approved person sends `MUTE` for that team and kind, and ends only when
-  they send `UNMUTE` or are revoked. Each of the three takes effect if it's accepted.
-- A `MUTE` or an `UNMUTE` makes no difference to anyone else's feed, to another kind or team in the
-  sender's, or to the lines that are already there.
-- An alert about a pitcher's arm goes to its followers whatever they've muted.
-- Which kind each of the other notices counts as is only tested.
-
-**Approvals and privacy**
-- Whatever the command, a role changes only when the league or one of the team's coaches sets it,
-  and only the league changes a coach's.
-- A follow starts only when an approved person asks for it, and ends only when they ask or are
-  revoked. No later notice goes to someone who has been revoked.
-- Someone who isn't approved for a team gets only numbers in their feed about it.
-- Someone with no part in a team or a game gets `ERR denied` for any request about it but `UNFOLLOW`
-  and `UNMUTE`, whatever it holds and whether or not it exists. `ROSTER` gives no other team's
-  children, and `SHOW` lists a team's players only for those approved for it, the scorekeeper and the
-  league.
-- That nothing else in a reply depends on another team's children is only tested, by sending every
-  kind of request to two leagues that differ in a secret. So is that a scorekeeper's replies don't
-  depend on other games. Timing isn't compared, and the feed's numbers do show how many notices
-  the whole league has had (see "The feed").
-
-**Where the proofs stop.** They start from a parsed request and a known caller, and end at the
-changed data, the reply or the feed's lines. It's proved that every write goes through one function,
-and that the journal, which is the record of all notices and retractions, stays consistent from an
-empty data folder on. The proofs take it on trust that data from an older version is consistent, and
-that the store's tables work. They say nothing of a request that panics.
-
-The rules above say when `ACCOUNT`, `TOKEN`, `PLAYER`, `RENAME`, `PLAY`, `FIX` and `LIMIT` are
-accepted. That other requests, such as `REVOKE`, `FOLLOW` and `MUTE`, are accepted when they should
-be is only tested. So is that `SHOW`, `ARMS`, `MUTES` and the other listings print the right lines.
+The proofs start from a parsed request and a known caller, and end at the changed data, the reply or
+the feed's lines. They show that every write goes through one function, and that the journal, which is
+the record of all notices and retractions, stays consistent from an empty data folder on. They take it
+on trust that data from an older version is consistent, and that the store's tables work. They say
+nothing of a request that panics.
 
 Two rules are also checked on every write: a notice is never dropped without a retraction, and the
 journal is never rewritten.
 
-The rest is only tested: parsing, sign-in, the limit on a token's connections, that a connection
-passes on the right caller and sends their feed, that a rejected request changes nothing, and that
-confirmed plays and mutes survive crashes and disk faults. One test makes random plays, corrections,
-follows, mutes and revocations in two games, and compares what each family is left believing with
-games that were scored right the first time. Another scores, corrects and moves four games and changes
-their limits in any order, even with an illegal saved play in one, and compares the alerts and `ARMS`
-with a slow model of the whole season. Others try every rewriting of a five-child lineup, and check
-the heads-ups of random games. test/run.py runs 300 listeners, the largest game and 1,000 mutes
-through the built server, and checks that a `PLAY` is no slower among 1,000 games.
+## What's only tested
+- **Scoring.** Only tests show that a replay applies each saved code in turn, which base a runner
+  stops on, whose turn is next, the count of balls and strikes, and that `AP=` and `HP=` change the
+  right team's pitcher. Which codes are refused is only tested too, apart from `SIDE`, `END` and a
+  pitch with no moves.
+- **Notices.** Apart from the alerts about an arm, only tests show which notices a play gives, about
+  which child and of which kind. The same goes for every notice's words, its turn or `time`, whether
+  it's an `AMEND`, and that none is sent twice. The order of a play's runs, and the half that
+  `needs_rest` or an opening `near_limit` is marked with, are only tested too.
+- **Seasons.** Only tests show that the games a request passes over need no correction, and so that
+  the order of requests never matters.
+- **Requests.** Only tests show that requests other than `ACCOUNT`, `TOKEN`, `PLAYER`, `RENAME`,
+  `PLAY`, `FIX` and `LIMIT` are accepted when they should be, and that a rejected one changes
+  nothing. They also cover parsing, dates, the spaces in a name, and that `GAME`, `DATE` and `REST`
+  save what they're sent. The lines of `SHOW`, `ARMS` and the other listings are only tested too, as
+  is a mended name in old notices.
+- **Privacy.** Only tests show that nothing else in a reply depends on another team's children, and
+  that a scorekeeper's replies don't depend on other games. They don't compare timing, and the
+  feed's numbers do show how many notices the whole league has had (see "The feed").
+- **The server.** Only tests show that `LOGIN` finds the right account, that a connection acts as
+  that caller and is sent their feed, that a token's connections are limited, and that confirmed
+  plays and mutes survive crashes and disk faults.
+
+`stet prove` checks the proofs, and `stet test --scripts` runs the tests. Some compare random games and
+seasons with slow, plain models, and some compare two leagues that differ only in a secret. test/run.py
+runs 300 listeners, the largest game and a season of 1,000 games through the built server.
 
 ## The layout of src/
-- **Baseball:** codes, running, offense, batting_order, pitching and game, which gives news.
-- **Notices:** notices compares a replay with the journal, membership decides who gets each entry,
-  and feed and wording make the lines.
-- **Days and rest:** calendar puts games in order, rest has the steps, and arms files the pitches by
-  day and says which games a change bears on.
-- **Stored data:** state holds accounts, teams, games, arms and the journal.
-- **Requests:** talk handles a connection, seats limits how many a token holds, protocol parses,
-  and commands, queries and scoreboard answer.
+- **Baseball** is in codes, running, offense, batting_order, pitching and game, which gives news.
+- **Notices** are made from a replay in notices, which also chooses between `NOTICE` and `AMEND`.
+  corrections replays the games that a change bears on, membership decides who gets each entry, and
+  feed and wording make the lines.
+- **Days and rest** are in calendar, which puts games in order, rest, which has the steps, and arms,
+  which files the pitches by day.
+- **Stored data** is in state, which holds accounts, teams, games, arms and the journal.
+- **A request** arrives in talk, and seats limits a token's connections. protocol parses it, and
+  commands, queries or scoreboard answers it.
 - **terms/** defines the words that those modules' claims use. None of it runs.
+- **Tests** are filed by subject. main.tests and scenes/ run the real server on a simulated network
+  and disk, and the others run in memory. The slow models are in season.tests and beliefs.tests.
